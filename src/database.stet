@@ -1,0 +1,21 @@
+// The tables.
+import server/db
+
+pub type Migrations {}
+
+// At startup the server runs any of these that it hasn't run before. To change a table, add a step
+// at the end, and never edit one that has run.
+pub Migrations is db.Schema {
+  steps = [
+    db.app_id("a7408fcfa501ebbf"),
+    db.step(
+      "create_account",
+      """
+        create table account (
+          name text primary key,
+          role text not null check (role in ('developer', 'counsel')),
+          token_hash bytea not null unique)
+        """,
+    ),
+  ]
+}

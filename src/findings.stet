@@ -1,0 +1,106 @@
+// Explains a ruling: what each of a component's licenses would demand, and by which chains.
+import ./chains { Part, Structure, end_of, has_chain, is_chain }
+import ./rulings { Duty, Product, Ruling, shipping, ships_unknown }
+
+// `duties` are those that would reach the product, and `refused` those that the policy won't take.
+pub data Alternative { license: Text, is_known: Bool, duties: List<Duty>, refused: List<Duty> }
+
+// A chain from the product to the component, and the refused duties that travel along it.
+pub data Trail { duties: List<Duty>, chain: List<Part> }
+
+pub data Finding {
+  ruling: Ruling,
+  alternatives: List<Alternative>,
+  trails: List<Trail>,
+  shipped_by: List<Part>?,  // The chain behind an objection to an unknown license.
+}
+
+spec fn is_refused(product: Product, accepts: Set<Text>, at: Size, name: Str, duty: Duty) -> Bool {
+  product.licenses.get(name) is some(license)
+    and license.duties.has(duty)
+    and has_chain(product.structure.contents, duty.crosses, at)
+    and not accepts.has(duty.name)
+}
+
+spec fn are_real(trails: [Trail], structure: Structure, at: Size) -> Bool {
+  every trail in trails {
+    end_of(trail.chain) == at
+      and trail.duties.size > 0
+      and every duty in trail.duties { is_chain(structure.contents, duty.crosses, trail.chain) }
+  }
+}
+
+spec fn shows(trails: [Trail], duty: Duty) -> Bool {
+  any trail in trails { trail.duties.has(duty) }
+}
+
+pub fn explain(product: Product, accepts: Set<Text>, at: Size) -> Finding {
+  require at < product.components.size
+  claim result.ruling == product.ruling(accepts, at)
+  claim result.alternatives.map(each => each.license) == product.components[at].licenses
+
+  // Each refused duty of each license has a chain that it may travel, and no other duty is blamed.
+  claim are_real(result.trails, product.structure, at)
+  claim every duty: Duty {
+    shows(result.trails, duty) == any name in product.components[at].licenses {
+      is_refused(product, accepts, at, name, duty)
+    }
+  }
+
+  claim (result.shipped_by is not none) == ships_unknown(product, at)
+  claim if result.shipped_by is some(chain) {
+    is_chain(product.structure.contents, shipping, chain) and end_of(chain) == at
+  }
+
+  // Nobody is told no without being shown why.
+  claim if result.ruling.is_objection() { result.trails.size > 0 or result.shipped_by is not none }
+
+  ruling = product.ruling(accepts, at)
+  alternatives = product.components[at].licenses.map(name => weigh(product, accepts, at, name))
+  trails = trace_duties(product.structure, alternatives.flat_map(each => each.refused), at)
+  shipped_by = if ruling is :unknown_license {
+    some(product.structure.chain_to(shipping, at))
+  } else {
+    none
+  }
+
+  Finding { ruling, alternatives, trails, shipped_by }
+}
+
+// Says what the component would demand if it were taken under the license `name`.
+pub fn weigh(product: Product, accepts: Set<Text>, at: Size, name: Str) -> Alternative {
+  require at < product.components.size
+  claim result.license == name and result.is_known == product.licenses.has(name)
+  claim every duty: Duty {
+    result.refused.has(duty) == is_refused(product, accepts, at, name, duty)
+  }
+
+  license = product.licenses.get(name)
+    else return Alternative { license: name, is_known: false, duties: [], refused: [] }
+
+  duties = license.duties.filter(duty => product.structure.reaches(duty.crosses, at))
+  refused = duties.filter(duty => not accepts.has(duty.name))
+  Alternative { license: name, is_known: true, duties, refused }
+}
+
+// Duties that take the same chain share a trail, so there are eight at most, however many duties.
+fn trace_duties(structure: Structure, duties: [Duty], at: Size) -> List<Trail> {
+  require at < structure.contents.size
+  proved require every duty in duties { has_chain(structure.contents, duty.crosses, at) }
+  claim are_real(result, structure, at)
+  claim every duty: Duty { shows(result, duty) == duties.has(duty) }
+
+  var trails = List<Trail>()
+  for done, duty in duties {
+    invariant are_real(trails, structure, at)
+    invariant every each: Duty { shows(trails, each) == duties[..done].has(each) }
+
+    chain = structure.chain_to(duty.crosses, at)
+    match trails.find_where(trail => trail.chain == chain) {
+      some(index) => trails[index].duties.push_unique(duty)
+      none => trails.push(Trail { duties: [duty], chain })
+    }
+  }
+
+  trails
+}

@@ -1,12 +1,15 @@
 // Who is calling, and which tables they may reach. A statement takes each table from one of these
 // functions, and one that allows writing asks for the caller who may write.
 
+import error
 import json { Json }
 import keys
 import sql { Row }
 import server/auth
-import server/http { Staff }
+import server/db { Tx }
+import server/http { SignedIn, Staff }
 import server/tables
+import server/verbs
 
 // ## Callers
 
@@ -33,9 +36,32 @@ pub fn sign_in(request: http.SignInRequest, admin_token: keys.Key) -> auth.SignI
   })
 }
 
+pub check Counsel { pub readonly name: Text }
+
+pub Counsel is verbs.Caller<Text> {
+  checks = ["counsel"]
+  fn admit(take by: SignedIn<Text>, _given: (), edit tx: Tx) -> Counsel {
+    Counsel { name: name_in_role(by, edit tx, :counsel) }
+  }
+}
+
+// The role is read again in the transaction, in case it changed while the request was arriving.
+fn name_in_role(by: SignedIn<Text>, edit tx: Tx, role: Role) -> Text {
+  name = by.id.strip_prefix("account:") else fail error.forbidden("this needs the role {role}")
+  tx.one<Text>("select name from {Accounts.rows()} where name = {name} and role = {role}")
+    else fail error.forbidden("this needs the role {role}")
+}
+
 // ## Tables
+// Anyone who is signed in may read all but the accounts.
 
 pub type Accounts {}
 Accounts is tables.Shared { name = "account" }
 
-pub fn accounts(_: Staff<Text>) -> sql.Writable<Accounts, sql.Everyone> { Accounts.rows() }
+pub fn edit_accounts(_: Staff<Text>) -> sql.Writable<Accounts, sql.Everyone> { Accounts.rows() }
+
+pub type Duties {}
+Duties is tables.Shared { name = "duty" }
+
+pub fn duties() -> sql.Rows<Duties> { Duties.rows().read_only() }
+pub fn edit_duties(_: Counsel) -> sql.Writable<Duties, sql.Everyone> { Duties.rows() }

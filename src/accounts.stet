@@ -25,7 +25,7 @@ fn set_account(
   error.check(body.role != :admin, "the role must be developer or counsel")
   token = auth.new_token()
   tx.execute("""
-    insert into {access.accounts(admin)} (name, role, token_hash)
+    insert into {access.edit_accounts(admin)} (name, role, token_hash)
     values ({names.from_path(name)}, {body.role}, {token.hash})
     on conflict (name) do update set role = excluded.role, token_hash = excluded.token_hash
     """)
@@ -33,5 +33,5 @@ fn set_account(
 }
 
 fn remove_account(admin: Staff<Text>, edit tx: Tx, name: WithSlashes) {
-  tx.must_change("delete from {access.accounts(admin)} where name = {names.from_path(name)}")
+  tx.must_change("delete from {access.edit_accounts(admin)} where name = {names.from_path(name)}")
 }

@@ -17,5 +17,16 @@ pub Migrations is db.Schema {
           token_hash bytea not null unique)
         """,
     ),
+    db.step(
+      "create_duty",
+      """
+        create table duty (
+          name text collate "C" primary key,
+          compiled_in boolean not null,
+          run_separately boolean not null,
+          build_only boolean not null,
+          needs_notice boolean not null)
+        """,
+    ),
   ]
 }

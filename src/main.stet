@@ -12,12 +12,14 @@ import server/http
 import ./access { Role }
 import ./accounts
 import ./database
+import ./duties
 
 fn add_routes(edit router: http.Router<Text>) {
   // Each write names what it sets, so sending it twice does no harm.
   router.ignore_idempotency_keys()
 
   accounts.add_routes(edit router)
+  duties.add_routes(edit router)
   router.health("/healthz", () => true)
 }
 

@@ -30,3 +30,32 @@ test "a token stops working when it's replaced, or its account is removed" {
     expect admin().delete("/accounts/ann").status() == 404
   })
 }
+
+// ## Counsel's rules
+
+const share_duty: Str = """
+  \{"crosses":\{"compiled_in":true,"run_separately":false,"build_only":false},"needs_notice":false}
+  """
+
+test "counsel enters, changes and removes a duty" {
+  with_server(() => {
+    counsel = add_account("cy", "counsel")
+    expect counsel.put("/duties/share", share_duty).status() == 200
+    expect counsel.get("/duties").json_at("items.0.crosses.run_separately") == "false"
+
+    expect counsel.put("/duties/share", share_duty.replace("false", "true")).status() == 200
+    expect not counsel.get("/duties/share").body.contains("false")
+
+    expect counsel.delete("/duties/share").status() == 204
+    expect counsel.get("/duties/share").status() == 404
+  })
+}
+
+test "a duty needs counsel's answer for every kind of link" {
+  with_server(() => {
+    undecided = share_duty.replace(`,"build_only":false`, "")
+    expect add_account("cy", "counsel").put("/duties/share", undecided).status() == 400
+    expect add_account("dev", "developer").put("/duties/share", share_duty).status() == 403
+    expect admin().put("/duties/share", share_duty).status() == 403
+  })
+}

@@ -8,6 +8,7 @@ fn duty(name: Str, links: [Link], needs_notice: Bool = false) -> Duty {
     run_separately: links.has(:run_separately),
     build_only: links.has(:build_only),
   }
+
   Duty { name, crosses, needs_notice }
 }
 

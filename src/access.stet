@@ -65,3 +65,18 @@ Duties is tables.Shared { name = "duty" }
 
 pub fn duties() -> sql.Rows<Duties> { Duties.rows().read_only() }
 pub fn edit_duties(_: Counsel) -> sql.Writable<Duties, sql.Everyone> { Duties.rows() }
+
+pub type Licenses {}
+Licenses is tables.Shared { name = "license" }
+
+pub fn licenses() -> sql.Rows<Licenses> { Licenses.rows().read_only() }
+pub fn edit_licenses(_: Counsel) -> sql.Writable<Licenses, sql.Everyone> { Licenses.rows() }
+
+pub type LicenseDuties {}
+LicenseDuties is tables.Shared { name = "license_duty" }
+
+pub fn license_duties() -> sql.Rows<LicenseDuties> { LicenseDuties.rows().read_only() }
+
+pub fn edit_license_duties(_: Counsel) -> sql.Writable<LicenseDuties, sql.Everyone> {
+  LicenseDuties.rows()
+}

@@ -28,5 +28,16 @@ pub Migrations is db.Schema {
           needs_notice boolean not null)
         """,
     ),
+    db.step(
+      "create_license",
+      """
+        create table license (name text collate "C" primary key, notice text not null);
+        create table license_duty (
+          license text collate "C" not null references license on delete cascade,
+          duty text collate "C" not null references duty,
+          primary key (license, duty));
+        create index license_duty_by_duty on license_duty (duty)
+        """,
+    ),
   ]
 }

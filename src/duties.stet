@@ -7,7 +7,7 @@ import server/owned
 import server/verbs { Verbs }
 import ./access { Counsel }
 import ./chains { Crossing }
-import ./names
+import ./names { Name }
 import ./rulings { Duty }
 
 pub fn add_routes(edit router: http.Router<Text>) {
@@ -44,6 +44,18 @@ fn set_duty(counsel: Counsel, edit tx: Tx, name: WithSlashes, rules: DutyRules) 
   duty
 }
 
+// The database refuses this while anything names the duty.
 fn remove_duty(counsel: Counsel, edit tx: Tx, name: WithSlashes) {
   tx.must_change("delete from {access.edit_duties(counsel)} where name = {names.from_path(name)}")
+}
+
+// Fails with 422, and says which item of the request's `field` isn't a duty.
+pub fn check_all_exist(edit tx: Tx, field: Str, wanted: [Name]) {
+  found = Set.of(tx.all<Text>("select name from {access.duties()} where name = any({wanted})"))
+  if wanted.find_where(name => not found.has(name)) is some(index) {
+    fail error.with_field(
+      error.new(422, "there's no such duty", code: "no_such_duty"),
+      "{field}[{index}]",
+    )
+  }
 }

@@ -13,6 +13,7 @@ import ./access { Role }
 import ./accounts
 import ./database
 import ./duties
+import ./licenses
 
 fn add_routes(edit router: http.Router<Text>) {
   // Each write names what it sets, so sending it twice does no harm.
@@ -20,6 +21,7 @@ fn add_routes(edit router: http.Router<Text>) {
 
   accounts.add_routes(edit router)
   duties.add_routes(edit router)
+  licenses.add_routes(edit router)
   router.health("/healthz", () => true)
 }
 
@@ -33,7 +35,7 @@ fn main() {
     fail config.invalid("ADMIN_TOKEN", "it's under 16 bytes, so it could be guessed")
   }
 
-  http_config = http.Config { max_body: 65_536, staff_role: Int(Role.admin) }
+  http_config = http.Config { max_body: 1_000_000, staff_role: Int(Role.admin) }
 
   // Check the settings first, since a migration can't be undone.
   http_config.validate(host)

@@ -59,3 +59,45 @@ test "a duty needs counsel's answer for every kind of link" {
     expect admin().put("/duties/share", share_duty).status() == 403
   })
 }
+
+test "a license's terms are replaced whole, and only by duties that exist" {
+  with_server(() => {
+    counsel = add_account("cy", "counsel")
+    for duty in ["share", "patents"] { _ = counsel.put("/duties/{duty}", share_duty) }
+    expect counsel.put("/licenses/GPL", `{"duties":["share"],"notice":"v1"}`).status() == 200
+    expect counsel.put("/licenses/GPL", `{"duties":["patents"],"notice":"v2"}`).status() == 200
+
+    typo = counsel.put("/licenses/GPL", `{"duties":["share","patent"],"notice":"v3"}`)
+    expect typo.status() == 422 and typo.text_at("field") == "duties[1]"
+    expect counsel.get("/licenses").json_at("items")
+      == `[{"name":"GPL","duties":["patents"],"notice":"v2"}]`
+  })
+}
+
+test "terms that are incomplete or can't be kept unchanged are refused" {
+  with_server(() => {
+    counsel = add_account("cy", "counsel")
+    for terms in [
+      `{"notice":"text"}`,
+      `{"duties":[]}`,
+      `{"duties":[],"notice":" "}`,
+      `{"duties":[],"notice":"a\u0000b"}`,
+      `{"duties":[],"notice":"a\ud800b"}`,
+      `{"duties":["share","share"],"notice":"text"}`,
+    ] {
+      expect counsel.put("/licenses/GPL", terms).status() == 400
+    }
+  })
+}
+
+test "a duty can't be removed from under a license" {
+  with_server(() => {
+    counsel = add_account("cy", "counsel")
+    _ = counsel.put("/duties/share", share_duty)
+    _ = counsel.put("/licenses/GPL", `{"duties":["share"],"notice":"text"}`)
+    expect counsel.delete("/duties/share").status() == 409
+    expect counsel.get("/licenses/GPL").text_at("duties.0") == "share"
+    expect counsel.delete("/licenses/GPL").status() == 204
+    expect counsel.delete("/duties/share").status() == 204
+  })
+}

@@ -14,6 +14,8 @@ fn is_name(text: Str) -> Bool {
     and text != ".."
 }
 
+pub fn are_distinct(names: [Name]) -> Bool { Set.of(names).size == names.size }
+
 // Reads a name from a path, where a slash in it is written %2F.
 pub fn from_path(segment: http.WithSlashes) -> Name {
   Name.of(segment.text) else fail error.bad_request(

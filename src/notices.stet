@@ -3,6 +3,11 @@ import json { Json }
 import ./chains { has_chain }
 import ./rulings { License, Product }
 
+// Postgres can't store a NUL, and a notice is refused rather than changed.
+pub type NoticeText = Text
+  where not it.is_blank() and it.size <= 100_000 and not it.has(0),
+    "must have 1 to 100,000 bytes, and not be blank or hold a NUL"
+
 // `components` are the ones that require it.
 pub data Notice is Json { text: Text, components: List<Text> }
 

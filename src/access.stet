@@ -80,3 +80,21 @@ pub fn license_duties() -> sql.Rows<LicenseDuties> { LicenseDuties.rows().read_o
 pub fn edit_license_duties(_: Counsel) -> sql.Writable<LicenseDuties, sql.Everyone> {
   LicenseDuties.rows()
 }
+
+pub type OutgoingLicenses {}
+OutgoingLicenses is tables.Shared { name = "outgoing" }
+
+pub fn outgoing() -> sql.Rows<OutgoingLicenses> { OutgoingLicenses.rows().read_only() }
+
+pub fn edit_outgoing(_: Counsel) -> sql.Writable<OutgoingLicenses, sql.Everyone> {
+  OutgoingLicenses.rows()
+}
+
+pub type AcceptedDuties {}
+AcceptedDuties is tables.Shared { name = "accepted_duty" }
+
+pub fn accepted_duties() -> sql.Rows<AcceptedDuties> { AcceptedDuties.rows().read_only() }
+
+pub fn edit_accepted_duties(_: Counsel) -> sql.Writable<AcceptedDuties, sql.Everyone> {
+  AcceptedDuties.rows()
+}

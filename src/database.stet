@@ -39,5 +39,16 @@ pub Migrations is db.Schema {
         create index license_duty_by_duty on license_duty (duty)
         """,
     ),
+    db.step(
+      "create_policy",
+      """
+        create table outgoing (name text collate "C" primary key);
+        create table accepted_duty (
+          outgoing text collate "C" not null references outgoing on delete cascade,
+          duty text collate "C" not null references duty,
+          primary key (outgoing, duty));
+        create index accepted_duty_by_duty on accepted_duty (duty)
+        """,
+    ),
   ]
 }

@@ -14,6 +14,7 @@ import ./accounts
 import ./database
 import ./duties
 import ./licenses
+import ./policy
 
 fn add_routes(edit router: http.Router<Text>) {
   // Each write names what it sets, so sending it twice does no harm.
@@ -22,6 +23,7 @@ fn add_routes(edit router: http.Router<Text>) {
   accounts.add_routes(edit router)
   duties.add_routes(edit router)
   licenses.add_routes(edit router)
+  policy.add_routes(edit router)
   router.health("/healthz", () => true)
 }
 

@@ -1,4 +1,5 @@
 // These tests run the real server beside an empty database, on a simulated network and clock.
+import tasks
 import server/db { Schema }
 import server/scenarios { anonymous }
 import server/test_db
@@ -99,5 +100,31 @@ test "a duty can't be removed from under a license" {
     expect counsel.get("/licenses/GPL").text_at("duties.0") == "share"
     expect counsel.delete("/licenses/GPL").status() == 204
     expect counsel.delete("/duties/share").status() == 204
+  })
+}
+
+test "counsel says which duties each outgoing license accepts" {
+  with_server(() => {
+    counsel = add_account("cy", "counsel")
+    _ = counsel.put("/duties/share", share_duty)
+    expect counsel.put("/policy/Closed", `{"accepts":["share"]}`).status() == 200
+    expect counsel.put("/policy/Closed", `{"accepts":[]}`).status() == 200
+    expect counsel.put("/policy/Open", `{"accepts":["share"]}`).status() == 200
+    expect counsel.put("/policy/Open", `{"accepts":["shear"]}`).status() == 422
+    expect counsel.get("/policy").json_at("outgoing")
+      == `[{"name":"Closed","accepts":[]},{"name":"Open","accepts":["share"]}]`
+
+    expect counsel.delete("/policy/Open").status() == 204
+    expect counsel.get("/policy").int_at("outgoing.size") == 1
+  })
+}
+
+test "only one of two callers gets the policy's last place" {
+  with_server(() => {
+    counsel = add_account("cy", "counsel")
+    for number in 0..49 { _ = counsel.put("/policy/old-{number}", `{"accepts":[]}`) }
+    statuses = tasks.map_index(2, i => counsel.put("/policy/new-{i}", `{"accepts":[]}`).status())
+    expect statuses.sorted() == [200, 409]
+    expect counsel.put("/policy/old-0", `{"accepts":[]}`).status() == 200
   })
 }

@@ -45,6 +45,15 @@ pub Counsel is verbs.Caller<Text> {
   }
 }
 
+pub check Developer { name: Text }
+
+pub Developer is verbs.Caller<Text> {
+  checks = ["developer"]
+  fn admit(take by: SignedIn<Text>, _given: (), edit tx: Tx) -> Developer {
+    Developer { name: name_in_role(by, edit tx, :developer) }
+  }
+}
+
 // The role is read again in the transaction, in case it changed while the request was arriving.
 fn name_in_role(by: SignedIn<Text>, edit tx: Tx, role: Role) -> Text {
   name = by.id.strip_prefix("account:") else fail error.forbidden("this needs the role {role}")
@@ -98,3 +107,9 @@ pub fn accepted_duties() -> sql.Rows<AcceptedDuties> { AcceptedDuties.rows().rea
 pub fn edit_accepted_duties(_: Counsel) -> sql.Writable<AcceptedDuties, sql.Everyone> {
   AcceptedDuties.rows()
 }
+
+pub type Components {}
+Components is tables.Shared { name = "component" }
+
+pub fn components() -> sql.Rows<Components> { Components.rows().read_only() }
+pub fn edit_components(_: Developer) -> sql.Writable<Components, sql.Everyone> { Components.rows() }

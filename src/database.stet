@@ -50,5 +50,17 @@ pub Migrations is db.Schema {
         create index accepted_duty_by_duty on accepted_duty (duty)
         """,
     ),
+    db.step(
+      "create_component",
+      """
+        create table component (
+          id bigserial primary key,
+          name text collate "C" not null unique,
+          origin text not null check (origin in ('own', 'borrowed')),
+          licenses text[] not null,
+          notice text,
+          check (origin = 'borrowed' or (cardinality(licenses) = 0 and notice is null)))
+        """,
+    ),
   ]
 }

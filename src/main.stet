@@ -11,6 +11,7 @@ import server/db { Db, Tx }
 import server/http
 import ./access { Role }
 import ./accounts
+import ./components
 import ./database
 import ./duties
 import ./licenses
@@ -24,6 +25,7 @@ fn add_routes(edit router: http.Router<Text>) {
   duties.add_routes(edit router)
   licenses.add_routes(edit router)
   policy.add_routes(edit router)
+  components.add_routes(edit router)
   router.health("/healthz", () => true)
 }
 

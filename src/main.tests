@@ -128,3 +128,34 @@ test "only one of two callers gets the policy's last place" {
     expect counsel.put("/policy/old-0", `{"accepts":[]}`).status() == 200
   })
 }
+
+// ## Components
+
+test "a developer records, changes and removes a component, whose name may have a slash" {
+  with_server(() => {
+    (dev, path) = (add_account("dev", "developer"), "/components/@acme%2Fpad@1.0")
+    expect dev.put("/components/app", `{"origin":"own"}`).status() == 200
+    expect dev.put(path, `{"origin":"borrowed","notice":"© Ann"}`).status() == 200
+    expect dev.put(path, `{"origin":"borrowed","licenses":["MIT","A \"b\", {c}"]}`).status() == 200
+    expect dev.get("/components?origin=borrowed").json_at("items")
+      == `[{"name":"@acme/pad@1.0","origin":"borrowed","licenses":["MIT","A \"b\", {c}"]}]`
+
+    expect dev.delete(path).status() == 204
+    expect dev.get(path).status() == 404 and dev.get("/components/app").status() == 200
+  })
+}
+
+test "a component has to say whose it is, and our own can't hide a license" {
+  with_server(() => {
+    dev = add_account("dev", "developer")
+    for description in [
+      `{"licenses":["GPL"]}`,
+      `{"origin":"own","licenses":["GPL"]}`,
+      `{"origin":"own","notice":"© Ann"}`,
+      `{"origin":"borrowed","license":"GPL"}`,
+      `{"origin":"borrowed","licenses":["GPL","GPL"]}`,
+    ] {
+      expect dev.put("/components/lib", description).status() == 400
+    }
+  })
+}

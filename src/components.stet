@@ -1,0 +1,75 @@
+// Developers record each component: whether it's our own, and if not, what it's offered under.
+import error
+import json { Json }
+import server/db { Page, Tx }
+import server/http { SignedIn, WithSlashes }
+import server/owned
+import server/verbs { Verbs }
+import ./access { Developer }
+import ./names { Name }
+import ./notices { NoticeText }
+import ./rulings { Component, Origin }
+
+pub fn add_routes(edit router: http.Router<Text>) {
+  router.read("GET /components", list_components)
+  router.read("GET /components/:name*", show_component)
+  router.change("PUT /components/:name*", set_component)
+  router.change("DELETE /components/:name*", remove_component)
+}
+
+data Filter is http.Query { origin: Origin? = none }
+
+fn list_components(
+  _: SignedIn<Text>,
+  filter: Filter,
+  paging: owned.Wanted<100>,
+) -> Page<Component> {
+  var rows = access.components()
+  if filter.origin is some(origin) { rows = rows.where("origin = {origin}") }
+  db.page<Component>(rows, "name", paging.page())
+}
+
+fn show_component(_: SignedIn<Text>, name: WithSlashes) -> Component {
+  error.found(
+    db.one<Component>("select * from {access.components()} where name = {names.from_path(name)}")
+  )
+}
+
+type LicenseNames = List<Name>
+  where it.size <= 8 and names.are_distinct(it), "must name up to 8 licenses, each once"
+
+// A borrowed component with no licenses is one whose license nobody has found yet.
+pub data Description is Json {
+  origin: Origin,
+  licenses: LicenseNames = [],
+  notice: NoticeText? = none,
+}
+  where origin == :borrowed or (licenses.is_empty() and notice is none),
+    "our own work has no licenses or notice"
+
+pub fn Description.named(self, name: Name) -> Component {
+  Component { name, origin: @origin, licenses: @licenses, notice: @notice }
+}
+
+fn set_component(
+  developer: Developer,
+  edit tx: Tx,
+  name: WithSlashes,
+  description: Description,
+) -> Component {
+  component = description.named(names.from_path(name))
+  save_all(developer, edit tx, [component])
+  component
+}
+
+pub fn save_all(developer: Developer, edit tx: Tx, components: [Component]) {
+  _ = tx.insert_all(access.edit_components(developer), components, on_conflict: """
+    (name) do update set origin = excluded.origin, licenses = excluded.licenses, notice = excluded.notice
+    """)
+}
+
+fn remove_component(developer: Developer, edit tx: Tx, name: WithSlashes) {
+  tx.must_change(
+    "delete from {access.edit_components(developer)} where name = {names.from_path(name)}"
+  )
+}

@@ -113,3 +113,9 @@ Components is tables.Shared { name = "component" }
 
 pub fn components() -> sql.Rows<Components> { Components.rows().read_only() }
 pub fn edit_components(_: Developer) -> sql.Writable<Components, sql.Everyone> { Components.rows() }
+
+pub type Parts {}
+Parts is tables.Shared { name = "part" }
+
+pub fn parts() -> sql.Rows<Parts> { Parts.rows().read_only() }
+pub fn edit_parts(_: Developer) -> sql.Writable<Parts, sql.Everyone> { Parts.rows() }

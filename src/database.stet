@@ -62,5 +62,16 @@ pub Migrations is db.Schema {
           check (origin = 'borrowed' or (cardinality(licenses) = 0 and notice is null)))
         """,
     ),
+    db.step(
+      "create_part",
+      """
+        create table part (
+          container_id bigint not null references component on delete cascade,
+          link text not null check (link in ('compiled_in', 'run_separately', 'build_only')),
+          component_id bigint not null references component,
+          primary key (container_id, component_id, link));
+        create index part_by_component on part (component_id)
+        """,
+    ),
   ]
 }

@@ -15,6 +15,7 @@ import ./components
 import ./database
 import ./duties
 import ./licenses
+import ./parts
 import ./policy
 
 fn add_routes(edit router: http.Router<Text>) {
@@ -26,6 +27,7 @@ fn add_routes(edit router: http.Router<Text>) {
   licenses.add_routes(edit router)
   policy.add_routes(edit router)
   components.add_routes(edit router)
+  parts.add_routes(edit router)
   router.health("/healthz", () => true)
 }
 

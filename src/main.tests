@@ -159,3 +159,38 @@ test "a component has to say whose it is, and our own can't hide a license" {
     }
   })
 }
+
+test "a developer links components, and a component that's in use can't be removed" {
+  with_server(() => {
+    dev = add_account("dev", "developer")
+    for name in ["app", "a%2Flib"] { _ = dev.put("/components/{name}", `{"origin":"own"}`) }
+    for link in ["compiled_in", "compiled_in", "build_only"] {
+      expect dev.put("/components/app/parts/a%2Flib/{link}", "").status() == 204
+    }
+
+    expect dev.put("/components/app/parts/a%2Flib/glued_on", "").status() == 404
+    expect dev.put("/components/app/parts/other/compiled_in", "").status() == 404
+    expect dev.delete("/components/app/parts/a%2Flib/build_only").status() == 204
+    expect dev.get("/parts?component=a%2Flib").json_at("items")
+      == `[{"container":"app","link":"compiled_in","component":"a/lib"}]`
+    expect dev.get("/parts?container=a%2Flib").int_at("items.size") == 0
+
+    expect dev.delete("/components/a%2Flib").status() == 409
+    expect dev.delete("/components/app").status() == 204
+    expect dev.delete("/components/a%2Flib").status() == 204
+  })
+}
+
+test "when two developers add parts to one component at once, both are kept" {
+  with_server(() => {
+    devs = [add_account("ann", "developer"), add_account("bo", "developer")]
+    for name in ["app", "lib0", "lib1"] {
+      _ = devs[0].put("/components/{name}", `{"origin":"own"}`)
+    }
+
+    statuses =
+      tasks.map_index(2, i => devs[i].put("/components/app/parts/lib{i}/compiled_in", "").status())
+    expect statuses == [204, 204]
+    expect devs[0].get("/parts?container=app").int_at("items.size") == 2
+  })
+}

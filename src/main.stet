@@ -17,6 +17,7 @@ import ./duties
 import ./licenses
 import ./parts
 import ./policy
+import ./reports
 
 fn add_routes(edit router: http.Router<Text>) {
   // Each write names what it sets, so sending it twice does no harm.
@@ -28,6 +29,7 @@ fn add_routes(edit router: http.Router<Text>) {
   policy.add_routes(edit router)
   components.add_routes(edit router)
   parts.add_routes(edit router)
+  reports.add_routes(edit router)
   router.health("/healthz", () => true)
 }
 

@@ -3,7 +3,7 @@ import tasks
 import server/db { Schema }
 import server/scenarios { anonymous }
 import server/test_db
-import ./scenes { add_account, admin }
+import ./scenes { add_account, admin, startup }
 
 with scenarios
 with Keys, KeyChecks = scenes.fake_keys()
@@ -192,5 +192,63 @@ test "when two developers add parts to one component at once, both are kept" {
       tasks.map_index(2, i => devs[i].put("/components/app/parts/lib{i}/compiled_in", "").status())
     expect statuses == [204, 204]
     expect devs[0].get("/parts?container=app").int_at("items.size") == 2
+  })
+}
+
+// ## Reports
+
+test "the acceptable licenses follow the links and counsel's rules as they change" {
+  with_server(() => {
+    team = startup()
+    team.borrow("server", ["MIT"])
+    team.borrow("readline", ["GPL"])
+    team.link("server", "compiled_in", "readline")
+    team.link("app", "run_separately", "server")
+    expect team.acceptable() == `["Closed","Open"]`
+
+    team.set_duty("share", ["compiled_in", "run_separately"])
+    expect team.dev.get("/products/app").body
+      == `{"acceptable":["Open"],"refused":[{"outgoing":"Closed","objections":1}],"unknown":[]}`
+
+    team.borrow("readline", ["GPL", "MIT"])
+    expect team.acceptable() == `["Closed","Open"]`
+
+    // No outgoing license accepts a new duty until counsel says so.
+    team.set_duty("patents", ["run_separately"])
+    team.set_license("MIT", ["credit", "patents"], "MIT text")
+    expect team.acceptable() == "[]"
+  })
+}
+
+test "an unknown license blocks while it's shipped, until counsel enters it" {
+  with_server(() => {
+    team = startup()
+    team.borrow("pad", ["MIT", "WTFPL"])
+    team.link("app", "build_only", "pad")
+    expect team.acceptable() == `["Closed","Open"]`
+    expect team.dev.get("/products/app").json_at("unknown")
+      == `[{"component":"pad","licenses":["WTFPL"],"is_shipped":false}]`
+
+    team.link("app", "run_separately", "pad")
+    expect team.acceptable() == "[]"
+    team.set_license("WTFPL", [], "Do what you want.")
+    expect team.acceptable() == `["Closed","Open"]`
+    expect team.counsel.delete("/licenses/WTFPL").status() == 204
+    expect team.acceptable() == "[]"
+  })
+}
+
+test "a product is judged by its own parts, even if they form a cycle" {
+  with_server(() => {
+    team = startup()
+    team.borrow("a", ["MIT"])
+    team.borrow("outsider", ["GPL"])
+    for (container, component) in [("app", "a"), ("a", "a"), ("a", "app"), ("outsider", "app")] {
+      team.link(container, "compiled_in", component)
+    }
+
+    expect team.acceptable() == `["Closed","Open"]`
+    expect team.dev.get("/products/a").status() == 404
+    expect team.dev.get("/products/nothing").status() == 404
   })
 }

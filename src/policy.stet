@@ -20,7 +20,7 @@ pub fn add_routes(edit router: http.Router<Text>) {
 // A report tries every one of them on every component.
 const max_outgoing = 50
 
-pub data Outgoing is Json, Row { name: Text, accepts: List<Text> }
+pub data Outgoing is Json, Row { name: Text, accepts: Set<Text> }
 
 fn rows() -> sql.Rows<Outgoing> {
   """
@@ -62,7 +62,7 @@ fn set_outgoing(counsel: Counsel, edit tx: Tx, name: WithSlashes, body: Acceptan
   accepted = access.edit_accepted_duties(counsel)
   tx.execute("delete from {accepted} where outgoing = {outgoing}")
   _ = tx.insert_all(accepted, body.accepts.map(duty => AcceptedDuty { outgoing, duty }))
-  Outgoing { name: outgoing, accepts: body.accepts.sorted() }
+  Outgoing { name: outgoing, accepts: Set.of(body.accepts.sorted()) }
 }
 
 fn remove_outgoing(counsel: Counsel, edit tx: Tx, name: WithSlashes) {

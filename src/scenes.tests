@@ -1,4 +1,5 @@
 // Helpers for the tests that run the real server beside an empty database.
+import json
 import keys { FakeKeys }
 import server/scenarios { TestClient, as_user }
 
@@ -18,3 +19,49 @@ pub fn admin() -> TestClient { with_token("admin", admin_token) }
 pub fn add_account(name: Str, role: Str) -> TestClient {
   with_token(name, admin().put("/accounts/{name}", "\{\"role\":\"{role}\"}").text_at("token"))
 }
+
+pub data Team { counsel: TestClient, dev: TestClient }
+
+pub fn Team.set_duty(self, name: Str, links: [Str], needs_notice: Bool = false) {
+  crosses = json.object()
+    .put("compiled_in", links.has("compiled_in"))
+    .put("run_separately", links.has("run_separately"))
+    .put("build_only", links.has("build_only"))
+  body = json.object().object("crosses", crosses).put("needs_notice", needs_notice).finish()
+  expect @counsel.put("/duties/{name}", body).status() == 200
+}
+
+pub fn Team.set_license(self, name: Str, duties: List<Text>, notice: Str) {
+  body = json.object().put("duties", duties).put("notice", notice).finish()
+  expect @counsel.put("/licenses/{name}", body).status() == 200
+}
+
+pub fn Team.set_outgoing(self, name: Str, accepts: List<Text>) {
+  expect @counsel.put("/policy/{name}", json.object().put("accepts", accepts).finish()).status()
+    == 200
+}
+
+pub fn Team.borrow(self, name: Str, licenses: List<Text>, notice: Str? = none) {
+  var body = json.object().put("origin", "borrowed").put("licenses", licenses)
+  if notice is some(text) { body = body.put("notice", text) }
+  expect @dev.put("/components/{name}", body.finish()).status() == 200
+}
+
+pub fn Team.link(self, container: Str, link: Str, component: Str) {
+  expect @dev.put("/components/{container}/parts/{component}/{link}", "").status() == 204
+}
+
+// Sets up two incoming licenses, two outgoing ones, and the product "app", which has no parts yet.
+pub fn startup() -> Team {
+  team = Team { counsel: add_account("cy", "counsel"), dev: add_account("dev", "developer") }
+  team.set_duty("credit", ["compiled_in", "run_separately"], needs_notice: true)
+  team.set_duty("share", ["compiled_in"])
+  team.set_license("MIT", ["credit"], "MIT text")
+  team.set_license("GPL", ["credit", "share"], "GPL text")
+  team.set_outgoing("Closed", ["credit"])
+  team.set_outgoing("Open", ["credit", "share"])
+  expect team.dev.put("/components/app", `{"origin":"own"}`).status() == 200
+  team
+}
+
+pub fn Team.acceptable(self) -> Text { @dev.get("/products/app").json_at("acceptable") }

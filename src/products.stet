@@ -1,0 +1,110 @@
+// Reads a product, which is any component of our own, with all that it contains and their licenses.
+import error
+import sql { Row }
+import server/db { Tx }
+import server/row
+import ./access
+import ./chains { Link, Part, Structure }
+import ./licenses { LicenseRow }
+import ./names { Name }
+import ./rulings { Component, Duty, License, Product }
+
+// A product is judged whole, in memory. One that's larger is refused, and never judged in part.
+const max_components = 20_000
+const max_parts = 200_000
+const max_notice_bytes = 32_000_000
+
+data ComponentRow is Row { id: Int, component: Component }
+data PartRow is Row { container_id: Int, link: Link, component_id: Int }
+
+pub fn id_of(edit tx: Tx, name: Name) -> Int {
+  tx.one<Int>("select id from {access.components()} where name = {name} and origin = 'own'")
+    else fail error.not_found("there's no component of our own with that name")
+}
+
+// The product's components are in order of name, after the product itself.
+pub fn load(edit tx: Tx, id: Int) -> Product {
+  ids = contained_ids(edit tx, id)
+  check_notice_size(edit tx, ids)
+  rows = tx.all<ComponentRow>(
+    "select * from {access.components()} where id = any({ids}) order by id <> {id}, name"
+  )
+  structure = load_structure(edit tx, rows.map(each => each.id))
+  Product {
+    components: rows.map(each => each.component),
+    structure,
+    licenses: load_licenses(edit tx, ids),
+  }
+}
+
+// This follows every kind of link. `union` visits each component once, so a cycle ends.
+fn contained_ids(edit tx: Tx, id: Int) -> List<Int> {
+  ids = tx.all<Int>("""
+    with recursive contained (id) as (
+      select {id}::bigint
+      union
+      select part.component_id from contained join {access.parts()} on part.container_id = contained.id)
+    select id from contained limit {max_components + 1}
+    """)
+  if ids.size > max_components { fail too_large(max_components, "components") }
+  ids
+}
+
+fn load_structure(edit tx: Tx, ids: [Int]) -> Structure {
+  rows = tx.all<PartRow>(
+    "select * from {access.parts()} where container_id = any({ids}) limit {max_parts + 1}"
+  )
+  if rows.size > max_parts { fail too_large(max_parts, "links") }
+
+  var numbers = Map<Int, Size>()
+  for number, id in ids { numbers[id] = number }
+
+  var contents = List<List<Part>>.filled(ids.size, [])
+  for each in rows {
+    contents[numbers[each.container_id]].push(Part {
+      link: each.link,
+      component: numbers[each.component_id],
+    })
+  }
+
+  // This settles which of two equally short chains is shown.
+  for edit parts in contents { parts.sort_by(each => (each.component, Int(each.link))) }
+  Structure.new(contents)
+}
+
+fn licenses_offered(ids: [Int]) -> sql.Rows<LicenseRow> {
+  """
+    select * from {licenses.rows()} known
+    where name in (select unnest(licenses) from {access.components()} where id = any({ids}))
+    """
+}
+
+fn load_licenses(edit tx: Tx, ids: [Int]) -> Map<Text, License> {
+  rows = tx.all<LicenseRow>("select * from {licenses_offered(ids)} offered")
+  duty_names = Set.of(rows.flat_map(each => each.duties)).keys()
+  duties = Map.of(
+    tx.all<Duty>("select * from {access.duties()} where name = any({duty_names})"),
+    duty => (duty.name, duty),
+  )
+  Map.of(
+    rows,
+    each => (
+      each.name,
+      License { duties: each.duties.map(name => duties[name]), notice: each.notice },
+    ),
+  )
+}
+
+fn check_notice_size(edit tx: Tx, ids: [Int]) {
+  bytes = row.required(tx.one<Int>("""
+    select coalesce(sum(octet_length(notice)), 0) from (
+      select notice from {access.components()} where id = any({ids})
+      union all
+      select notice from {licenses_offered(ids)} offered) notices
+    """))
+  if bytes > max_notice_bytes { fail too_large(max_notice_bytes, "bytes of notices") }
+}
+
+fn too_large(limit: Int, what: Literal) -> error.Error {
+  error.new(422, "the product has over {limit} {what}", code: "product_too_large")
+}

@@ -252,3 +252,50 @@ test "a product is judged by its own parts, even if they form a cycle" {
     expect team.dev.get("/products/nothing").status() == 404
   })
 }
+
+test "an objection shows each license that's offered, and the chain behind it" {
+  with_server(() => {
+    team = startup()
+    team.set_license("AGPL", ["share"], "AGPL text")
+    team.borrow("shell", ["MIT"])
+    team.borrow("readline", ["GPL", "AGPL"])
+    team.borrow("blob", [])
+    team.link("app", "compiled_in", "shell")
+    team.link("shell", "compiled_in", "readline")
+    team.link("app", "run_separately", "blob")
+
+    reply = team.dev.get("/products/app/under/Closed/objections")
+    expect reply.int_at("items.size") == 2
+    expect reply.text_at("items.0.ruling") == "unknown_license"
+    expect reply.json_at("items.0.shipped_by")
+      == `[{"container":"app","link":"run_separately","component":"blob"}]`
+
+    expect reply.text_at("items.1.ruling") == "refused_duties"
+    expect reply.json_at("items.1.alternatives")
+      == `[{"license":"GPL","is_known":true,"duties":["credit","share"],"refused":["share"]},`
+        + `{"license":"AGPL","is_known":true,"duties":["share"],"refused":["share"]}]`
+    expect reply.json_at("items.1.chains")
+      == `[{"duties":["share"],"links":[{"container":"app","link":"compiled_in","component":"shell"},`
+        + `{"container":"shell","link":"compiled_in","component":"readline"}]}]`
+
+    expect team.dev.get("/products/app/under/Other/objections").status() == 404
+  })
+}
+
+test "findings come in pages, and say which license each component is taken under" {
+  with_server(() => {
+    team = startup()
+    for name in ["a&b", "Z"] {
+      team.borrow(name, ["GPL", "MIT"])
+      team.link("app", "compiled_in", name)
+    }
+
+    expect team.dev.get("/products/app/under/Open/findings").text_at("items.0.license") == "GPL"
+    path = "/products/app/under/Closed/findings?limit=1"
+    first = team.dev.get(path)
+    expect first.text_at("items.0.component") == "Z" and first.text_at("items.0.license") == "MIT"
+    expect first.text_at("items.0.alternatives.0.refused.0") == "share"
+    second = team.dev.get("{path}&after={first.text_at("next")}")
+    expect second.text_at("items.0.component") == "a&b" and not second.body.contains(`"next":"`)
+  })
+}

@@ -34,6 +34,11 @@ pub fn all_outgoing(edit tx: Tx) -> List<Outgoing> {
   tx.all<Outgoing>("select * from {rows()} found order by name")
 }
 
+pub fn find_outgoing(edit tx: Tx, name: Name) -> Outgoing {
+  tx.one<Outgoing>("select * from {rows()} found where name = {name}")
+    else fail error.not_found("the policy has no such outgoing license")
+}
+
 data Policy is Json { outgoing: List<Outgoing> }
 
 fn show_policy(_: SignedIn<Text>, edit tx: Tx) -> Policy {

@@ -1,9 +1,10 @@
 // What the service says about a product. Each reply comes from one snapshot of the database, and is
 // worked out after that has ended, so that it doesn't hold a connection.
 import json { Json }
-import server/db
+import server/db { Page }
 import server/http { SignedIn, WithSlashes }
 import server/verbs { Verbs }
+import ./finding_pages { FindingView, Paging }
 import ./names
 import ./policy { Outgoing }
 import ./products
@@ -11,7 +12,11 @@ import ./rulings { Product }
 
 pub fn add_routes(edit router: http.Router<Text>) {
   router.read("GET /products/:name*", show_summary)
+  router.read("GET /products/:name*/under/:outgoing*/objections", list_objections)
+  router.read("GET /products/:name*/under/:outgoing*/findings", list_findings)
 }
+
+// ## All outgoing licenses
 
 data Refusal is Json { outgoing: Text, objections: Int }
 
@@ -56,4 +61,39 @@ fn unknown_licenses(product: Product) -> List<Unknown> {
   }
 
   found
+}
+
+// ## One outgoing license
+
+fn load(name: WithSlashes, outgoing: WithSlashes) -> (Product, Set<Text>) {
+  db.snapshot(tx => {
+    id = products.id_of(edit tx, names.from_path(name))
+    accepts = policy.find_outgoing(edit tx, names.from_path(outgoing)).accepts
+    (products.load(edit tx, id), accepts)
+  })
+}
+
+fn list_objections(
+  _: SignedIn<Text>,
+  request: http.Request,
+  name: WithSlashes,
+  outgoing: WithSlashes,
+  paging: Paging,
+) -> Page<FindingView> {
+  (product, accepts) = load(name, outgoing)
+  request.compute(
+    () => finding_pages.page_of(product, accepts, product.objections(accepts), paging)
+  )
+}
+
+// This has every borrowed component, so it shows which license each one is taken under.
+fn list_findings(
+  _: SignedIn<Text>,
+  request: http.Request,
+  name: WithSlashes,
+  outgoing: WithSlashes,
+  paging: Paging,
+) -> Page<FindingView> {
+  (product, accepts) = load(name, outgoing)
+  request.compute(() => finding_pages.page_of(product, accepts, product.borrowed(), paging))
 }

@@ -129,6 +129,16 @@ pub fn Product.ruling(self, accepts: Set<Text>, at: Size) -> Ruling {
   }
 }
 
+// Returns the numbers of the components that aren't our own.
+pub fn Product.borrowed(self) -> List<Size> {
+  var found = List<Size>()
+  for at, component in @components {
+    if component.origin == :borrowed { found.push(at) }
+  }
+
+  found
+}
+
 pub fn Product.is_shipped(self, at: Size) -> Bool { @structure.reaches(shipping, at) }
 
 pub fn Product.has_unknown_license(self, component: Component) -> Bool {

@@ -299,3 +299,35 @@ test "findings come in pages, and say which license each component is taken unde
     expect second.text_at("items.0.component") == "a&b" and not second.body.contains(`"next":"`)
   })
 }
+
+test "notices come back once each, byte for byte" {
+  with_server(() => {
+    team = startup()
+    awkward = " © Zoë, e\u{301} \"A\\B\" <a@b.c>\r\n\t'; -- %s \u{1F600}\u{FEFF}\u{1} \n\n"
+    team.set_license("MIT", ["credit"], "MIT{awkward}")
+    for name in ["a", "b"] {
+      team.borrow(name, ["GPL", "MIT"], awkward)
+      team.link("app", "compiled_in", name)
+    }
+
+    team.borrow("compiler", ["GPL"], "© a build tool")
+    team.link("app", "build_only", "compiler")
+
+    reply = team.dev.get("/products/app/under/Closed/notices")
+    expect reply.int_at("notices.size") == 2
+    expect reply.text_at("notices.0.text") == "MIT{awkward}"
+    expect reply.text_at("notices.1.text") == awkward
+    expect reply.json_at("notices.1.components") == `["a","b"]`
+    expect team.dev.get("/products/app/under/Open/notices").text_at("notices.0.text") == "GPL text"
+  })
+}
+
+test "there's no notice list while there's an objection" {
+  with_server(() => {
+    team = startup()
+    team.borrow("lib", [each("GPL", "Mystery")])
+    team.link("app", "compiled_in", "lib")
+    reply = team.dev.get("/products/app/under/Closed/notices")
+    expect reply.status() == 409 and reply.text_at("code") == "not_acceptable"
+  })
+}

@@ -1,11 +1,13 @@
 // What the service says about a product. Each reply comes from one snapshot of the database, and is
 // worked out after that has ended, so that it doesn't hold a connection.
+import error
 import json { Json }
 import server/db { Page }
 import server/http { SignedIn, WithSlashes }
 import server/verbs { Verbs }
 import ./finding_pages { FindingView, Paging }
 import ./names
+import ./notices { Notice }
 import ./policy { Outgoing }
 import ./products
 import ./rulings { Product }
@@ -14,6 +16,7 @@ pub fn add_routes(edit router: http.Router<Text>) {
   router.read("GET /products/:name*", show_summary)
   router.read("GET /products/:name*/under/:outgoing*/objections", list_objections)
   router.read("GET /products/:name*/under/:outgoing*/findings", list_findings)
+  router.read("GET /products/:name*/under/:outgoing*/notices", list_notices)
 }
 
 // ## All outgoing licenses
@@ -96,4 +99,25 @@ fn list_findings(
 ) -> Page<FindingView> {
   (product, accepts) = load(name, outgoing)
   request.compute(() => finding_pages.page_of(product, accepts, product.borrowed(), paging))
+}
+
+data NoticeList is Json { notices: List<Notice> }
+
+// While there's an objection, some component has no license to be taken under. A list without its
+// notices would look complete, so none is given.
+fn list_notices(
+  _: SignedIn<Text>,
+  request: http.Request,
+  name: WithSlashes,
+  outgoing: WithSlashes,
+) -> NoticeList {
+  (product, accepts) = load(name, outgoing)
+  request.compute(() => {
+    if not product.is_acceptable(accepts) { fail not_acceptable() }
+    NoticeList { notices: notices.combined(product, accepts) }
+  })
+}
+
+pub fn not_acceptable() -> error.Error {
+  error.conflict("the product has objections under this license", code: "not_acceptable")
 }

@@ -119,3 +119,9 @@ Parts is tables.Shared { name = "part" }
 
 pub fn parts() -> sql.Rows<Parts> { Parts.rows().read_only() }
 pub fn edit_parts(_: Developer) -> sql.Writable<Parts, sql.Everyone> { Parts.rows() }
+
+pub type Approvals {}
+Approvals is tables.Shared { name = "approval" }
+
+pub fn approvals() -> sql.Rows<Approvals> { Approvals.rows().read_only() }
+pub fn edit_approvals(_: Counsel) -> sql.Writable<Approvals, sql.Everyone> { Approvals.rows() }

@@ -68,7 +68,7 @@ pub fn save_all(developer: Developer, edit tx: Tx, components: [Component]) {
     """)
 }
 
-// The database refuses this while another component contains it.
+// The database refuses this while another component contains it, or it has an approval.
 fn remove_component(developer: Developer, edit tx: Tx, name: WithSlashes) {
   tx.must_change(
     "delete from {access.edit_components(developer)} where name = {names.from_path(name)}"

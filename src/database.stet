@@ -73,5 +73,17 @@ pub Migrations is db.Schema {
         create index part_by_component on part (component_id)
         """,
     ),
+    db.step(
+      "create_approval",
+      """
+        create table approval (
+          product_id bigint not null references component,
+          outgoing text collate "C" not null references outgoing,
+          approved_by text not null,
+          approved_at timestamptz not null,
+          fingerprint bytea not null,
+          primary key (product_id, outgoing))
+        """,
+    ),
   ]
 }

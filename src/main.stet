@@ -11,6 +11,7 @@ import server/db { Db, Tx }
 import server/http
 import ./access { Role }
 import ./accounts
+import ./approvals
 import ./components
 import ./database
 import ./duties
@@ -30,6 +31,7 @@ fn add_routes(edit router: http.Router<Text>) {
   components.add_routes(edit router)
   parts.add_routes(edit router)
   reports.add_routes(edit router)
+  approvals.add_routes(edit router)
   router.health("/healthz", () => true)
 }
 

@@ -1,9 +1,9 @@
 // These tests run the real server beside an empty database, on a simulated network and clock.
 import tasks
 import server/db { Schema }
-import server/scenarios { anonymous }
+import server/scenarios { anonymous, kill, start }
 import server/test_db
-import ./scenes { add_account, admin, startup }
+import ./scenes { Team, add_account, admin, startup }
 
 with scenarios
 with Keys, KeyChecks = scenes.fake_keys()
@@ -329,5 +329,89 @@ test "there's no notice list while there's an objection" {
     team.link("app", "compiled_in", "lib")
     reply = team.dev.get("/products/app/under/Closed/notices")
     expect reply.status() == 409 and reply.text_at("code") == "not_acceptable"
+  })
+}
+
+// ## Approvals
+
+const approval: Str = "/products/app/under/Closed/approval"
+
+fn approved_startup() -> Team {
+  team = startup()
+  team.borrow("lib", ["MIT"], "© Ann")
+  team.link("app", "compiled_in", "lib")
+  expect team.counsel.put(approval, "").text_at("standing") == "current"
+  team
+}
+
+fn standing(team: Team) -> Text { team.dev.get(approval).text_at("standing") }
+
+test "an unknown license or a refused duty blocks approval" {
+  with_server(() => {
+    team = startup()
+    team.borrow("lib", [each("GPL", "Mystery")])
+    team.link("app", "compiled_in", "lib")
+    expect team.counsel.put(approval, "").text_at("code") == "not_acceptable"
+    expect team.counsel.get(approval).status() == 404
+  })
+}
+
+test "an approval outlasts a restart, and only counsel can take it away" {
+  with_server(() => {
+    team = approved_startup()
+    kill()
+    start([])
+    expect team.dev.get(approval).text_at("approved_by") == "cy" and standing(team) == "current"
+    expect team.dev.delete(approval).status() == 403
+    expect team.dev.delete("/components/app").status() == 409
+    expect team.counsel.delete("/policy/Closed").status() == 409
+    expect team.counsel.delete(approval).status() == 204 and team.dev.get(approval).status() == 404
+  })
+}
+
+test "an approval isn't current once what it approved has changed" {
+  with_server(() => {
+    team = approved_startup()
+    team.set_license("ISC", ["credit"], "MIT text")
+    team.borrow("tool", [])
+    expect standing(team) == "current"
+
+    changes = ["its notice", "its license", "the license's text", "a duty", "a new part"]
+    for change in changes {
+      match change {
+        "its notice" => team.borrow("lib", ["MIT"], "© Bo")
+        "its license" => team.borrow("lib", ["ISC"], "© Bo")
+        "the license's text" => team.set_license("ISC", ["credit"], "ISC text")
+        "a duty" => {
+          team.set_outgoing("Closed", ["credit", "share"])
+          team.set_license("ISC", ["credit", "share"], "ISC text")
+        }
+        else => team.link("app", "build_only", "tool")
+      }
+
+      expect standing(team) == "changed"
+      expect team.counsel.put(approval, "").status() == 200 and standing(team) == "current"
+    }
+
+    team.link("app", "run_separately", "tool")
+    expect standing(team) == "blocked"
+  })
+}
+
+test "an approval that races with a new unknown part is never left current" {
+  with_server(() => {
+    team = startup()
+    team.borrow("blob", [])
+    statuses = simulate(only: [], () => tasks.map_index(2, i => {
+      if i == 0 { return team.counsel.put(approval, "").status() }
+      team.dev.put("/components/app/parts/blob/compiled_in", "").status()
+    }))
+
+    expect statuses[1] == 204
+    if statuses[0] == 200 {
+      expect standing(team) == "blocked"
+    } else {
+      expect statuses[0] == 409 and team.dev.get(approval).status() == 404
+    }
   })
 }

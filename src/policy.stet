@@ -70,6 +70,7 @@ fn set_outgoing(counsel: Counsel, edit tx: Tx, name: WithSlashes, body: Acceptan
   Outgoing { name: outgoing, accepts: Set.of(body.accepts.sorted()) }
 }
 
+// The database refuses this while a product is approved under it.
 fn remove_outgoing(counsel: Counsel, edit tx: Tx, name: WithSlashes) {
   tx.must_change("delete from {access.edit_outgoing(counsel)} where name = {names.from_path(name)}")
 }

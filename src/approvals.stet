@@ -1,0 +1,76 @@
+// Counsel approves an outgoing license for a product as it is now. Nothing is frozen by that, so
+// whoever reads the approval is told whether it still stands.
+import error
+import json { Json }
+import sql { Row }
+import server/db { Tx }
+import server/http { SignedIn, WithSlashes }
+import server/row
+import server/verbs { Verbs }
+import ./access { Counsel }
+import ./clearance { Clearance, Standing }
+import ./names
+import ./policy
+import ./products
+import ./reports
+
+pub fn add_routes(edit router: http.Router<Text>) {
+  router.read("GET /products/:name*/under/:outgoing*/approval", show_approval)
+  router.change("PUT /products/:name*/under/:outgoing*/approval", approve)
+  router.change("DELETE /products/:name*/under/:outgoing*/approval", withdraw)
+}
+
+data ApprovalRow is Row { approved_by: Text, approved_at: Moment, fingerprint: List<u8> }
+data Approval is Json { approved_by: Text, approved_at: Moment, standing: Standing }
+
+fn ApprovalRow.view(self, standing: Standing) -> Approval {
+  Approval { approved_by: @approved_by, approved_at: @approved_at, standing }
+}
+
+fn show_approval(
+  _: SignedIn<Text>,
+  request: http.Request,
+  name: WithSlashes,
+  outgoing: WithSlashes,
+) -> Approval {
+  (saved, product, accepts) = db.snapshot(tx => {
+    id = products.id_of(edit tx, names.from_path(name))
+    license = policy.find_outgoing(edit tx, names.from_path(outgoing))
+    found = tx.one<ApprovalRow>(
+      "select * from {access.approvals()} where product_id = {id} and outgoing = {license.name}"
+    ) else fail error.not_found("the product hasn't been approved under this license")
+    (found, products.load(edit tx, id), license.accepts)
+  })
+
+  saved.view(request.compute(() => clearance.standing(product, accepts, saved.fingerprint)))
+}
+
+fn approve(counsel: Counsel, edit tx: Tx, name: WithSlashes, outgoing: WithSlashes) -> Approval {
+  id = products.id_of(edit tx, names.from_path(name))
+  license = policy.find_outgoing(edit tx, names.from_path(outgoing))
+  cleared =
+    clearance.clear(products.load(edit tx, id), license.accepts) else fail reports.not_acceptable()
+  save(counsel, edit tx, id, license.name, cleared).view(:current)
+}
+
+// This replaces any earlier approval of the product under the same license.
+fn save(counsel: Counsel, edit tx: Tx, id: Int, outgoing: Str, cleared: Clearance) -> ApprovalRow {
+  row.required(tx.execute_one<ApprovalRow>("""
+    insert into {access.edit_approvals(counsel)} (product_id, outgoing, approved_by, approved_at, fingerprint)
+    values ({id}, {outgoing}, {counsel.name}, now(), {cleared.fingerprint})
+    on conflict (product_id, outgoing) do update set
+      approved_by = excluded.approved_by,
+      approved_at = excluded.approved_at,
+      fingerprint = excluded.fingerprint
+    returning *
+    """))
+}
+
+// This also works on a component that has since been marked as borrowed.
+fn withdraw(counsel: Counsel, edit tx: Tx, name: WithSlashes, outgoing: WithSlashes) {
+  tx.must_change("""
+    delete from {access.edit_approvals(counsel)}
+    where outgoing = {names.from_path(outgoing)}
+      and product_id in (select id from {access.components()} where name = {names.from_path(name)})
+    """)
+}

@@ -15,6 +15,7 @@ import ./approvals
 import ./components
 import ./database
 import ./duties
+import ./imports
 import ./licenses
 import ./parts
 import ./policy
@@ -32,6 +33,7 @@ fn add_routes(edit router: http.Router<Text>) {
   parts.add_routes(edit router)
   reports.add_routes(edit router)
   approvals.add_routes(edit router)
+  imports.add_routes(edit router)
   router.health("/healthz", () => true)
 }
 

@@ -1,7 +1,7 @@
 // These tests run the real server beside an empty database, on a simulated network and clock.
 import tasks
 import server/db { Schema }
-import server/scenarios { anonymous, kill, start }
+import server/scenarios { anonymous, becomes_true, kill, start }
 import server/test_db
 import ./scenes { Team, add_account, admin, startup }
 
@@ -413,5 +413,63 @@ test "an approval that races with a new unknown part is never left current" {
     } else {
       expect statuses[0] == 409 and team.dev.get(approval).status() == 404
     }
+  })
+}
+
+// ## Imports
+
+const lock_file: Str = `{"components":[{"name":"app","origin":"own","parts":[{"component":"new","link":"compiled_in"}]},{"name":"new","origin":"borrowed","licenses":["MIT"],"parts":[]}]}`
+
+fn startup_with_old_part() -> Team {
+  team = startup()
+  team.borrow("old", ["GPL"])
+  team.link("app", "compiled_in", "old")
+  team
+}
+
+test "an import replaces the parts of the components that it lists" {
+  with_server(() => {
+    team = startup_with_old_part()
+    team.link("old", "build_only", "app")
+    expect team.dev.post("/imports", lock_file).status() == 204
+    expect team.acceptable() == `["Closed","Open"]`
+    expect team.dev.get("/parts").json_at("items")
+      == `[{"container":"app","link":"compiled_in","component":"new"},`
+        + `{"container":"old","link":"build_only","component":"app"}]`
+    expect team.dev.post("/imports", `{"components":[]}`).status() == 204
+  })
+}
+
+test "an import with a mistake changes nothing" {
+  with_server(() => {
+    team = startup_with_old_part()
+    reply = team.dev.post("/imports", lock_file.replace(`"component":"new"`, `"component":"gnu"`))
+    expect reply.status() == 422 and reply.text_at("field") == "components[0].parts[0].component"
+
+    for (right, wrong) in [
+      (`"name":"new"`, `"name":"app"`),
+      (`,"parts":[]`, ""),
+      (`"borrowed"`, `"own"`),
+      (`"licenses"`, `"license"`),
+    ] {
+      expect team.dev.post("/imports", lock_file.replace(right, wrong)).status() == 400
+    }
+
+    expect team.dev.get("/components/new").status() == 404 and team.acceptable() == `["Open"]`
+  })
+}
+
+test "an import is saved whole or not at all, whatever fails" {
+  set_time_limit(5m)
+  with_server(() => {
+    team = startup_with_old_part()
+    reply = simulate(() => team.dev.post("/imports", lock_file))
+    expect becomes_true(2m, () => team.dev.get("/parts").end is :status(200))
+
+    is_saved = team.dev.get("/components/new").status() == 200
+    if reply.end is :status(204) { expect is_saved }
+    listed = team.dev.get("/parts")
+    expect listed.int_at("items.size") == 1
+    expect listed.text_at("items.0.component") == if is_saved { "new" } else { "old" }
   })
 }

@@ -17,6 +17,7 @@ pub fn add_routes(edit router: http.Router<Text>) {
   router.change("DELETE /components/:container*/parts/:component*/:link", remove_part)
 }
 
+pub data PartRow is Row { container_id: Int, link: Link, component_id: Int }
 pub data NamedPart is Json, Row { container: Text, link: Link, component: Text }
 
 data Filter is http.Query { container: Name? = none, component: Name? = none }

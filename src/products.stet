@@ -4,9 +4,10 @@ import sql { Row }
 import server/db { Tx }
 import server/row
 import ./access
-import ./chains { Link, Part, Structure }
+import ./chains { Part, Structure }
 import ./licenses { LicenseRow }
 import ./names { Name }
+import ./parts { PartRow }
 import ./rulings { Component, Duty, License, Product }
 
 // A product is judged whole, in memory. One that's larger is refused, and never judged in part.
@@ -15,7 +16,6 @@ const max_parts = 200_000
 const max_notice_bytes = 32_000_000
 
 data ComponentRow is Row { id: Int, component: Component }
-data PartRow is Row { container_id: Int, link: Link, component_id: Int }
 
 pub fn id_of(edit tx: Tx, name: Name) -> Int {
   tx.one<Int>("select id from {access.components()} where name = {name} and origin = 'own'")
@@ -68,7 +68,7 @@ fn load_structure(edit tx: Tx, ids: [Int]) -> Structure {
   }
 
   // This settles which of two equally short chains is shown.
-  for edit parts in contents { parts.sort_by(each => (each.component, Int(each.link))) }
+  for edit inside in contents { inside.sort_by(each => (each.component, Int(each.link))) }
   Structure.new(contents)
 }
 

@@ -1,0 +1,77 @@
+// Records many components and their parts in one transaction, as from a lock file, so that no
+// report sees a component without its parts.
+import error
+import format { Flat }
+import json { Json }
+import sql { Row }
+import server/db { Tx }
+import server/http
+import server/verbs { Verbs }
+import ./access { Developer }
+import ./chains { Link }
+import ./components { Description }
+import ./names { Name }
+import ./parts { PartRow }
+
+pub fn add_routes(edit router: http.Router<Text>) {
+  router.with(
+    http.Options { max_body: 20_000_000 },
+    group => group.change("POST /imports", import_components),
+  )
+}
+
+data NewPart is Json { component: Name, link: Link }
+
+// `parts` replaces all of the component's parts, so it has no default.
+data Entry is Json { name: Name, description: Flat<Description>, parts: List<NewPart> }
+
+data Import is Json { components: List<Entry> }
+  where names.are_distinct(components.map(entry => entry.name)), "each component may be listed once"
+
+fn import_components(developer: Developer, edit tx: Tx, body: Import) {
+  entries = body.components
+  components.save_all(
+    developer,
+    edit tx,
+    entries.map(entry => entry.description.value.named(entry.name)),
+  )
+
+  ids = ids_by_name(edit tx, entries)
+  links = access.edit_parts(developer)
+  tx.execute(
+    "delete from {links} where container_id = any({entries.map(entry => ids[entry.name])})"
+  )
+  _ = tx.insert_all(links, part_rows(entries, ids), on_conflict: "do nothing")
+}
+
+fn ids_by_name(edit tx: Tx, entries: [Entry]) -> Map<Text, Int> {
+  var wanted = Set<Text>()
+  for entry in entries {
+    wanted.add(entry.name)
+    for each in entry.parts { wanted.add(each.component) }
+  }
+
+  Map.of(
+    tx.all<NameAndId>(
+      "select name, id from {access.components()} where name = any({wanted.keys()})"
+    ),
+    found => (found.name, found.id),
+  )
+}
+
+data NameAndId is Row { name: Text, id: Int }
+
+fn part_rows(entries: [Entry], ids: Map<Text, Int>) -> List<PartRow> {
+  var rows = List<PartRow>()
+  for entry_index, entry in entries {
+    for part_index, each in entry.parts {
+      component_id = ids.get(each.component) else fail error.with_field(
+        error.new(422, "there's no such component", code: "no_such_component"),
+        "components[{entry_index}].parts[{part_index}].component",
+      )
+      rows.push(PartRow { container_id: ids[entry.name], link: each.link, component_id })
+    }
+  }
+
+  rows
+}

@@ -1,8 +1,11 @@
 // These tests run the real server beside an empty database, on a simulated network and clock.
+import json
+import random
 import tasks
 import server/db { Schema }
 import server/scenarios { anonymous, becomes_true, kill, start }
 import server/test_db
+import ./model { World }
 import ./scenes { Team, add_account, admin, startup }
 
 with scenarios
@@ -471,5 +474,84 @@ test "an import is saved whole or not at all, whatever fails" {
     listed = team.dev.get("/parts")
     expect listed.int_at("items.size") == 1
     expect listed.text_at("items.0.component") == if is_saved { "new" } else { "old" }
+  })
+}
+
+// ## The whole server against a model
+
+fn enter_world(team: Team, world: World) {
+  for duty in world.duties {
+    team.set_duty(duty.name, duty.crosses.map(link => link[..]), duty.needs_notice)
+  }
+
+  for license in world.licenses {
+    team.set_license(license.name, license.duties, license.notice)
+  }
+
+  expect team.dev.post("/imports", json.object().put("components", world.components).finish())
+      .status()
+    == 204
+}
+
+fn expect_real_chain(world: World, links: json.Node, target: Str, crosses: [Text]) {
+  var here = "app"
+  for step in links.items() {
+    taken = model.Part { component: step.at("component").text(), link: step.at("link").text() }
+    expect step.at("container").text() == here and world.component(here).parts.has(taken)
+    expect crosses.has(taken.link)
+    here = taken.component
+  }
+
+  expect here == target
+}
+
+fn expect_objections(team: Team, world: World, accepts: [Text]) {
+  reply = json.parse(team.dev.get("/products/app/under/Closed/objections").body)
+  var objected = List<Text>()
+  for item in reply.at("items").items() {
+    name = item.at("component").text()
+    objected.push(name)
+    if item.at("ruling").text() == "unknown_license" {
+      expect_real_chain(world, item.at("shipped_by"), name, model.shipping_links)
+    }
+
+    for chain in item.at("chains").items() {
+      for duty in chain.at("duties").items() {
+        expect_real_chain(world, chain.at("links"), name, world.duty(duty.text()).crosses)
+      }
+    }
+  }
+
+  expect objected == world.objections(accepts)
+}
+
+test "every reply agrees with the model, as the products and the rules are rewritten" {
+  set_time_limit(5m)
+  with_server(() => {
+    team = startup()
+    var rng = random.new(each(1, 2, 3)), with_notices = 0, refused = 0
+    for _ in 0..40 {
+      (world, accepts) =
+        (model.random_world(edit rng), model.some_of(edit rng, model.duty_names, 2))
+      enter_world(team, world)
+      team.set_outgoing("Closed", accepts)
+      expect_objections(team, world, accepts)
+
+      is_acceptable = world.objections(accepts).is_empty()
+      expect team.acceptable().contains("Closed") == is_acceptable
+      expect team.counsel.put(approval, "").status() == if is_acceptable { 200 } else { 409 }
+      if not is_acceptable {
+        refused += 1
+        continue
+      }
+
+      reply = team.dev.get("/products/app/under/Closed/notices")
+      texts =
+        List.filled_by(Size(reply.int_at("notices.size")), i => reply.text_at("notices.{i}.text"))
+      expect texts.sorted() == world.notices(accepts)
+      if texts.size > 0 { with_notices += 1 }
+    }
+
+    expect with_notices >= 5 and refused >= 5  // So both kinds of world were really tried.
   })
 }

@@ -3,7 +3,7 @@ import json
 import random
 import tasks
 import server/db { Schema }
-import server/scenarios { anonymous, becomes_true, kill, start }
+import server/scenarios { anonymous, becomes_true, kill, start, wait }
 import server/test_db
 import ./model { World }
 import ./scenes { Team, add_account, admin, startup }
@@ -474,6 +474,62 @@ test "an import is saved whole or not at all, whatever fails" {
     listed = team.dev.get("/parts")
     expect listed.int_at("items.size") == 1
     expect listed.text_at("items.0.component") == if is_saved { "new" } else { "old" }
+  })
+}
+
+// ## Who may do what
+
+test "each write is for one role, and each read for anyone who's signed in" {
+  with_server(() => {
+    team = approved_startup()
+    for_counsel: List<Text> = ["/duties/share", "/licenses/MIT", "/policy/Open", approval]
+    for_developers: List<Text> = ["/components/lib", "/components/app/parts/lib/compiled_in"]
+    for method in ["PUT", "DELETE"] {
+      for (paths, other) in [(for_counsel, team.dev), (for_developers, team.counsel)] {
+        for path in paths {
+          statuses = [other, admin(), anonymous()].map(who => who.call(method, path, "").status())
+          expect statuses == [403, 403, 401]
+        }
+      }
+    }
+
+    expect team.counsel.post("/imports", lock_file).status() == 403
+    for path in [
+      "/duties",
+      "/duties/share",
+      "/licenses",
+      "/licenses/MIT",
+      "/policy",
+      "/components",
+      "/components/lib",
+      "/parts",
+      "/products/app",
+      "/products/app/under/Open/objections",
+      "/products/app/under/Open/findings",
+      "/products/app/under/Open/notices",
+      approval,
+    ] {
+      statuses = [team.dev, team.counsel, admin(), anonymous()].map(who => who.get(path).status())
+      expect statuses == [200, 200, 200, 401]
+    }
+  })
+}
+
+// Our own check of the role refuses a quick request. The library drops a slower one before that.
+test "counsel who is dismissed while a request is arriving changes nothing" {
+  with_server(() => {
+    (over, refusal) = each((1s, 403), (10s, 503))
+    counsel = add_account("cy", "counsel")
+    statuses = tasks.map_index(2, i => {
+      if i == 0 {
+        return counsel.with_slow_body(over).put("/duties/share", share_duty).status()
+      }
+
+      wait(over / 5)
+      admin().delete("/accounts/cy").status()
+    })
+
+    expect statuses == [refusal, 204] and admin().get("/duties/share").status() == 404
   })
 }
 

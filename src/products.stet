@@ -24,6 +24,10 @@ pub fn id_of(edit tx: Tx, name: Name) -> Int {
 
 // The product's components are in order of name, after the product itself.
 pub fn load(edit tx: Tx, id: Int) -> Product {
+  // Just after a large import, Postgres still takes the tables for small ones. It would scan all
+  // the parts once for each component, which takes minutes. This lasts until the transaction ends.
+  _ = tx.one<Text>("select set_config('enable_seqscan', 'off', true)")
+
   ids = contained_ids(edit tx, id)
   check_notice_size(edit tx, ids)
   rows = tx.all<ComponentRow>(
@@ -37,13 +41,15 @@ pub fn load(edit tx: Tx, id: Int) -> Product {
   }
 }
 
-// This follows every kind of link. `union` visits each component once, so a cycle ends.
+// This follows every kind of link. `union` visits each component once, so a cycle ends. The
+// subquery looks up each container by its index. A join may scan all the parts at every level.
 fn contained_ids(edit tx: Tx, id: Int) -> List<Int> {
   ids = tx.all<Int>("""
     with recursive contained (id) as (
       select {id}::bigint
       union
-      select part.component_id from contained join {access.parts()} on part.container_id = contained.id)
+      select unnest(array(select component_id from {access.parts()} where container_id = contained.id))
+      from contained)
     select id from contained limit {max_components + 1}
     """)
   if ids.size > max_components { fail too_large(max_components, "components") }

@@ -42,14 +42,14 @@ fn show_approval(
     (found, products.load(edit tx, id), license.accepts)
   })
 
-  saved.view(request.compute(() => clearance.standing(product, accepts, saved.fingerprint)))
+  saved.view(request.compute(() => clearance.standing(product.under(accepts), saved.fingerprint)))
 }
 
 fn approve(counsel: Counsel, edit tx: Tx, name: WithSlashes, outgoing: WithSlashes) -> Approval {
   id = products.id_of(edit tx, names.from_path(name))
   license = policy.find_outgoing(edit tx, names.from_path(outgoing))
-  cleared =
-    clearance.clear(products.load(edit tx, id), license.accepts) else fail reports.not_acceptable()
+  product = products.load(edit tx, id)
+  cleared = clearance.clear(product.under(license.accepts)) else fail reports.not_acceptable()
   save(counsel, edit tx, id, license.name, cleared).view(:current)
 }
 

@@ -6,7 +6,7 @@ import ./chains { Part }
 import ./findings { Alternative, Finding }
 import ./names { Name }
 import ./parts { NamedPart }
-import ./rulings { Duty, Product, Ruling }
+import ./rulings { Duty, Product, Review, Ruling }
 
 pub type PageSize = Int where 1 <= it <= 100
 
@@ -35,22 +35,17 @@ pub data FindingView is Json {
 }
 
 // `listed` are the numbers of the components to show, in order of name.
-pub fn page_of(
-  product: Product,
-  accepts: Set<Text>,
-  listed: [Size],
-  paging: Paging,
-) -> Page<FindingView> {
+pub fn page_of(review: Review, listed: [Size], paging: Paging) -> Page<FindingView> {
   var items = List<FindingView>(), links = 0
   for at in listed {
-    if paging.after is some(name) and product.components[at].name <= name { continue }
+    if paging.after is some(name) and review.product.components[at].name <= name { continue }
     if items.size == paging.limit or links >= links_per_page {
       return Page { next: items.last().map(last => last.component.percent_encode()), items }
     }
 
-    finding = findings.explain(product, accepts, at)
+    finding = findings.explain(review, at)
     links += finding.trails.sum(trail => trail.chain.size) + (finding.shipped_by?.size else 0)
-    items.push(view(product, at, finding))
+    items.push(view(review.product, at, finding))
   }
 
   Page { items, next: none }

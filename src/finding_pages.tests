@@ -7,11 +7,11 @@ test "a page of long chains ends early, and the next one goes on from there" {
     List<(Size, Link, Size)>.filled_by(5_001, i => (i, :compiled_in, i + 1)),
   )
   listed: List<Size> = [4_999, 5_000, 5_001]
-  expect page_of(product, closed_source(), listed, Paging {}).next is none
+  expect page_of(product.under(closed_source()), listed, Paging {}).next is none
 
   longer: List<Size> = [1] + listed
-  first = page_of(product, closed_source(), longer, Paging {})
+  first = page_of(product.under(closed_source()), longer, Paging {})
   expect first.items.size == 3 and first.next == "lib%2B4999"
-  second = page_of(product, closed_source(), longer, Paging { after: "lib+4999" })
+  second = page_of(product.under(closed_source()), longer, Paging { after: "lib+4999" })
   expect second.items.map(item => item.chains[0].links.size) == [5_001] and second.next is none
 }

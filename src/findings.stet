@@ -1,6 +1,6 @@
 // Explains a ruling: what each of a component's licenses would demand, and by which chains.
 import ./chains { Part, Structure, end_of, has_chain, is_chain }
-import ./rulings { Duty, Product, Ruling, shipping, ships_unknown }
+import ./rulings { Duty, Review, Ruling, shipping, ships_unknown }
 
 // `duties` are those that would reach the product, and `refused` those that the policy won't take.
 pub data Alternative { license: Text, is_known: Bool, duties: List<Duty>, refused: List<Duty> }
@@ -15,11 +15,11 @@ pub data Finding {
   shipped_by: List<Part>?,  // The chain behind an objection to an unknown license.
 }
 
-spec fn is_refused(product: Product, accepts: Set<Text>, at: Size, name: Str, duty: Duty) -> Bool {
-  product.licenses.get(name) is some(license)
+spec fn is_refused(review: Review, at: Size, name: Str, duty: Duty) -> Bool {
+  review.product.licenses.get(name) is some(license)
     and license.duties.has(duty)
-    and has_chain(product.structure.contents, duty.crosses, at)
-    and not accepts.has(duty.name)
+    and has_chain(review.product.structure.contents, duty.crosses, at)
+    and not review.accepts.has(duty.name)
 }
 
 spec fn are_real(trails: [Trail], structure: Structure, at: Size) -> Bool {
@@ -34,32 +34,31 @@ spec fn shows(trails: [Trail], duty: Duty) -> Bool {
   any trail in trails { trail.duties.has(duty) }
 }
 
-pub fn explain(product: Product, accepts: Set<Text>, at: Size) -> Finding {
-  require at < product.components.size
-  claim result.ruling == product.ruling(accepts, at)
-  claim result.alternatives.map(each => each.license) == product.components[at].licenses
+pub fn explain(review: Review, at: Size) -> Finding {
+  require at < review.product.components.size
+  claim result.ruling == review.ruling(at)
+  claim result.alternatives.map(each => each.license) == review.product.components[at].licenses
 
   // Each refused duty of each license has a chain that it may travel, and no other duty is blamed.
-  claim are_real(result.trails, product.structure, at)
+  claim are_real(result.trails, review.product.structure, at)
   claim every duty: Duty {
-    shows(result.trails, duty) == any name in product.components[at].licenses {
-      is_refused(product, accepts, at, name, duty)
-    }
+    shows(result.trails, duty)
+      == any name in review.product.components[at].licenses { is_refused(review, at, name, duty) }
   }
 
-  claim (result.shipped_by is not none) == ships_unknown(product, at)
+  claim (result.shipped_by is not none) == ships_unknown(review.product, at)
   claim if result.shipped_by is some(chain) {
-    is_chain(product.structure.contents, shipping, chain) and end_of(chain) == at
+    is_chain(review.product.structure.contents, shipping, chain) and end_of(chain) == at
   }
 
   // Nobody is told no without being shown why.
   claim if result.ruling.is_objection() { result.trails.size > 0 or result.shipped_by is not none }
 
-  ruling = product.ruling(accepts, at)
-  alternatives = product.components[at].licenses.map(name => weigh(product, accepts, at, name))
-  trails = trace_duties(product.structure, alternatives.flat_map(each => each.refused), at)
+  ruling = review.ruling(at)
+  alternatives = review.product.components[at].licenses.map(name => weigh(review, at, name))
+  trails = trace_duties(review.product.structure, alternatives.flat_map(each => each.refused), at)
   shipped_by = if ruling is :unknown_license {
-    some(product.structure.chain_to(shipping, at))
+    some(review.product.structure.chain_to(shipping, at))
   } else {
     none
   }
@@ -68,18 +67,18 @@ pub fn explain(product: Product, accepts: Set<Text>, at: Size) -> Finding {
 }
 
 // Says what the component would demand if it were taken under the license `name`.
-pub fn weigh(product: Product, accepts: Set<Text>, at: Size, name: Str) -> Alternative {
-  require at < product.components.size
-  claim result.license == name and result.is_known == product.licenses.has(name)
+pub fn weigh(review: Review, at: Size, name: Str) -> Alternative {
+  require at < review.product.components.size
+  claim result.license == name and result.is_known == review.product.licenses.has(name)
   claim every duty: Duty {
-    result.refused.has(duty) == is_refused(product, accepts, at, name, duty)
+    result.refused.has(duty) == is_refused(review, at, name, duty)
   }
 
-  license = product.licenses.get(name)
+  license = review.product.licenses.get(name)
     else return Alternative { license: name, is_known: false, duties: [], refused: [] }
 
-  duties = license.duties.filter(duty => product.structure.reaches(duty.crosses, at))
-  refused = duties.filter(duty => not accepts.has(duty.name))
+  duties = license.duties.filter(duty => review.product.structure.reaches(duty.crosses, at))
+  refused = duties.filter(duty => not review.accepts.has(duty.name))
   Alternative { license: name, is_known: true, duties, refused }
 }
 

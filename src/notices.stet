@@ -1,7 +1,7 @@
 // The combined list of notices that a product has to carry under an outgoing license.
 import json { Json }
 import ./chains { has_chain }
-import ./rulings { License, Product }
+import ./rulings { License, Review }
 
 // Postgres can't store a NUL, and a notice is refused rather than changed.
 pub type NoticeText = Text
@@ -13,36 +13,37 @@ pub data Notice is Json { text: Text, components: List<Text> }
 
 // Once a duty that needs a notice reaches the product from a component, two texts are required:
 // that of the license that the component is taken under, and the component's own.
-pub spec fn requires(product: Product, accepts: Set<Text>, at: Size, text: Str) -> Bool {
-  at < product.components.size
-    and product.ruling(accepts, at) is :usable(name)
-    and product.licenses.get(name) is some(license)
+pub spec fn requires(review: Review, at: Size, text: Str) -> Bool {
+  at < review.product.components.size
+    and review.ruling(at) is :usable(name)
+    and review.product.licenses.get(name) is some(license)
     and (any duty in license.duties {
-      duty.needs_notice and has_chain(product.structure.contents, duty.crosses, at)
+      duty.needs_notice and has_chain(review.product.structure.contents, duty.crosses, at)
     })
-    and (license.notice == text or product.components[at].notice is some(own) and own == text)
+    and (license.notice == text
+      or review.product.components[at].notice is some(own) and own == text)
 }
 
 // Two texts are the same notice only if they're the same byte for byte.
-pub fn combined(product: Product, accepts: Set<Text>) -> List<Notice> {
+pub fn combined(review: Review) -> List<Notice> {
   claim every later in 0..result.size {
     every earlier in 0..later { result[earlier].text != result[later].text }
   }
 
   claim every text: Text {
     (any notice in result { notice.text == text })
-      == any at in 0..product.components.size { requires(product, accepts, at, text) }
+      == any at in 0..review.product.components.size { requires(review, at, text) }
   }
 
   var required_by = Map<Text, List<Text>>()
-  for at, component in product.components {
+  for at, component in review.product.components {
     invariant every text: Text {
-      required_by.has(text) == any done in 0..at { requires(product, accepts, done, text) }
+      required_by.has(text) == any done in 0..at { requires(review, done, text) }
     }
 
-    :usable(name) = product.ruling(accepts, at) else continue
-    license = product.licenses.get(name) else panic("a usable license is a known one")
-    if not needs_notice(product, license, at) { continue }
+    :usable(name) = review.ruling(at) else continue
+    license = review.product.licenses.get(name) else panic("a usable license is a known one")
+    if not needs_notice(review, license, at) { continue }
 
     required_by.get_or_insert(license.notice, []).push(component.name)
     if component.notice is some(own) and own != license.notice {
@@ -53,11 +54,13 @@ pub fn combined(product: Product, accepts: Set<Text>) -> List<Notice> {
   required_by.entry_list().map(entry => Notice { text: entry.key, components: entry.value })
 }
 
-fn needs_notice(product: Product, license: License, at: Size) -> Bool {
-  require at < product.components.size
+fn needs_notice(review: Review, license: License, at: Size) -> Bool {
+  require at < review.product.components.size
   claim result == any duty in license.duties {
-    duty.needs_notice and has_chain(product.structure.contents, duty.crosses, at)
+    duty.needs_notice and has_chain(review.product.structure.contents, duty.crosses, at)
   }
 
-  license.duties.any(duty => duty.needs_notice and product.structure.reaches(duty.crosses, at))
+  license.duties.any(
+    duty => duty.needs_notice and review.product.structure.reaches(duty.crosses, at)
+  )
 }

@@ -1,7 +1,8 @@
+import ./rulings { Product }
 import ./samples { borrowed, closed_source, open_source, product_of, product_with }
 
 fn texts(product: Product, accepts: Set<Text>) -> List<Text> {
-  combined(product, accepts).map(notice => notice.text)
+  combined(product.under(accepts)).map(notice => notice.text)
 }
 
 test "a notice appears once, however many components and chains require it" {
@@ -13,7 +14,7 @@ test "a notice appears once, however many components and chains require it" {
     ],
     [(0, :compiled_in, 1), (0, :compiled_in, 2), (1, :compiled_in, 3), (2, :run_separately, 3)],
   )
-  expect combined(product, closed_source()) == [
+  expect combined(product.under(closed_source())) == [
     Notice { text: "MIT text", components: ["a", "b", "c"] },
     Notice { text: "© Ann", components: ["a", "b"] },
   ]

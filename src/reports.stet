@@ -40,7 +40,7 @@ fn show_summary(_: SignedIn<Text>, request: http.Request, name: WithSlashes) -> 
 fn summarize(product: Product, candidates: [Outgoing]) -> Summary {
   var acceptable = List<Text>(), refused = List<Refusal>()
   for outgoing in candidates {
-    objections = product.objections(outgoing.accepts).size
+    objections = product.under(outgoing.accepts).objections().size
     if objections == 0 {
       acceptable.push(outgoing.name)
     } else {
@@ -84,9 +84,10 @@ fn list_objections(
   paging: Paging,
 ) -> Page<FindingView> {
   (product, accepts) = load(name, outgoing)
-  request.compute(
-    () => finding_pages.page_of(product, accepts, product.objections(accepts), paging)
-  )
+  request.compute(() => {
+    review = product.under(accepts)
+    finding_pages.page_of(review, review.objections(), paging)
+  })
 }
 
 // This has every borrowed component, so it shows which license each one is taken under.
@@ -98,7 +99,7 @@ fn list_findings(
   paging: Paging,
 ) -> Page<FindingView> {
   (product, accepts) = load(name, outgoing)
-  request.compute(() => finding_pages.page_of(product, accepts, product.borrowed(), paging))
+  request.compute(() => finding_pages.page_of(product.under(accepts), product.borrowed(), paging))
 }
 
 data NoticeList is Json { notices: List<Notice> }
@@ -113,8 +114,9 @@ fn list_notices(
 ) -> NoticeList {
   (product, accepts) = load(name, outgoing)
   request.compute(() => {
-    if not product.is_acceptable(accepts) { fail not_acceptable() }
-    NoticeList { notices: notices.combined(product, accepts) }
+    review = product.under(accepts)
+    if not review.is_acceptable() { fail not_acceptable() }
+    NoticeList { notices: notices.combined(review) }
   })
 }
 

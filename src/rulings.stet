@@ -23,6 +23,23 @@ pub data Product { components: List<Component>, structure: Structure, licenses: 
 // A component is shipped if this reaches it.
 pub const shipping = Crossing { compiled_in: true, run_separately: true, build_only: false }
 
+// Returns the numbers of the components that aren't our own.
+pub fn Product.borrowed(self) -> List<Size> {
+  var found = List<Size>()
+  for at, component in @components {
+    if component.origin == :borrowed { found.push(at) }
+  }
+
+  found
+}
+
+pub fn Product.is_shipped(self, at: Size) -> Bool { @structure.reaches(shipping, at) }
+
+pub fn Product.has_unknown_license(self, component: Component) -> Bool {
+  component.origin == :borrowed
+    and (component.licenses.is_empty() or component.licenses.any(name => not @licenses.has(name)))
+}
+
 pub type Ruling =
   | own_work
   | usable(Text)       // It's taken under this license.
@@ -67,90 +84,113 @@ pub spec fn is_obstacle(product: Product, accepts: Set<Text>, at: Size) -> Bool 
 
 // ## The decision
 
-pub fn Product.is_acceptable(self, accepts: Set<Text>) -> Bool {
-  claim result == every at in 0..@components.size { not is_obstacle(self, accepts, at) }
+// A product under one outgoing license. `barred` has the crossings of each license's refused
+// duties. There are eight at most, so a component costs the same however many duties it has.
+pub type Review {
+  pub readonly product: read Product,
+  pub readonly accepts: Set<Text>,
+  barred: Map<Text, List<Crossing>>,
+}
+  claim every name: Text { @barred.has(name) == @product.licenses.has(name) }
+  claim every name, crossings in @barred {
+    @product.licenses.get(name) is some(license) and are_barred(crossings, license.duties, @accepts)
+  }
+
+spec fn are_barred(crossings: [Crossing], duties: [Duty], accepts: Set<Text>) -> Bool {
+  (every duty in duties { accepts.has(duty.name) or crossings.has(duty.crosses) })
+    and every crossing in crossings {
+      any duty in duties { duty.crosses == crossing and not accepts.has(duty.name) }
+    }
+}
+
+pub fn Product.under(self, take accepts: Set<Text>) -> Review {
+  var barred = Map<Text, List<Crossing>>()
+  for name, license in @licenses { barred[name] = barred_crossings(license.duties, accepts) }
+  Review { product: self, accepts, barred }
+}
+
+fn barred_crossings(duties: [Duty], accepts: Set<Text>) -> List<Crossing> {
+  claim are_barred(result, duties, accepts)
+
+  var crossings = List<Crossing>()
+  for done, duty in duties {
+    invariant are_barred(crossings, duties[..done], accepts)
+
+    if not accepts.has(duty.name) { crossings.push_unique(duty.crosses) }
+  }
+
+  crossings
+}
+
+pub fn Review.is_acceptable(self) -> Bool {
+  claim result
+    == every at in 0..@product.components.size { not is_obstacle(@product, @accepts, at) }
 
   // Whatever we ship of other people's work, we know its terms and can meet them.
-  claim every at, component in @components {
-    if result and component.origin == :borrowed and has_chain(@structure.contents, shipping, at) {
-      (every name in component.licenses { @licenses.has(name) })
-        and any name in component.licenses { is_clear_under(self, accepts, at, name) }
+  claim every at, component in @product.components {
+    if result
+        and component.origin == :borrowed
+        and has_chain(@product.structure.contents, shipping, at) {
+      (every name in component.licenses { @product.licenses.has(name) })
+        and any name in component.licenses { is_clear_under(@product, @accepts, at, name) }
     }
   }
 
-  @objections(accepts).is_empty()
+  @objections().is_empty()
 }
 
 // Returns the numbers of the components that stand in the way.
-pub fn Product.objections(self, accepts: Set<Text>) -> List<Size> {
-  claim every at in result { at < @components.size }
-  claim every at in 0..@components.size { result.has(at) == is_obstacle(self, accepts, at) }
+pub fn Review.objections(self) -> List<Size> {
+  claim every at in result { at < @product.components.size }
+  claim every at in 0..@product.components.size {
+    result.has(at) == is_obstacle(@product, @accepts, at)
+  }
 
   var found = List<Size>()
-  for at in 0..@components.size {
+  for at in 0..@product.components.size {
     invariant every each in found { each < at }
-    invariant every done in 0..at { found.has(done) == is_obstacle(self, accepts, done) }
+    invariant every done in 0..at { found.has(done) == is_obstacle(@product, @accepts, done) }
 
-    if @ruling(accepts, at).is_objection() { found.push(at) }
+    if @ruling(at).is_objection() { found.push(at) }
   }
 
   found
 }
 
 // Each component can be judged alone, since accepting one duty never rules out another.
-pub fn Product.ruling(self, accepts: Set<Text>, at: Size) -> Ruling {
-  require at < @components.size
-  claim result.is_objection() == is_obstacle(self, accepts, at)
-  claim (result is :unknown_license) == ships_unknown(self, at)
-  claim (result is :own_work) == (@components[at].origin == :own)
+pub fn Review.ruling(self, at: Size) -> Ruling {
+  require at < @product.components.size
+  claim result.is_objection() == is_obstacle(@product, @accepts, at)
+  claim (result is :unknown_license) == ships_unknown(@product, at)
+  claim (result is :own_work) == (@product.components[at].origin == :own)
   claim if result is :unknown_unshipped {
-    not has_chain(@structure.contents, shipping, at)
-      and every name in @components[at].licenses { not @licenses.has(name) }
+    not has_chain(@product.structure.contents, shipping, at)
+      and every name in @product.components[at].licenses { not @product.licenses.has(name) }
   }
 
   claim if result is :usable(name) {
-    @components[at].licenses.has(name) and is_clear_under(self, accepts, at, name)
+    @product.components[at].licenses.has(name) and is_clear_under(@product, @accepts, at, name)
   }
 
-  component = @components[at]
+  component = @product.components[at]
   if component.origin == :own { return :own_work }
-  if @is_shipped(at) and @has_unknown_license(component) { return :unknown_license }
+  if @product.is_shipped(at) and @product.has_unknown_license(component) { return :unknown_license }
 
   for name in component.licenses {
-    if @licenses.get(name) is some(license) and @can_meet(license, accepts, at) {
-      return :usable(name)
-    }
+    if @can_meet(name, at) { return :usable(name) }
   }
 
-  if component.licenses.any(name => @licenses.has(name)) {
+  if component.licenses.any(name => @product.licenses.has(name)) {
     :refused_duties
   } else {
     :unknown_unshipped
   }
 }
 
-// Returns the numbers of the components that aren't our own.
-pub fn Product.borrowed(self) -> List<Size> {
-  var found = List<Size>()
-  for at, component in @components {
-    if component.origin == :borrowed { found.push(at) }
-  }
+fn Review.can_meet(self, name: Str, at: Size) -> Bool {
+  require at < @product.components.size
+  claim result == is_clear_under(@product, @accepts, at, name)
 
-  found
-}
-
-pub fn Product.is_shipped(self, at: Size) -> Bool { @structure.reaches(shipping, at) }
-
-pub fn Product.has_unknown_license(self, component: Component) -> Bool {
-  component.origin == :borrowed
-    and (component.licenses.is_empty() or component.licenses.any(name => not @licenses.has(name)))
-}
-
-fn Product.can_meet(self, license: License, accepts: Set<Text>, at: Size) -> Bool {
-  require at < @components.size
-  claim result == every duty in license.duties {
-    if has_chain(@structure.contents, duty.crosses, at) { accepts.has(duty.name) }
-  }
-
-  license.duties.all(duty => not @structure.reaches(duty.crosses, at) or accepts.has(duty.name))
+  crossings = @barred.get(name) else return false
+  not crossings.any(crossing => @product.structure.reaches(crossing, at))
 }

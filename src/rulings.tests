@@ -2,7 +2,7 @@ import ./chains { Link }
 import ./samples { borrowed, closed_source, open_source, product_of, product_with }
 
 fn closed_ruling(link: Link, licenses: List<Text>) -> Ruling {
-  product_with(link, licenses).ruling(closed_source(), 1)
+  product_with(link, licenses).under(closed_source()).ruling(1)
 }
 
 test "a duty only matters across the links that counsel chose" {
@@ -13,9 +13,9 @@ test "a duty only matters across the links that counsel chose" {
 
 test "the first license that can be met is the one that's taken" {
   product = product_with(:compiled_in, ["GPL", "MIT"])
-  expect product.ruling(open_source(), 1) == :usable("GPL")
-  expect product.ruling(closed_source(), 1) == :usable("MIT")
-  expect product.ruling(Set<Text>(), 1) == :refused_duties
+  expect product.under(open_source()).ruling(1) == :usable("GPL")
+  expect product.under(closed_source()).ruling(1) == :usable("MIT")
+  expect product.under(Set<Text>()).ruling(1) == :refused_duties
 }
 
 test "an unknown or missing license blocks a shipped component, even beside a known one" {
@@ -34,9 +34,11 @@ test "an unknown license on a build tool doesn't block, and doesn't excuse a kno
 test "what a build tool contains isn't shipped, unless another chain ships it" {
   components = [borrowed("tool", ["MIT"]), borrowed("plugin", [])]
   links: List<(Size, Link, Size)> = [(0, :build_only, 1), (1, :compiled_in, 2)]
-  expect product_of(components, links).is_acceptable(closed_source())
-  expect product_of(components, links + [(0, :run_separately, 2)]).objections(closed_source())
+  expect product_of(components, links).under(closed_source()).is_acceptable()
+  expect product_of(components, links + [(0, :run_separately, 2)])
+      .under(closed_source())
+      .objections()
     == [2]
 }
 
-expect product_of([], []).is_acceptable(Set<Text>())
+expect product_of([], []).under(Set<Text>()).is_acceptable()

@@ -15,7 +15,7 @@ import ./parts { PartRow }
 
 pub fn add_routes(edit router: http.Router<Text>) {
   router.with(
-    http.Options { max_body: 20_000_000 },
+    http.Options { max_body: 20_000_000, time_limit: 2m },
     group => group.change("POST /imports", import_components),
   )
 }

@@ -31,9 +31,14 @@ fn add_routes(edit router: http.Router<Text>) {
   policy.add_routes(edit router)
   components.add_routes(edit router)
   parts.add_routes(edit router)
-  reports.add_routes(edit router)
-  approvals.add_routes(edit router)
-  imports.add_routes(edit router)
+
+  // These hold a whole product in memory.
+  router.with(http.Options { cpu: 5s, memory: 512 << 20 }, group => {
+    imports.add_routes(edit group)
+    reports.add_routes(edit group)
+    approvals.add_routes(edit group)
+  })
+
   router.health("/healthz", () => true)
 }
 

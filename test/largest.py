@@ -1,0 +1,147 @@
+#!/usr/bin/env python3
+"""Runs the largest product that the limits allow through each route of the built server."""
+import json, os, shutil, subprocess, time, urllib.error, urllib.request
+
+ADMIN = "an-admin-token-for-this-test"
+COMPONENTS, LINKS, OUTGOING = 20_000, 200_000, 50
+KINDS = ["compiled_in", "run_separately", "build_only"]
+opener = urllib.request.build_opener(urllib.request.ProxyHandler({}))
+
+
+def call(token, method, path, body=None, status=200):
+    data = None if body is None else json.dumps(body).encode()
+    headers = {"authorization": f"Bearer {token}", "content-type": "application/json"}
+    began = time.time()
+    try:
+        reply = opener.open(urllib.request.Request(os.environ["URL"] + path, data, headers, method=method))
+    except urllib.error.HTTPError as refusal:
+        reply = refusal
+    text = reply.read()
+    if time.time() - began > 0.3:
+        print(f"{time.time() - began:5.1f} s {len(text):9} bytes {method} {path[:60]}", flush=True)
+    assert reply.status == status, (method, path[:60], reply.status, text[:300])
+    return json.loads(text) if text else None
+
+
+def long_name(prefix, number):
+    return f"{prefix}{number:05}".ljust(200, "x")
+
+
+def wait_until_up():
+    for _ in range(300):
+        try:
+            return opener.open(os.environ["URL"] + "/healthz")
+        except OSError:
+            time.sleep(0.2)
+    raise SystemExit("the server didn't start")
+
+
+def enter_rules(counsel):
+    """Each license has 32 duties. All but the last license have one that no policy accepts."""
+    duties = [long_name("duty", n) for n in range(33)]
+    for n, duty in enumerate(duties):
+        crosses = {"compiled_in": True, "run_separately": n % 2 == 0, "build_only": n % 4 < 2}
+        call(counsel, "PUT", f"/duties/{duty}", {"crosses": crosses, "needs_notice": True})
+    licenses = [long_name("license", n) for n in range(8)]
+    for n, name in enumerate(licenses):
+        terms = duties[:32] if n == 7 else duties[1:]
+        call(counsel, "PUT", f"/licenses/{name}", {"duties": terms, "notice": str(n) * 100_000})
+    call(counsel, "PUT", "/policy/refused", {"accepts": []})
+    for n in range(OUTGOING - 1):
+        call(counsel, "PUT", f"/policy/out{n}", {"accepts": duties[:32]})
+    return licenses
+
+
+def start_small(dev):
+    """Leaves Postgres with the statistics of small tables, as it has just after a large import."""
+    parts = [{"component": f"small{n}", "link": "build_only"} for n in range(60)]
+    entries = [{"name": part["component"], "origin": "own", "parts": []} for part in parts]
+    small = {"components": entries + [{"name": "app", "origin": "own", "parts": parts}]}
+    call(dev, "POST", "/imports", small, 204)
+    if shutil.which("psql"):
+        subprocess.run(["psql", os.environ["DATABASE_URL"], "-qc", "analyze"], check=True)
+    for _ in range(30):  # Postgres keeps a statement's plan once it has run a few times.
+        call(dev, "POST", "/imports", small, 204)
+        assert len(call(dev, "GET", "/products/app")["acceptable"]) == OUTGOING
+
+
+def enter_product(dev, licenses):
+    """One chain runs through every component, and the other links lead back toward the product."""
+    names = ["app"] + [long_name("c", n) for n in range(1, COMPONENTS)]
+    entries = []
+    for n, name in enumerate(names):
+        parts = [{"component": names[(n + 1) % COMPONENTS], "link": "compiled_in"}]
+        parts += [{"component": names[max(n - back, 0) if n >= 3 else n + back + 1], "link": kind}
+                  for back in (1, 2, 3) for kind in KINDS]
+        facts = {"origin": "borrowed", "licenses": licenses, "notice": f"(c) {n}".ljust(1_550, ".")}
+        entries.append({"name": name, "parts": parts, **(facts if n else {"origin": "own"})})
+    assert sum(len(entry["parts"]) for entry in entries) == LINKS
+
+    call(dev, "POST", "/imports", {"components": [
+        {"name": name, "origin": "borrowed", "parts": []} for name in names]}, 204)
+    for start in range(0, COMPONENTS, 3_300):  # Each of these is close to the largest body.
+        call(dev, "POST", "/imports", {"components": entries[start:start + 3_300]}, 204)
+    return names
+
+
+def check_reports(counsel, dev, licenses, names):
+    summary = call(dev, "GET", "/products/app")
+    assert len(summary["acceptable"]) == OUTGOING - 1
+    assert summary["refused"] == [{"outgoing": "refused", "objections": COMPONENTS - 1}]
+
+    assert len(call(dev, "GET", "/products/app/under/refused/objections")["items"]) > 1
+    [deepest] = call(dev, "GET", f"/products/app/under/refused/objections?after={names[-2]}")["items"]
+    assert len(deepest["chains"][0]["links"]) > COMPONENTS - 10
+    assert call(dev, "GET", "/products/app/under/out0/findings")["items"][0]["license"] == licenses[7]
+
+    notices = call(dev, "GET", "/products/app/under/out0/notices")["notices"]
+    assert len({notice["text"] for notice in notices}) == len(notices) == COMPONENTS
+    call(counsel, "PUT", "/products/app/under/out0/approval")
+    assert call(dev, "GET", "/products/app/under/out0/approval")["standing"] == "current"
+    assert len(call(dev, "GET", "/parts")["items"]) == 1_000
+
+
+def check_limits(counsel, dev, names):
+    def expect_too_large(what):
+        assert what in call(dev, "GET", "/products/app", status=422)["error"]
+
+    call(dev, "PUT", f"/components/app/parts/{names[-1]}/build_only", status=204)
+    expect_too_large("links")
+    call(counsel, "PUT", "/products/app/under/out1/approval", status=422)
+    for n in range(3):
+        call(counsel, "PUT", f"/licenses/extra{n}", {"duties": [], "notice": "x" * 100_000})
+    call(dev, "PUT", f"/components/{names[1]}",
+         {"origin": "borrowed", "licenses": [f"extra{n}" for n in range(3)]})
+    expect_too_large("notices")
+    call(dev, "PUT", "/components/extra", {"origin": "own"})
+    call(dev, "PUT", "/components/app/parts/extra/build_only", status=204)
+    expect_too_large("components")
+
+
+def check_densest_imports(dev):
+    """Short names fit the most rows into the largest body."""
+    many = [{"name": f"{n:x}", "origin": "own", "parts": []} for n in range(400_000)]
+    call(dev, "POST", "/imports", {"components": many}, 204)
+    parts = [{"component": entry["name"], "link": "build_only"} for entry in many]
+    call(dev, "POST", "/imports", {"components": [{"name": "wide", "origin": "own", "parts": parts}]}, 204)
+    call(dev, "GET", "/products/wide", status=422)
+
+
+def main():
+    server = subprocess.Popen([os.environ["PROGRAM"]], env={**os.environ, "ADMIN_TOKEN": ADMIN})
+    try:
+        wait_until_up()
+        counsel = call(ADMIN, "PUT", "/accounts/cy", {"role": "counsel"})["token"]
+        dev = call(ADMIN, "PUT", "/accounts/dev", {"role": "developer"})["token"]
+        licenses = enter_rules(counsel)
+        start_small(dev)
+        names = enter_product(dev, licenses)
+        check_reports(counsel, dev, licenses, names)
+        check_limits(counsel, dev, names)
+        check_densest_imports(dev)
+    finally:
+        server.terminate()
+        server.wait()
+
+
+main()

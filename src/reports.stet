@@ -10,7 +10,7 @@ import ./names
 import ./notices { Notice }
 import ./policy { Outgoing }
 import ./products
-import ./rulings { Product }
+import ./rulings { Product, is_obstacle }
 
 pub fn add_routes(edit router: http.Router<Text>) {
   router.read("GET /products/:name*", show_summary)
@@ -37,14 +37,30 @@ fn show_summary(_: SignedIn<Text>, request: http.Request, name: WithSlashes) -> 
   request.compute(() => summarize(product, candidates))
 }
 
+spec fn is_allowed(product: Product, candidates: [Outgoing], name: Str) -> Bool {
+  any outgoing in candidates {
+    outgoing.name == name
+      and every at in 0..product.components.size { not is_obstacle(product, outgoing.accepts, at) }
+  }
+}
+
 fn summarize(product: Product, candidates: [Outgoing]) -> Summary {
+  claim every name: Text {
+    result.acceptable.has(name) == is_allowed(product, candidates, name)
+  }
+
   var acceptable = List<Text>(), refused = List<Refusal>()
-  for outgoing in candidates {
-    objections = product.under(outgoing.accepts).objections().size
-    if objections == 0 {
+  for done, outgoing in candidates {
+    invariant every name: Text {
+      acceptable.has(name) == is_allowed(product, candidates[..done], name)
+    }
+
+    objections = product.under(outgoing.accepts).objections()
+    if objections.is_empty() {
       acceptable.push(outgoing.name)
     } else {
-      refused.push(Refusal { outgoing: outgoing.name, objections })
+      prove is_obstacle(product, outgoing.accepts, objections[0])
+      refused.push(Refusal { outgoing: outgoing.name, objections: objections.size })
     }
   }
 

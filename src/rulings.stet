@@ -104,6 +104,8 @@ spec fn are_barred(crossings: [Crossing], duties: [Duty], accepts: Set<Text>) ->
 }
 
 pub fn Product.under(self, take accepts: Set<Text>) -> Review {
+  claim identical(result.product, self) and identical(result.accepts, old accepts)
+
   var barred = Map<Text, List<Crossing>>()
   for name, license in @licenses { barred[name] = barred_crossings(license.duties, accepts) }
   Review { product: self, accepts, barred }

@@ -13,3 +13,17 @@
 5. Each required notice appears exactly once, with its text unchanged, and no other notice appears.
 6. Only counsel changes terms and policy, or approves. Only developers change what contains what.
 7. An approval is never shown as current once what it approved has changed.
+
+## Other rules
+- Names have 1 to 200 printable ASCII characters, and are compared exactly, so "mit" is unknown if counsel entered "MIT". Expressions aren't parsed: counsel enters "MIT AND BSD-3-Clause" as a license of its own.
+- A borrowed component with no licenses has an unknown one.
+- An unknown license on a component that isn't shipped is listed and doesn't block. It's never a way around the duties of a known license beside it.
+- Our own components have no duties, and other components' duties pass through them.
+- A component is taken under the first of its licenses whose arriving duties are all accepted. That's decided for each outgoing license, so the notices can differ between them.
+- When a duty with `needs_notice` reaches the product from a component, two notices are required: that of the license it's taken under, and its own, if it has one. Two notices are the same only if every byte is. They're listed by the name of the first component that needs them.
+- Components may contain each other in a cycle, and one pair may have several kinds of link. One shortest chain is shown for each duty.
+- A report uses the rules as they are now. Pages of one list are separate reports, so a change can fall between them.
+- An approval is `changed` while any of these differ from when it was given: the borrowed components, which are shipped, the license that each is taken under, the names of the duties that arrive, and the notices. Approving again replaces it, and no history is kept.
+- Removing a license makes it unknown. Removing a duty that's named anywhere, a component that's contained or approved, or an outgoing license that has an approval gets 409.
+- A product may have 20,000 components, 200,000 links and 32 MB of notices. A larger one gets 422, and no verdict.
+- A notice may have 100,000 bytes and no NUL, a license 32 duties, a component 8 licenses, and the policy 50 outgoing licenses that accept 1,000 duties each. An import may be 20 MB, and any other body 1 MB.

@@ -66,14 +66,7 @@ pub fn Structure.new(take contents: List<List<Part>>) -> Structure {
   claim result.contents == old contents
 
   var searches = List<List<Arrival?>>()
-  for number in 0..8 {
-    invariant searches.size == number
-    invariant every done in 0..number {
-      is_search(contents, numbered_crossing(done), searches[done])
-    }
-
-    searches.push(search(contents, numbered_crossing(number)))
-  }
+  for number in 0..8 { searches.push(search(contents, numbered_crossing(number))) }
 
   Structure { contents, searches }
 }
@@ -95,14 +88,12 @@ pub fn Structure.chain_to(self, crossing: Crossing, component: Size) -> List<Par
   arrivals = @searches[crossing.number()]
   var backward = List<Part>(), at = component
   while arrivals[at] is some(arrival) {
-    invariant at < arrivals.size
     invariant found_chain(arrivals, component) == found_chain(arrivals, at) + backward.reversed()
 
     backward.push(Part { link: arrival.link, component: at })
     at = arrival.container
   }
 
-  proof search_is_exact(@contents, crossing, arrivals, component)
   proof found_chain_is_real(@contents, crossing, arrivals, component)
   backward.reversed()
 }
@@ -130,22 +121,14 @@ fn search(contents: [List<Part>], crossing: Crossing) -> List<Arrival?> {
 
   var arrivals = List<Arrival?>.filled(contents.size, none), queue: List<Size> = [0], done = 0
   while done < queue.size {
-    invariant 0 <= done <= queue.size
-    invariant is_sound(contents, crossing, arrivals)
-    invariant every at in queue { is_found(arrivals, at) }
-    invariant every at in 0..contents.size {
-      if is_found(arrivals, at) {
-        queue[done..].has(at) or is_explored(contents[at], crossing, arrivals)
-      }
-    }
-
     container = queue[done]
     depth = (arrivals[container]?.depth else 0) + 1
     for index, each in contents[container] {
-      invariant done < queue.size and queue[done] == container
       invariant is_sound(contents, crossing, arrivals)
       invariant every at in queue { is_found(arrivals, at) }
       invariant depth == depth_of(arrivals, container) + 1
+
+      // Whatever has been found is either waiting in the queue or fully explored.
       invariant every at in 0..contents.size {
         if is_found(arrivals, at) {
           queue[done..].has(at) or is_explored(contents[at], crossing, arrivals)

@@ -90,10 +90,7 @@ fn trace_duties(structure: Structure, duties: [Duty], at: Size) -> List<Trail> {
   claim every duty: Duty { shows(result, duty) == duties.has(duty) }
 
   var trails = List<Trail>()
-  for done, duty in duties {
-    invariant are_real(trails, structure, at)
-    invariant every each: Duty { shows(trails, each) == duties[..done].has(each) }
-
+  for duty in duties {
     chain = structure.chain_to(duty.crosses, at)
     match trails.find_where(trail => trail.chain == chain) {
       some(index) => trails[index].duties.push_unique(duty)

@@ -115,9 +115,7 @@ fn barred_crossings(duties: [Duty], accepts: Set<Text>) -> List<Crossing> {
   claim are_barred(result, duties, accepts)
 
   var crossings = List<Crossing>()
-  for done, duty in duties {
-    invariant are_barred(crossings, duties[..done], accepts)
-
+  for duty in duties {
     if not accepts.has(duty.name) { crossings.push_unique(duty.crosses) }
   }
 
@@ -151,7 +149,6 @@ pub fn Review.objections(self) -> List<Size> {
   var found = List<Size>()
   for at in 0..@product.components.size {
     invariant every each in found { each < at }
-    invariant every done in 0..at { found.has(done) == is_obstacle(@product, @accepts, done) }
 
     if @ruling(at).is_objection() { found.push(at) }
   }

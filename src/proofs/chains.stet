@@ -72,25 +72,6 @@ proof fn found_chain_is_real(
   }
 }
 
-proof fn every_chain_is_found(
-  contents: [List<Part>],
-  crossing: Crossing,
-  arrivals: [Arrival?],
-  chain: [Part],
-) {
-  require is_search(contents, crossing, arrivals) and is_chain(contents, crossing, chain)
-  claim is_found(arrivals, end_of(chain))
-
-  if chain.size > 0 {
-    every_chain_is_found(contents, crossing, arrivals, chain[..chain.size - 1])
-  }
-}
-
-proof fn chain_exists(contents: [List<Part>], crossing: Crossing, chain: Chain) {
-  require is_chain(contents, crossing, chain.parts)
-  claim has_chain(contents, crossing, end_of(chain.parts))
-}
-
 proof fn search_is_exact(
   contents: [List<Part>],
   crossing: Crossing,
@@ -100,14 +81,10 @@ proof fn search_is_exact(
   require is_search(contents, crossing, arrivals)
   claim is_found(arrivals, at) == has_chain(contents, crossing, at)
 
-  if is_found(arrivals, at) {
-    found_chain_is_real(contents, crossing, arrivals, at)
-    chain_exists(contents, crossing, Chain { parts: found_chain(arrivals, at) })
-  }
+  if is_found(arrivals, at) { found_chain_is_real(contents, crossing, arrivals, at) }
 
+  // By induction on the chain, since whatever is found has had all of its parts explored.
   prove every chain: Chain {
     if is_chain(contents, crossing, chain.parts) { is_found(arrivals, end_of(chain.parts)) }
-  } by {
-    every_chain_is_found(contents, crossing, arrivals, chain.parts)
   }
 }

@@ -74,4 +74,4 @@ These are only tested:
 - Who may do what, writes that race, imports that meet crashes and lost replies, and an approval's turning `changed`.
 - The largest allowed product, in test/largest.py. Its reports take one to three seconds each.
 
-The database refuses a link to a missing component and the removal of anything that's in use.
+At run time, the database refuses a link to a missing component, and the removal of a duty, a component or an outgoing license that is in use.

@@ -13,6 +13,11 @@ pub Link is Row
 pub data Crossing is Json, Row { compiled_in: Bool, run_separately: Bool, build_only: Bool }
 
 pub fn Crossing.allows(self, link: Link) -> Bool {
+  // The rules below call this too, so a slip here wouldn't break any of their claims.
+  claim if link == :compiled_in { result == @compiled_in }
+  claim if link == :run_separately { result == @run_separately }
+  claim if link == :build_only { result == @build_only }
+
   match link {
     :compiled_in => @compiled_in
     :run_separately => @run_separately

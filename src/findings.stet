@@ -15,11 +15,15 @@ pub data Finding {
   shipped_by: List<Part>?,  // The chain behind an objection to an unknown license.
 }
 
-spec fn is_refused(review: Review, at: Size, name: Str, duty: Duty) -> Bool {
+// Whether the duty would reach the product if the component were taken under the license `name`.
+pub spec fn arrives(review: Review, at: Size, name: Str, duty: Duty) -> Bool {
   review.product.licenses.get(name) is some(license)
     and license.duties.has(duty)
     and has_chain(review.product.structure.contents, duty.crosses, at)
-    and not review.accepts.has(duty.name)
+}
+
+spec fn is_refused(review: Review, at: Size, name: Str, duty: Duty) -> Bool {
+  arrives(review, at, name, duty) and not review.accepts.has(duty.name)
 }
 
 spec fn are_real(trails: [Trail], structure: Structure, at: Size) -> Bool {
@@ -38,6 +42,7 @@ pub fn explain(review: Review, at: Size) -> Finding {
   require at < review.product.components.size
   claim result.ruling == review.ruling(at)
   claim result.alternatives.map(each => each.license) == review.product.components[at].licenses
+  claim every each in result.alternatives { each == weigh(review, at, each.license) }
 
   // Each refused duty of each license has a chain that it may travel, and no other duty is blamed.
   claim are_real(result.trails, review.product.structure, at)
@@ -70,6 +75,7 @@ pub fn explain(review: Review, at: Size) -> Finding {
 pub fn weigh(review: Review, at: Size, name: Str) -> Alternative {
   require at < review.product.components.size
   claim result.license == name and result.is_known == review.product.licenses.has(name)
+  claim every duty: Duty { result.duties.has(duty) == arrives(review, at, name, duty) }
   claim every duty: Duty {
     result.refused.has(duty) == is_refused(review, at, name, duty)
   }

@@ -2,7 +2,7 @@
 // `accepts`, the duties that the startup's policy will take on under it.
 import json { Json }
 import sql { Row }
-import ./chains { Crossing, Structure, has_chain }
+import ./chains { Crossing, Link, Structure, has_chain }
 
 pub data Duty is Json, Row { name: Text, crosses: Crossing, needs_notice: Bool }
 
@@ -22,6 +22,8 @@ pub data Product { components: List<Component>, structure: Structure, licenses: 
 
 // A component is shipped if this reaches it.
 pub const shipping = Crossing { compiled_in: true, run_separately: true, build_only: false }
+
+claim every link: Link { shipping.allows(link) == (link != :build_only) }
 
 // Returns the numbers of the components that aren't our own.
 pub fn Product.borrowed(self) -> List<Size> {
@@ -169,6 +171,15 @@ pub fn Review.ruling(self, at: Size) -> Ruling {
 
   claim if result is :usable(name) {
     @product.components[at].licenses.has(name) and is_clear_under(@product, @accepts, at, name)
+  }
+
+  // A license is never passed over for one that the developer listed after it.
+  claim if result is :usable(name) {
+    every index, other in @product.components[at].licenses {
+      if is_clear_under(@product, @accepts, at, other) {
+        @product.components[at].licenses[..index + 1].has(name)
+      }
+    }
   }
 
   component = @product.components[at]

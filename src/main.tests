@@ -241,6 +241,27 @@ test "an unknown license blocks while it's shipped, until counsel enters it" {
   })
 }
 
+test "the summary says which components with unknown licenses are shipped" {
+  with_server(() => {
+    team = startup()
+    team.borrow("blob", [])
+    team.borrow("pad", ["WTFPL", "MIT", "Beerware"])
+    team.borrow("tool", ["Mystery"])
+    team.link("app", "run_separately", "pad")
+    team.link("pad", "compiled_in", "blob")
+    team.link("pad", "build_only", "tool")
+
+    summary = team.dev.get("/products/app")
+    expect summary.json_at("acceptable") == "[]"
+    expect summary.json_at("refused")
+      == `[{"outgoing":"Closed","objections":2},{"outgoing":"Open","objections":2}]`
+    expect summary.json_at("unknown")
+      == `[{"component":"blob","licenses":[],"is_shipped":true},`
+        + `{"component":"pad","licenses":["WTFPL","Beerware"],"is_shipped":true},`
+        + `{"component":"tool","licenses":["Mystery"],"is_shipped":false}]`
+  })
+}
+
 test "a product is judged by its own parts, even if they form a cycle" {
   with_server(() => {
     team = startup()

@@ -10,7 +10,7 @@ import ./names
 import ./notices { Notice }
 import ./policy { Outgoing }
 import ./products
-import ./rulings { Product, is_obstacle }
+import ./rulings { Product, is_obstacle, is_unknown, ships_unknown }
 
 pub fn add_routes(edit router: http.Router<Text>) {
   router.read("GET /products/:name*", show_summary)
@@ -44,15 +44,57 @@ spec fn is_allowed(product: Product, candidates: [Outgoing], name: Str) -> Bool 
   }
 }
 
+spec fn is_refused(product: Product, candidates: [Outgoing], name: Str) -> Bool {
+  any outgoing in candidates {
+    outgoing.name == name
+      and any at in 0..product.components.size { is_obstacle(product, outgoing.accepts, at) }
+  }
+}
+
+// Whether the component has an unknown license, and `entry` says just which, and if it's shipped.
+spec fn is_entry_for(product: Product, at: Size, entry: Unknown) -> Bool {
+  product.components.get(at) is some(component)
+    and is_unknown(product, at)
+    and entry.component == component.name
+    and entry.is_shipped == ships_unknown(product, at)
+    and every name: Text {
+      entry.licenses.has(name) == (component.licenses.has(name) and not product.licenses.has(name))
+    }
+}
+
+spec fn lists_unknown(product: Product, entries: [Unknown]) -> Bool {
+  (every entry in entries {
+    any at in 0..product.components.size { is_entry_for(product, at, entry) }
+  })
+    and every at in 0..product.components.size {
+      if is_unknown(product, at) {
+        any entry in entries { is_entry_for(product, at, entry) }
+      }
+    }
+}
+
 fn summarize(product: Product, candidates: [Outgoing]) -> Summary {
   claim every name: Text {
     result.acceptable.has(name) == is_allowed(product, candidates, name)
   }
 
+  claim every name: Text {
+    result.refused.any(each => each.outgoing == name) == is_refused(product, candidates, name)
+  }
+
+  claim lists_unknown(product, result.unknown)
+
+  // Counsel is never offered a license beside a shipped component that nobody has vetted.
+  claim if result.unknown.any(entry => entry.is_shipped) { result.acceptable.is_empty() }
+
   var acceptable = List<Text>(), refused = List<Refusal>()
   for done, outgoing in candidates {
     invariant every name: Text {
       acceptable.has(name) == is_allowed(product, candidates[..done], name)
+    }
+
+    invariant every name: Text {
+      refused.any(each => each.outgoing == name) == is_refused(product, candidates[..done], name)
     }
 
     objections = product.under(outgoing.accepts).objections()
@@ -64,19 +106,34 @@ fn summarize(product: Product, candidates: [Outgoing]) -> Summary {
     }
   }
 
+  prove if acceptable.size > 0 { is_allowed(product, candidates, acceptable[0]) }
   Summary { acceptable, refused, unknown: unknown_licenses(product) }
 }
 
 // This has build tools too. They don't block approval, but counsel may want to look at them.
 fn unknown_licenses(product: Product) -> List<Unknown> {
+  claim lists_unknown(product, result)
+
   var found = List<Unknown>()
   for at, component in product.components {
+    invariant every entry in found {
+      any done in 0..at { is_entry_for(product, done, entry) }
+    }
+
+    invariant every done in 0..at {
+      if is_unknown(product, done) {
+        any entry in found { is_entry_for(product, done, entry) }
+      }
+    }
+
     if not product.has_unknown_license(component) { continue }
     found.push(Unknown {
       component: component.name,
       licenses: component.licenses.filter(name => not product.licenses.has(name)),
       is_shipped: product.is_shipped(at),
     })
+
+    prove is_entry_for(product, at, found[found.size - 1])
   }
 
   found

@@ -64,12 +64,15 @@ pub spec fn is_clear_under(product: Product, accepts: Set<Text>, at: Size, name:
   }
 }
 
-pub spec fn ships_unknown(product: Product, at: Size) -> Bool {
+pub spec fn is_unknown(product: Product, at: Size) -> Bool {
   product.components.get(at) is some(component)
     and component.origin == :borrowed
-    and has_chain(product.structure.contents, shipping, at)
     and (component.licenses.size == 0
       or any name in component.licenses { not product.licenses.has(name) })
+}
+
+pub spec fn ships_unknown(product: Product, at: Size) -> Bool {
+  is_unknown(product, at) and has_chain(product.structure.contents, shipping, at)
 }
 
 // An unknown license is never a way around a known one's duties.

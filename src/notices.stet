@@ -24,6 +24,13 @@ pub spec fn requires(review: Review, at: Size, text: Str) -> Bool {
       or review.product.components[at].notice is some(own) and own == text)
 }
 
+// Whether one of the first `count` components has this name, and requires the text.
+pub spec fn is_required_by(review: Review, count: Size, text: Str, name: Str) -> Bool {
+  any at in 0..count {
+    requires(review, at, text) and review.product.components[at].name == name
+  }
+}
+
 // Two texts are the same notice only if they're the same byte for byte.
 pub fn combined(review: Review) -> List<Notice> {
   claim every later in 0..result.size {
@@ -35,10 +42,25 @@ pub fn combined(review: Review) -> List<Notice> {
       == any at in 0..review.product.components.size { requires(review, at, text) }
   }
 
+  // A notice names the components that require it, and no others.
+  claim every notice in result {
+    every name: Text {
+      notice.components.has(name)
+        == is_required_by(review, review.product.components.size, notice.text, name)
+    }
+  }
+
   var required_by = Map<Text, List<Text>>()
   for at, component in review.product.components {
     invariant every text: Text {
       required_by.has(text) == any done in 0..at { requires(review, done, text) }
+    }
+
+    invariant every text: Text {
+      every who: Text {
+        (required_by.get(text) is some(names) and names.has(who))
+          == is_required_by(review, at, text, who)
+      }
     }
 
     :usable(name) = review.ruling(at) else continue

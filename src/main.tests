@@ -422,6 +422,24 @@ test "an approval isn't current once what it approved has changed" {
   })
 }
 
+test "an approval isn't current once a part is shipped, no longer shipped, or removed" {
+  with_server(() => {
+    team = approved_startup()
+    team.set_license("CC0", [], "No rights reserved.")  // So that no duty or notice differs.
+    team.borrow("font", ["CC0"])
+    for (method, link) in [
+      ("PUT", "build_only"),
+      ("PUT", "compiled_in"),
+      ("DELETE", "compiled_in"),
+      ("DELETE", "build_only"),
+    ] {
+      expect team.dev.call(method, "/components/lib/parts/font/{link}", "").status() == 204
+      expect standing(team) == "changed"
+      expect team.counsel.put(approval, "").status() == 200 and standing(team) == "current"
+    }
+  })
+}
+
 test "an approval that races with a new unknown part is never left current" {
   with_server(() => {
     team = startup()

@@ -2,9 +2,10 @@
 // that reach the product, and the notices. An approval keeps a hash of those.
 import json { Json }
 import sha256 { Sha256 }
-import ./findings
-import ./notices
-import ./rulings { Review, is_obstacle }
+import ./chains { has_chain }
+import ./findings { arrives }
+import ./notices { Notice }
+import ./rulings { Duty, Review, is_obstacle, shipping }
 
 // Only `clear` makes one, and an approval can't be saved without one.
 pub type Clearance { pub readonly fingerprint: List<u8> }
@@ -14,8 +15,10 @@ pub fn clear(review: Review) -> Clearance? {
     not is_obstacle(review.product, review.accepts, at)
   }
 
+  claim if result is some(cleared) { cleared.fingerprint == coverage(review).fingerprint() }
+
   if not review.is_acceptable() { return none }
-  Clearance { fingerprint: fingerprint(review) }
+  Clearance { fingerprint: coverage(review).fingerprint() }
 }
 
 pub type Standing =
@@ -30,21 +33,137 @@ pub fn standing(review: Review, approved: [u8]) -> Standing {
     is_obstacle(review.product, review.accepts, at)
   }
 
+  claim if result != :blocked {
+    (result == :current) == (coverage(review).fingerprint() == approved)
+  }
+
   now = clear(review) else return :blocked
   if now.fingerprint == approved { :current } else { :changed }
 }
 
+// ## The rule
+
+// Whether the component is borrowed, and `use` says what NOTES.md has an approval cover of it.
+spec fn describes(use: Use, review: Review, at: Size) -> Bool {
+  review.product.components.get(at) is some(component)
+    and component.origin == :borrowed
+    and use.component == component.name
+    and use.is_shipped == has_chain(review.product.structure.contents, shipping, at)
+    and if review.ruling(at) is :usable(license) {
+      use.license == license and every name: Text {
+        use.duties.has(name)
+          == any duty: Duty { duty.name == name and arrives(review, at, license, duty) }
+      }
+    } else {
+      use.license is none and use.duties.size == 0
+    }
+}
+
+// Whether `other` has each of the review's borrowed components, and uses it in the same way.
+spec fn has_uses_of(other: Review, review: Review) -> Bool {
+  every at, component in review.product.components {
+    if component.origin == :borrowed {
+      any use: Use {
+        describes(use, review, at)
+          and any place in 0..other.product.components.size { describes(use, other, place) }
+      }
+    }
+  }
+}
+
+// An approval is never current once what it approved has changed, short of a collision of hashes.
+pub proof fn current_means_unchanged(approved: Review, now: Review) {
+  spec is_current =
+    clear(approved) is some(cleared) and standing(now, cleared.fingerprint) == :current
+  spec is_collision = coverage(approved) != coverage(now)
+    and coverage(approved).fingerprint() == coverage(now).fingerprint()
+
+  claim if is_current and not is_collision {
+    has_uses_of(now, approved)
+      and has_uses_of(approved, now)
+      and notices.combined(now) == notices.combined(approved)
+  }
+}
+
+// ## What's hashed
+
 // A change to what's hashed makes every stored approval `changed`.
 data Use is Json { component: Text, is_shipped: Bool, license: Text?, duties: List<Text> }
+data Coverage { uses: List<Use>, notices: List<Notice> }
 
-fn fingerprint(review: Review) -> List<u8> {
+// No field is left out of the JSON, or blurred by it.
+claim every use: Use { json.try_decode<Use>(json.encode(use)) == use }
+claim every notice: Notice { json.try_decode<Notice>(json.encode(notice)) == notice }
+
+fn Coverage.fingerprint(self) -> List<u8> {
+  spec uses = @uses.flat_map(use => json.encode(use).bytes)
+  spec whole = uses + @notices.flat_map(notice => json.encode(notice).bytes)
+  claim if whole.size < 1 << 60 { result == sha256.sha256_of(whole) }
+
   var hash = Sha256.new()
-  for at in review.product.borrowed() { hash.add(json.encode(use_of(review, at))) }
-  for notice in notices.combined(review) { hash.add(json.encode(notice)) }
+  for done, use in @uses {
+    invariant has_hashed(hash, @uses[..done].flat_map(each => json.encode(each).bytes))
+
+    add_text(edit hash, json.encode(use))
+  }
+
+  for done, notice in @notices {
+    invariant has_hashed(hash, uses + @notices[..done].flat_map(each => json.encode(each).bytes))
+
+    add_text(edit hash, json.encode(notice))
+  }
+
+  prove if whole.size < 1 << 60 { hash.digest_spec() == sha256.sha256_of(whole) } by {
+    hash.digest_matches_spec(whole)
+  }
+
   copy hash.digest()[..]
 }
 
+spec data Input { bytes: List<u8> }
+
+// The library's proofs of SHA-256 stop at 2^60 bytes.
+spec fn has_hashed(hash: Sha256, bytes: [u8]) -> Bool {
+  bytes.size >= 1 << 60 or hash.has_input(bytes)
+}
+
+fn add_text(edit hash: Sha256, text: Str) {
+  claim every earlier: Input {
+    if has_hashed(old hash, earlier.bytes) { has_hashed(hash, earlier.bytes + text.bytes) }
+  }
+
+  spec before = hash
+  hash.add(text)
+  prove every earlier: Input {
+    if has_hashed(before, earlier.bytes) { has_hashed(hash, earlier.bytes + text.bytes) }
+  } by {
+    if before.has_input(earlier.bytes) and earlier.bytes.size + text.size < 1 << 60 {
+      hash.add_appends_input(before, earlier.bytes, text.bytes)
+    }
+  }
+}
+
+fn coverage(review: Review) -> Coverage {
+  claim result.notices == notices.combined(review)
+  claim every use in result.uses {
+    any at in 0..review.product.components.size { describes(use, review, at) }
+  }
+
+  claim every at, component in review.product.components {
+    if component.origin == :borrowed {
+      any use in result.uses { describes(use, review, at) }
+    }
+  }
+
+  Coverage {
+    uses: review.product.borrowed().map(at => use_of(review, at)),
+    notices: notices.combined(review),
+  }
+}
+
 fn use_of(review: Review, at: Size) -> Use {
+  claim if review.product.components[at].origin == :borrowed { describes(result, review, at) }
+
   (component, is_shipped) = (review.product.components[at].name, review.product.is_shipped(at))
   :usable(license) = review.ruling(at)
     else return Use { component, is_shipped, license: none, duties: [] }

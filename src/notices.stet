@@ -25,7 +25,7 @@ pub spec fn requires(review: Review, at: Size, text: Str) -> Bool {
 }
 
 // Whether one of the first `count` components has this name, and requires the text.
-pub spec fn is_required_by(review: Review, count: Size, text: Str, name: Str) -> Bool {
+spec fn is_required_by(review: Review, count: Size, text: Str, name: Str) -> Bool {
   any at in 0..count {
     requires(review, at, text) and review.product.components[at].name == name
   }

@@ -27,6 +27,10 @@ claim every link: Link { shipping.allows(link) == (link != :build_only) }
 
 // Returns the numbers of the components that aren't our own.
 pub fn Product.borrowed(self) -> List<Size> {
+  claim every at: Size {
+    result.has(at) == (at < @components.size and @components[at].origin == :borrowed)
+  }
+
   var found = List<Size>()
   for at, component in @components {
     if component.origin == :borrowed { found.push(at) }

@@ -1,21 +1,19 @@
 // Reads a product, which is any component of our own, with all that it contains and their licenses.
 import error
-import sql { Row }
+import sql
 import server/db { Tx }
 import server/row
 import ./access
-import ./chains { Part, Structure }
 import ./licenses { LicenseRow }
 import ./names { Name }
 import ./parts { PartRow }
-import ./rulings { Component, Duty, License, Product }
+import ./product_rows { ComponentRow, ProductRows, is_made_of }
+import ./rulings { Duty, Product }
 
 // A product is judged whole, in memory. One that's larger is refused, and never judged in part.
 const max_components = 20_000
 const max_parts = 200_000
 const max_notice_bytes = 32_000_000
-
-data ComponentRow is Row { id: Int, component: Component }
 
 pub fn id_of(edit tx: Tx, name: Name) -> Int {
   tx.one<Int>("select id from {access.components()} where name = {name} and origin = 'own'")
@@ -24,26 +22,35 @@ pub fn id_of(edit tx: Tx, name: Name) -> Int {
 
 // The product's components are in order of name, after the product itself.
 pub fn load(edit tx: Tx, id: Int) -> Product {
+  claim if succeeds {
+    any read_rows(_, asked) returned rows { asked == id and is_made_of(result, rows) }
+  }
+
+  read_rows(edit tx, id).assemble()
+}
+
+fn read_rows(edit tx: Tx, id: Int) -> ProductRows {
   // Just after a large import, Postgres still takes the tables for small ones. It would scan all
   // the parts once for each component, which takes minutes. This lasts until the transaction ends.
   _ = tx.one<Text>("select set_config('enable_seqscan', 'off', true)")
 
   ids = contained_ids(edit tx, id)
   check_notice_size(edit tx, ids)
-  rows = tx.all<ComponentRow>(
+  components = tx.all<ComponentRow>(
     "select * from {access.components()} where id = any({ids}) order by id <> {id}, name"
   )
-  structure = load_structure(edit tx, rows.map(each => each.id))
-  Product {
-    components: rows.map(each => each.component),
-    structure,
-    licenses: load_licenses(edit tx, ids),
-  }
+  links = read_parts(edit tx, ids)
+  offered = tx.all<LicenseRow>("select * from {licenses_offered(ids)} offered")
+  duty_names = Set.of(offered.flat_map(each => each.duties)).keys()
+  duties = tx.all<Duty>("select * from {access.duties()} where name = any({duty_names})")
+  ProductRows { components, parts: links, licenses: offered, duties }
 }
 
 // This follows every kind of link. `union` visits each component once, so a cycle ends. The
 // subquery looks up each container by its index. A join may scan all the parts at every level.
 fn contained_ids(edit tx: Tx, id: Int) -> List<Int> {
+  claim if succeeds { result.size <= max_components }  // So `limit` cut nothing off.
+
   ids = tx.all<Int>("""
     with recursive contained (id) as (
       select {id}::bigint
@@ -56,26 +63,14 @@ fn contained_ids(edit tx: Tx, id: Int) -> List<Int> {
   ids
 }
 
-fn load_structure(edit tx: Tx, ids: [Int]) -> Structure {
+fn read_parts(edit tx: Tx, ids: [Int]) -> List<PartRow> {
+  claim if succeeds { result.size <= max_parts }  // So `limit` cut nothing off.
+
   rows = tx.all<PartRow>(
     "select * from {access.parts()} where container_id = any({ids}) limit {max_parts + 1}"
   )
   if rows.size > max_parts { fail too_large(max_parts, "links") }
-
-  var numbers = Map<Int, Size>()
-  for number, id in ids { numbers[id] = number }
-
-  var contents = List<List<Part>>.filled(ids.size, [])
-  for each in rows {
-    contents[numbers[each.container_id]].push(Part {
-      link: each.link,
-      component: numbers[each.component_id],
-    })
-  }
-
-  // This settles which of two equally short chains is shown.
-  for edit inside in contents { inside.sort_by(each => (each.component, Int(each.link))) }
-  Structure.new(contents)
+  rows
 }
 
 fn licenses_offered(ids: [Int]) -> sql.Rows<LicenseRow> {
@@ -83,22 +78,6 @@ fn licenses_offered(ids: [Int]) -> sql.Rows<LicenseRow> {
     select * from {licenses.rows()} known
     where name in (select unnest(licenses) from {access.components()} where id = any({ids}))
     """
-}
-
-fn load_licenses(edit tx: Tx, ids: [Int]) -> Map<Text, License> {
-  rows = tx.all<LicenseRow>("select * from {licenses_offered(ids)} offered")
-  duty_names = Set.of(rows.flat_map(each => each.duties)).keys()
-  duties = Map.of(
-    tx.all<Duty>("select * from {access.duties()} where name = any({duty_names})"),
-    duty => (duty.name, duty),
-  )
-  Map.of(
-    rows,
-    each => (
-      each.name,
-      License { duties: each.duties.map(name => duties[name]), notice: each.notice },
-    ),
-  )
 }
 
 fn check_notice_size(edit tx: Tx, ids: [Int]) {

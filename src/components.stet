@@ -48,6 +48,9 @@ pub data Description is Json {
     "our own work has no licenses or notice"
 
 pub fn Description.named(self, name: Name) -> Component {
+  claim result.name == name and result.origin == @origin
+  claim result.licenses == @licenses and result.notice == @notice
+
   Component { name, origin: @origin, licenses: @licenses, notice: @notice }
 }
 

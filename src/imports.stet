@@ -29,6 +29,21 @@ data Import is Json { components: List<Entry> }
   where names.are_distinct(components.map(entry => entry.name)), "each component may be listed once"
 
 fn import_components(developer: Developer, edit tx: Tx, body: Import) {
+  claim if succeeds {
+    any components.save_all(_, _, saved) returned _ {
+      saved == body.components.map(entry => entry.description.value.named(entry.name))
+    }
+  }
+
+  // The links that are sent to the database are exactly those in the body.
+  claim if succeeds {
+    any ids_by_name(_, _) returned ids {
+      any Tx.insert_all<access.Parts, sql.Everyone, PartRow>(_, _, saved, _) returned _ {
+        are_rows_of(body.components, ids, saved)
+      }
+    }
+  }
+
   entries = body.components
   components.save_all(
     developer,
@@ -61,10 +76,44 @@ fn ids_by_name(edit tx: Tx, entries: [Entry]) -> Map<Text, Int> {
 
 data NameAndId is Row { name: Text, id: Int }
 
+// Whether one of the container's parts calls for the row.
+spec fn is_row_of(container: Str, listed: [NewPart], ids: Map<Text, Int>, row: PartRow) -> Bool {
+  ids.get(container) == row.container_id and any each in listed {
+    each.link == row.link and ids.get(each.component) == row.component_id
+  }
+}
+
+spec fn are_rows_of(entries: [Entry], ids: Map<Text, Int>, rows: [PartRow]) -> Bool {
+  (every entry in entries {
+    every each in entry.parts { ids.has(entry.name) and ids.has(each.component) }
+  })
+    and every row: PartRow {
+      rows.has(row) == any entry in entries { is_row_of(entry.name, entry.parts, ids, row) }
+    }
+}
+
 fn part_rows(entries: [Entry], ids: Map<Text, Int>) -> List<PartRow> {
+  claim succeeds == every entry in entries {
+    every each in entry.parts { ids.has(each.component) }
+  }
+
+  claim if succeeds { are_rows_of(entries, ids, result) }
+
   var rows = List<PartRow>()
   for entry_index, entry in entries {
+    invariant are_rows_of(entries[..entry_index], ids, rows)
+
+    spec earlier = rows
     for part_index, each in entry.parts {
+      invariant every done in entry.parts[..part_index] {
+        ids.has(entry.name) and ids.has(done.component)
+      }
+
+      invariant every row: PartRow {
+        rows.has(row)
+          == (earlier.has(row) or is_row_of(entry.name, entry.parts[..part_index], ids, row))
+      }
+
       component_id = ids.get(each.component) else fail error.with_field(
         error.new(422, "there's no such component", code: "no_such_component"),
         "components[{entry_index}].parts[{part_index}].component",

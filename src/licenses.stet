@@ -46,6 +46,14 @@ data Terms is Json { duties: DutyNames, notice: NoticeText }
 data LicenseDuty is Row { license: Text, duty: Text }
 
 fn set_license(counsel: Counsel, edit tx: Tx, name: WithSlashes, terms: Terms) -> LicenseRow {
+  // The duties that are sent to the database are exactly those that counsel entered.
+  claim if succeeds {
+    any Tx.insert_all<access.LicenseDuties, sql.Everyone, LicenseDuty>(_, _, saved, _) returned _ {
+      saved.map(each => each.duty) == terms.duties
+        and every each in saved { each.license == name.text }
+    }
+  }
+
   license = names.from_path(name)
   duties.check_all_exist(edit tx, "duties", terms.duties)
   tx.execute("""

@@ -52,6 +52,16 @@ data Acceptance is Json { accepts: DutyNames }
 data AcceptedDuty is Row { outgoing: Text, duty: Text }
 
 fn set_outgoing(counsel: Counsel, edit tx: Tx, name: WithSlashes, body: Acceptance) -> Outgoing {
+  // The duties that are sent to the database are exactly those that counsel accepted.
+  claim if succeeds {
+    any Tx.insert_all<access.AcceptedDuties, sql.Everyone, AcceptedDuty>(
+      _, _, saved, _,
+    ) returned _ {
+      saved.map(each => each.duty) == body.accepts
+        and every each in saved { each.outgoing == name.text }
+    }
+  }
+
   outgoing = names.from_path(name)
   duties.check_all_exist(edit tx, "accepts", body.accepts)
   others =

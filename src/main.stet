@@ -12,6 +12,7 @@ import server/http
 import ./access { Role }
 import ./accounts
 import ./approvals
+import ./clearance
 import ./components
 import ./database
 import ./duties
@@ -19,7 +20,20 @@ import ./imports
 import ./licenses
 import ./parts
 import ./policy
+import ./products
 import ./reports
+
+// Whichever route saves an approval, it has cleared that very product under that very license, as
+// the same transaction read them.
+claim before approvals.save(_, _, id, outgoing, cleared) inside db.change {
+  any policy.find_outgoing(_, _) returned license {
+    license.name == outgoing and any products.load(_, loaded) returned product {
+      loaded == id and clearance.clear(product.under(license.accepts)) == cleared
+    }
+  }
+}
+
+claim never uses access.edit_approvals except [approvals.save, approvals.withdraw]
 
 fn add_routes(edit router: http.Router<Text>) {
   // Each write names what it sets, so sending it twice does no harm.

@@ -5,6 +5,7 @@ import tasks
 import server/db { Schema }
 import server/scenarios { anonymous, becomes_true, kill, start, wait }
 import server/test_db
+import ./comparisons
 import ./model { World }
 import ./scenes { Team, add_account, admin, startup }
 
@@ -583,70 +584,33 @@ fn enter_world(team: Team, world: World) {
     team.set_license(license.name, license.duties, license.notice)
   }
 
+  for outgoing in world.policy { team.set_outgoing(outgoing.name, outgoing.accepts) }
+
   expect team.dev.post("/imports", json.object().put("components", world.components).finish())
       .status()
     == 204
 }
 
-fn expect_real_chain(world: World, links: json.Node, target: Str, crosses: [Text]) {
-  var here = "app"
-  for step in links.items() {
-    taken = model.Part { component: step.at("component").text(), link: step.at("link").text() }
-    expect step.at("container").text() == here and world.component(here).parts.has(taken)
-    expect crosses.has(taken.link)
-    here = taken.component
-  }
-
-  expect here == target
-}
-
-fn expect_objections(team: Team, world: World, accepts: [Text]) {
-  reply = json.parse(team.dev.get("/products/app/under/Closed/objections").body)
-  var objected = List<Text>()
-  for item in reply.at("items").items() {
-    name = item.at("component").text()
-    objected.push(name)
-    if item.at("ruling").text() == "unknown_license" {
-      expect_real_chain(world, item.at("shipped_by"), name, model.shipping_links)
-    }
-
-    for chain in item.at("chains").items() {
-      for duty in chain.at("duties").items() {
-        expect_real_chain(world, chain.at("links"), name, world.duty(duty.text()).crosses)
-      }
-    }
-  }
-
-  expect objected == world.objections(accepts)
-}
-
-test "every reply agrees with the model, as the products and the rules are rewritten" {
+test "every report agrees with the model, as the products and the rules are rewritten" {
   set_time_limit(5m)
   with_server(() => {
     team = startup()
-    var rng = random.new(each(1, 2, 3)), with_notices = 0, refused = 0
+    var rng = random.new(each(1, 2, 3)), with_notices = 0, refused = 0, other_products = 0
     for _ in 0..40 {
-      (world, accepts) =
-        (model.random_world(edit rng), model.some_of(edit rng, model.duty_names, 2))
+      world = model.random_world(edit rng)
       enter_world(team, world)
-      team.set_outgoing("Closed", accepts)
-      expect_objections(team, world, accepts)
+      comparisons.expect_reports(team.dev, world)
 
-      is_acceptable = world.objections(accepts).is_empty()
-      expect team.acceptable().contains("Closed") == is_acceptable
+      closed = world.policy[0]
+      is_acceptable = world.objections("app", closed).is_empty()
       expect team.counsel.put(approval, "").status() == if is_acceptable { 200 } else { 409 }
-      if not is_acceptable {
-        refused += 1
-        continue
-      }
 
-      reply = team.dev.get("/products/app/under/Closed/notices")
-      texts =
-        List.filled_by(Size(reply.int_at("notices.size")), i => reply.text_at("notices.{i}.text"))
-      expect texts.sorted() == world.notices(accepts)
-      if texts.size > 0 { with_notices += 1 }
+      if not is_acceptable { refused += 1 }
+      if is_acceptable and world.notices("app", closed).size > 0 { with_notices += 1 }
+      other_products += world.products().size - 1
     }
 
-    expect with_notices >= 5 and refused >= 5  // So both kinds of world were really tried.
+    // So each kind of world was really tried.
+    expect with_notices >= 5 and refused >= 5 and other_products >= 5
   })
 }

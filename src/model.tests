@@ -14,16 +14,29 @@ pub data Component is Json {
   parts: List<Part>,
 }
 
-// The product is "app".
-pub data World { duties: List<Duty>, licenses: List<License>, components: List<Component> }
+pub data Outgoing { name: Text, accepts: List<Text> }
+
+// Each list is in order of name. Every component of our own is a product.
+pub data World {
+  duties: List<Duty> = [],
+  licenses: List<License> = [],
+  policy: List<Outgoing> = [],
+  components: List<Component> = [],
+}
+
+// ## Random worlds
 
 const links: List<Text> = ["compiled_in", "run_separately", "build_only"]
 pub const shipping_links: List<Text> = ["compiled_in", "run_separately"]
-pub const duty_names: List<Text> = ["d1", "d2", "d3"]
-const component_names: List<Text> = ["Z", "a", "app", "b", "c"]
+
+// Some of these differ only in case, or need escaping in a URL or in one of Postgres's arrays.
+const duty_names: List<Text> = ["NULL", `d, "e"`, "null"]
+const license_names: List<Text> = ["L1", "NULL", `l1 {\+}`]
+const outgoing_names: List<Text> = ["Closed", "Open"]
+const component_names: List<Text> = ["Z", "a/b+c", "app", "b&c d", "z"]
 
 // Keeps each item `chances` times in four.
-pub fn some_of(edit rng: Rng, items: [Text], chances: Int) -> List<Text> {
+fn some_of(edit rng: Rng, items: [Text], chances: Int) -> List<Text> {
   var kept = List<Text>()
   for item in items {
     if rng.below(4) < chances { kept.push(item) }
@@ -33,7 +46,7 @@ pub fn some_of(edit rng: Rng, items: [Text], chances: Int) -> List<Text> {
 }
 
 pub fn random_world(edit rng: Rng) -> World {
-  var world = World { duties: [], licenses: [], components: [] }
+  var world = World {}
   for name in duty_names {
     world.duties.push(Duty {
       name,
@@ -42,12 +55,16 @@ pub fn random_world(edit rng: Rng) -> World {
     })
   }
 
-  for name in ["L1", "L2", "L3"] {
+  for name in license_names {
     world.licenses.push(License {
       name,
       duties: some_of(edit rng, duty_names, 2),
       notice: "text {rng.below(4)}",
     })
+  }
+
+  for name in outgoing_names {
+    world.policy.push(Outgoing { name, accepts: some_of(edit rng, duty_names, 2) })
   }
 
   for name in component_names { world.components.push(random_component(edit rng, name)) }
@@ -66,12 +83,14 @@ fn random_component(edit rng: Rng, name: Str) -> Component {
     return Component { name, origin: "own", licenses: [], notice: none, parts }
   }
 
-  var licenses = some_of(edit rng, ["L1", "L2", "L3"], 3)
-  if rng.below(12) == 0 { licenses.push("Mystery") }
+  var licenses = some_of(edit rng, license_names, 3)
+  if rng.below(12) == 0 { licenses.push("l1") }  // Counsel never enters this one.
   rng.shuffle(edit licenses)
   notice: Text? = if rng.below(2) == 0 { "text {rng.below(6)}" } else { none }
   Component { name, origin: "borrowed", licenses, notice, parts }
 }
+
+// ## The rules
 
 pub fn World.component(self, name: Str) -> Component {
   @components.first_where(each => each.name == name) else panic("no such component")
@@ -81,54 +100,139 @@ pub fn World.duty(self, name: Str) -> Duty {
   @duties.first_where(each => each.name == name) else panic("no such duty")
 }
 
-fn World.has_path(self, so_far: List<Text>, target: Str, crosses: [Text]) -> Bool {
+pub fn World.products(self) -> List<Text> {
+  @components.filter(each => each.origin == "own").map(each => each.name)
+}
+
+pub fn World.has_path(
+  self,
+  so_far: List<Text>,
+  target: Str,
+  crosses: [Text],
+  max_links: Int,
+) -> Bool {
   here = so_far[so_far.size - 1]
-  here == target or @component(here).parts.any(each => {
+  if here == target { return true }
+  max_links > 0 and @component(here).parts.any(each => {
     crosses.has(each.link)
       and not so_far.has(each.component)
-      and @has_path(so_far + [each.component], target, crosses)
+      and @has_path(so_far + [each.component], target, crosses, max_links - 1)
   })
 }
 
-fn World.reaching(self, component: Component, license: License) -> List<Text> {
-  license.duties.filter(duty => @has_path(["app"], component.name, @duty(duty).crosses))
+fn World.reaches(self, product: Str, component: Component, crosses: [Text]) -> Bool {
+  @has_path([product], component.name, crosses, @components.size)
 }
 
-fn World.offered(self, component: Component) -> List<License> {
-  component.licenses.flat_map(name => @licenses.filter(license => license.name == name))
+fn World.borrowed(self, product: Str) -> List<Component> {
+  @components.filter(each => each.origin == "borrowed" and @reaches(product, each, links))
 }
 
-fn World.usable(self, component: Component, accepts: [Text]) -> List<License> {
-  @offered(component)
-    .filter(license => @reaching(component, license).all(duty => accepts.has(duty)))
+fn World.unknown_licenses(self, component: Component) -> List<Text> {
+  component.licenses.filter(name => not @licenses.any(license => license.name == name))
 }
 
-fn World.borrowed(self) -> List<Component> {
-  @components.filter(each => each.origin == "borrowed" and @has_path(["app"], each.name, links))
+fn World.is_unknown(self, component: Component) -> Bool {
+  component.licenses.is_empty() or not @unknown_licenses(component).is_empty()
 }
 
-pub fn World.objections(self, accepts: [Text]) -> List<Text> {
-  @borrowed()
-    .filter(component => {
-      known = @offered(component).size
-      is_unknown = known == 0 or known < component.licenses.size
-      (is_unknown and @has_path(["app"], component.name, shipping_links))
-        or (known > 0 and @usable(component, accepts).is_empty())
-    })
-    .map(component => component.name)
+// ## What the server should say
+
+pub data Alternative is Json {
+  license: Text,
+  is_known: Bool,
+  duties: List<Text>,
+  refused: List<Text>,
 }
 
-// Returns them sorted.
-pub fn World.notices(self, accepts: [Text]) -> List<Text> {
-  var texts = List<Text>()
-  for component in @borrowed() {
-    usable = @usable(component, accepts)
-    license = usable.first() else continue
-    if @reaching(component, license).any(duty => @duty(duty).needs_notice) {
-      texts.push_unique(license.notice)
-      if component.notice is some(text) { texts.push_unique(text) }
+// This leaves out the chains, since several may be right.
+pub data Finding is Json {
+  component: Text,
+  ruling: Text,
+  license: Text?,
+  alternatives: List<Alternative>,
+}
+
+fn World.alternative(
+  self,
+  product: Str,
+  outgoing: Outgoing,
+  component: Component,
+  name: Str,
+) -> Alternative {
+  entered = @licenses.filter(license => license.name == name)
+  duties = entered
+    .flat_map(license => license.duties)
+    .filter(duty => @reaches(product, component, @duty(duty).crosses))
+  refused = duties.filter(duty => not outgoing.accepts.has(duty))
+  Alternative { license: name, is_known: not entered.is_empty(), duties, refused }
+}
+
+pub fn World.findings(self, product: Str, outgoing: Outgoing) -> List<Finding> {
+  @borrowed(product).map(component => {
+    alternatives = component.licenses.map(name => @alternative(product, outgoing, component, name))
+    usable = alternatives.filter(each => each.is_known and each.refused.is_empty())
+    ruling = if @is_unknown(component) and @reaches(product, component, shipping_links) {
+      "unknown_license"
+    } else if not usable.is_empty() {
+      "usable"
+    } else if alternatives.any(each => each.is_known) {
+      "refused_duties"
+    } else {
+      "unknown_unshipped"
+    }
+
+    license: Text? = if ruling == "usable" { usable[0].license } else { none }
+    Finding { component: component.name, ruling, license, alternatives }
+  })
+}
+
+pub fn World.objections(self, product: Str, outgoing: Outgoing) -> List<Finding> {
+  @findings(product, outgoing).filter(each => each.ruling is "unknown_license" | "refused_duties")
+}
+
+pub data Refusal is Json { outgoing: Text, objections: Int }
+pub data Unknown is Json { component: Text, licenses: List<Text>, is_shipped: Bool }
+pub data Summary is Json { acceptable: List<Text>, refused: List<Refusal>, unknown: List<Unknown> }
+
+pub fn World.summary(self, product: Str) -> Summary {
+  counts = @policy.map(each => Refusal {
+    outgoing: each.name,
+    objections: @objections(product, each).size,
+  })
+
+  Summary {
+    acceptable: counts.filter(each => each.objections == 0).map(each => each.outgoing),
+    refused: counts.filter(each => each.objections > 0),
+    unknown: @borrowed(product).filter(each => @is_unknown(each)).map(each => Unknown {
+      component: each.name,
+      licenses: @unknown_licenses(each),
+      is_shipped: @reaches(product, each, shipping_links),
+    }),
+  }
+}
+
+pub data Notice is Json { text: Text, components: List<Text> }
+
+pub fn World.notices(self, product: Str, outgoing: Outgoing) -> List<Notice> {
+  var required = List<(Text, Text)>(), texts = List<Text>()
+  for finding in @findings(product, outgoing) {
+    license = @licenses.first_where(each => finding.license == each.name) else continue
+    if finding.duties_taken().any(duty => @duty(duty).needs_notice) {
+      required.push((license.notice, finding.component))
+      if @component(finding.component).notice is some(text) {
+        required.push((text, finding.component))
+      }
     }
   }
 
-  texts.sorted()
+  for (text, _) in required { texts.push_unique(text) }
+  texts.map(text => Notice {
+    text,
+    components: @components.map(each => each.name).filter(name => required.has((text, name))),
+  })
+}
+
+fn Finding.duties_taken(self) -> List<Text> {
+  @alternatives.filter(each => @license == each.license).flat_map(each => each.duties)
 }

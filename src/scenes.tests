@@ -28,17 +28,19 @@ pub fn Team.set_duty(self, name: Str, links: [Str], needs_notice: Bool = false) 
     .put("run_separately", links.has("run_separately"))
     .put("build_only", links.has("build_only"))
   body = json.object().object("crosses", crosses).put("needs_notice", needs_notice).finish()
-  expect @counsel.put("/duties/{name}", body).status() == 200
+  expect @counsel.put("/duties/{name.percent_encode()}", body).status() == 200
 }
 
 pub fn Team.set_license(self, name: Str, duties: List<Text>, notice: Str) {
   body = json.object().put("duties", duties).put("notice", notice).finish()
-  expect @counsel.put("/licenses/{name}", body).status() == 200
+  expect @counsel.put("/licenses/{name.percent_encode()}", body).status() == 200
 }
 
 pub fn Team.set_outgoing(self, name: Str, accepts: List<Text>) {
-  expect @counsel.put("/policy/{name}", json.object().put("accepts", accepts).finish()).status()
-    == 200
+  expect @counsel.put(
+    "/policy/{name.percent_encode()}",
+    json.object().put("accepts", accepts).finish(),
+  ).status() == 200
 }
 
 pub fn Team.borrow(self, name: Str, licenses: List<Text>, notice: Str? = none) {

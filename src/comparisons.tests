@@ -1,10 +1,97 @@
 // Expects the server's replies to be those of the model.
+import format
 import json { Json }
 import server/scenarios { TestClient }
-import ./model { Finding, Notice, Outgoing, Part, Summary, World }
+import ./model { Component, Finding, License, Notice, Outgoing, Part, Summary, World }
+import ./model_writes { Write }
+import ./scenes { Team, duty_body }
 
-data Page { items: List<json.RawJson>, next: Text? }
-Page is Json
+// ## Writes
+
+// Makes the write on the server and in the model, and returns the status that both gave.
+pub fn write_both(team: Team, edit world: World, write: Write) -> Int {
+  reply = match write {
+    :set_duty(duty) => team.counsel.put(
+      path_of("duties", duty.name),
+      duty_body(duty.crosses.map(link => link[..]), duty.needs_notice),
+    )
+    :remove_duty(name) => team.counsel.delete(path_of("duties", name))
+    :set_license(license) => team.counsel.put(
+      path_of("licenses", license.name),
+      json.object().put("duties", license.duties.reversed()).put("notice", license.notice).finish(),
+    )
+    :remove_license(name) => team.counsel.delete(path_of("licenses", name))
+    :set_outgoing(outgoing) => team.counsel.put(
+      path_of("policy", outgoing.name),
+      json.object().put("accepts", outgoing.accepts).finish(),
+    )
+    :remove_outgoing(name) => team.counsel.delete(path_of("policy", name))
+    :set_component(component) =>
+      team.dev.put(path_of("components", component.name), json.encode(description(component)))
+    :remove_component(name) => team.dev.delete(path_of("components", name))
+    :add_part(name, link) => team.dev.put(path_of_part(name, link), "")
+    :remove_part(name, link) => team.dev.delete(path_of_part(name, link))
+    :import_all(listed) =>
+      team.dev.post("/imports", json.object().put("components", listed).finish())
+  }
+
+  status = model_writes.apply(edit world, write)
+  expect reply.status() == status
+  status
+}
+
+data Description is Json { origin: Text, licenses: List<Text>, notice: Text? }
+
+fn description(component: Component) -> Description {
+  Description { origin: component.origin, licenses: component.licenses, notice: component.notice }
+}
+
+fn path_of(list: Str, name: Str) -> Text { "/{list}/{name.percent_encode()}" }
+
+fn path_of_part(container: Str, link: Part) -> Text {
+  "{path_of("components", container)}{path_of("parts", link.component)}/{link.link}"
+}
+
+fn path_under(product: Str, outgoing: Str) -> Text {
+  path_of("products", product) + path_of("under", outgoing)
+}
+
+// ## What's saved
+
+// A report only shows the rows that bear on it, so this reads them all back.
+pub fn expect_saved(client: TestClient, world: World) {
+  expect listed<License>(client, "/licenses") == world.licenses
+  expect json.decode<List<Outgoing>>(client.get("/policy").json_at("outgoing")) == world.policy
+
+  duties = listed<SavedDuty>(client, "/duties").map(duty => model.Duty {
+    name: duty.name,
+    crosses: model.links.filter(link => duty.crosses[link]),
+    needs_notice: duty.needs_notice,
+  })
+
+  expect duties == world.duties
+
+  components = listed<SavedComponent>(client, "/components")
+  expect components.map(each => (each.name, each.description.value))
+    == world.components.map(each => (each.name, description(each)))
+
+  links = world.components.flat_map(
+    whole => whole.parts.map(each => (whole.name, each.component, each.link))
+  )
+  expect listed<Link>(client, "/parts").map(each => (each.container, each.component, each.link))
+    == links.sorted()
+}
+
+data SavedDuty is Json { name: Text, crosses: Map<Text, Bool>, needs_notice: Bool }
+data SavedComponent is Json { name: Text, description: format.Flat<Description> }
+
+fn listed<T: Json + Owned>(client: TestClient, path: Str) -> List<T> {
+  json.decode<List<T>>(client.get(path).json_at("items"))
+}
+
+// ## Reports
+
+data Page is Json { items: List<json.RawJson>, next: Text? }
 
 // The pages are small, so that most lists take several.
 fn all_items(client: TestClient, path: Str) -> List<json.RawJson> {
@@ -17,16 +104,12 @@ fn all_items(client: TestClient, path: Str) -> List<json.RawJson> {
   }
 }
 
-fn path_under(product: Str, outgoing: Str) -> Text {
-  "/products/{product.percent_encode()}/under/{outgoing.percent_encode()}"
-}
-
 data NoticeList is Json { notices: List<Notice> }
 
 // Reads every report on every product, under every outgoing license.
 pub fn expect_reports(client: TestClient, world: World) {
   for product in world.products() {
-    summary = client.get("/products/{product.percent_encode()}")
+    summary = client.get(path_of("products", product))
     expect json.decode<Summary>(summary.body) == world.summary(product)
 
     for outgoing in world.policy {

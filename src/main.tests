@@ -7,6 +7,7 @@ import server/scenarios { anonymous, becomes_true, kill, start, wait }
 import server/test_db
 import ./comparisons
 import ./model { World }
+import ./model_writes
 import ./scenes { Team, add_account, admin, startup }
 
 with scenarios
@@ -612,5 +613,23 @@ test "every report agrees with the model, as the products and the rules are rewr
 
     // So each kind of world was really tried.
     expect with_notices >= 5 and refused >= 5 and other_products >= 5
+  })
+}
+
+test "what's saved and what's reported agree with the model after each write, by every route" {
+  set_time_limit(5m)
+  with_server(() => {
+    team = scenes.new_team()
+    var rng = random.new(each(1, 2, 3, 4, 5, 6))
+    var world = model.random_world(edit rng), statuses = Set<Int>()
+    enter_world(team, world)
+    for _ in 0..100 {
+      write = model_writes.random_write(edit rng, world)
+      statuses.add(comparisons.write_both(team, edit world, write))
+      comparisons.expect_saved(team.dev, world)
+      comparisons.expect_reports(team.dev, world)
+    }
+
+    expect [200, 204, 404, 409].all(status => statuses.has(status))
   })
 }

@@ -3,7 +3,7 @@ import json { Json }
 import random { Rng }
 
 pub data Duty { name: Text, crosses: List<Text>, needs_notice: Bool }
-pub data License { name: Text, duties: List<Text>, notice: Text }
+pub data License is Json { name: Text, duties: List<Text>, notice: Text }
 pub data Part is Json { component: Text, link: Text }
 
 pub data Component is Json {
@@ -14,7 +14,7 @@ pub data Component is Json {
   parts: List<Part>,
 }
 
-pub data Outgoing { name: Text, accepts: List<Text> }
+pub data Outgoing is Json { name: Text, accepts: List<Text> }
 
 // Each list is in order of name. Every component of our own is a product.
 pub data World {
@@ -26,14 +26,14 @@ pub data World {
 
 // ## Random worlds
 
-const links: List<Text> = ["compiled_in", "run_separately", "build_only"]
+pub const links: List<Text> = ["compiled_in", "run_separately", "build_only"]
 pub const shipping_links: List<Text> = ["compiled_in", "run_separately"]
 
 // Some of these differ only in case, or need escaping in a URL or in one of Postgres's arrays.
-const duty_names: List<Text> = ["NULL", `d, "e"`, "null"]
-const license_names: List<Text> = ["L1", "NULL", `l1 {\+}`]
-const outgoing_names: List<Text> = ["Closed", "Open"]
-const component_names: List<Text> = ["Z", "a/b+c", "app", "b&c d", "z"]
+pub const duty_names: List<Text> = ["NULL", `d, "e"`, "null"]
+pub const license_names: List<Text> = ["L1", "NULL", `l1 {\+}`]
+pub const outgoing_names: List<Text> = ["Closed", "Open"]
+pub const component_names: List<Text> = ["Z", "a/b+c", "app", "b&c d", "z"]
 
 // Keeps each item `chances` times in four.
 fn some_of(edit rng: Rng, items: [Text], chances: Int) -> List<Text> {
@@ -47,31 +47,26 @@ fn some_of(edit rng: Rng, items: [Text], chances: Int) -> List<Text> {
 
 pub fn random_world(edit rng: Rng) -> World {
   var world = World {}
-  for name in duty_names {
-    world.duties.push(Duty {
-      name,
-      crosses: some_of(edit rng, links, 2),
-      needs_notice: rng.below(3) > 0,
-    })
-  }
-
-  for name in license_names {
-    world.licenses.push(License {
-      name,
-      duties: some_of(edit rng, duty_names, 2),
-      notice: "text {rng.below(4)}",
-    })
-  }
-
-  for name in outgoing_names {
-    world.policy.push(Outgoing { name, accepts: some_of(edit rng, duty_names, 2) })
-  }
-
+  for name in duty_names { world.duties.push(random_duty(edit rng, name)) }
+  for name in license_names { world.licenses.push(random_license(edit rng, name)) }
+  for name in outgoing_names { world.policy.push(random_outgoing(edit rng, name)) }
   for name in component_names { world.components.push(random_component(edit rng, name)) }
   world
 }
 
-fn random_component(edit rng: Rng, name: Str) -> Component {
+pub fn random_duty(edit rng: Rng, name: Str) -> Duty {
+  Duty { name, crosses: some_of(edit rng, links, 2), needs_notice: rng.below(3) > 0 }
+}
+
+pub fn random_license(edit rng: Rng, name: Str) -> License {
+  License { name, duties: some_of(edit rng, duty_names, 2), notice: "text {rng.below(4)}" }
+}
+
+pub fn random_outgoing(edit rng: Rng, name: Str) -> Outgoing {
+  Outgoing { name, accepts: some_of(edit rng, duty_names, 2) }
+}
+
+pub fn random_component(edit rng: Rng, name: Str) -> Component {
   var parts = List<Part>()
   for component in component_names {
     for link in links {

@@ -22,12 +22,20 @@ pub fn add_account(name: Str, role: Str) -> TestClient {
 
 pub data Team { counsel: TestClient, dev: TestClient }
 
-pub fn Team.set_duty(self, name: Str, links: [Str], needs_notice: Bool = false) {
+pub fn new_team() -> Team {
+  Team { counsel: add_account("cy", "counsel"), dev: add_account("dev", "developer") }
+}
+
+pub fn duty_body(links: [Str], needs_notice: Bool) -> Text {
   crosses = json.object()
     .put("compiled_in", links.has("compiled_in"))
     .put("run_separately", links.has("run_separately"))
     .put("build_only", links.has("build_only"))
-  body = json.object().object("crosses", crosses).put("needs_notice", needs_notice).finish()
+  json.object().object("crosses", crosses).put("needs_notice", needs_notice).finish()
+}
+
+pub fn Team.set_duty(self, name: Str, links: [Str], needs_notice: Bool = false) {
+  body = duty_body(links, needs_notice)
   expect @counsel.put("/duties/{name.percent_encode()}", body).status() == 200
 }
 
@@ -55,7 +63,7 @@ pub fn Team.link(self, container: Str, link: Str, component: Str) {
 
 // Sets up two incoming licenses, two outgoing ones, and the product "app", which has no parts yet.
 pub fn startup() -> Team {
-  team = Team { counsel: add_account("cy", "counsel"), dev: add_account("dev", "developer") }
+  team = new_team()
   team.set_duty("credit", ["compiled_in", "run_separately"], needs_notice: true)
   team.set_duty("share", ["compiled_in"])
   team.set_license("MIT", ["credit"], "MIT text")

@@ -1,0 +1,127 @@
+// What each write does to the model's world. Like the model, this calls none of the server's code.
+import random { Rng }
+import ./model { Component, Duty, License, Outgoing, Part, World }
+
+pub type Write =
+  | set_duty(Duty)
+  | remove_duty(Text)
+  | set_license(License)
+  | remove_license(Text)
+  | set_outgoing(Outgoing)
+  | remove_outgoing(Text)
+  | set_component(Component)  // Its parts aren't sent.
+  | remove_component(Text)
+  | add_part(Text, Part)
+  | remove_part(Text, Part)
+  | import_all(List<Component>)
+
+fn pick(edit rng: Rng, names: [Text]) -> Text { names[rng.below(names.size)] }
+
+// This adds more often than it removes, so that the world doesn't empty.
+pub fn random_write(edit rng: Rng, world: World) -> Write {
+  (duty, license) = (pick(edit rng, model.duty_names), pick(edit rng, model.license_names))
+  (outgoing, name) = (pick(edit rng, model.outgoing_names), pick(edit rng, model.component_names))
+  link = Part {
+    component: pick(edit rng, model.component_names),
+    link: pick(edit rng, model.links),
+  }
+
+  match rng.below(24) {
+    0..=2 => :set_duty(model.random_duty(edit rng, duty))
+    3 => :remove_duty(duty)
+    4..=6 => :set_license(model.random_license(edit rng, license))
+    7 => :remove_license(license)
+    8..=10 => :set_outgoing(model.random_outgoing(edit rng, outgoing))
+    11 => :remove_outgoing(outgoing)
+    12..=14 => :set_component(model.random_component(edit rng, name))
+    15 => :remove_component(name)
+    16..=18 => :add_part(name, link)
+    19..=21 => {
+      choices = parts_of(world, name) + [link]
+      :remove_part(name, choices[rng.below(choices.size)])
+    }
+    else => {
+      var listed: List<Component> = [model.random_component(edit rng, name)]
+      if link.component != name {
+        listed.push(model.random_component(edit rng, link.component))
+      }
+
+      :import_all(listed)
+    }
+  }
+}
+
+// Returns the status that the server should give. A write that's refused changes nothing.
+pub fn apply(edit world: World, write: Write) -> Int {
+  if refusal(world, write) is some(status) { return status }
+
+  match write {
+    :set_duty(duty) => put(edit world.duties, duty, each => each.name)
+    :remove_duty(name) => world.duties.retain(each => each.name != name)
+    :set_license(license) => put(edit world.licenses, license, each => each.name)
+    :remove_license(name) => world.licenses.retain(each => each.name != name)
+    :set_outgoing(outgoing) => put(edit world.policy, outgoing, each => each.name)
+    :remove_outgoing(name) => world.policy.retain(each => each.name != name)
+    :set_component(component) => {
+      changed = Component { ..component, parts: parts_of(world, component.name) }
+      put(edit world.components, changed, each => each.name)
+    }
+    :remove_component(name) => world.components.retain(each => each.name != name)
+    :add_part(name, link) => for edit each in world.components {
+      if each.name == name { each.parts.push_unique(link) }
+    }
+    :remove_part(name, link) => for edit each in world.components {
+      if each.name == name { each.parts.retain(other => other != link) }
+    }
+    :import_all(listed) => for component in listed {
+      put(edit world.components, component, each => each.name)
+    }
+  }
+
+  if write is :set_duty(_) | :set_license(_) | :set_outgoing(_) | :set_component(_) {
+    200
+  } else {
+    204
+  }
+}
+
+fn refusal(world: World, write: Write) -> Int? {
+  duties = world.duties.map(each => each.name)
+  components = world.components.map(each => each.name)
+  match write {
+    :set_duty(_) | :set_component(_) => none
+    :remove_duty(name) => {
+      named =
+        world.licenses.flat_map(each => each.duties) + world.policy.flat_map(each => each.accepts)
+      unless(duties.has(name), 404) else unless(not named.has(name), 409)
+    }
+    :set_license(license) => unless(license.duties.all(duty => duties.has(duty)), 422)
+    :remove_license(name) => unless(world.licenses.any(each => each.name == name), 404)
+    :set_outgoing(outgoing) => unless(outgoing.accepts.all(duty => duties.has(duty)), 422)
+    :remove_outgoing(name) => unless(world.policy.any(each => each.name == name), 404)
+    :remove_component(name) => {
+      in_others = world.components.filter(each => each.name != name).flat_map(each => each.parts)
+      unless(components.has(name), 404)
+        else unless(in_others.all(each => each.component != name), 409)
+    }
+    :add_part(name, link) => unless(components.has(name) and components.has(link.component), 404)
+    :remove_part(name, link) => unless(parts_of(world, name).has(link), 404)
+    :import_all(listed) => {
+      known = components + listed.map(each => each.name)
+      unless(listed.flat_map(each => each.parts).all(each => known.has(each.component)), 422)
+    }
+  }
+}
+
+fn unless(is_allowed: Bool, status: Int) -> Int? {
+  if is_allowed { none } else { status }
+}
+
+fn parts_of(world: World, name: Str) -> List<Part> {
+  world.components.filter(each => each.name == name).flat_map(each => each.parts)
+}
+
+fn put<T: Copy + Owned>(edit items: List<T>, item: T, name_of: fn(T) -> Text) {
+  items.retain(each => name_of(each) != name_of(item))
+  items.insert(items.count(each => name_of(each) < name_of(item)), item)
+}

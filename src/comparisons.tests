@@ -33,6 +33,8 @@ pub fn write_both(team: Team, edit world: World, write: Write) -> Int {
     :remove_part(name, link) => team.dev.delete(path_of_part(name, link))
     :import_all(listed) =>
       team.dev.post("/imports", json.object().put("components", listed).finish())
+    :approve(product, outgoing) => team.counsel.put("{path_under(product, outgoing)}/approval", "")
+    :withdraw(product, outgoing) => team.counsel.delete("{path_under(product, outgoing)}/approval")
   }
 
   status = model_writes.apply(edit world, write)
@@ -171,4 +173,19 @@ fn expect_shortest_chain(world: World, product: Str, links: [Link], target: Str,
   }
 
   expect here == target and not world.has_path([product], target, crosses, links.size - 1)
+}
+
+// ## Approvals
+
+// This also asks about the products and licenses that have no approval.
+pub fn expect_standings(client: TestClient, world: World) {
+  for product in Set.of(world.products() + world.approvals.map(each => each.product)) {
+    for outgoing in model.outgoing_names {
+      reply = client.get("{path_under(product, outgoing)}/approval")
+      match world.standing(product, outgoing) {
+        some(standing) => expect reply.text_at("standing") == standing
+        none => expect reply.status() == 404
+      }
+    }
+  }
 }

@@ -633,3 +633,29 @@ test "what's saved and what's reported agree with the model after each write, by
     expect [200, 204, 404, 409].all(status => statuses.has(status))
   })
 }
+
+test "each approval's standing agrees with the model after each write" {
+  set_time_limit(5m)
+  with_server(() => {
+    team = scenes.new_team()
+    var rng = random.new(each(1, 2, 3, 4))
+    var world = model.random_world(edit rng), seen = List<Text?>()
+    enter_world(team, world)
+    for _ in 0..200 {
+      _ = comparisons.write_both(team, edit world, model_writes.random_write(edit rng, world))
+      comparisons.expect_standings(team.dev, world)
+      for given in world.approvals { seen.push(world.standing(given.product, given.outgoing)) }
+
+      // Counsel approves often, so that one write is usually all that has changed since.
+      for product in world.products() {
+        for outgoing in world.summary(product).acceptable {
+          if world.standing(product, outgoing) != "current" and rng.below(4) > 0 {
+            expect comparisons.write_both(team, edit world, :approve(product, outgoing)) == 200
+          }
+        }
+      }
+    }
+
+    for name in ["current", "changed", "blocked"] { expect seen.count(each => each == name) >= 10 }
+  })
+}

@@ -16,12 +16,13 @@ pub data Component is Json {
 
 pub data Outgoing is Json { name: Text, accepts: List<Text> }
 
-// Each list is in order of name. Every component of our own is a product.
+// All but the approvals are in order of name. Every component of our own is a product.
 pub data World {
   duties: List<Duty> = [],
   licenses: List<License> = [],
   policy: List<Outgoing> = [],
   components: List<Component> = [],
+  approvals: List<Approval> = [],
 }
 
 // ## Random worlds
@@ -230,4 +231,36 @@ pub fn World.notices(self, product: Str, outgoing: Outgoing) -> List<Notice> {
 
 fn Finding.duties_taken(self) -> List<Text> {
   @alternatives.filter(each => @license == each.license).flat_map(each => each.duties)
+}
+
+// ## Approvals
+
+// Where the server keeps a hash, this keeps a copy of all that NOTES.md has an approval cover.
+pub data Approval { product: Text, outgoing: Text, uses: List<Use>, notices: List<Notice> }
+pub data Use { component: Text, is_shipped: Bool, license: Text?, duties: List<Text> }
+
+pub fn World.outgoing(self, name: Str) -> Outgoing {
+  @policy.first_where(each => each.name == name) else panic("no such outgoing license")
+}
+
+pub fn World.new_approval(self, product: Str, outgoing: Str) -> Approval {
+  uses = @findings(product, @outgoing(outgoing)).map(finding => Use {
+    component: finding.component,
+    is_shipped: @reaches(product, @component(finding.component), shipping_links),
+    license: finding.license,
+    duties: finding.duties_taken(),
+  })
+
+  Approval { product, outgoing, uses, notices: @notices(product, @outgoing(outgoing)) }
+}
+
+pub fn Approval.is_for(self, product: Str, outgoing: Str) -> Bool {
+  @product == product and @outgoing == outgoing
+}
+
+pub fn World.standing(self, product: Str, outgoing: Str) -> Text? {
+  approved = try @approvals.first_where(each => each.is_for(product, outgoing))
+  if not @products().has(product) { return none }
+  if not @objections(product, @outgoing(outgoing)).is_empty() { return "blocked" }
+  if @new_approval(product, outgoing) == approved { "current" } else { "changed" }
 }

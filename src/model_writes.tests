@@ -14,6 +14,8 @@ pub type Write =
   | add_part(Text, Part)
   | remove_part(Text, Part)
   | import_all(List<Component>)
+  | approve(product: Text, outgoing: Text)
+  | withdraw(product: Text, outgoing: Text)
 
 fn pick(edit rng: Rng, names: [Text]) -> Text { names[rng.below(names.size)] }
 
@@ -26,7 +28,7 @@ pub fn random_write(edit rng: Rng, world: World) -> Write {
     link: pick(edit rng, model.links),
   }
 
-  match rng.below(24) {
+  match rng.below(26) {
     0..=2 => :set_duty(model.random_duty(edit rng, duty))
     3 => :remove_duty(duty)
     4..=6 => :set_license(model.random_license(edit rng, license))
@@ -40,6 +42,8 @@ pub fn random_write(edit rng: Rng, world: World) -> Write {
       choices = parts_of(world, name) + [link]
       :remove_part(name, choices[rng.below(choices.size)])
     }
+    22 => :approve(name, outgoing)
+    23 => :withdraw(name, outgoing)
     else => {
       var listed: List<Component> = [model.random_component(edit rng, name)]
       if link.component != name {
@@ -76,12 +80,17 @@ pub fn apply(edit world: World, write: Write) -> Int {
     :import_all(listed) => for component in listed {
       put(edit world.components, component, each => each.name)
     }
+    :approve(product, outgoing) => {
+      world.approvals.retain(each => not each.is_for(product, outgoing))
+      world.approvals.push(world.new_approval(product, outgoing))
+    }
+    :withdraw(product, outgoing) =>
+      world.approvals.retain(each => not each.is_for(product, outgoing))
   }
 
-  if write is :set_duty(_) | :set_license(_) | :set_outgoing(_) | :set_component(_) {
-    200
-  } else {
-    204
+  match write {
+    :set_duty(_) | :set_license(_) | :set_outgoing(_) | :set_component(_) | :approve(_, _) => 200
+    else => 204
   }
 }
 
@@ -98,11 +107,15 @@ fn refusal(world: World, write: Write) -> Int? {
     :set_license(license) => unless(license.duties.all(duty => duties.has(duty)), 422)
     :remove_license(name) => unless(world.licenses.any(each => each.name == name), 404)
     :set_outgoing(outgoing) => unless(outgoing.accepts.all(duty => duties.has(duty)), 422)
-    :remove_outgoing(name) => unless(world.policy.any(each => each.name == name), 404)
+    :remove_outgoing(name) => {
+      unless(world.policy.any(each => each.name == name), 404)
+        else unless(world.approvals.all(each => each.outgoing != name), 409)
+    }
     :remove_component(name) => {
       in_others = world.components.filter(each => each.name != name).flat_map(each => each.parts)
       unless(components.has(name), 404)
         else unless(in_others.all(each => each.component != name), 409)
+        else unless(world.approvals.all(each => each.product != name), 409)
     }
     :add_part(name, link) => unless(components.has(name) and components.has(link.component), 404)
     :remove_part(name, link) => unless(parts_of(world, name).has(link), 404)
@@ -110,6 +123,12 @@ fn refusal(world: World, write: Write) -> Int? {
       known = components + listed.map(each => each.name)
       unless(listed.flat_map(each => each.parts).all(each => known.has(each.component)), 422)
     }
+    :approve(product, outgoing) => {
+      unless(world.products().has(product) and world.policy.any(each => each.name == outgoing), 404)
+        else unless(world.objections(product, world.outgoing(outgoing)).is_empty(), 409)
+    }
+    :withdraw(product, outgoing) =>
+      unless(world.approvals.any(each => each.is_for(product, outgoing)), 404)
   }
 }
 

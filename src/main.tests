@@ -518,6 +518,58 @@ test "an import is saved whole or not at all, whatever fails" {
   })
 }
 
+// ## Writes that replace rows
+// Each deletes the old rows and then adds the new. In between, a refused license looks acceptable.
+
+const gpl_v2: Str = `{"duties":["share"],"notice":"v2"}`
+
+test "a license's terms are replaced whole or not at all, whatever fails" {
+  set_time_limit(5m)
+  with_server(() => {
+    counsel = add_account("cy", "counsel")
+    for duty in ["share", "patents"] { _ = counsel.put("/duties/{duty}", share_duty) }
+    _ = counsel.put("/licenses/GPL", `{"duties":["patents"],"notice":"v1"}`)
+    reply = simulate(() => counsel.put("/licenses/GPL", gpl_v2))
+    expect becomes_true(2m, () => counsel.get("/licenses/GPL").end is :status(200))
+
+    saved = counsel.get("/licenses/GPL")
+    is_saved = saved.text_at("notice") == "v2"
+    if reply.end is :status(200) { expect is_saved }
+    expect saved.json_at("duties") == if is_saved { `["share"]` } else { `["patents"]` }
+  })
+}
+
+test "a report that races with writes never accepts a license that's refused before and after" {
+  set_time_limit(5m)
+  with_server(() => {
+    team = startup_with_old_part()
+
+    // The GPL moves from the old part to the one that replaces it.
+    swap = lock_file.replace(
+      `["MIT"],"parts":[]}`,
+      `["GPL"],"parts":[]},{"name":"old","origin":"borrowed","licenses":["MIT"],"parts":[]}`,
+    )
+    _ = simulate(only: [], () => tasks.map_index(3, i => match i {
+      0 => expect team.dev.post("/imports", swap).status() == 204
+      1 => expect team.counsel.put("/licenses/GPL", gpl_v2).status() == 200
+      else => for _ in 0..2 { expect team.acceptable() == `["Open"]` }
+    }))
+  })
+}
+
+test "when two imports race, the product has the parts of just one of them" {
+  with_server(() => {
+    team = startup_with_old_part()
+    statuses = simulate(only: [], () => tasks.map_index(2, i => {
+      team.dev.post("/imports", lock_file.replace("new", "new{i}")).status()
+    }))
+
+    listed = team.dev.get("/parts")
+    expect statuses == [204, 204] and listed.int_at("items.size") == 1
+    expect listed.text_at("items.0.component") is "new0" | "new1"
+  })
+}
+
 // ## Who may do what
 
 test "each write is for one role, and each read for anyone who's signed in" {

@@ -1,7 +1,9 @@
 // These tests run the real server beside an empty database, on a simulated network and clock.
 import json
 import random
+import sql
 import tasks
+import server/access_test { Customer }
 import server/db { Schema }
 import server/scenarios { anonymous, becomes_true, kill, start, wait }
 import server/test_db
@@ -606,6 +608,59 @@ test "each write is for one role, and each read for anyone who's signed in" {
       expect statuses == [200, 200, 200, 401]
     }
   })
+}
+
+// This finds the routes for itself, so it covers those that are added later.
+test "no route lets one role change another's tables" {
+  set_time_limit(5m)
+  access_test.run(with_server, set_up_roles, [:shared("/*")], read_rows: test_db.rows)
+}
+
+const counsel_rows: Sql = """
+  select duty::text from duty
+  union all select license::text from license
+  union all select license_duty::text from license_duty
+  union all select outgoing::text from outgoing
+  union all select accepted_duty::text from accepted_duty
+  union all select approval::text from approval
+  order by 1
+  """
+
+const developer_rows: Sql =
+  "select component::text from component union all select part::text from part order by 1"
+
+fn set_up_roles(name: Str) -> Customer {
+  team = Team {
+    counsel: add_account("{name}-cy", "counsel"),
+    dev: add_account("{name}-dev", "developer"),
+  }
+
+  both: List<Text> = [name, "{name}-2"]
+  for duty in both + ["{name}-unused"] { team.set_duty(duty, ["compiled_in"], needs_notice: true) }
+  for license in both {
+    team.set_license(license, both, "{name} text")
+    team.set_outgoing(license, both)
+  }
+
+  product = lock_file
+    .replace("app", name)
+    .replace("new", "{name}-lib")
+    .replace(`"parts":[]`, `"notice":"© Ann","parts":[]`)
+  expect team.dev.post("/imports", product).status() == 204
+  for component in ["{name}-lib", "{name}-unused"] { team.borrow(component, both, "© {name}") }
+  for link in model.links { team.link(name, link, "{name}-lib") }
+  expect team.counsel.put("/products/{name}/under/{name}/approval", "").status() == 200
+
+  Customer {
+    people: [team.counsel, team.dev],
+    staff: [admin()],
+    staff_only: ["/accounts/*"],
+    never_changes: [
+      ([team.dev, admin()], counsel_rows),
+      ([team.counsel, admin()], developer_rows),
+      ([team.counsel, team.dev], "select account::text from account order by 1"),
+    ],
+  }
 }
 
 // Our own check of the role refuses a quick request. The library drops a slower one before that.

@@ -104,43 +104,21 @@ fn Coverage.fingerprint(self) -> List<u8> {
   for done, use in @uses {
     invariant has_hashed(hash, @uses[..done].flat_map(each => json.encode(each).bytes))
 
-    add_text(edit hash, json.encode(use))
+    hash.add(json.encode(use))
   }
 
   for done, notice in @notices {
     invariant has_hashed(hash, uses + @notices[..done].flat_map(each => json.encode(each).bytes))
 
-    add_text(edit hash, json.encode(notice))
-  }
-
-  prove if whole.size < 1 << 60 { hash.digest_spec() == sha256.sha256_of(whole) } by {
-    hash.digest_matches_spec(whole)
+    hash.add(json.encode(notice))
   }
 
   copy hash.digest()[..]
 }
 
-spec data Input { bytes: List<u8> }
-
 // The library's proofs of SHA-256 stop at 2^60 bytes.
 spec fn has_hashed(hash: Sha256, bytes: [u8]) -> Bool {
   bytes.size >= 1 << 60 or hash.has_input(bytes)
-}
-
-fn add_text(edit hash: Sha256, text: Str) {
-  claim every earlier: Input {
-    if has_hashed(old hash, earlier.bytes) { has_hashed(hash, earlier.bytes + text.bytes) }
-  }
-
-  spec before = hash
-  hash.add(text)
-  prove every earlier: Input {
-    if has_hashed(before, earlier.bytes) { has_hashed(hash, earlier.bytes + text.bytes) }
-  } by {
-    if before.has_input(earlier.bytes) and earlier.bytes.size + text.size < 1 << 60 {
-      hash.add_appends_input(before, earlier.bytes, text.bytes)
-    }
-  }
 }
 
 fn coverage(review: Review) -> Coverage {

@@ -68,6 +68,13 @@ pub fn explain(review: Review, at: Size) -> Finding {
     none
   }
 
+  // A known license that can't be met has a refused duty, and so a trail.
+  prove every each in alternatives {
+    if ruling is :refused_duties and each.is_known {
+      each.refused.size > 0 and shows(trails, each.refused[0])
+    }
+  }
+
   Finding { ruling, alternatives, trails, shipped_by }
 }
 

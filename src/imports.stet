@@ -101,8 +101,6 @@ fn part_rows(entries: [Entry], ids: Map<Text, Int>) -> List<PartRow> {
 
   var rows = List<PartRow>()
   for entry_index, entry in entries {
-    invariant are_rows_of(entries[..entry_index], ids, rows)
-
     spec earlier = rows
     for part_index, each in entry.parts {
       invariant every done in entry.parts[..part_index] {

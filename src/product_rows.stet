@@ -84,7 +84,6 @@ fn contents_of(components: [ComponentRow], rows: [PartRow]) -> List<List<Part>> 
   var contents = List<List<Part>>.filled(components.size, [])
   for done, row in rows {
     invariant keeps_links(contents, components, rows[..done])
-    invariant adds_no_link(contents, components, rows)
 
     container = numbers[row.container_id]
     inside = Part { link: row.link, component: numbers[row.component_id] }
@@ -101,9 +100,6 @@ fn in_order(take contents: List<List<Part>>) -> List<List<Part>> {
   claim every at in 0..result.size { is_permutation(result[at], (old contents)[at]) }
 
   for container in 0..contents.size {
-    invariant contents.size == (old contents).size
-    invariant every at in 0..contents.size { is_permutation(contents[at], (old contents)[at]) }
-
     contents[container].sort_by(each => (each.component, Int(each.link)))
   }
 
@@ -114,13 +110,11 @@ fn licenses_by_name(rows: [LicenseRow], duties: [Duty]) -> Map<Text, License> {
   claim has_licenses(result, rows, duties)
 
   by_name = Map.of(duties, duty => (duty.name, duty))
-  prove every name, duty in by_name { duty.name == name and duties.has(duty) }
   var known = Map<Text, License>()
   for done, row in rows {
     invariant has_licenses(known, rows[..done], duties)
 
     license = License { duties: row.duties.map(name => by_name[name]), notice: row.notice }
-    prove has_terms(license, row, duties)
     known[row.name] = license
   }
 

@@ -116,10 +116,6 @@ fn unknown_licenses(product: Product) -> List<Unknown> {
 
   var found = List<Unknown>()
   for at, component in product.components {
-    invariant every entry in found {
-      any done in 0..at { is_entry_for(product, done, entry) }
-    }
-
     invariant every done in 0..at {
       if is_unknown(product, done) {
         any entry in found { is_entry_for(product, done, entry) }

@@ -23,7 +23,7 @@
 - When a duty with `needs_notice` reaches the product from a component, two notices are required: that of the license it's taken under, and its own, if it has one. Two notices are the same only if every byte is. They're listed by the name of the first component that needs them.
 - Components may contain each other in a cycle, and one pair may have several kinds of link. One shortest chain is shown for each duty.
 - A report uses the rules as they are now. Pages of one list are separate reports, so a change can fall between them.
-- An approval is `changed` while any of these differ from when it was given: the borrowed components, which are shipped, the license that each is taken under, the names of the duties that arrive, and the notices. Approving again replaces it, and no history is kept.
-- Removing a license makes it unknown. Removing a duty that's named anywhere, a component that's contained or approved, or an outgoing license that has an approval gets 409.
+- An approval is `changed` while any of these differ from when it was given: the borrowed components, which are shipped, the license that each is taken under, the names of the duties that arrive, and the notices, with the components that each names. Approving again replaces it, and no history is kept. While the product is marked as borrowed, reading its approval gets 404, though counsel can still withdraw it.
+- Removing a license makes it unknown. Removing a duty that's named anywhere, a component that's approved or that another contains, or an outgoing license that has an approval gets 409.
 - A product may have 20,000 components, 200,000 links and 32 MB of notices. A larger one gets 422, and no verdict.
 - A notice may have 100,000 bytes and no NUL, a license 32 duties, a component 8 licenses, and the policy 50 outgoing licenses that accept 1,000 duties each. An import may be 20 MB, and any other body 1 MB.

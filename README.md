@@ -62,16 +62,27 @@ Anyone with a token may read. A product is any component whose `origin` is `own`
 A `ruling` is `usable`, `refused_duties`, `unknown_license` (whose chain is in `shipped_by`) or `unknown_unshipped`, which doesn't block. A reply with `items` is a page: pass its `next` as `?after=` until there's none, and `?limit=` for fewer. An error is `{error, code, field}`, the last two where they apply. NOTES.md has the finer rules and the limits.
 
 ## What's proved and what's tested
-These are proved for every product and policy, once they've been read from the database:
-- A duty reaches the product exactly when some chain to its component has only links that the duty may cross.
-- An outgoing license is listed as acceptable exactly when no shipped component has an unknown license, and each component that has a known license has one whose arriving duties are all accepted. The check that an approval goes through, and the one that marks it `blocked`, follow the same rule.
+A proof can't see what a SQL statement does. So the proofs begin at the rows that the database returns, and end at the results, before those become pages and JSON.
+
+These are proved for every product and policy:
+- The product that's judged has exactly the components, links and licenses in those rows, and each license has all of its duties.
+- A duty reaches the product exactly when some chain to its component has only links that the duty may cross. A component is shipped exactly when some chain to it has no build-only link.
+- An outgoing license is listed as acceptable exactly when no shipped component has an unknown license, and each component that has a known license has one whose arriving duties are all accepted. Otherwise it's listed as refused. The check that an approval goes through, and the one that marks it `blocked`, follow the same rule.
+- The summary lists exactly the components with unknown licenses, which licenses those are, and whether each component is shipped.
+- A component is taken under the first of its licenses that can be met. Each alternative shows exactly the duties that would arrive, and which of them are refused.
 - Every objection has a chain. Each refused duty of each alternative has a real one that it may travel, and no other duty is blamed.
-- The combined list has every required notice, exactly once and byte for byte, and nothing else.
+- The combined list has every required notice, exactly once and byte for byte, and nothing else. Each names exactly the components that require it.
+- An approval is `current` only if the borrowed components, which are shipped, the licenses taken, the names of the arriving duties and the notices are as they were approved, unless two different sets of those facts get the same hash. The hash is the SHA-256 of every one of those facts, as JSON objects end to end. That different facts get different hashes is assumed.
+
+These are proved of what's sent to the database:
+- An approval is only saved for a product and a license that the same transaction read and cleared.
+- An import sends exactly the components and links in its body. A license's terms and a policy each send exactly the duties in theirs.
 
 These are only tested:
-- Saving and loading, and turning the results into JSON and pages. The whole server is compared with a plain model on random products, which also checks the meaning of each link and of "shipped", since the proofs share those with the code.
-- That the first usable license is the one taken, that a chain is a shortest one, and which components a notice names.
-- Who may do what, writes that race, imports that meet crashes and lost replies, and an approval's turning `changed`.
+- That the SQL saves and finds the right rows, that each route reports on the product and license that were asked for, and the JSON and pages. For those, the whole server is compared with a plain model, on random worlds of up to five components, several of which may be products. It gets random writes by every route but the accounts'. All that's saved is read back, and each product's summary, findings, objections, chains and notices and each approval's standing have to match.
+- That a chain is a shortest one, the order of each list, and the summary's counts of objections.
+- That an approval stays `current` through a change that it doesn't cover, and that the hash is the one that stored approvals have.
+- Who may do what, on every route that the server has. Writes and reports that race, and imports and licenses that meet crashes and lost replies, on a sample of the possible orders and faults.
 - The largest allowed product, in test/largest.py. Its reports take one to three seconds each.
 
-At run time, the database refuses a link to a missing component, and the removal of a duty, a component or an outgoing license that is in use.
+At run time, the database refuses a link to a missing component, and the removal of a duty, a component or an outgoing license that is in use. If a link or a license that was read names a component or a duty that wasn't, the request gets 500 and no verdict.

@@ -15,10 +15,10 @@ pub fn clear(review: Review) -> Clearance? {
     not is_obstacle(review.product, review.accepts, at)
   }
 
-  claim if result is some(cleared) { cleared.fingerprint == coverage(review).fingerprint() }
+  claim if result is some(cleared) { cleared.fingerprint == fingerprint(review) }
 
   if not review.is_acceptable() { return none }
-  Clearance { fingerprint: coverage(review).fingerprint() }
+  Clearance { fingerprint: fingerprint(review) }
 }
 
 pub type Standing =
@@ -33,9 +33,7 @@ pub fn standing(review: Review, approved: [u8]) -> Standing {
     is_obstacle(review.product, review.accepts, at)
   }
 
-  claim if result != :blocked {
-    (result == :current) == (coverage(review).fingerprint() == approved)
-  }
+  claim if result != :blocked { (result == :current) == (fingerprint(review) == approved) }
 
   now = clear(review) else return :blocked
   if now.fingerprint == approved { :current } else { :changed }
@@ -75,8 +73,8 @@ spec fn has_uses_of(other: Review, review: Review) -> Bool {
 pub proof fn current_means_unchanged(approved: Review, now: Review) {
   spec is_current =
     clear(approved) is some(cleared) and standing(now, cleared.fingerprint) == :current
-  spec is_collision = coverage(approved) != coverage(now)
-    and coverage(approved).fingerprint() == coverage(now).fingerprint()
+  spec is_collision =
+    coverage(approved) != coverage(now) and fingerprint(approved) == fingerprint(now)
 
   claim if is_current and not is_collision {
     has_uses_of(now, approved)
@@ -95,20 +93,25 @@ data Coverage { uses: List<Use>, notices: List<Notice> }
 claim every use: Use { json.try_decode<Use>(json.encode(use)) == use }
 claim every notice: Notice { json.try_decode<Notice>(json.encode(notice)) == notice }
 
-fn Coverage.fingerprint(self) -> List<u8> {
-  spec uses = @uses.flat_map(use => json.encode(use).bytes)
-  spec whole = uses + @notices.flat_map(notice => json.encode(notice).bytes)
+// This hashes one use at a time, since all of a large product's would take over 100 MB.
+fn fingerprint(review: Review) -> List<u8> {
+  spec covered = coverage(review)
+  spec uses = covered.uses.flat_map(use => json.encode(use).bytes)
+  spec whole = uses + covered.notices.flat_map(notice => json.encode(notice).bytes)
   claim if whole.size < 1 << 60 { result == sha256.sha256_of(whole) }
 
   var hash = Sha256.new()
-  for done, use in @uses {
-    invariant has_hashed(hash, @uses[..done].flat_map(each => json.encode(each).bytes))
+  for done, at in review.product.borrowed() {
+    invariant has_hashed(hash, covered.uses[..done].flat_map(each => json.encode(each).bytes))
 
-    hash.add(json.encode(use))
+    hash.add(json.encode(use_of(review, at)))
   }
 
-  for done, notice in @notices {
-    invariant has_hashed(hash, uses + @notices[..done].flat_map(each => json.encode(each).bytes))
+  for done, notice in notices.combined(review) {
+    invariant has_hashed(
+      hash,
+      uses + covered.notices[..done].flat_map(each => json.encode(each).bytes),
+    )
 
     hash.add(json.encode(notice))
   }
@@ -121,6 +124,7 @@ spec fn has_hashed(hash: Sha256, bytes: [u8]) -> Bool {
   bytes.size >= 1 << 60 or hash.has_input(bytes)
 }
 
+// Only claims call this.
 fn coverage(review: Review) -> Coverage {
   claim result.notices == notices.combined(review)
   claim every use in result.uses {

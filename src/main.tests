@@ -328,6 +328,21 @@ test "findings come in pages, and say which license each component is taken unde
   })
 }
 
+test "a client that escapes its query, as HTTP libraries do, is shown every objection" {
+  with_server(() => {
+    team = startup()
+    listed = each<List<Text>>(["Acme SDK 1", "Acme SDK 2"], ["@acme/a@1.0", "@acme/b@1.0"])
+    for name in listed {
+      team.borrow(name.percent_encode(), ["GPL"])
+      team.link("app", "compiled_in", name.percent_encode())
+    }
+
+    path = "/products/app/under/Closed/objections?limit=1"
+    second = team.dev.get("{path}&after={team.dev.get(path).text_at("next").percent_encode()}")
+    expect second.int_at("items.size") == 1 and second.text_at("items.0.component") == listed[1]
+  })
+}
+
 test "notices come back once each, byte for byte" {
   with_server(() => {
     team = startup()

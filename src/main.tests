@@ -5,8 +5,9 @@ import sql
 import tasks
 import server/access_test { Customer }
 import server/db { Schema }
-import server/scenarios { anonymous, becomes_true, kill, start, wait }
+import server/scenarios { TestClient, anonymous, becomes_true, kill, start, wait }
 import server/test_db
+import ./awkward_names
 import ./comparisons
 import ./model { World }
 import ./model_writes
@@ -584,6 +585,54 @@ test "when two imports race, the product has the parts of just one of them" {
     listed = team.dev.get("/parts")
     expect statuses == [204, 204] and listed.int_at("items.size") == 1
     expect listed.text_at("items.0.component") is "new0" | "new1"
+  })
+}
+
+// ## Awkward names
+
+// Follows `next` to the end of a list, and returns one field of each item.
+fn read_pages(client: TestClient, path: Str, field: Str, escapes_query: Bool) -> List<Text> {
+  var found = List<Text>(), after: Text = ""
+  loop {
+    page = client.get("{path}limit=1&after={after}")
+    expect page.int_at("items.size") == 1 and not found.has(page.text_at("items.0.{field}"))
+    found.push(page.text_at("items.0.{field}"))
+    next = json.parse(page.body).at("next").opt_text() else return found
+    after = if escapes_query { next.percent_encode() } else { next }
+  }
+}
+
+test "the pages of each list have every item once, whether or not the client escapes `next`" {
+  with_server(() => {
+    team = startup()
+    var rng = random.new(each(1, 2, 3))
+    drawn = awkward_names.draw(edit rng, 12)
+    var entries = drawn.map(name => model.Component {
+      name,
+      origin: "borrowed",
+      licenses: ["GPL"],
+      notice: none,
+      parts: [],
+    })
+
+    parts = drawn.map(component => model.Part { component, link: "compiled_in" })
+    entries.push(model.Component { name: "app", origin: "own", licenses: [], notice: none, parts })
+    expect team.dev.post("/imports", json.object().put("components", entries).finish()).status()
+      == 204
+
+    lists: List<(Text, Text, List<Text>)> = [
+      ("/duties?", "name", ["credit", "share"]),
+      ("/licenses?", "name", ["GPL", "MIT"]),
+      ("/components?origin=borrowed&", "name", drawn),
+      ("/parts?", "component", drawn),
+      ("/products/app/under/Closed/objections?", "component", drawn),
+      ("/products/app/under/Open/findings?", "component", drawn),
+    ]
+    for escapes_query in [false, true] {
+      for (path, field, expected) in lists {
+        expect read_pages(team.dev, path, field, escapes_query) == expected
+      }
+    }
   })
 }
 

@@ -59,7 +59,7 @@ Anyone with a token may read. A product is any component whose `origin` is `own`
 | `GET /products/NAME/under/OUTGOING/notices` | | The combined notices, or 409 while there's an objection |
 | `GET PUT DELETE /products/NAME/under/OUTGOING/approval` | counsel | PUT gets 409 while there's an objection. `standing` is `current`, `changed` or `blocked` |
 
-A `ruling` is `usable`, `refused_duties`, `unknown_license` (whose chain is in `shipped_by`) or `unknown_unshipped`, which doesn't block. A reply with `items` is a page: pass its `next` as `?after=` until there's none, and `?limit=` for fewer. An error is `{error, code, field}`, the last two where they apply. NOTES.md has the finer rules and the limits.
+A `ruling` is `usable`, `refused_duties`, `unknown_license` (whose chain is in `shipped_by`) or `unknown_unshipped`, which doesn't block. A reply with `items` is a page: pass its `next` as `?after=`, escaped or not, until there's none, and `?limit=` for fewer. An error is `{error, code, field}`, the last two where they apply. NOTES.md has the finer rules and the limits.
 
 ## What's proved and what's tested
 A proof can't see what a SQL statement does. So the proofs begin at the rows that the database returns, and end at the results, before those become pages and JSON.

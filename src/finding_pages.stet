@@ -1,4 +1,5 @@
 // Shows findings to a client, a page at a time, with names in place of numbers.
+import codec
 import json { Json }
 import server/db { Page }
 import server/http
@@ -10,8 +11,22 @@ import ./rulings { Duty, Product, Review, Ruling }
 
 pub type PageSize = Int where 1 <= it <= 100
 
-// `after` is the name of the last component that the client has seen.
-pub data Paging is http.Query { after: Name? = none, limit: PageSize = 100 }
+// The last component that the client has seen. Its text has nothing that a URL escapes, so it means
+// the same whether a client escapes it or not.
+pub data Cursor { component: Text }
+
+pub Cursor is Shown, FromText {
+  misfit = "must be the `next` of an earlier page"
+
+  fn text(self) -> Text { codec.base64_url(@component) }
+
+  fn read(text: Str) -> Cursor? {
+    bytes = try codec.from_base64_exact(text, codec.base64_url_safe)
+    Cursor { component: try Name.of(try bytes.into_text()) }
+  }
+}
+
+pub data Paging is http.Query { after: Cursor? = none, limit: PageSize = 100 }
 
 // Chains can be very long, so a page ends early once it has this many links.
 const links_per_page = 10_000
@@ -38,9 +53,15 @@ pub data FindingView is Json {
 pub fn page_of(review: Review, listed: [Size], paging: Paging) -> Page<FindingView> {
   var items = List<FindingView>(), links = 0
   for at in listed {
-    if paging.after is some(name) and review.product.components[at].name <= name { continue }
+    if paging.after is some(seen) and review.product.components[at].name <= seen.component {
+      continue
+    }
+
     if items.size == paging.limit or links >= links_per_page {
-      return Page { next: items.last().map(last => last.component.percent_encode()), items }
+      return Page {
+        next: items.last().map(last => Cursor { component: last.component }.text()),
+        items,
+      }
     }
 
     finding = findings.explain(review, at)

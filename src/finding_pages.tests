@@ -11,7 +11,8 @@ test "a page of long chains ends early, and the next one goes on from there" {
 
   longer: List<Size> = [1] + listed
   first = page_of(product.under(closed_source()), longer, Paging {})
-  expect first.items.size == 3 and first.next == "lib%2B4999"
-  second = page_of(product.under(closed_source()), longer, Paging { after: "lib+4999" })
+  after = first.next.map(next => Cursor.read(next) else panic("`next` is a cursor"))
+  expect first.items.size == 3 and after == Cursor { component: "lib+4999" }
+  second = page_of(product.under(closed_source()), longer, Paging { after })
   expect second.items.map(item => item.chains[0].links.size) == [5_001] and second.next is none
 }

@@ -9,6 +9,7 @@ import server/scenarios { TestClient, anonymous, becomes_true, kill, start, wait
 import server/test_db
 import ./awkward_names
 import ./comparisons
+import ./finding_pages
 import ./model { World }
 import ./model_writes
 import ./scenes { Team, add_account, admin, startup }
@@ -326,6 +327,9 @@ test "findings come in pages, and say which license each component is taken unde
     expect first.text_at("items.0.alternatives.0.refused.0") == "share"
     second = team.dev.get("{path}&after={first.text_at("next")}")
     expect second.text_at("items.0.component") == "a&b" and not second.body.contains(`"next":"`)
+    for made_up in ["Z", "a%26b", "lodash", "AAAA"] {
+      expect team.dev.get("{path}&after={made_up}").status() == 400
+    }
   })
 }
 
@@ -714,6 +718,10 @@ fn set_up_roles(name: Str) -> Customer {
   for component in ["{name}-lib", "{name}-unused"] { team.borrow(component, both, "© {name}") }
   for link in model.links { team.link(name, link, "{name}-lib") }
   expect team.counsel.put("/products/{name}/under/{name}/approval", "").status() == 200
+  after = finding_pages.Cursor { component: name }.text()
+  for list in ["findings", "objections"] {
+    expect team.dev.get("/products/{name}/under/{name}/{list}?after={after}").status() == 200
+  }
 
   Customer {
     people: [team.counsel, team.dev],

@@ -1,6 +1,6 @@
 #!/usr/bin/env python3
 """Runs the largest product that the limits allow through each route of the built server."""
-import json, os, shutil, subprocess, time, urllib.error, urllib.request
+import base64, json, os, shutil, subprocess, time, urllib.error, urllib.request
 
 ADMIN = "an-admin-token-for-this-test"
 COMPONENTS, LINKS, OUTGOING = 20_000, 200_000, 50
@@ -90,7 +90,8 @@ def check_reports(counsel, dev, licenses, names):
     assert summary["refused"] == [{"outgoing": "refused", "objections": COMPONENTS - 1}]
 
     assert len(call(dev, "GET", "/products/app/under/refused/objections")["items"]) > 1
-    [deepest] = call(dev, "GET", f"/products/app/under/refused/objections?after={names[-2]}")["items"]
+    after = base64.urlsafe_b64encode(names[-2].encode()).decode().rstrip("=")  # To skip to the last page.
+    [deepest] = call(dev, "GET", f"/products/app/under/refused/objections?after={after}")["items"]
     assert len(deepest["chains"][0]["links"]) > COMPONENTS - 10
     assert call(dev, "GET", "/products/app/under/out0/findings")["items"][0]["license"] == licenses[7]
 

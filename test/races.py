@@ -2,16 +2,18 @@
 """Sends the built server overlapping writes at once, and expects all to succeed with no deadlock.
 
 A deadlock inside one statement needs a real race, which a simulated test doesn't have."""
-import json, os, shutil, subprocess, time, urllib.error, urllib.request
+import json, os, random, shutil, subprocess, time, urllib.error, urllib.request
 from concurrent.futures import ThreadPoolExecutor
 
 ADMIN = "an-admin-token-for-this-test"
+CALLERS = 4
 opener = urllib.request.build_opener(urllib.request.ProxyHandler({}))
 
 
-def call(token, method, path, body):
+def call(token, method, path, body=None):
+    data = None if body is None else json.dumps(body).encode()
     headers = {"authorization": f"Bearer {token}", "content-type": "application/json"}
-    request = urllib.request.Request(os.environ["URL"] + path, json.dumps(body).encode(), headers, method=method)
+    request = urllib.request.Request(os.environ["URL"] + path, data, headers, method=method)
     try:
         text = opener.open(request).read()
     except urllib.error.HTTPError as refusal:
@@ -45,6 +47,36 @@ def race_opposite_imports(dev):
         at_once(dev, "POST", "/imports", [lock_file("web", names), lock_file("cli", names[::-1])])
 
 
+def race_drawn_lists(counsel, dev):
+    """Races each route whose body lists rows. What's left has to be one caller's list, whole."""
+    rng = random.Random(1)
+
+    def draw(names, size):
+        return [rng.sample(names, size) for _ in range(CALLERS)]
+
+    duties = [f"duty{n}" for n in range(1_000)]
+    crosses = {"compiled_in": True, "run_separately": True, "build_only": True}
+    for duty in duties:
+        call(counsel, "PUT", f"/duties/{duty}", {"crosses": crosses, "needs_notice": False})
+
+    for turn in range(6):
+        lists = draw([f"pkg{turn // 2}-{n}" for n in range(1_500)], 1_000)  # New ones, and then old.
+        at_once(dev, "POST", "/imports", [lock_file(f"app{n % 2}", names) for n, names in enumerate(lists)])
+        for n in range(2):
+            saved = [part["component"] for part in call(dev, "GET", f"/parts?container=app{n}")["items"]]
+            assert saved in map(sorted, lists[n::2])
+
+        lists = draw(duties[:40], 32)
+        call(counsel, "PUT", "/licenses/MIT", {"duties": duties[:turn % 2], "notice": "text"})
+        at_once(counsel, "PUT", "/licenses/MIT", [{"duties": names, "notice": "text"} for names in lists])
+        assert call(dev, "GET", "/licenses/MIT")["duties"] in map(sorted, lists)
+
+        lists = draw(duties, 900)
+        call(counsel, "PUT", "/policy/Open", {"accepts": duties[:turn % 2]})
+        at_once(counsel, "PUT", "/policy/Open", [{"accepts": names} for names in lists])
+        assert call(dev, "GET", "/policy")["outgoing"][0]["accepts"] in map(sorted, lists)
+
+
 def count_deadlocks():
     """A connection's counts are only sure to be in once it has closed."""
     def count(column):
@@ -67,7 +99,9 @@ def main():
     try:
         wait_until_up()
         dev = call(ADMIN, "PUT", "/accounts/dev", {"role": "developer"})["token"]
+        counsel = call(ADMIN, "PUT", "/accounts/cy", {"role": "counsel"})["token"]
         race_opposite_imports(dev)
+        race_drawn_lists(counsel, dev)
     finally:
         server.terminate()
         server.wait()

@@ -1,6 +1,7 @@
 // Developers record each component: whether it's our own, and if not, what it's offered under.
 import error
 import json { Json }
+import sql
 import server/db { Page, Tx }
 import server/http { SignedIn, WithSlashes }
 import server/owned
@@ -65,8 +66,16 @@ fn set_component(
   component
 }
 
+// Each row is locked as it's saved, so two callers who went in different orders would deadlock.
 pub fn save_all(developer: Developer, edit tx: Tx, components: [Component]) {
-  _ = tx.insert_all(access.edit_components(developer), components, on_conflict: """
+  claim if succeeds {
+    any Tx.insert_all<access.Components, sql.Everyone, Component>(_, _, saved, _) returned _ {
+      is_permutation(saved, components)
+    }
+  }
+
+  in_order = components.sorted_by(each => each.name[..])
+  _ = tx.insert_all(access.edit_components(developer), in_order, on_conflict: """
     (name) do update set origin = excluded.origin, licenses = excluded.licenses, notice = excluded.notice
     """)
 }

@@ -57,7 +57,7 @@ fn set_outgoing(counsel: Counsel, edit tx: Tx, name: WithSlashes, body: Acceptan
     any Tx.insert_all<access.AcceptedDuties, sql.Everyone, AcceptedDuty>(
       _, _, saved, _,
     ) returned _ {
-      saved.map(each => each.duty) == body.accepts
+      saved.map(each => each.duty) == body.accepts.sorted()
         and every each in saved { each.outgoing == name.text }
     }
   }
@@ -74,10 +74,12 @@ fn set_outgoing(counsel: Counsel, edit tx: Tx, name: WithSlashes, body: Acceptan
     "insert into {access.edit_outgoing(counsel)} (name) values ({outgoing}) on conflict (name) do nothing"
   )
 
+  // Two callers who added the same rows in different orders would deadlock.
+  in_order = body.accepts.sorted()
   accepted = access.edit_accepted_duties(counsel)
   tx.execute("delete from {accepted} where outgoing = {outgoing}")
-  _ = tx.insert_all(accepted, body.accepts.map(duty => AcceptedDuty { outgoing, duty }))
-  Outgoing { name: outgoing, accepts: Set.of(body.accepts.sorted()) }
+  _ = tx.insert_all(accepted, in_order.map(duty => AcceptedDuty { outgoing, duty }))
+  Outgoing { name: outgoing, accepts: Set.of(in_order) }
 }
 
 // The database refuses this while a product is approved under it.

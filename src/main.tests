@@ -12,7 +12,7 @@ import ./comparisons
 import ./finding_pages
 import ./model { World }
 import ./model_writes
-import ./scenes { Team, add_account, admin, startup }
+import ./scenes { Team, add_account, admin, in_path, startup }
 
 with scenarios
 with Keys, KeyChecks = scenes.fake_keys()
@@ -637,6 +637,20 @@ test "the pages of each list have every item once, whether or not the client esc
         expect read_pages(team.dev, path, field, escapes_query) == expected
       }
     }
+  })
+}
+
+test "a product can be approved though a lock file names things by paths or addresses" {
+  with_server(() => {
+    team = startup()
+    (product, license) = each(("app", "SEE LICENSE IN docs/../LICENSE"), ("//cmd:app", "Custom"))
+    imported = lock_file.replace(`"app"`, json.quote(product)).replace("MIT", license)
+    expect team.dev.post("/imports", imported).status() == 204
+
+    terms = `{"duties":["credit"],"notice":"text"}`
+    expect team.counsel.put("/licenses/{in_path(license)}", terms).status() == 200
+    expect team.counsel.put("/products/{in_path(product)}/under/Closed/approval", "").status()
+      == 200
   })
 }
 

@@ -20,6 +20,9 @@ pub fn add_account(name: Str, role: Str) -> TestClient {
   with_token(name, admin().put("/accounts/{name}", "\{\"role\":\"{role}\"}").text_at("token"))
 }
 
+// Writes a name for a path, as README.md says to.
+pub fn in_path(name: Str) -> Text { name.percent_encode() }
+
 pub data Team { counsel: TestClient, dev: TestClient }
 
 pub fn new_team() -> Team {

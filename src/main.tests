@@ -654,6 +654,40 @@ test "a product can be approved though a lock file names things by paths or addr
   })
 }
 
+test "any name that's allowed works in every place of every path" {
+  with_server(() => {
+    team = startup()
+    var rng = random.new(each(1, 2, 3))
+    for name in awkward_names.draw(edit rng, 15) {
+      at = in_path(name)
+      (link, under) = ("/components/{at}/parts/{at}/compiled_in", "/products/{at}/under/{at}")
+      writes: List<(TestClient, Text, Text, Int)> = [
+        (admin(), "/accounts/{at}", `{"role":"counsel"}`, 200),
+        (team.counsel, "/duties/{at}", share_duty, 200),
+        (team.counsel, "/licenses/{at}", gpl_v2, 200),
+        (team.counsel, "/policy/{at}", `{"accepts":[]}`, 200),
+        (team.dev, "/components/{at}", `{"origin":"own"}`, 200),
+        (team.dev, link, "", 204),
+        (team.counsel, "{under}/approval", "", 200),
+      ]
+      for (who, path, body, status) in writes { expect who.put(path, body).status() == status }
+
+      for list in ["duties", "licenses", "components"] {
+        expect team.dev.get("/{list}/{at}").text_at("name") == name
+      }
+
+      expect team.dev.get("/parts?container={name.percent_encode()}").text_at("items.0.component")
+        == name
+      expect team.dev.get("/products/{at}").json_at("acceptable").contains(json.quote(name))
+      for report in ["objections", "findings", "notices", "approval"] {
+        expect team.dev.get("{under}/{report}").status() == 200
+      }
+
+      for (who, path, _, _) in reverse writes { expect who.delete(path).status() == 204 }
+    }
+  })
+}
+
 // ## Who may do what
 
 test "each write is for one role, and each read for anyone who's signed in" {

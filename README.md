@@ -42,7 +42,9 @@ api $COUNSEL PUT /products/app/under/GPL-3.0/approval
 ```
 
 ## Routes
-Anyone with a token may read. A product is any component whose `origin` is `own`. A link is `compiled_in`, `run_separately` or `build_only`. Write a slash in a name as `%2F`.
+Anyone with a token may read. A product is any component whose `origin` is `own`. A link is `compiled_in`, `run_separately` or `build_only`.
+
+Percent-encode a name in a path, so that a slash is `%2F`. Some names make a path ambiguous even then, and get 400 with the code `odd_path`: those with `.` or `..` as a step, as in `../shared`, or with a slash at either end or doubled, as in `https://host/lib`. Write such a name as `%20hex:` and then its bytes in hex, so `../a` is `%20hex:2e2e2f61`. That works for any name, in any path.
 
 | Route | Who writes | What it is |
 |-|-|-|

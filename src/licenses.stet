@@ -50,7 +50,7 @@ fn set_license(counsel: Counsel, edit tx: Tx, name: WithSlashes, terms: Terms) -
   claim if succeeds {
     any Tx.insert_all<access.LicenseDuties, sql.Everyone, LicenseDuty>(_, _, saved, _) returned _ {
       saved.map(each => each.duty) == terms.duties
-        and every each in saved { each.license == name.text }
+        and every each in saved { each.license == names.from_path(name) }
     }
   }
 

@@ -18,6 +18,7 @@ import ./database
 import ./duties
 import ./imports
 import ./licenses
+import ./names
 import ./parts
 import ./policy
 import ./products
@@ -86,7 +87,7 @@ fn main() {
         port,
         http_config,
         request => access.sign_in(request, admin_token),
-        http.json_errors,
+        (request, failure) => http.json_errors(request, names.suggest_hex(failure)),
         add_routes,
       )
     }

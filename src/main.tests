@@ -654,6 +654,16 @@ test "a product can be approved though a lock file names things by paths or addr
   })
 }
 
+test "a path that's refused for a name in it says how to write that name" {
+  with_server(() => {
+    dev = add_account("dev", "developer")
+    name = each("../shared", `..\Shared`, "https://host/lib")
+    reply = dev.get("/products/{name.percent_encode()}/under/Closed/notices")
+    expect reply.status() == 400 and reply.text_at("code") == "odd_path"
+    expect reply.text_at("error").contains("%20hex:")
+  })
+}
+
 test "any name that's allowed works in every place of every path" {
   with_server(() => {
     team = startup()

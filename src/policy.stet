@@ -58,7 +58,7 @@ fn set_outgoing(counsel: Counsel, edit tx: Tx, name: WithSlashes, body: Acceptan
       _, _, saved, _,
     ) returned _ {
       saved.map(each => each.duty) == body.accepts.sorted()
-        and every each in saved { each.outgoing == name.text }
+        and every each in saved { each.outgoing == names.from_path(name) }
     }
   }
 

@@ -1,4 +1,5 @@
 // Helpers for the tests that run the real server beside an empty database.
+import codec
 import json
 import keys { FakeKeys }
 import server/scenarios { TestClient, as_user }
@@ -20,8 +21,13 @@ pub fn add_account(name: Str, role: Str) -> TestClient {
   with_token(name, admin().put("/accounts/{name}", "\{\"role\":\"{role}\"}").text_at("token"))
 }
 
-// Writes a name for a path, as README.md says to.
-pub fn in_path(name: Str) -> Text { name.percent_encode() }
+// Writes a name for a path, as README.md says to. It only uses hex where that's needed.
+pub fn in_path(name: Str) -> Text {
+  needs_hex = name.split('/').has("") or name.split_in(separators).any(each => each is "." | "..")
+  if needs_hex { "%20hex:{codec.hex(name)}" } else { name.percent_encode() }
+}
+
+const separators = ascii_set("/\\;")
 
 pub data Team { counsel: TestClient, dev: TestClient }
 

@@ -4,6 +4,11 @@
 - **Does a known license excuse an unknown one beside it?** A shipped component may be offered under "MIT or Mystery". The spec says that an unknown license on a shipped component blocks approval, with no exception, so this blocks too. Counsel can enter the license, or a developer can drop it from the offer.
 - **Is a component that runs separately shipped?** It's taken to be, since that's the safer reading. A component is shipped if some chain leads to it with no build-only link.
 - **Is one server one startup?** It's taken to be. Everyone with an account can read everything.
+- **Should counsel say what they're approving?** An approval is of the product as it is when the request arrives. A part that's added after counsel read the findings is approved unseen, if it has no objection, and a retried request does the same. The alternative is that reports carry a version, which the approval has to name.
+- **May a developer alone call a component our own?** They may. That drops its licenses, so its objections go, and no report on the product mentions it. An earlier approval turns `changed`. The alternative is that counsel confirms it, or that the findings list our own components too.
+- **May one product's import change another's verdict?** It may, since a component is shared by name and an import replaces its parts. If one lock file says that a library contains GPL code and a later one lists it with no parts, the first product's objection goes, with no warning. The alternatives are to refuse an import that disagrees, or to keep parts for each product.
+- **Should counsel be able to list approvals, and the admin accounts?** Neither can, so each has to be asked for by name. While a developer has marked a product as borrowed, its approval gets 404 as if it had none, yet still keeps its outgoing license from being removed. It could be shown as `blocked` instead.
+- **Should a long list of findings be one report?** Each page judges the whole product afresh. So an objection that's added between pages can be missed, though approval is still refused, and reading all the findings for 19,000 components takes about a minute. The alternative is one large reply.
 
 ## Rules that must always hold
 1. A duty reaches the product exactly when some chain leads to its component, and counsel lets that duty cross every link of the chain.
@@ -13,6 +18,9 @@
 5. Each required notice appears exactly once, with its text unchanged, and no other notice appears.
 6. Only counsel changes terms and policy, or approves. Only developers change what contains what.
 7. An approval is never shown as current once what it approved has changed.
+8. Following `next` gives every item of an unchanged list once, whether or not the client escapes it.
+9. Any name that's accepted can be used in every route.
+10. A write that saves many rows takes their locks in order of name, or locks their parent first, so that such writes don't deadlock.
 
 ## Other rules
 - Names have 1 to 200 printable ASCII characters, and are compared exactly, so "mit" is unknown if counsel entered "MIT". Expressions aren't parsed: counsel enters "MIT AND BSD-3-Clause" as a license of its own.

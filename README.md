@@ -73,7 +73,7 @@ These are proved for every product and policy:
 - The summary lists exactly the components with unknown licenses, which licenses those are, and whether each component is shipped.
 - A component is taken under the first of its licenses that can be met. Each alternative shows exactly the duties that would arrive, and which of them are refused.
 - Every objection has a chain. Each refused duty of each alternative has a real one that it may travel, and no other duty is blamed.
-- The combined list has every required notice, exactly once and byte for byte, and nothing else. Each names exactly the components that require it.
+- For an acceptable license, the combined list has every required notice, exactly once and byte for byte, and nothing else. Each names exactly the components that require it.
 - An approval is `current` only if the borrowed components, which are shipped, the licenses taken, the names of the arriving duties and the notices are as they were approved, unless two different sets of those facts get the same hash. The hash is the SHA-256 of every one of those facts, as JSON objects end to end. That different facts get different hashes is assumed.
 
 These are proved of what's sent to the database:
@@ -82,9 +82,12 @@ These are proved of what's sent to the database:
 
 These are only tested:
 - That the SQL saves and finds the right rows, that each route reports on the product and license that were asked for, and the JSON and pages. For those, the whole server is compared with a plain model, on random worlds of up to five components, several of which may be products. It gets random writes by every route but the accounts'. All that's saved is read back, and each product's summary, findings, objections, chains and notices and each approval's standing have to match.
+- That no list of notices is given while there's an objection, when it would be incomplete.
+- That every list's pages are complete, and that every route can reach any name, on names drawn from what means something in a URL.
 - That a chain is a shortest one, the order of each list, and the summary's counts of objections.
 - That an approval stays `current` through a change that it doesn't cover, and that the hash is the one that stored approvals have.
 - Who may do what, on every route that the server has. Writes and reports that race, and imports and licenses that meet crashes and lost replies, on a sample of the possible orders and faults.
-- The largest allowed product, in test/largest.py. Its reports take one to three seconds each.
+- That imports, licenses and policies that overlap all succeed with no deadlock, in test/races.py.
+- The largest allowed product, in test/largest.py. Its reports take one to three seconds each. No test watches memory: by hand, one at a time took 270 MB, and 24 at once took 2.2 GB.
 
 At run time, the database refuses a link to a missing component, and the removal of a duty, a component or an outgoing license that is in use. If a link or a license that was read names a component or a duty that wasn't, the request gets 500 and no verdict.

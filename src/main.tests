@@ -530,6 +530,9 @@ test "an import is saved whole or not at all, whatever fails" {
   with_server(() => {
     team = startup_with_old_part()
     reply = simulate(() => team.dev.post("/imports", lock_file))
+
+    // An import outlives its connection, for up to 2m, and could end between the two reads below.
+    if reply.end is not :status(204) { wait(3m) }
     expect becomes_true(2m, () => team.dev.get("/parts").end is :status(200))
 
     is_saved = team.dev.get("/components/new").status() == 200

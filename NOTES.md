@@ -9,6 +9,7 @@
 - **May one product's import change another's verdict?** It may, since a component is shared by name and an import replaces its parts. If one lock file says that a library contains GPL code and a later one lists it with no parts, the first product's objection goes, with no warning. The alternatives are to refuse an import that disagrees, or to keep parts for each product.
 - **Should counsel be able to list approvals, and the admin accounts?** Neither can, so each has to be asked for by name. While a developer has marked a product as borrowed, its approval gets 404 as if it had none, yet still keeps its outgoing license from being removed. It could be shown as `blocked` instead.
 - **Should a long list of findings be one report?** Each page judges the whole product afresh. So an objection that's added between pages can be missed, though approval is still refused, and reading all the findings for 19,000 components takes about a minute. The alternative is one large reply.
+- **Should a component that only contains itself be removable?** It is, but that depends on the order of two foreign keys, which restoring a `pg_dump` reverses. It then gets 409 until that link is removed. The alternative is that the service removes the link first.
 
 ## Rules that must always hold
 1. A duty reaches the product exactly when some chain leads to its component, and counsel lets that duty cross every link of the chain.

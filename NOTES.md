@@ -1,14 +1,7 @@
 # Notes
 
 ## Open questions for the owner
-- **Does a known license excuse an unknown one beside it?** A shipped component may be offered under "MIT or Mystery". The spec says that an unknown license on a shipped component blocks approval, with no exception, so this blocks too. Counsel can enter the license, or a developer can drop it from the offer.
-- **Is a component that runs separately shipped?** It's taken to be, since that's the safer reading. A component is shipped if some chain leads to it with no build-only link.
-- **Is one server one startup?** It's taken to be. Everyone with an account can read everything.
-- **Should counsel say what they're approving?** An approval is of the product as it is when the request arrives. A part that's added after counsel read the findings is approved unseen, if it has no objection, and a retried request does the same. The alternative is that reports carry a version, which the approval has to name.
-- **May a developer alone call a component our own?** They may. That drops its licenses, so its objections go, and no report on the product mentions it. An earlier approval turns `changed`. The alternative is that counsel confirms it, or that the findings list our own components too.
 - **May one product's import change another's verdict?** It may, since a component is shared by name and an import replaces its parts. If one lock file says that a library contains GPL code and a later one lists it with no parts, the first product's objection goes, with no warning. The alternatives are to refuse an import that disagrees, or to keep parts for each product.
-- **Should counsel be able to list approvals, and the admin accounts?** Neither can, so each has to be asked for by name. While a developer has marked a product as borrowed, its approval gets 404 as if it had none, yet still keeps its outgoing license from being removed. It could be shown as `blocked` instead.
-- **Should a long list of findings be one report?** Each page judges the whole product afresh. So an objection that's added between pages can be missed, though approval is still refused, and reading all the findings for 19,000 components takes about a minute. The alternative is one large reply.
 - **Should a component that only contains itself be removable?** It is, but that depends on the order of two foreign keys, which restoring a `pg_dump` reverses. It then gets 409 until that link is removed. The alternative is that the service removes the link first.
 
 ## Rules that must always hold
@@ -22,17 +15,22 @@
 8. Following `next` gives every item of an unchanged list once, whether or not the client escapes it.
 9. Any name that's accepted can be used in every route.
 10. A write that saves many rows takes their locks in order of name, or locks their parent first, so that such writes don't deadlock.
+11. An approval that names a version covers exactly what was there when that version was read.
 
 ## Other rules
 - Names have 1 to 200 printable ASCII characters, and are compared exactly, so "mit" is unknown if counsel entered "MIT". Expressions aren't parsed: counsel enters "MIT AND BSD-3-Clause" as a license of its own.
-- A borrowed component with no licenses has an unknown one.
+- One server is one startup, so everyone with an account can read all but the accounts. Approvals and accounts aren't listed.
+- A component is shipped if some chain leads to it with no build-only link, so one that runs separately is.
+- A borrowed component with no licenses has an unknown one. A known license doesn't excuse an unknown one beside it, so a shipped "MIT or Mystery" blocks.
 - An unknown license on a component that isn't shipped is listed and doesn't block. It's never a way around the duties of a known license beside it.
-- Our own components have no duties, and other components' duties pass through them.
+- Our own components have no duties, and other components' duties pass through them. A developer alone may mark a component as our own. So a summary's `own` lists those that the product contains by any chain, each once, in order of name, without the product itself. An approval doesn't cover that list.
 - A component is taken under the first of its licenses whose arriving duties are all accepted. That's decided for each outgoing license, so the notices can differ between them.
 - When a duty with `needs_notice` reaches the product from a component, two notices are required: that of the license it's taken under, and its own, if it has one. Two notices are the same only if every byte is. They're listed by the name of the first component that needs them.
 - Components may contain each other in a cycle, and one pair may have several kinds of link. One shortest chain is shown for each duty.
 - A report uses the rules as they are now. Pages of one list are separate reports, so a change can fall between them.
-- An approval is `changed` while any of these differ from when it was given: the borrowed components, which are shipped, the license that each is taken under, the names of the duties that arrive, and the notices, with the components that each names. Approving again replaces it, and no history is kept. While the product is marked as borrowed, reading its approval gets 404, though counsel can still withdraw it.
+- An approval is `changed` while any of these differ from when it was given: the borrowed components, which are shipped, the license that each is taken under, the names of the duties that arrive, and the notices, with the components that each names. Approving again replaces it, and no history is kept. While the product is marked as borrowed, its approval reads as `blocked`, and counsel can still withdraw it. Approving it and its other reports get 404.
+- While a product has no objection under an outgoing license, each page of its findings has a `version`. Two versions are equal just when all that an approval covers is the same, even if they're of different products or outgoing licenses.
+- An approval that names any other version than the present one, even an empty one, gets 409 `changed_since_read`, and leaves an earlier approval as it was. While there's an objection, it gets `not_acceptable` instead.
 - Removing a license makes it unknown. Removing a duty that's named anywhere, a component that's approved or that another contains, or an outgoing license that has an approval gets 409.
 - A product may have 20,000 components, 200,000 links and 32 MB of notices. A larger one gets 422, and no verdict.
 - A notice may have 100,000 bytes and no NUL, a license 32 duties, a component 8 licenses, and the policy 50 outgoing licenses that accept 1,000 duties each. An import may be 20 MB, and any other body 1 MB.

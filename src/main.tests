@@ -12,7 +12,7 @@ import ./comparisons
 import ./finding_pages
 import ./model { World }
 import ./model_writes
-import ./scenes { Team, add_account, admin, in_path, startup }
+import ./scenes { Team, add_account, admin, in_path, startup, startup_with_shell }
 
 with scenarios
 with Keys, KeyChecks = scenes.fake_keys()
@@ -540,6 +540,32 @@ test "an import is saved whole or not at all, whatever fails" {
     listed = team.dev.get("/parts")
     expect listed.int_at("items.size") == 1
     expect listed.text_at("items.0.component") == if is_saved { "new" } else { "old" }
+  })
+}
+
+// ## Imports that share components
+
+// An entry of an import, whose parts are all compiled in.
+fn ours(name: Str, inside: [Str]) -> model.Component {
+  parts = inside.map(component => model.Part { component, link: "compiled_in" })
+  model.Component { name, origin: "own", licenses: [], notice: none, parts }
+}
+
+fn under_mit(name: Str, inside: [Str]) -> model.Component {
+  model.Component { ..ours(name, inside), origin: "borrowed", licenses: ["MIT"] }
+}
+
+fn import_of(entries: List<model.Component>) -> Text {
+  json.object().put("components", entries).finish()
+}
+
+test "one product's import doesn't clear another's objection" {
+  with_server(() => {
+    team = startup_with_shell()
+    reply = team.dev.post("/imports", import_of([ours("two", ["shell"]), under_mit("shell", [])]))
+    expect team.dev.get("/products/one").json_at("refused")
+      == `[{"outgoing":"Proprietary","objections":1}]`
+    expect reply.status() == 409 and team.dev.get("/components/two").status() == 404
   })
 }
 

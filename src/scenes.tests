@@ -66,6 +66,10 @@ pub fn Team.borrow(self, name: Str, licenses: List<Text>, notice: Str? = none) {
   expect @dev.put("/components/{name}", body.finish()).status() == 200
 }
 
+pub fn Team.own(self, name: Str) {
+  expect @dev.put("/components/{name}", `{"origin":"own"}`).status() == 200
+}
+
 pub fn Team.link(self, container: Str, link: Str, component: Str) {
   expect @dev.put("/components/{container}/parts/{component}/{link}", "").status() == 204
 }
@@ -84,3 +88,21 @@ pub fn startup() -> Team {
 }
 
 pub fn Team.acceptable(self) -> Text { @dev.get("/products/app").json_at("acceptable") }
+
+// Sets up the rules of README.md's example. Our product "one" has shell (MIT) compiled in, which
+// has readline (GPL-3.0) compiled in.
+pub fn startup_with_shell() -> Team {
+  team = new_team()
+  team.set_duty("credit", ["compiled_in", "run_separately"], needs_notice: true)
+  team.set_duty("share", ["compiled_in"])
+  team.set_license("MIT", ["credit"], "Permission is hereby granted...")
+  team.set_license("GPL-3.0", ["credit", "share"], "GNU GENERAL PUBLIC LICENSE...")
+  team.set_outgoing("Proprietary", ["credit"])
+  team.set_outgoing("GPL-3.0", ["credit", "share"])
+  team.own("one")
+  team.borrow("shell", ["MIT"])
+  team.borrow("readline", ["GPL-3.0"])
+  team.link("one", "compiled_in", "shell")
+  team.link("shell", "compiled_in", "readline")
+  team
+}

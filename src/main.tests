@@ -925,3 +925,66 @@ test "each approval's standing agrees with the model after each write" {
     for name in ["current", "changed", "blocked"] { expect seen.count(each => each == name) >= 10 }
   })
 }
+
+// Several products share a few libraries, with few enough links that they don't all share them all.
+fn sharing_world(edit rng: random.Rng) -> World {
+  var world = model.random_world(edit rng)
+  for edit component in world.components {
+    if rng.below(6) == 0 {
+      component = model.Component { ..ours(component.name, []), parts: component.parts }
+    }
+
+    rng.shuffle(edit component.parts)
+    component.parts.truncate(2)
+  }
+
+  world
+}
+
+fn objected_to(client: TestClient, product: Str) -> Set<Text> {
+  reply = client.get("/products/{in_path(product)}/under/Closed/objections")
+  Set.of(json.decode<List<model.Finding>>(reply.json_at("items")).map(each => each.component))
+}
+
+// This doesn't use the model's rule for refusing an import, in case that lets the harm through.
+test "no import clears an objection to a product unless it lists some of that product's own work" {
+  set_time_limit(5m)
+  with_server(() => {
+    team = scenes.new_team()
+    var rng = random.new(each(1, 2)), watched = 0
+    for _ in 0..80 {
+      world = sharing_world(edit rng)
+      enter_world(team, world)
+      listed = model_writes.random_lock_file(edit rng, world)
+      others = world.products().filter(product => listed.all(entry => {
+        entry.name != product and not world.own_inside(product).has(entry.name)
+      }))
+
+      before = others.map(product => objected_to(team.dev, product))
+      _ = team.dev.post("/imports", import_of(listed))
+      for at, product in others {
+        expect objected_to(team.dev, product).has_all(before[at])
+        watched += before[at].size
+      }
+    }
+
+    expect watched >= 20
+  })
+}
+
+test "an import is refused just when it takes from a component whose users it doesn't all list" {
+  set_time_limit(5m)
+  with_server(() => {
+    team = scenes.new_team()
+    var rng = random.new(each(1, 2, 3)), refused = 0
+    for _ in 0..100 {
+      var world = sharing_world(edit rng)
+      enter_world(team, world)
+      listed = model_writes.random_lock_file(edit rng, world)
+      if comparisons.write_both(team, edit world, :import_all(listed)) == 409 { refused += 1 }
+      comparisons.expect_saved(team.dev, world)
+    }
+
+    expect 20 <= refused <= 80
+  })
+}

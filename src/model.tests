@@ -132,6 +132,20 @@ fn World.is_unknown(self, component: Component) -> Bool {
   component.licenses.is_empty() or not @unknown_licenses(component).is_empty()
 }
 
+// Returns the components of our own that the product contains, in order of name.
+pub fn World.own_inside(self, product: Str) -> List<Text> {
+  @products().filter(name => name != product and @reaches(product, @component(name), links))
+}
+
+// Returns the components of our own that contain this one through borrowed components alone.
+pub fn World.users(self, name: Str) -> List<Text> {
+  @products().filter(user => {
+    // A path never visits a component twice, so this keeps it out of all the others of our own.
+    visited = @products().filter(other => other != user) + [user]
+    @has_path(visited, name, links, @components.size)
+  })
+}
+
 // ## What the server should say
 
 pub data Alternative is Json {

@@ -55,6 +55,38 @@ pub fn random_write(edit rng: Rng, world: World) -> Write {
   }
 }
 
+// Lists some of the world's components in any order, each as it's saved or with one difference.
+pub fn random_lock_file(edit rng: Rng, world: World) -> List<Component> {
+  var listed = List<Component>()
+  for saved in world.components {
+    if rng.below(2) == 0 { listed.push(with_one_difference(edit rng, saved)) }
+  }
+
+  rng.shuffle(edit listed)
+  listed
+}
+
+fn with_one_difference(edit rng: Rng, saved: Component) -> Component {
+  var entry = saved
+  other = model.random_component(edit rng, saved.name)
+  rng.shuffle(edit entry.parts)
+  match rng.below(9) {
+    0 => _ = entry.parts.pop()
+    1 => if not entry.parts.is_empty() { entry.parts[0].link = pick(edit rng, model.links) }
+    2 => for each in other.parts { entry.parts.push_unique(each) }
+    3 => if entry.origin == "borrowed" { entry.notice = other.notice }
+    4 => if entry.origin == "borrowed" { entry.licenses = other.licenses }
+    5 => entry.licenses.reverse()
+    6 => {
+      origin: Text = if entry.origin == "own" { "borrowed" } else { "own" }
+      entry = Component { ..entry, origin, licenses: [], notice: none }
+    }
+    else => {}
+  }
+
+  entry
+}
+
 // Returns the status that the server should give. A write that's refused changes nothing.
 pub fn apply(edit world: World, write: Write) -> Int {
   if refusal(world, write) is some(status) { return status }
@@ -122,6 +154,7 @@ fn refusal(world: World, write: Write) -> Int? {
     :import_all(listed) => {
       known = components + listed.map(each => each.name)
       unless(listed.flat_map(each => each.parts).all(each => known.has(each.component)), 422)
+        else unless(first_clash(world, listed) is none, 409)
     }
     :approve(product, outgoing) => {
       unless(world.products().has(product) and world.policy.any(each => each.name == outgoing), 404)
@@ -130,6 +163,22 @@ fn refusal(world: World, write: Write) -> Int? {
     :withdraw(product, outgoing) =>
       unless(world.approvals.any(each => each.is_for(product, outgoing)), 404)
   }
+}
+
+// Returns the first entry that takes from a component with unlisted users, and the first of those.
+pub fn first_clash(world: World, listed: [Component]) -> (Size, Text)? {
+  for index, entry in listed {
+    saved = world.components.first_where(each => each.name == entry.name) else continue
+    takes = saved.parts.any(each => not entry.parts.has(each))
+      or Component { ..entry, parts: saved.parts } != saved
+    if saved.origin == "own" or not takes { continue }
+
+    for user in world.users(entry.name) {
+      if listed.all(each => each.name != user) { return (index, user) }
+    }
+  }
+
+  none
 }
 
 fn unless(is_allowed: Bool, status: Int) -> Int? {

@@ -1,7 +1,6 @@
 # Notes
 
 ## Open questions for the owner
-- **May one product's import change another's verdict?** It may, since a component is shared by name and an import replaces its parts. If one lock file says that a library contains GPL code and a later one lists it with no parts, the first product's objection goes, with no warning. The alternatives are to refuse an import that disagrees, or to keep parts for each product.
 - **Should a component that only contains itself be removable?** It is, but that depends on the order of two foreign keys, which restoring a `pg_dump` reverses. It then gets 409 until that link is removed. The alternative is that the service removes the link first.
 
 ## Rules that must always hold
@@ -15,7 +14,8 @@
 8. Following `next` gives every item of an unchanged list once, whether or not the client escapes it.
 9. Any name that's accepted can be used in every route.
 10. A write that saves many rows takes their locks in order of name, or locks their parent first, so that such writes don't deadlock.
-11. An approval that names a version covers exactly what was there when that version was read.
+11. Without `overwrite`, an import never takes from a borrowed component unless it lists all of that component's users, even when other writes run at once.
+12. An approval that names a version covers exactly what was there when that version was read.
 
 ## Other rules
 - Names have 1 to 200 printable ASCII characters, and are compared exactly, so "mit" is unknown if counsel entered "MIT". Expressions aren't parsed: counsel enters "MIT AND BSD-3-Clause" as a license of its own.
@@ -27,6 +27,8 @@
 - A component is taken under the first of its licenses whose arriving duties are all accepted. That's decided for each outgoing license, so the notices can differ between them.
 - When a duty with `needs_notice` reaches the product from a component, two notices are required: that of the license it's taken under, and its own, if it has one. Two notices are the same only if every byte is. They're listed by the name of the first component that needs them.
 - Components may contain each other in a cycle, and one pair may have several kinds of link. One shortest chain is shown for each duty.
+- A borrowed component's *users* are the components of our own that contain it, directly or through borrowed components alone, by links of any kind. An import *takes from* a borrowed component if it drops one of its links, or changes its origin, its notice, its licenses or their order. Both are judged by what was saved before the import.
+- An otherwise valid import that takes from a component with a user that it doesn't list gets 409 `shared_component`, and saves nothing. `field` is the first such entry, and the message names its component and the first by name of its unlisted users. The routes that change one component or one link have no such check.
 - A report uses the rules as they are now. Pages of one list are separate reports, so a change can fall between them.
 - An approval is `changed` while any of these differ from when it was given: the borrowed components, which are shipped, the license that each is taken under, the names of the duties that arrive, and the notices, with the components that each names. Approving again replaces it, and no history is kept. While the product is marked as borrowed, its approval reads as `blocked`, and counsel can still withdraw it. Approving it and its other reports get 404.
 - While a product has no objection under an outgoing license, each page of its findings has a `version`. Two versions are equal just when all that an approval covers is the same, even if they're of different products or outgoing licenses.

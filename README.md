@@ -54,7 +54,7 @@ Percent-encode a name in a path, so that a slash is `%2F`. Some names make a pat
 | `PUT DELETE /policy/OUTGOING`, `GET /policy` | counsel | `{accepts}`. Any other duty is refused under that license |
 | `GET PUT DELETE /components/NAME`, `GET /components?origin=` | developer | `{origin, licenses, notice}`. The licenses are alternatives, best first |
 | `PUT DELETE /components/NAME/parts/PART/LINK`, `GET /parts?container=&component=` | developer | One link |
-| `POST /imports` | developer | `{components: [{name, origin, licenses, notice, parts: [{component, link}]}]}` replaces those components and all their parts, in one transaction |
+| `POST /imports` | developer | `{components: [{name, origin, licenses, notice, parts: [{component, link}]}]}` replaces those components and all their parts, in one transaction. It gets 409 if it would take from a borrowed component whose users it doesn't all list, unless the body has `"overwrite": true` |
 | `GET /products/NAME` | | The acceptable and refused outgoing licenses, and the components with unknown licenses |
 | `GET /products/NAME/under/OUTGOING/objections` | | Each component that's in the way, with its alternatives and chains |
 | `GET /products/NAME/under/OUTGOING/findings` | | The same for every borrowed component, with the `license` that it's taken under |

@@ -31,14 +31,21 @@ pub fn write_both(team: Team, edit world: World, write: Write) -> Int {
     :remove_component(name) => team.dev.delete(path_of("components", name))
     :add_part(name, link) => team.dev.put(path_of_part(name, link), "")
     :remove_part(name, link) => team.dev.delete(path_of_part(name, link))
-    :import_all(listed) =>
-      team.dev.post("/imports", json.object().put("components", listed).finish())
+    :import_all(listed, overwrite) => team.dev.post(
+      "/imports",
+      json.object().put("components", listed).put("overwrite", overwrite).finish(),
+    )
     :approve(product, outgoing) => team.counsel.put("{path_under(product, outgoing)}/approval", "")
     :withdraw(product, outgoing) => team.counsel.delete("{path_under(product, outgoing)}/approval")
   }
 
   status = model_writes.apply(edit world, write)
   expect reply.status() == status
+  if status == 409 and write is :import_all(listed, _) {
+    (index, user) = model_writes.first_clash(world, listed) else panic("a clash is its only 409")
+    scenes.expect_clash(reply, index, listed[index].name, user)
+  }
+
   status
 }
 

@@ -9,6 +9,7 @@ import server/http
 import server/verbs { Verbs }
 import ./access { Developer }
 import ./chains { Link }
+import ./clashes
 import ./components { Description }
 import ./names { Name }
 import ./parts { PartRow }
@@ -20,12 +21,12 @@ pub fn add_routes(edit router: http.Router<Text>) {
   )
 }
 
-data NewPart is Json { component: Name, link: Link }
+pub data NewPart is Json { component: Name, link: Link }
 
 // `parts` replaces all of the component's parts, so it has no default.
-data Entry is Json { name: Name, description: Flat<Description>, parts: List<NewPart> }
+pub data Entry is Json { name: Name, description: Flat<Description>, parts: List<NewPart> }
 
-data Import is Json { components: List<Entry> }
+data Import is Json { components: List<Entry>, overwrite: Bool = false }
   where names.are_distinct(components.map(entry => entry.name)), "each component may be listed once"
 
 fn import_components(developer: Developer, edit tx: Tx, body: Import) {
@@ -44,7 +45,14 @@ fn import_components(developer: Developer, edit tx: Tx, body: Import) {
     }
   }
 
+  // Unless it says to overwrite, it was checked before it saved anything, and has no clash.
+  claim before components.save_all(_, _, _) { body.overwrite or clashes.first returned _ }
+  claim if succeeds and not body.overwrite {
+    any clashes.first(_, _, checked) returned clash { checked == body.components and clash is none }
+  }
+
   entries = body.components
+  clash = if body.overwrite { none } else { clashes.first(developer, edit tx, entries) }
   components.save_all(
     developer,
     edit tx,
@@ -52,11 +60,16 @@ fn import_components(developer: Developer, edit tx: Tx, body: Import) {
   )
 
   ids = ids_by_name(edit tx, entries)
+  rows = part_rows(entries, ids)
+
+  // A mistake in the body is reported first. Either failure undoes what's been saved.
+  if clash is some(found) { fail found.refusal() }
+
   links = access.edit_parts(developer)
   tx.execute(
     "delete from {links} where container_id = any({entries.map(entry => ids[entry.name])})"
   )
-  _ = tx.insert_all(links, part_rows(entries, ids), on_conflict: "do nothing")
+  _ = tx.insert_all(links, rows, on_conflict: "do nothing")
 }
 
 fn ids_by_name(edit tx: Tx, entries: [Entry]) -> Map<Text, Int> {
@@ -74,7 +87,7 @@ fn ids_by_name(edit tx: Tx, entries: [Entry]) -> Map<Text, Int> {
   )
 }
 
-data NameAndId is Row { name: Text, id: Int }
+pub data NameAndId is Row { name: Text, id: Int }
 
 // Whether one of the container's parts calls for the row.
 spec fn is_row_of(container: Str, listed: [NewPart], ids: Map<Text, Int>, row: PartRow) -> Bool {

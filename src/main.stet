@@ -3,6 +3,7 @@
 // that must always hold, and README.md says what checks each of them.
 
 import cores
+import error
 import keys
 import settings
 import system
@@ -12,6 +13,7 @@ import server/http
 import ./access { Role }
 import ./accounts
 import ./approvals
+import ./clashes
 import ./clearance
 import ./components
 import ./database
@@ -57,6 +59,10 @@ fn add_routes(edit router: http.Router<Text>) {
   router.health("/healthz", () => true)
 }
 
+fn reply_to_failure(request: http.Request, failure: error.Error) -> http.Response {
+  clashes.reply_to(failure) else http.json_errors(request, names.suggest_hex(failure))
+}
+
 // HOSTS lists the names that the server answers to, and DATABASE_URL names the database.
 fn main() {
   system.private_file_modes()  // so that this machine's other users can't read what it saves
@@ -87,7 +93,7 @@ fn main() {
         port,
         http_config,
         request => access.sign_in(request, admin_token),
-        (request, failure) => http.json_errors(request, names.suggest_hex(failure)),
+        reply_to_failure,
         add_routes,
       )
     }

@@ -12,7 +12,7 @@ import ./comparisons
 import ./finding_pages
 import ./model { World }
 import ./model_writes
-import ./scenes { Team, add_account, admin, in_path, startup, startup_with_shell }
+import ./scenes { Team, add_account, admin, expect_clash, in_path, startup, startup_with_shell }
 
 with scenarios
 with Keys, KeyChecks = scenes.fake_keys()
@@ -562,10 +562,85 @@ fn import_of(entries: List<model.Component>) -> Text {
 test "one product's import doesn't clear another's objection" {
   with_server(() => {
     team = startup_with_shell()
-    reply = team.dev.post("/imports", import_of([ours("two", ["shell"]), under_mit("shell", [])]))
+    body = import_of([ours("two", ["shell"]), under_mit("shell", [])])
+    reply = team.dev.post("/imports", body)
     expect team.dev.get("/products/one").json_at("refused")
       == `[{"outgoing":"Proprietary","objections":1}]`
-    expect reply.status() == 409 and team.dev.get("/components/two").status() == 404
+    expect_clash(reply, 1, "shell", "one")
+    expect team.dev.get("/components/two").status() == 404
+
+    expect team.dev.post("/imports", `{"overwrite":true,` + body[1..]).status() == 204
+    expect team.dev.get("/products/one").json_at("acceptable") == `["GPL-3.0","Proprietary"]`
+  })
+}
+
+test "an import may add to a shared component, but not change one further down" {
+  with_server(() => {
+    team = startup_with_shell()
+    two = ours("two", ["shell"])
+    adding = import_of([two, under_mit("shell", ["readline", "zlib"]), under_mit("zlib", [])])
+    expect team.dev.post("/imports", adding).status() == 204
+
+    changing = import_of([two, under_mit("readline", [])])
+    expect_clash(team.dev.post("/imports", changing), 1, "readline", "one")
+  })
+}
+
+test "what contains a component's user isn't itself a user" {
+  with_server(() => {
+    team = startup_with_shell()
+    team.own("suite")
+    team.link("suite", "compiled_in", "one")
+    body = import_of([ours("one", ["shell"]), under_mit("shell", [])])
+    expect team.dev.post("/imports", body).status() == 204
+  })
+}
+
+test "an import that clashes and has a mistake is told of the mistake" {
+  with_server(() => {
+    body = import_of([under_mit("shell", []), ours("two", ["nothing"])])
+    reply = startup_with_shell().dev.post("/imports", body)
+    expect reply.status() == 422 and reply.text_at("field") == "components[1].parts[0].component"
+  })
+}
+
+test "a clash is found, and named as it's spelled, whatever the names and the notice hold" {
+  with_server(() => {
+    team = startup()
+    var rng = random.new(each(1, 2, 3))
+    for pair in (awkward_names.draw(edit rng, 12) + [`"a"\{user}`, "x".repeat(200)]).chunks(2) {
+      (user, name) = (pair[0], pair[1])
+      notice = " © e\u{301} \"{name}\"\r\n\u{1F600}\u{FEFF}\u{1}\\u0000"
+      saved = model.Component { ..under_mit(name, [name]), licenses: [user, name], notice }
+      expect team.dev.post("/imports", import_of([ours(user, [name]), saved])).status() == 204
+      expect team.dev.post("/imports", import_of([saved])).status() == 204
+
+      changed = import_of([model.Component { ..saved, notice: "{notice} " }])
+      expect_clash(team.dev.post("/imports", changed), 0, name, user)
+    }
+  })
+}
+
+test "an import that races with a component's new user never leaves that user without its objection" {
+  set_time_limit(5m)
+  with_server(() => {
+    team = startup_with_shell()
+    (taking, sharing) = each(
+      (under_mit("shell", []), under_mit("shell", ["readline"])),
+      (under_mit("readline", []), ours("three", [])),
+    )
+    replies = simulate(only: [], () => tasks.map_index(2, i => {
+      if i == 0 {
+        return team.dev.post("/imports", import_of([ours("one", ["shell"]), taking]))
+      }
+
+      expect team.dev.post("/imports", import_of([ours("two", ["shell"]), sharing])).status() == 204
+      team.dev.get("/products/two")
+    }))
+
+    // Whichever came first, what the second team was told of its product still holds.
+    expect team.dev.get("/products/two").body == replies[1].body
+    if replies[0].status() != 204 { expect_clash(replies[0], 1, taking.name, "two") }
   })
 }
 
@@ -952,7 +1027,7 @@ test "no import clears an objection to a product unless it lists some of that pr
   with_server(() => {
     team = scenes.new_team()
     var rng = random.new(each(1, 2)), watched = 0
-    for _ in 0..80 {
+    for _ in 0..200 {
       world = sharing_world(edit rng)
       enter_world(team, world)
       listed = model_writes.random_lock_file(edit rng, world)
@@ -977,11 +1052,14 @@ test "an import is refused just when it takes from a component whose users it do
   with_server(() => {
     team = scenes.new_team()
     var rng = random.new(each(1, 2, 3)), refused = 0
-    for _ in 0..100 {
+    for _ in 0..150 {
       var world = sharing_world(edit rng)
       enter_world(team, world)
       listed = model_writes.random_lock_file(edit rng, world)
-      if comparisons.write_both(team, edit world, :import_all(listed)) == 409 { refused += 1 }
+      if comparisons.write_both(team, edit world, :import_all(listed, false)) == 409 {
+        refused += 1
+      }
+
       comparisons.expect_saved(team.dev, world)
     }
 

@@ -13,7 +13,7 @@ pub type Write =
   | remove_component(Text)
   | add_part(Text, Part)
   | remove_part(Text, Part)
-  | import_all(List<Component>)
+  | import_all(listed: List<Component>, overwrite: Bool)
   | approve(product: Text, outgoing: Text)
   | withdraw(product: Text, outgoing: Text)
 
@@ -50,7 +50,7 @@ pub fn random_write(edit rng: Rng, world: World) -> Write {
         listed.push(model.random_component(edit rng, link.component))
       }
 
-      :import_all(listed)
+      :import_all(listed, rng.below(3) == 0)
     }
   }
 }
@@ -109,8 +109,9 @@ pub fn apply(edit world: World, write: Write) -> Int {
     :remove_part(name, link) => for edit each in world.components {
       if each.name == name { each.parts.retain(other => other != link) }
     }
-    :import_all(listed) => for component in listed {
-      put(edit world.components, component, each => each.name)
+    :import_all(listed, _) => for component in listed {
+      parts = Set.of(component.parts).keys()  // A link that's listed twice is one link.
+      put(edit world.components, Component { ..component, parts }, each => each.name)
     }
     :approve(product, outgoing) => {
       world.approvals.retain(each => not each.is_for(product, outgoing))
@@ -151,10 +152,10 @@ fn refusal(world: World, write: Write) -> Int? {
     }
     :add_part(name, link) => unless(components.has(name) and components.has(link.component), 404)
     :remove_part(name, link) => unless(parts_of(world, name).has(link), 404)
-    :import_all(listed) => {
+    :import_all(listed, overwrite) => {
       known = components + listed.map(each => each.name)
       unless(listed.flat_map(each => each.parts).all(each => known.has(each.component)), 422)
-        else unless(first_clash(world, listed) is none, 409)
+        else unless(overwrite or first_clash(world, listed) is none, 409)
     }
     :approve(product, outgoing) => {
       unless(world.products().has(product) and world.policy.any(each => each.name == outgoing), 404)

@@ -30,10 +30,7 @@ pub fn load(edit tx: Tx, id: Int) -> Product {
 }
 
 fn read_rows(edit tx: Tx, id: Int) -> ProductRows {
-  // Just after a large import, Postgres still takes the tables for small ones. It would scan all
-  // the parts once for each component, which takes minutes. This lasts until the transaction ends.
-  _ = tx.one<Text>("select set_config('enable_seqscan', 'off', true)")
-
+  prefer_indexes(edit tx)
   ids = contained_ids(edit tx, id)
   check_notice_size(edit tx, ids)
   components = tx.all<ComponentRow>(
@@ -44,6 +41,12 @@ fn read_rows(edit tx: Tx, id: Int) -> ProductRows {
   duty_names = Set.of(offered.flat_map(each => each.duties)).keys()
   duties = tx.all<Duty>("select * from {access.duties()} where name = any({duty_names})")
   ProductRows { components, parts: links, licenses: offered, duties }
+}
+
+// Just after a large import, Postgres still takes the tables for small ones. It would scan all the
+// parts once for each component, which takes minutes. This lasts until the transaction ends.
+pub fn prefer_indexes(edit tx: Tx) {
+  _ = tx.one<Text>("select set_config('enable_seqscan', 'off', true)")
 }
 
 // This follows every kind of link. `union` visits each component once, so a cycle ends. The

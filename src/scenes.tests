@@ -2,7 +2,7 @@
 import codec
 import json
 import keys { FakeKeys }
-import server/scenarios { TestClient, as_user }
+import server/scenarios { Reply, TestClient, as_user }
 
 const admin_token: Str = "the admin's token for tests"
 
@@ -105,4 +105,10 @@ pub fn startup_with_shell() -> Team {
   team.link("one", "compiled_in", "shell")
   team.link("shell", "compiled_in", "readline")
   team
+}
+
+pub fn expect_clash(reply: Reply, index: Size, component: Str, user: Str) {
+  expect reply.status() == 409 and reply.text_at("code") == "shared_component"
+  expect reply.text_at("field") == "components[{index}]"
+  expect reply.text_at("error").contains("take from {component}, which {user} also uses")
 }

@@ -56,12 +56,14 @@ def start_small(dev):
     """Leaves Postgres with the statistics of small tables, as it has just after a large import."""
     parts = [{"component": f"small{n}", "link": "build_only"} for n in range(60)]
     entries = [{"name": part["component"], "origin": "own", "parts": []} for part in parts]
+    entries[0].update(origin="borrowed", parts=parts[1:2])
     small = {"components": entries + [{"name": "app", "origin": "own", "parts": parts}]}
     call(dev, "POST", "/imports", small, 204)
     if shutil.which("psql"):
         subprocess.run(["psql", os.environ["DATABASE_URL"], "-qc", "analyze"], check=True)
     for _ in range(30):  # Postgres keeps a statement's plan once it has run a few times.
         call(dev, "POST", "/imports", small, 204)
+        call(dev, "POST", "/imports", {"components": [{**entries[0], "parts": []}]}, 409)
         assert len(call(dev, "GET", "/products/app")["acceptable"]) == OUTGOING
 
 
@@ -80,8 +82,17 @@ def enter_product(dev, licenses):
     call(dev, "POST", "/imports", {"components": [
         {"name": name, "origin": "borrowed", "parts": []} for name in names]}, 204)
     for start in range(0, COMPONENTS, 3_300):  # Each of these is close to the largest body.
-        call(dev, "POST", "/imports", {"components": entries[start:start + 3_300]}, 204)
+        # Each changes what the product uses, so it has to list the product.
+        call(dev, "POST", "/imports", {"components": entries[:1] + entries[start + 1:start + 3_301]}, 204)
     return names
+
+
+def check_clashes(dev, names):
+    """Takes from every component at once, and then from just the one at the end of the chain."""
+    for taken in (names[:0:-1], names[-1:]):
+        bare = [{"name": name, "origin": "borrowed", "parts": []} for name in taken]
+        refusal = call(dev, "POST", "/imports", {"components": bare}, 409)
+        assert refusal["field"] == "components[0]" and f"{names[-1]}, which app " in refusal["error"]
 
 
 def check_reports(counsel, dev, licenses, names):
@@ -127,6 +138,10 @@ def check_densest_imports(dev):
     call(dev, "POST", "/imports", {"components": [{"name": "wide", "origin": "own", "parts": parts}]}, 204)
     call(dev, "GET", "/products/wide", status=422)
 
+    borrowed = [{**entry, "origin": "borrowed"} for entry in many[:350_000]]
+    call(dev, "POST", "/imports", {"components": borrowed}, 204)
+    assert "from 0, which wide " in call(dev, "POST", "/imports", {"components": many}, 409)["error"]
+
 
 def main():
     server = subprocess.Popen([os.environ["PROGRAM"]], env={**os.environ, "ADMIN_TOKEN": ADMIN})
@@ -137,6 +152,7 @@ def main():
         licenses = enter_rules(counsel)
         start_small(dev)
         names = enter_product(dev, licenses)
+        check_clashes(dev, names)
         check_reports(counsel, dev, licenses, names)
         check_limits(counsel, dev, names)
         check_densest_imports(dev)

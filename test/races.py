@@ -1,23 +1,27 @@
 #!/usr/bin/env python3
-"""Sends the built server overlapping writes at once, and expects all to succeed with no deadlock.
+"""Sends the built server overlapping writes at once, and expects the right answers and no deadlock.
 
-A deadlock inside one statement needs a real race, which a simulated test doesn't have."""
+A deadlock inside one statement needs a real race, which a simulated test doesn't have. And its
+tables are so small that Postgres takes almost any two writes for a conflict."""
 import json, os, random, shutil, subprocess, time, urllib.error, urllib.request
 from concurrent.futures import ThreadPoolExecutor
+from contextlib import contextmanager
 
 ADMIN = "an-admin-token-for-this-test"
 CALLERS = 4
 opener = urllib.request.build_opener(urllib.request.ProxyHandler({}))
 
 
-def call(token, method, path, body=None):
+def call(token, method, path, body=None, refused_with=None):
     data = None if body is None else json.dumps(body).encode()
     headers = {"authorization": f"Bearer {token}", "content-type": "application/json"}
     request = urllib.request.Request(os.environ["URL"] + path, data, headers, method=method)
     try:
         text = opener.open(request).read()
     except urllib.error.HTTPError as refusal:
-        raise SystemExit(f"{method} {path} got {refusal.status}: {refusal.read()}")
+        assert refusal.status == refused_with, f"{method} {path} got {refusal.status}: {refusal.read()}"
+        return json.load(refusal)
+    assert refused_with is None, f"{method} {path} succeeded"
     return json.loads(text) if text else None
 
 
@@ -77,6 +81,63 @@ def race_drawn_lists(counsel, dev):
         assert call(dev, "GET", "/policy")["outgoing"][0]["accepts"] in map(sorted, lists)
 
 
+def entry(name, origin, parts=(), licenses=()):
+    links = [{"component": part, "link": "compiled_in"} for part in parts]
+    return {"name": name, "origin": origin, "licenses": licenses, "parts": links}
+
+
+@contextmanager
+def stalled_import(dev, entries, refused_with):
+    """Keeps an import waiting to save its first entry until the block ends."""
+    with ThreadPoolExecutor(1) as pool, subprocess.Popen(
+            ["psql", os.environ["DATABASE_URL"], "-XAtq", "-v", "ON_ERROR_STOP=1"],
+            stdin=subprocess.PIPE, stdout=subprocess.PIPE, text=True) as psql:
+        def ask(query):
+            print(query, file=psql.stdin, flush=True)
+            return psql.stdout.readline().strip()
+
+        ask(f"begin; select id from component where name = '{entries[0]['name']}' for update;")
+        reply = pool.submit(call, dev, "POST", "/imports", {"components": entries}, refused_with)
+        while ask("select count(*) from pg_locks where pg_backend_pid() = any(pg_blocking_pids(pid));") == "0":
+            assert not reply.done(), "the import didn't wait"
+            time.sleep(0.05)
+        yield reply
+
+
+def race_new_users(dev):
+    """While an import that changes readline is under way, another team comes to use it through shell."""
+    for way in ["import", "link", "origin"]:
+        one, readline, shell, two = [f"{way}-{name}" for name in ["one", "readline", "shell", "two"]]
+        for each in [entry(readline, "borrowed", licenses=["GPL"]), entry(shell, "borrowed", [readline]),
+                     entry(one, "own", [readline]),
+                     entry(two, "borrowed", [shell]) if way == "origin" else entry(two, "own")]:
+            # These keep the four on different pages of each index, as in a database of real size.
+            before, after = [[entry(f"{prefix}{n}", "borrowed", [f"{prefix}{n}"]) for n in range(600)]
+                             for prefix in (each["name"][:-1], each["name"])]
+            call(dev, "POST", "/imports", {"components": before + [each] + after})
+
+        taking = [entry(one, "own", [readline]), entry(readline, "borrowed", licenses=["MIT"])]
+        with stalled_import(dev, taking, refused_with=409) as reply:
+            call(dev, *{
+                "import": ("POST", "/imports", {"components": [entry(two, "own", [shell])]}),
+                "link": ("PUT", f"/components/{two}/parts/{shell}/compiled_in"),
+                "origin": ("PUT", f"/components/{two}", {"origin": "own"}),
+            }[way])
+        assert f"{readline}, which {two} " in reply.result()["error"]
+
+
+def race_changes_to_a_chain(dev):
+    """Each import changes some of a chain that has no users, and so locks the rest of it too."""
+    rng = random.Random(1)
+    names = [f"link{n}" for n in range(1_500)]
+    chain = [entry(name, "borrowed", names[n + 1:n + 2]) for n, name in enumerate(names)]
+    call(dev, "POST", "/imports", {"components": chain})
+    for turn in range(3):
+        at_once(dev, "POST", "/imports", [
+            {"components": [{**each, "notice": f"{turn}-{n}"} for each in rng.sample(chain, 700)]}
+            for n in range(CALLERS)])
+
+
 def count_deadlocks():
     """A connection's counts are only sure to be in once it has closed."""
     def count(column):
@@ -93,13 +154,15 @@ def count_deadlocks():
 def main():
     if not shutil.which("psql"):
         with open(os.environ["SKIP_FILE"], "w") as reason:
-            return reason.write("it needs psql, to count deadlocks")
+            return reason.write("it needs psql, to hold locks and count deadlocks")
 
     server = subprocess.Popen([os.environ["PROGRAM"]], env={**os.environ, "ADMIN_TOKEN": ADMIN})
     try:
         wait_until_up()
         dev = call(ADMIN, "PUT", "/accounts/dev", {"role": "developer"})["token"]
         counsel = call(ADMIN, "PUT", "/accounts/cy", {"role": "counsel"})["token"]
+        race_new_users(dev)
+        race_changes_to_a_chain(dev)
         race_opposite_imports(dev)
         race_drawn_lists(counsel, dev)
     finally:

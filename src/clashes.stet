@@ -1,0 +1,136 @@
+// Finds where an import would take from a borrowed component that someone else's product relies on.
+//
+// A borrowed component's users are the components of our own that contain it through borrowed ones
+// alone. Nothing limits how much is saved above or below an entry, so the database does the
+// comparing and the walking.
+import error
+import json { Json }
+import sql { Row }
+import server/db { Tx }
+import server/http
+import ./access { Developer }
+import ./imports { Entry, NameAndId }
+import ./names { Name }
+import ./products
+import ./rulings { Component, Origin }
+
+// The entry at `index` takes from `component`, and the import doesn't list `user`.
+pub data Clash { index: Size, component: Text, user: Text }
+
+// Returns the first entry that clashes. If there's none, that stays true until the import commits.
+// Call this before the import has saved anything.
+pub fn first(developer: Developer, edit tx: Tx, entries: [Entry]) -> Clash? {
+  products.prefer_indexes(edit tx)
+  taken = taken_from(edit tx, entries)
+  if taken.is_empty() { return none }
+
+  listed = Set.of(entries.map(entry => entry.name))
+  above = unlisted_above(edit tx, taken.values(), listed)
+  users = above.filter(each => each.origin == :own).map(each => each.id)
+  if users.is_empty() {
+    keep_out_new_users(developer, edit tx, above, listed)
+    return none
+  }
+
+  // One walk back down finds the entry. A walk up from each in turn would take quadratic time.
+  clashing = used_by(edit tx, users, taken.values())
+  index = entries.find_where(entry => taken.get(entry.name) is some(id) and clashing.has(id))
+    else panic("each of those users uses a component that's taken from")
+  component = entries[index].name
+  its_users =
+    unlisted_above(edit tx, [taken[component]], listed).filter(each => each.origin == :own)
+  user = its_users.min_by(each => each.name[..]) else panic("the walk down came from one of them")
+  Clash { index, component, user: user.name }
+}
+
+// Returns the ids, by name, of the borrowed components that would lose a link or be described anew.
+// `limit 1` has Postgres look up each entry by its index, where a join may read every component.
+fn taken_from(edit tx: Tx, entries: [Entry]) -> Map<Text, Int> {
+  found = tx.all<NameAndId>("""
+    select saved.name, saved.id
+    from jsonb_to_recordset({json.encode(entries)}::text::jsonb)
+        entry (name text, origin text, licenses text[], notice text, parts jsonb),
+      lateral (select * from {access.components()} where name = entry.name limit 1) saved
+    where saved.origin = 'borrowed' and (
+      (saved.origin, saved.licenses, saved.notice) is distinct from (entry.origin, entry.licenses, entry.notice)
+      or exists (
+        select (select name from {access.components()} where id = part.component_id), link
+        from {access.parts()} where container_id = saved.id
+        except
+        select * from jsonb_to_recordset(entry.parts) kept (component text, link text)))
+    """)
+  Map.of(found, each => (each.name, each.id))
+}
+
+data Container is Row { id: Int, name: Text, origin: Origin }
+
+// Returns the users of these borrowed components, and the borrowed ones that contain them on the
+// way. It leaves out those that are listed.
+fn unlisted_above(edit tx: Tx, ids: [Int], listed: Set<Name>) -> List<Container> {
+  found = tx.all<Container>("""
+    with recursive above (id) as (
+      select unnest({ids}::bigint[])
+      union
+      select unnest(array(select container_id from {access.parts()} where component_id = above.id))
+      from above
+      where (select origin from {access.components()} piece where piece.id = above.id) = 'borrowed')
+    select id, name, origin from {access.components()}
+    where id = any(array(select id from above))
+    """)
+  found.filter(each => not listed.has(each.name))
+}
+
+// Returns those of the borrowed components `among` that any of these users uses.
+fn used_by(edit tx: Tx, users: [Int], among: [Int]) -> Set<Int> {
+  Set.of(tx.all<Int>("""
+    with recursive below (id) as (
+      select component_id from {access.parts()} where container_id = any({users})
+      union
+      select unnest(array(select component_id from {access.parts()} where container_id = below.id))
+      from below
+      where (select origin from {access.components()} piece where piece.id = below.id) = 'borrowed')
+    select id from below intersect select unnest({among}::bigint[])
+    """))
+}
+
+// Another write may give one of the components above a new user while the import runs. Postgres
+// would allow that, by counting the import as the earlier one even if it commits later. So this
+// rewrites their rows unchanged, and one of the two then has to run again.
+fn keep_out_new_users(developer: Developer, edit tx: Tx, above: [Container], listed: Set<Name>) {
+  if above.is_empty() { return }
+
+  // The listed ones are here so that all are locked in order of name. The import fills in new ones.
+  in_order = (above.map(each => each.name) + listed.keys()).sorted()
+  blanks = in_order.map(name => Component { name, origin: :borrowed, licenses: [], notice: none })
+  _ = tx.insert_all(
+    access.edit_components(developer),
+    blanks,
+    on_conflict: "(name) do update set origin = component.origin",
+  )
+}
+
+// ## The reply
+
+// An error's own message is logged, so it can't hold a name. Its sentence is for the client alone.
+pub fn Clash.refusal(self) -> error.Error {
+  error.with_sentence(
+    error.with_field(error.conflict(code: "shared_component"), "components[{@index}]"),
+    `this would take from {component}, which {user} also uses. To do it anyway, set overwrite`,
+    [("component", @component), ("user", @user)],
+  )
+}
+
+data Refusal is Json { error: Text, code: Text, field: Text }
+
+const braces = ascii_set(`{}`)
+
+// Returns the reply to a failure that `Clash.refusal` made, and none for any other.
+pub fn reply_to(failure: error.Error) -> http.Response? {
+  (code, field) = (failure.client_code(), error.field_of(failure))
+  if code != "shared_component" { return none }
+
+  (sentence, pairs) = try failure.sentence()
+  values = Map.of_pairs(pairs)
+  message = sentence.split_in(braces).map(piece => values.get(piece) else piece).join("")
+  http.json(failure.status, json.encode(Refusal { error: "{field}: {message}", code, field }))
+}

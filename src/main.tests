@@ -19,6 +19,24 @@ with Keys, KeyChecks = scenes.fake_keys()
 
 fn with_server(scene: fn()) { test_db.run(main, database.Migrations.steps, scene) }
 
+// Postgres enforces a table's foreign keys in the order that they were made, and a dump makes them
+// in order of name.
+const restore_foreign_keys: Sql = """
+  do $$ declare key record; begin
+    for key in
+      select conrelid::regclass as owner, conname, pg_get_constraintdef(oid) as rule
+      from pg_constraint where contype = 'f' order by conname
+    loop
+      execute format('alter table %s drop constraint %I', key.owner, key.conname);
+      execute format('alter table %s add constraint %I %s', key.owner, key.conname, key.rule);
+    end loop;
+  end $$
+  """
+
+fn with_restored_server(scene: fn()) {
+  test_db.run(main, database.Migrations.steps, inserts: [restore_foreign_keys], scene)
+}
+
 // ## Accounts
 
 test "only the admin hands out tokens" {
@@ -187,6 +205,20 @@ test "a developer links components, and a component that's in use can't be remov
     expect dev.delete("/components/a%2Flib").status() == 409
     expect dev.delete("/components/app").status() == 204
     expect dev.delete("/components/a%2Flib").status() == 204
+  })
+}
+
+test "a restored database removes a component that only contains itself" {
+  with_restored_server(() => {
+    team = startup_with_shell()
+    team.borrow("loop", ["MIT"])
+    team.link("loop", "compiled_in", "loop")
+    expect team.dev.delete("/components/loop").status() == 204
+    expect team.dev.delete("/components/shell").status() == 409
+    expect team.dev.get("/parts").json_at("items")
+      == `[{"container":"one","link":"compiled_in","component":"shell"},`
+        + `{"container":"shell","link":"compiled_in","component":"readline"}]`
+    expect test_db.rows("select link from part").size == 2
   })
 }
 

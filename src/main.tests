@@ -11,7 +11,7 @@ import ./awkward_names
 import ./comparisons
 import ./finding_pages
 import ./model { World }
-import ./model_writes
+import ./model_writes { Write }
 import ./scenes { Team, add_account, admin, expect_clash, in_path, startup, startup_with_shell }
 
 with scenarios
@@ -1096,5 +1096,36 @@ test "an import is refused just when it takes from a component whose users it do
     }
 
     expect 20 <= refused <= 80
+  })
+}
+
+// Tries to remove each thing in the world twice, in any order.
+fn random_removals(edit rng: random.Rng, world: World) -> List<Write> {
+  removals = world.duties.map(each => Write.remove_duty(each.name))
+    + world.licenses.map(each => Write.remove_license(each.name))
+    + world.policy.map(each => Write.remove_outgoing(each.name))
+    + world.components.map(each => Write.remove_component(each.name))
+  var twice = removals + removals
+  rng.shuffle(edit twice)
+  twice
+}
+
+test "every removal agrees with the model, whether or not the database was restored from a dump" {
+  set_time_limit(5m)
+  inserts = each<List<Sql>>([], [restore_foreign_keys])
+  test_db.run(main, database.Migrations.steps, inserts: inserts, () => {
+    team = scenes.new_team()
+    var rng = random.new(1)
+    for _ in 0..15 {
+      var world = sharing_world(edit rng)
+      enter_world(team, world)
+      _ = comparisons.write_both(team, edit world, :approve("app", "Open"))
+      for removal in random_removals(edit rng, world) {
+        _ = comparisons.write_both(team, edit world, removal)
+      }
+
+      comparisons.expect_saved(team.dev, world)
+      _ = comparisons.write_both(team, edit world, :withdraw("app", "Open"))
+    }
   })
 }

@@ -1,7 +1,7 @@
 # Notes
 
 ## Open questions for the owner
-- **Should a component that only contains itself be removable?** It is, but that depends on the order of two foreign keys, which restoring a `pg_dump` reverses. It then gets 409 until that link is removed. The alternative is that the service removes the link first.
+There are none.
 
 ## Rules that must always hold
 1. A duty reaches the product exactly when some chain leads to its component, and counsel lets that duty cross every link of the chain.
@@ -33,6 +33,6 @@
 - An approval is `changed` while any of these differ from when it was given: the borrowed components, which are shipped, the license that each is taken under, the names of the duties that arrive, and the notices, with the components that each names. Approving again replaces it, and no history is kept. While the product is marked as borrowed, its approval reads as `blocked`, and counsel can still withdraw it. Approving it and its other reports get 404.
 - While a product has no objection under an outgoing license, each page of its findings has a `version`. Two versions are equal just when all that an approval covers is the same, even if they're of different products or outgoing licenses.
 - An approval that names any other version than the present one, even an empty one, gets 409 `changed_since_read`, and leaves an earlier approval as it was. While there's an objection, it gets `not_acceptable` instead.
-- Removing a license makes it unknown. Removing a duty that's named anywhere, a component that's approved or that another contains, or an outgoing license that has an approval gets 409.
+- Removing a license makes it unknown. Removing a duty that's named anywhere, a component that's approved or that another contains, or an outgoing license that has an approval gets 409. A component's own links go with it, including one to itself, even in a database restored from a dump.
 - A product may have 20,000 components, 200,000 links and 32 MB of notices. A larger one gets 422, and no verdict.
 - A notice may have 100,000 bytes and no NUL, a license 32 duties, a component 8 licenses, and the policy 50 outgoing licenses that accept 1,000 duties each. An import may be 20 MB, and any other body 1 MB.

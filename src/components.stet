@@ -82,7 +82,15 @@ pub fn save_all(developer: Developer, edit tx: Tx, components: [Component]) {
 
 // The database refuses this while another component contains it, or it has an approval.
 fn remove_component(developer: Developer, edit tx: Tx, name: WithSlashes) {
-  tx.must_change(
-    "delete from {access.edit_components(developer)} where name = {names.from_path(name)}"
+  // This locks it before its links, as an import does, so that the two can't deadlock.
+  rows = access.edit_components(developer)
+  id = error.found(
+    tx.one<Int>("select id from {rows} where name = {names.from_path(name)} for update")
   )
+
+  // The cascade can come too late for a link to itself. It does in a database restored from a dump.
+  tx.execute(
+    "delete from {access.edit_parts(developer)} where container_id = {id} and component_id = {id}"
+  )
+  tx.must_change("delete from {rows} where id = {id}")
 }

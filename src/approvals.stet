@@ -45,11 +45,32 @@ fn show_approval(
   saved.view(request.compute(() => clearance.standing(product.under(accepts), saved.fingerprint)))
 }
 
-fn approve(counsel: Counsel, edit tx: Tx, name: WithSlashes, outgoing: WithSlashes) -> Approval {
+// An empty version is a wrong one, so a client that has lost it doesn't approve whatever is there.
+data Seen { version: Text? = none }
+Seen is http.Query { null_is_none = false }
+
+fn approve(
+  counsel: Counsel,
+  edit tx: Tx,
+  name: WithSlashes,
+  outgoing: WithSlashes,
+  seen: Seen,
+) -> Approval {
+  claim before save(_, _, _, _, saved) {
+    if seen.version is some(named) { named == saved.version() }
+  }
+
   id = products.id_of(edit tx, names.from_path(name))
   license = policy.find_outgoing(edit tx, names.from_path(outgoing))
   product = products.load(edit tx, id)
   cleared = clearance.clear(product.under(license.accepts)) else fail reports.not_acceptable()
+  if seen.version is some(version) and version != cleared.version() {
+    fail error.conflict(
+      "the product has changed since that version was read",
+      code: "changed_since_read",
+    )
+  }
+
   save(counsel, edit tx, id, license.name, cleared).view(:current)
 }
 

@@ -1,5 +1,6 @@
 // What counsel approves: the borrowed components, the license that each is taken under, the duties
 // that reach the product, and the notices. An approval keeps a hash of those.
+import codec
 import json { Json }
 import sha256 { Sha256 }
 import ./chains { has_chain }
@@ -20,6 +21,9 @@ pub fn clear(review: Review) -> Clearance? {
   if not review.is_acceptable() { return none }
   Clearance { fingerprint: fingerprint(review) }
 }
+
+// Counsel reads this with the findings, and can name it to approve just what they read.
+pub fn Clearance.version(self) -> Text { codec.hex(@fingerprint) }
 
 pub type Standing =
   | current
@@ -80,6 +84,20 @@ pub proof fn current_means_unchanged(approved: Review, now: Review) {
     has_uses_of(now, approved)
       and has_uses_of(approved, now)
       and notices.combined(now) == notices.combined(approved)
+  }
+}
+
+// A version is never the same once what an approval covers has changed, short of a collision.
+pub proof fn same_version_means_unchanged(seen: Review, now: Review) {
+  spec is_same_version = clear(seen) is some(before)
+    and clear(now) is some(after)
+    and before.version() == after.version()
+  spec is_collision = coverage(seen) != coverage(now) and fingerprint(seen) == fingerprint(now)
+
+  claim if is_same_version and not is_collision {
+    has_uses_of(now, seen)
+      and has_uses_of(seen, now)
+      and notices.combined(now) == notices.combined(seen)
   }
 }
 

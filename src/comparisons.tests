@@ -100,14 +100,15 @@ fn listed<T: Json + Owned>(client: TestClient, path: Str) -> List<T> {
 
 // ## Reports
 
-data Page is Json { items: List<json.RawJson>, next: Text? }
+data Page is Json { items: List<json.RawJson>, next: Text?, version: Text? }
 
 // The pages are small, so that most lists take several.
-fn all_items(client: TestClient, path: Str) -> List<json.RawJson> {
+fn all_items(client: TestClient, path: Str, has_version: Bool) -> List<json.RawJson> {
   var items = List<json.RawJson>(), after: Text = ""
   loop {
     page = json.decode<Page>(client.get("{path}?limit=2&after={after}").body)
     expect page.items.size <= 2 and page.next != after
+    expect (page.version is not none) == has_version
     items.extend(page.items)
     after = page.next else return items
   }
@@ -127,7 +128,7 @@ pub fn expect_reports(client: TestClient, world: World) {
         ("findings", world.findings(product, outgoing)),
         ("objections", objections),
       ] {
-        items = all_items(client, "{path}/{list}")
+        items = all_items(client, "{path}/{list}", list == "findings" and objections.is_empty())
         expect items.map(item => item.decode<Finding>()) == expected
         for at, item in items {
           expect_reasons(world, product, expected[at], item.decode<Reasons>())

@@ -514,6 +514,70 @@ test "an approval that races with a new unknown part is never left current" {
   })
 }
 
+const one_under_gpl: Str = "/products/one/under/GPL-3.0"
+
+test "counsel approves the version that they read, and no other" {
+  with_server(() => {
+    team = startup_with_shell()
+    first = team.counsel.get("{one_under_gpl}/findings?limit=1")
+    second = team.counsel.get("{one_under_gpl}/findings?limit=1&after={first.text_at("next")}")
+    seen = first.text_at("version")
+    expect second.text_at("version") == seen and seen.percent_encode() == seen
+
+    team.borrow("zlib", ["MIT"])
+    team.link("one", "compiled_in", "zlib")
+    stale = team.counsel.put("{one_under_gpl}/approval?version={seen}", "")
+    expect stale.status() == 409 and stale.text_at("code") == "changed_since_read"
+    expect team.counsel.get("{one_under_gpl}/approval").status() == 404
+
+    now = team.counsel.get("{one_under_gpl}/findings").text_at("version")
+    fresh = team.counsel.put("{one_under_gpl}/approval?version={now}", "")
+    expect fresh.status() == 200 and fresh.text_at("standing") == "current"
+
+    expect not team.counsel.get("/products/one/under/Proprietary/findings").body.contains("version")
+    refused = team.counsel.put("/products/one/under/Proprietary/approval?version={seen}", "")
+    expect refused.status() == 409 and refused.text_at("code") == "not_acceptable"
+  })
+}
+
+test "a version that's empty or made up approves nothing, and leaves the earlier approval" {
+  with_server(() => {
+    team = approved_startup()
+    team.borrow("lib", ["MIT"], "© Bo")
+    earlier = team.dev.get(approval).body
+    now = team.dev.get("/products/app/under/Closed/findings").text_at("version")
+    other = add_account("di", "counsel")
+    for query in ["", "=", "=null", "=%20", "={now[1..]}", "={now}00", "={now.upper_ascii()}"] {
+      expect other.put("{approval}?version{query}", "").text_at("code") == "changed_since_read"
+    }
+
+    expect team.dev.get(approval).body == earlier and standing(team) == "changed"
+  })
+}
+
+test "an approval of a version never covers a part that races with it" {
+  with_server(() => {
+    team = startup_with_shell()
+    team.borrow("zlib", ["MIT"])
+    seen = team.counsel.get("{one_under_gpl}/findings").text_at("version")
+    replies = simulate(only: [], () => tasks.map_index(2, i => {
+      if i == 0 {
+        return team.counsel.put("{one_under_gpl}/approval?version={seen}", "")
+      }
+
+      team.dev.put("/components/one/parts/zlib/compiled_in", "")
+    }))
+
+    expect replies[1].status() == 204
+    saved = team.dev.get("{one_under_gpl}/approval")
+    if replies[0].status() == 200 {
+      expect saved.text_at("standing") == "changed"
+    } else {
+      expect replies[0].text_at("code") == "changed_since_read" and saved.status() == 404
+    }
+  })
+}
+
 // ## Imports
 
 const lock_file: Str = `{"components":[{"name":"app","origin":"own","parts":[{"component":"new","link":"compiled_in"}]},{"name":"new","origin":"borrowed","licenses":["MIT"],"parts":[]}]}`
@@ -1030,6 +1094,39 @@ test "each approval's standing agrees with the model after each write" {
     }
 
     for name in ["current", "changed", "blocked"] { expect seen.count(each => each == name) >= 10 }
+  })
+}
+
+test "two versions are equal just when the model's approvals would cover the same" {
+  set_time_limit(5m)
+  with_server(() => {
+    team = scenes.new_team()
+    var rng = random.new(each(1, 2, 3)), read_so_far = List<(Text, model.Approval)>()
+    var world = World {}
+    for step in 0..150 {
+      // Random writes can leave no product acceptable for long, so this starts afresh now and then.
+      if step % 25 == 0 {
+        approvals = world.approvals
+        world = model.random_world(edit rng)
+        world.approvals = approvals
+        enter_world(team, world)
+      }
+
+      _ = comparisons.write_both(team, edit world, model_writes.random_write(edit rng, world))
+      for product in world.products() {
+        for outgoing in world.summary(product).acceptable {
+          version = team.dev.get("/products/{in_path(product)}/under/{outgoing}/findings")
+            .text_at("version")
+          now = world.new_approval(product, outgoing)
+          read_so_far.push_unique((version, now))
+          for (earlier, then) in read_so_far {
+            expect (version == earlier) == (now.uses == then.uses and now.notices == then.notices)
+          }
+        }
+      }
+    }
+
+    expect Set.of(read_so_far.map(each => each.0)).size >= 8
   })
 }
 

@@ -1,16 +1,18 @@
 // What the service says about a product. Each reply comes from one snapshot of the database, and is
 // worked out after that has ended, so that it doesn't hold a connection.
 import error
+import format { Flat }
 import json { Json }
 import server/db { Page }
 import server/http { SignedIn, WithSlashes }
 import server/verbs { Verbs }
+import ./clearance
 import ./finding_pages { FindingView, Paging }
 import ./names
 import ./notices { Notice }
 import ./policy { Outgoing }
 import ./products
-import ./rulings { Product, is_obstacle, is_unknown, ships_unknown }
+import ./rulings { Product, Review, is_obstacle, is_unknown, ships_unknown }
 
 pub fn add_routes(edit router: http.Router<Text>) {
   router.read("GET /products/:name*", show_summary)
@@ -159,16 +161,31 @@ fn list_objections(
   })
 }
 
-// This has every borrowed component, so it shows which license each one is taken under.
 fn list_findings(
   _: SignedIn<Text>,
   request: http.Request,
   name: WithSlashes,
   outgoing: WithSlashes,
   paging: Paging,
-) -> Page<FindingView> {
+) -> FindingsPage {
   (product, accepts) = load(name, outgoing)
-  request.compute(() => finding_pages.page_of(product.under(accepts), product.borrowed(), paging))
+  request.compute(() => findings_page(product.under(accepts), paging))
+}
+
+data FindingsPage is Json { page: Flat<Page<FindingView>>, version: Text? }
+
+// This has every borrowed component, so it shows which license each one is taken under.
+fn findings_page(review: Review, paging: Paging) -> FindingsPage {
+  claim (result.version is none) == any at in 0..review.product.components.size {
+    is_obstacle(review.product, review.accepts, at)
+  }
+
+  claim if clearance.clear(review) is some(cleared) { result.version == cleared.version() }
+
+  FindingsPage {
+    page: Flat(finding_pages.page_of(review, review.product.borrowed(), paging)),
+    version: clearance.clear(review).map(cleared => cleared.version()),
+  }
 }
 
 data NoticeList is Json { notices: List<Notice> }

@@ -104,11 +104,12 @@ def check_reports(counsel, dev, licenses, names):
     after = base64.urlsafe_b64encode(names[-2].encode()).decode().rstrip("=")  # To skip to the last page.
     [deepest] = call(dev, "GET", f"/products/app/under/refused/objections?after={after}")["items"]
     assert len(deepest["chains"][0]["links"]) > COMPONENTS - 10
-    assert call(dev, "GET", "/products/app/under/out0/findings")["items"][0]["license"] == licenses[7]
+    findings = call(dev, "GET", "/products/app/under/out0/findings")
+    assert findings["items"][0]["license"] == licenses[7]
 
     notices = call(dev, "GET", "/products/app/under/out0/notices")["notices"]
     assert len({notice["text"] for notice in notices}) == len(notices) == COMPONENTS
-    call(counsel, "PUT", "/products/app/under/out0/approval")
+    call(counsel, "PUT", f"/products/app/under/out0/approval?version={findings['version']}")
     assert call(dev, "GET", "/products/app/under/out0/approval")["standing"] == "current"
     assert len(call(dev, "GET", "/parts")["items"]) == 1_000
 

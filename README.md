@@ -31,7 +31,7 @@ api $DEV PUT /components/app/parts/shell/compiled_in
 api $DEV PUT /components/shell/parts/readline/compiled_in
 
 api $DEV GET /products/app
-# {"acceptable":["GPL-3.0"],"refused":[{"outgoing":"Proprietary","objections":1}],"unknown":[]}
+# {"acceptable":["GPL-3.0"],"refused":[{"outgoing":"Proprietary","objections":1}],"unknown":[],"own":[]}
 api $DEV GET /products/app/under/Proprietary/objections
 # {"items":[{"component":"readline","ruling":"refused_duties",
 #   "alternatives":[{"license":"GPL-3.0","is_known":true,"duties":["credit","share"],"refused":["share"]}],
@@ -55,7 +55,7 @@ Percent-encode a name in a path, so that a slash is `%2F`. Some names make a pat
 | `GET PUT DELETE /components/NAME`, `GET /components?origin=` | developer | `{origin, licenses, notice}`. The licenses are alternatives, best first |
 | `PUT DELETE /components/NAME/parts/PART/LINK`, `GET /parts?container=&component=` | developer | One link |
 | `POST /imports` | developer | `{components: [{name, origin, licenses, notice, parts: [{component, link}]}]}` replaces those components and all their parts, in one transaction. It gets 409 if it would take from a borrowed component whose users it doesn't all list, unless the body has `"overwrite": true` |
-| `GET /products/NAME` | | The acceptable and refused outgoing licenses, and the components with unknown licenses |
+| `GET /products/NAME` | | The acceptable and refused outgoing licenses, the components with unknown licenses, and in `own`, the components of our own that it contains |
 | `GET /products/NAME/under/OUTGOING/objections` | | Each component that's in the way, with its alternatives and chains |
 | `GET /products/NAME/under/OUTGOING/findings` | | The same for every borrowed component, with the `license` that it's taken under. While there's no objection, each page has a `version` |
 | `GET /products/NAME/under/OUTGOING/notices` | | The combined notices, or 409 while there's an objection |

@@ -249,7 +249,7 @@ test "the acceptable licenses follow the links and counsel's rules as they chang
 
     team.set_duty("share", ["compiled_in", "run_separately"])
     expect team.dev.get("/products/app").body
-      == `{"acceptable":["Open"],"refused":[{"outgoing":"Closed","objections":1}],"unknown":[]}`
+      == `{"acceptable":["Open"],"refused":[{"outgoing":"Closed","objections":1}],"unknown":[],"own":[]}`
 
     team.borrow("readline", ["GPL", "MIT"])
     expect team.acceptable() == `["Closed","Open"]`
@@ -297,6 +297,33 @@ test "the summary says which components with unknown licenses are shipped" {
       == `[{"component":"blob","licenses":[],"is_shipped":true},`
         + `{"component":"pad","licenses":["WTFPL","Beerware"],"is_shipped":true},`
         + `{"component":"tool","licenses":["Mystery"],"is_shipped":false}]`
+  })
+}
+
+test "a library that's marked as our own shows in the summary" {
+  with_server(() => {
+    team = startup_with_shell()
+    expect team.counsel.get("/products/one").json_at("own") == "[]"
+
+    team.own("readline")
+    summary = team.counsel.get("/products/one")
+    expect summary.json_at("acceptable") == `["GPL-3.0","Proprietary"]`
+    expect summary.json_at("own") == `["readline"]`
+  })
+}
+
+test "the summary lists our own parts once each, in order, without touching the approval" {
+  with_server(() => {
+    team = approved_startup()
+    for name in ["tool", "core", "Web", "elsewhere"] { team.own(name) }
+    team.link("lib", "build_only", "tool")
+    team.link("tool", "run_separately", "Web")
+    team.link("tool", "compiled_in", "core")
+    team.link("app", "compiled_in", "core")
+    team.link("core", "compiled_in", "app")
+    team.link("elsewhere", "compiled_in", "app")
+    expect team.counsel.get("/products/app").json_at("own") == `["Web","core","tool"]`
+    expect standing(team) == "current"
   })
 }
 

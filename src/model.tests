@@ -203,7 +203,13 @@ pub fn World.objections(self, product: Str, outgoing: Outgoing) -> List<Finding>
 
 pub data Refusal is Json { outgoing: Text, objections: Int }
 pub data Unknown is Json { component: Text, licenses: List<Text>, is_shipped: Bool }
-pub data Summary is Json { acceptable: List<Text>, refused: List<Refusal>, unknown: List<Unknown> }
+
+pub data Summary is Json {
+  acceptable: List<Text>,
+  refused: List<Refusal>,
+  unknown: List<Unknown>,
+  own: List<Text>,
+}
 
 pub fn World.summary(self, product: Str) -> Summary {
   counts = @policy.map(each => Refusal {
@@ -219,6 +225,7 @@ pub fn World.summary(self, product: Str) -> Summary {
       licenses: @unknown_licenses(each),
       is_shipped: @reaches(product, each, shipping_links),
     }),
+    own: @own_inside(product),
   }
 }
 

@@ -28,7 +28,12 @@ data Refusal is Json { outgoing: Text, objections: Int }
 // `licenses` is empty if nobody has recorded one.
 data Unknown is Json { component: Text, licenses: List<Text>, is_shipped: Bool }
 
-data Summary is Json { acceptable: List<Text>, refused: List<Refusal>, unknown: List<Unknown> }
+data Summary is Json {
+  acceptable: List<Text>,
+  refused: List<Refusal>,
+  unknown: List<Unknown>,
+  own: List<Text>,
+}
 
 fn show_summary(_: SignedIn<Text>, request: http.Request, name: WithSlashes) -> Summary {
   (product, candidates) = db.snapshot(tx => {
@@ -75,6 +80,13 @@ spec fn lists_unknown(product: Product, entries: [Unknown]) -> Bool {
     }
 }
 
+// The first component is the product itself.
+spec fn is_own_inside(product: Product, name: Str) -> Bool {
+  any at in 1..product.components.size {
+    product.components[at].name == name and product.components[at].origin == :own
+  }
+}
+
 fn summarize(product: Product, candidates: [Outgoing]) -> Summary {
   claim every name: Text {
     result.acceptable.has(name) == is_allowed(product, candidates, name)
@@ -85,6 +97,7 @@ fn summarize(product: Product, candidates: [Outgoing]) -> Summary {
   }
 
   claim lists_unknown(product, result.unknown)
+  claim every name: Text { result.own.has(name) == is_own_inside(product, name) }
 
   // Counsel is never offered a license beside a shipped component that nobody has vetted.
   claim if result.unknown.any(entry => entry.is_shipped) { result.acceptable.is_empty() }
@@ -109,7 +122,7 @@ fn summarize(product: Product, candidates: [Outgoing]) -> Summary {
   }
 
   prove if acceptable.size > 0 { is_allowed(product, candidates, acceptable[0]) }
-  Summary { acceptable, refused, unknown: unknown_licenses(product) }
+  Summary { acceptable, refused, unknown: unknown_licenses(product), own: own_inside(product) }
 }
 
 // This has build tools too. They don't block approval, but counsel may want to look at them.
@@ -132,6 +145,18 @@ fn unknown_licenses(product: Product) -> List<Unknown> {
     })
 
     prove is_entry_for(product, at, found[found.size - 1])
+  }
+
+  found
+}
+
+// These bring no duties and have no findings, so this is where counsel can check that they're ours.
+fn own_inside(product: Product) -> List<Text> {
+  claim every name: Text { result.has(name) == is_own_inside(product, name) }
+
+  var found = List<Text>()
+  for at, component in product.components {
+    if at > 0 and component.origin == :own { found.push(component.name) }
   }
 
   found

@@ -59,7 +59,7 @@ Percent-encode a name in a path, so that a slash is `%2F`. Some names make a pat
 | `GET /products/NAME/under/OUTGOING/objections` | | Each component that's in the way, with its alternatives and chains |
 | `GET /products/NAME/under/OUTGOING/findings` | | The same for every borrowed component, with the `license` that it's taken under. While there's no objection, each page has a `version` |
 | `GET /products/NAME/under/OUTGOING/notices` | | The combined notices, or 409 while there's an objection |
-| `GET PUT DELETE /products/NAME/under/OUTGOING/approval` | counsel | PUT gets 409 while there's an objection. With `?version=` from the findings, it also does if what it would cover has changed since. `standing` is `current`, `changed` or `blocked` |
+| `GET PUT DELETE /products/NAME/under/OUTGOING/approval` | counsel | PUT gets 409 while there's an objection. With `?version=` from the findings, it also does if what it would cover has changed since. `standing` is `current`, `changed` or `blocked`. It's `blocked` while there's an objection, or the product is marked as borrowed |
 
 A `ruling` is `usable`, `refused_duties`, `unknown_license` (whose chain is in `shipped_by`) or `unknown_unshipped`, which doesn't block. A reply with `items` is a page: pass its `next` as `?after=`, escaped or not, until there's none, and `?limit=` for fewer. An error is `{error, code, field}`, the last two where they apply. NOTES.md has the finer rules and the limits.
 

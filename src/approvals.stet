@@ -13,6 +13,7 @@ import ./names
 import ./policy
 import ./products
 import ./reports
+import ./rulings { Product }
 
 pub fn add_routes(edit router: http.Router<Text>) {
   router.read("GET /products/:name*/under/:outgoing*/approval", show_approval)
@@ -33,16 +34,28 @@ fn show_approval(
   name: WithSlashes,
   outgoing: WithSlashes,
 ) -> Approval {
-  (saved, product, accepts) = db.snapshot(tx => {
+  (saved, judged) = db.snapshot<(ApprovalRow, (Product, Set<Text>)?)>(tx => {
+    if find_while_borrowed(edit tx, name, outgoing) is some(found) { return (found, none) }
+
     id = products.id_of(edit tx, names.from_path(name))
     license = policy.find_outgoing(edit tx, names.from_path(outgoing))
     found = tx.one<ApprovalRow>(
       "select * from {access.approvals()} where product_id = {id} and outgoing = {license.name}"
     ) else fail error.not_found("the product hasn't been approved under this license")
-    (found, products.load(edit tx, id), license.accepts)
+    (found, (products.load(edit tx, id), license.accepts))
   })
 
+  (product, accepts) = judged else return saved.view(:blocked)
   saved.view(request.compute(() => clearance.standing(product.under(accepts), saved.fingerprint)))
+}
+
+// A product that has since been marked as borrowed can't be judged, but it keeps its approvals.
+fn find_while_borrowed(edit tx: Tx, name: WithSlashes, outgoing: WithSlashes) -> ApprovalRow? {
+  tx.one<ApprovalRow>("""
+    select * from {access.approvals()}
+    where outgoing = {names.from_path(outgoing)} and product_id in (
+      select id from {access.components()} where name = {names.from_path(name)} and origin = 'borrowed')
+    """)
 }
 
 // An empty version is a wrong one, so a client that has lost it doesn't approve whatever is there.

@@ -28,7 +28,7 @@ pub fn Clearance.version(self) -> Text { codec.hex(@fingerprint) }
 pub type Standing =
   | current
   | changed  // The product is still acceptable, but it isn't what was approved.
-  | blocked  // There's now an objection.
+  | blocked  // There's now an objection, or the product is marked as borrowed.
 
 pub Standing is Json
 

@@ -543,6 +543,28 @@ test "an approval that races with a new unknown part is never left current" {
 
 const one_under_gpl: Str = "/products/one/under/GPL-3.0"
 
+test "an approval is blocked while its product is marked as borrowed" {
+  with_server(() => {
+    team = startup_with_shell()
+    given = team.counsel.put("{one_under_gpl}/approval", "")
+    team.borrow("one", ["MIT"])
+    blocked = team.dev.get("{one_under_gpl}/approval")
+    expect blocked.status() == 200 and blocked.body == given.body.replace("current", "blocked")
+
+    expect team.dev.get("/products/one/under/Proprietary/approval").status() == 404
+    expect team.dev.get("/products/shell/under/GPL-3.0/approval").status() == 404
+    expect team.dev.get("/products/one").status() == 404
+    for report in ["objections", "findings", "notices"] {
+      expect team.dev.get("{one_under_gpl}/{report}").status() == 404
+    }
+
+    expect team.counsel.put("{one_under_gpl}/approval", "").status() == 404
+
+    team.own("one")
+    expect team.dev.get("{one_under_gpl}/approval").text_at("standing") == "current"
+  })
+}
+
 test "counsel approves the version that they read, and no other" {
   with_server(() => {
     team = startup_with_shell()

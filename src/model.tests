@@ -281,7 +281,7 @@ pub fn Approval.is_for(self, product: Str, outgoing: Str) -> Bool {
 
 pub fn World.standing(self, product: Str, outgoing: Str) -> Text? {
   approved = try @approvals.first_where(each => each.is_for(product, outgoing))
-  if not @products().has(product) { return none }
+  if not @products().has(product) { return "blocked" }
   if not @objections(product, @outgoing(outgoing)).is_empty() { return "blocked" }
   if @new_approval(product, outgoing) == approved { "current" } else { "changed" }
 }

@@ -1,7 +1,7 @@
 # Notes
 
 ## Open questions for the owner
-There are none.
+- **Should an import also be stopped from changing another team's own components?** It isn't, since the rule guards borrowed ones alone. If `one` contains our own `core`, which contains GPL code, another team's import may list `core` with no parts, and `one`'s objection goes with no warning. An earlier approval would turn `changed`. The alternative is to count what contains a component of our own as its users too.
 
 ## Rules that must always hold
 1. A duty reaches the product exactly when some chain leads to its component, and counsel lets that duty cross every link of the chain.

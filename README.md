@@ -69,25 +69,29 @@ A proof can't see what a SQL statement does. So the proofs begin at the rows tha
 These are proved for every product and policy:
 - The product that's judged has exactly the components, links and licenses in those rows, and each license has all of its duties.
 - A duty reaches the product exactly when some chain to its component has only links that the duty may cross. A component is shipped exactly when some chain to it has no build-only link.
-- An outgoing license is listed as acceptable exactly when no shipped component has an unknown license, and each component that has a known license has one whose arriving duties are all accepted. Otherwise it's listed as refused. The check that an approval goes through, and the one that marks it `blocked`, follow the same rule.
-- The summary lists exactly the components with unknown licenses, which licenses those are, and whether each component is shipped.
+- An outgoing license is listed as acceptable exactly when no shipped component has an unknown license, and each component that has a known license has one whose arriving duties are all accepted. Otherwise it's listed as refused. The check that an approval goes through follows the same rule. So does the one that marks it `blocked`, while the product is our own.
+- The summary lists exactly the components with unknown licenses, which licenses those are, and whether each component is shipped. Its `own` has exactly the components of our own in those rows, but for the product itself.
 - A component is taken under the first of its licenses that can be met. Each alternative shows exactly the duties that would arrive, and which of them are refused.
 - Every objection has a chain. Each refused duty of each alternative has a real one that it may travel, and no other duty is blamed.
 - For an acceptable license, the combined list has every required notice, exactly once and byte for byte, and nothing else. Each names exactly the components that require it.
 - An approval is `current` only if the borrowed components, which are shipped, the licenses taken, the names of the arriving duties and the notices are as they were approved, unless two different sets of those facts get the same hash. The hash is the SHA-256 of every one of those facts, as JSON objects end to end. That different facts get different hashes is assumed.
+- A page of findings has a `version` exactly when there's no objection. Two versions are equal only if those same facts are, on the same assumption.
 
 These are proved of what's sent to the database:
-- An approval is only saved for a product and a license that the same transaction read and cleared.
-- An import sends exactly the components and links in its body. A license's terms and a policy each send exactly the duties in theirs.
+- An approval is only saved for a product and a license that the same transaction read and cleared. If it names a version, that's the version of what's saved.
+- An import without `overwrite` looks for a clash over a shared component before it saves its components, and succeeds only if it found none. Finding a clash is only tested.
+- An import saves by sending exactly the components and links in its body. Its look for a clash may first rewrite other components' rows, to lock them, and it's only tested that they stay the same. A license's terms and a policy each send exactly the duties in theirs.
 
 These are only tested:
 - That the SQL saves and finds the right rows, that each route reports on the product and license that were asked for, and the JSON and pages. For those, the whole server is compared with a plain model, on random worlds of up to five components, several of which may be products. It gets random writes by every route but the accounts'. All that's saved is read back, and each product's summary, findings, objections, chains and notices and each approval's standing have to match.
+- That an import is refused just when it takes from a component whose users it doesn't all list, and which entry and user are named. That's compared with the model, on random imports into worlds whose products share libraries. test/races.py gives a component a new user while an import that takes from it is running.
+- That each removal gets the same answer when the tables are as restoring a dump leaves them.
 - That no list of notices is given while there's an objection, when it would be incomplete.
 - That every list's pages are complete, and that every route can reach any name, on names drawn from what means something in a URL.
-- That a chain is a shortest one, the order of each list, and the summary's counts of objections.
-- That an approval stays `current` through a change that it doesn't cover, and that the hash is the one that stored approvals have.
+- That a chain is a shortest one, the order of each list, that `own` has each name once, and the summary's counts of objections.
+- That an approval stays `current`, and a version the same, through a change that it doesn't cover, and that the hash is the one that stored approvals have. That it's `blocked` while its product is marked as borrowed.
 - Who may do what, on every route that the server has. Writes and reports that race, and imports and licenses that meet crashes and lost replies, on a sample of the possible orders and faults.
 - That imports, licenses and policies that overlap all succeed with no deadlock, in test/races.py.
-- The largest allowed product, in test/largest.py. Its reports take one to three seconds each. No test watches memory: by hand, one at a time took 270 MB, and 24 at once took 2.2 GB.
+- The largest allowed product, in test/largest.py. Its reports take one to three seconds each, and the densest imports five to ten. No test watches memory: by hand, one at a time took 270 MB, and 24 at once took 2.2 GB.
 
 At run time, the database refuses a link to a missing component, and the removal of a duty, a component or an outgoing license that is in use. If a link or a license that was read names a component or a duty that wasn't, the request gets 500 and no verdict.

@@ -1,7 +1,7 @@
 # Notes
 
 ## Open questions for the owner
-- **Should an import also be stopped from changing another team's own components?** It isn't, since the rule guards borrowed ones alone. If `one` contains our own `core`, which contains GPL code, another team's import may list `core` with no parts, and `one`'s objection goes with no warning. An earlier approval would turn `changed`. The alternative is to count what contains a component of our own as its users too.
+- **Should an approval cover which of a component's two notices is the license's?** It doesn't, but a use does, by their order. If the two texts trade places while components earlier by name require both, the notices report and the version stay the same. The approval is then `current` and allows a release, though its changes list that component. Covering the order would turn every saved approval `changed`.
 
 ## Rules that must always hold
 1. A duty reaches the product exactly when some chain leads to its component, and counsel lets that duty cross every link of the chain.
@@ -9,13 +9,16 @@
 3. An unknown license on a shipped component blocks approval.
 4. Every objection shows a real chain from the product to the component, for each license that the component is offered under.
 5. Each required notice appears exactly once, with its text unchanged, and no other notice appears.
-6. Only counsel changes terms and policy, or approves. Only developers change what contains what.
+6. Only counsel changes terms and policy, or approves. Only developers change what contains what, or make a release.
 7. An approval is never shown as current once what it approved has changed.
 8. Following `next` gives every item of an unchanged list once, whether or not the client escapes it.
 9. Any name that's accepted can be used in every route.
 10. A write that saves many rows takes their locks in order of name, or locks their parent first, so that such writes don't deadlock.
 11. Without `overwrite`, an import never takes from a borrowed component unless it lists all of that component's users, even when other writes run at once.
 12. An approval that names a version covers exactly what was there when that version was read.
+13. A release reads the same forever, byte for byte, whatever is edited or removed later.
+14. A release holds exactly what a current approval covered, even when other writes run at once.
+15. Changes list exactly the components whose use differs, so a `changed` approval never shows an empty list.
 
 ## Other rules
 - Names have 1 to 200 printable ASCII characters, and are compared exactly, so "mit" is unknown if counsel entered "MIT". Expressions aren't parsed: counsel enters "MIT AND BSD-3-Clause" as a license of its own.
@@ -29,10 +32,15 @@
 - Components may contain each other in a cycle, and one pair may have several kinds of link. One shortest chain is shown for each duty.
 - A borrowed component's *users* are the components of our own that contain it, directly or through borrowed components alone, by links of any kind. An import *takes from* a borrowed component if it drops one of its links, or changes its origin, its notice, its licenses or their order. Both are judged by what was saved before the import.
 - An otherwise valid import that takes from a component with a user that it doesn't list gets 409 `shared_component`, and saves nothing. `field` is the first such entry, and the message names its component and the first by name of its unlisted users. The routes that change one component or one link have no such check.
-- A report uses the rules as they are now. Pages of one list are separate reports, so a change can fall between them.
+- A report uses the rules as they are now, unless it's a release's. Pages of one list are separate reports, so a change can fall between them.
 - An approval is `changed` while any of these differ from when it was given: the borrowed components, which are shipped, the license that each is taken under, the names of the duties that arrive, and the notices, with the components that each names. Approving again replaces it, and no history is kept. While the product is marked as borrowed, its approval reads as `blocked`, and counsel can still withdraw it. Approving it and its other reports get 404.
 - While a product has no objection under an outgoing license, each page of its findings has a `version`. Two versions are equal just when all that an approval covers is the same, even if they're of different products or outgoing licenses.
 - An approval that names any other version than the present one, even an empty one, gets 409 `changed_since_read`, and leaves an earlier approval as it was. While there's an objection, it gets `not_acceptable` instead.
-- Removing a license makes it unknown. Removing a duty that's named anywhere, a component that's approved or that another contains, or an outgoing license that has an approval gets 409. A component's own links go with it, including one to itself, even in a database restored from a dump.
+- A release is decided by the first of these that applies: 404 for no such product of our own or outgoing license; a label that's taken; 422 for a product that's too large; 409 `not_acceptable`; 409 `not_approved`.
+- A label that's taken gets 200 with that release, untouched, if its outgoing license is the same and its version is the present one, even if the approval has gone. Otherwise it gets 409 `release_exists`. A product that has an objection, or is too large, has no present version.
+- Any component's releases can be listed, so a borrowed one that has none gives an empty list. An empty `?to=` is an unknown label.
+- Comparing with the product now works while there are objections. It gets 404 if the product is borrowed or the outgoing license is gone, and 422 if the product is too large.
+- An approval that was saved by a build from before releases has no record of its uses. While it's `current`, it allows a release and has no changes. Otherwise its changes get 409 `not_recorded`, unless they get 404 or 422 as above.
+- Removing a license makes it unknown. Removing a duty that's named anywhere, a component that's approved, that has a release or that another contains, or an outgoing license that has an approval gets 409. A release stands in the way of nothing else. A component's own links go with it, including one to itself, even in a database restored from a dump.
 - A product may have 20,000 components, 200,000 links and 32 MB of notices. A larger one gets 422, and no verdict.
 - A notice may have 100,000 bytes and no NUL, a license 32 duties, a component 8 licenses, and the policy 50 outgoing licenses that accept 1,000 duties each. An import may be 20 MB, and any other body 1 MB.

@@ -61,6 +61,8 @@ Percent-encode a name in a path, so that a slash is `%2F`. Some names make a pat
 | `GET /products/NAME/under/OUTGOING/notices` | | The combined notices, or 409 while there's an objection |
 | `GET PUT DELETE /products/NAME/under/OUTGOING/approval` | counsel | PUT gets 409 while there's an objection. With `?version=` from the findings, it also does if what it would cover has changed since. `standing` is `current`, `changed` or `blocked`. It's `blocked` while there's an objection, or the product is marked as borrowed |
 
+Listing a component of our own in an import replaces its parts for every product that contains it, with no warning. Naming it only in `parts` leaves it alone, so that's how to use another team's component.
+
 A `ruling` is `usable`, `refused_duties`, `unknown_license` (whose chain is in `shipped_by`) or `unknown_unshipped`, which doesn't block. A reply with `items` is a page: pass its `next` as `?after=`, escaped or not, until there's none, and `?limit=` for fewer. An error is `{error, code, field}`, the last two where they apply. NOTES.md has the finer rules and the limits.
 
 ## What's proved and what's tested

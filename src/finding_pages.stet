@@ -86,7 +86,7 @@ fn view(product: Product, at: Size, finding: Finding) -> FindingView {
   }
 }
 
-table ruling_name(ruling: Ruling) -> Str {
+pub table ruling_name(ruling: Ruling) -> Str {
   :own_work          => "own_work"
   :usable(_)         => "usable"
   :unknown_unshipped => "unknown_unshipped"

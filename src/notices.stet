@@ -76,7 +76,7 @@ pub fn combined(review: Review) -> List<Notice> {
   required_by.entry_list().map(entry => Notice { text: entry.key, components: entry.value })
 }
 
-fn needs_notice(review: Review, license: License, at: Size) -> Bool {
+pub fn needs_notice(review: Review, license: License, at: Size) -> Bool {
   require at < review.product.components.size
   claim result == any duty in license.duties {
     duty.needs_notice and has_chain(review.product.structure.contents, duty.crosses, at)

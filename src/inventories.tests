@@ -1,0 +1,45 @@
+import ./chains { Link }
+import ./notices
+import ./rulings { Component, Product }
+import ./samples { borrowed, closed_source, open_source, product_of, product_with }
+
+fn compiled_in(components: List<Component>) -> Product {
+  links = List<(Size, Link, Size)>.filled_by(components.size, i => (0, :compiled_in, i + 1))
+  product_of(components, links)
+}
+
+test "a use has the license's notice first, and each text once" {
+  product = compiled_in([
+    borrowed("a", ["MIT"], "MIT text"),
+    borrowed("b", ["GPL"], "MIT text"),
+    borrowed("c", ["MIT"], "credit"),
+  ])
+  inventory = Inventory(product.under(open_source()))
+  expect inventory.components() == ["a", "b", "c"] and inventory.use_of("app") is none
+  expect inventory.use_of("a")?.notices == ["MIT text"]
+  expect inventory.use_of("b") == Use {
+    ruling: "usable",
+    is_shipped: true,
+    license: "GPL",
+    duties: ["credit", "share"],
+    notices: ["GPL text", "MIT text"],
+  }
+
+  // A notice that's spelled like a duty still takes its own place in the report.
+  expect inventory.notices() == notices.combined(product.under(open_source()))
+}
+
+test "a use without a license has no duties or notices" {
+  (link, license, ruling) = each<(Link, Text, Text)>(
+    (:compiled_in, "GPL", "refused_duties"),
+    (:compiled_in, "Mystery", "unknown_license"),
+    (:build_only, "Mystery", "unknown_unshipped"),
+  )
+  expect Inventory(product_with(link, [license]).under(closed_source())).use_of("lib")
+    == Use { ruling, is_shipped: link != :build_only, license: none, duties: [], notices: [] }
+}
+
+test "a text that many components share is kept once" {
+  product = compiled_in(List.filled_by(50, i => borrowed("lib{i}", ["MIT"], "© Ann")))
+  expect Inventory(product.under(closed_source())).texts == ["credit", "MIT text", "© Ann"]
+}

@@ -45,7 +45,7 @@ pub Counsel is verbs.Caller<Text> {
   }
 }
 
-pub check Developer { name: Text }
+pub check Developer { pub readonly name: Text }
 
 pub Developer is verbs.Caller<Text> {
   checks = ["developer"]
@@ -125,3 +125,9 @@ Approvals is tables.Shared { name = "approval" }
 
 pub fn approvals() -> sql.Rows<Approvals> { Approvals.rows().read_only() }
 pub fn edit_approvals(_: Counsel) -> sql.Writable<Approvals, sql.Everyone> { Approvals.rows() }
+
+pub type Releases {}
+Releases is tables.Shared { name = "release" }
+
+pub fn releases() -> sql.Rows<Releases> { Releases.rows().read_only() }
+pub fn edit_releases(_: Developer) -> sql.Writable<Releases, sql.Everyone> { Releases.rows() }

@@ -21,7 +21,7 @@ pub fn add_routes(edit router: http.Router<Text>) {
   router.change("DELETE /products/:name*/under/:outgoing*/approval", withdraw)
 }
 
-data ApprovalRow is Row { approved_by: Text, approved_at: Moment, fingerprint: List<u8> }
+pub data ApprovalRow is Row { approved_by: Text, approved_at: Moment, fingerprint: List<u8> }
 data Approval is Json { approved_by: Text, approved_at: Moment, standing: Standing }
 
 fn ApprovalRow.view(self, standing: Standing) -> Approval {
@@ -39,14 +39,22 @@ fn show_approval(
 
     id = products.id_of(edit tx, names.from_path(name))
     license = policy.find_outgoing(edit tx, names.from_path(outgoing))
-    found = tx.one<ApprovalRow>(
-      "select * from {access.approvals()} where product_id = {id} and outgoing = {license.name}"
-    ) else fail error.not_found("the product hasn't been approved under this license")
+    found = find(edit tx, id, license.name) else fail no_such_approval()
     (found, (products.load(edit tx, id), license.accepts))
   })
 
   (product, accepts) = judged else return saved.view(:blocked)
   saved.view(request.compute(() => clearance.standing(product.under(accepts), saved.fingerprint)))
+}
+
+pub fn find(edit tx: Tx, id: Int, outgoing: Str) -> ApprovalRow? {
+  tx.one<ApprovalRow>(
+    "select * from {access.approvals()} where product_id = {id} and outgoing = {outgoing}"
+  )
+}
+
+fn no_such_approval() -> error.Error {
+  error.not_found("the product hasn't been approved under this license")
 }
 
 // A product that has since been marked as borrowed can't be judged, but it keeps its approvals.

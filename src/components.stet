@@ -80,7 +80,8 @@ pub fn save_all(developer: Developer, edit tx: Tx, components: [Component]) {
     """)
 }
 
-// The database refuses this while another component contains it, or it has an approval.
+// The database refuses this while another component contains it, or it has an approval or a
+// release.
 fn remove_component(developer: Developer, edit tx: Tx, name: WithSlashes) {
   // This locks it before its links, as an import does, so that the two can't deadlock.
   rows = access.edit_components(developer)

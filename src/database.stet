@@ -85,5 +85,25 @@ pub Migrations is db.Schema {
           primary key (product_id, outgoing))
         """,
     ),
+    // Only the product is a foreign key, so that a release stands in the way of no other removal.
+    db.step(
+      "create_release",
+      """
+        create table release (
+          product_id bigint not null references component,
+          number bigint not null,
+          label text collate "C" not null,
+          outgoing text not null,
+          version text not null,
+          released_by text not null,
+          released_at timestamptz not null,
+          approved_by text not null,
+          approved_at timestamptz not null,
+          texts text[] not null,
+          entries text not null,
+          primary key (product_id, label),
+          unique (product_id, number))
+        """,
+    ),
   ]
 }

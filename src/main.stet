@@ -24,6 +24,7 @@ import ./names
 import ./parts
 import ./policy
 import ./products
+import ./releases
 import ./reports
 
 // Whichever route saves an approval, it has cleared that very product under that very license, as
@@ -54,6 +55,7 @@ fn add_routes(edit router: http.Router<Text>) {
     imports.add_routes(edit group)
     reports.add_routes(edit group)
     approvals.add_routes(edit group)
+    releases.add_routes(edit group)
   })
 
   router.health("/healthz", () => true)

@@ -12,7 +12,10 @@ import ./comparisons
 import ./finding_pages
 import ./model { World }
 import ./model_writes { Write }
-import ./scenes { Team, add_account, admin, expect_clash, in_path, startup, startup_with_shell }
+import ./scenes {
+  Team, add_account, admin, approved_example, expect_clash, expect_conflict, in_path, release_body,
+  startup, startup_with_shell,
+}
 
 with scenarios
 with Keys, KeyChecks = scenes.fake_keys()
@@ -627,6 +630,83 @@ test "an approval of a version never covers a part that races with it" {
   })
 }
 
+// ## Releases
+
+const app_under_gpl: Str = "/products/app/under/GPL-3.0"
+const app_releases: Str = "/products/app/releases"
+
+// Drops readline from README.md's example, rewords shell's notice, and adds zlib.
+fn upgrade(team: Team) {
+  team.unlink("shell", "compiled_in", "readline")
+  team.borrow("shell", ["MIT", "GPL-3.0"], "(c) Bo 2027")
+  team.borrow("zlib", ["MIT"])
+  team.link("app", "compiled_in", "zlib")
+}
+
+test "a release says who made and approved it, and the same request gets the same reply" {
+  with_server(() => {
+    team = approved_example()
+    wait(1m)
+    made = team.release("1.0")
+    approved_at = team.dev.get("{app_under_gpl}/approval").text_at("approved_at")
+    expect made.status() == 200 and made.text_at("released_at") > approved_at
+    expect made.body
+      == json.object()
+        .put("label", "1.0")
+        .put("outgoing", "GPL-3.0")
+        .put("version", team.dev.get("{app_under_gpl}/findings").text_at("version"))
+        .put("released_by", "ann")
+        .put("released_at", made.text_at("released_at"))
+        .put("approved_by", "cy")
+        .put("approved_at", approved_at)
+        .finish()
+
+    wait(1m)
+    expect team.release("1.0").body == made.body
+    expect team.counsel.get("{app_releases}/1.0").body == made.body
+    expect team.counsel.get(app_releases).json_at("items") == "[{made.body}]"
+    expect team.counsel.put("{app_releases}/1.0", release_body("GPL-3.0")).status() == 403
+    expect_conflict(team.release("1.0", "Proprietary"), "release_exists")
+    expect_conflict(team.release("2.0", "Proprietary"), "not_acceptable")
+  })
+}
+
+test "a product that has changed is only released under a new label, once it's approved again" {
+  with_server(() => {
+    team = approved_example()
+    expect team.release("1.0").status() == 200
+    upgrade(team)
+    expect_conflict(team.release("1.0"), "release_exists")
+    expect_conflict(team.release("2.0"), "not_approved")
+    expect_conflict(team.release("2.0", "Proprietary"), "not_approved")
+    expect team.dev.get("{app_releases}/2.0").status() == 404
+
+    team.approve("GPL-3.0")
+    expect team.release("0.9").status() == 200
+    expect read_pages(team.dev, "{app_releases}?", "label", false) == ["1.0", "0.9"]
+  })
+}
+
+test "a label that's taken is judged after the product and the license, and before the approval" {
+  with_server(() => {
+    team = approved_example()
+    made = team.release("1.0")
+    expect team.counsel.delete("{app_under_gpl}/approval").status() == 204
+    other = Team { ..team, dev: add_account("bo", "developer") }
+    expect other.release("1.0").body == made.body
+
+    team.set_outgoing("AGPL", ["credit", "share"])  // The product has the same version under this.
+    expect_conflict(team.release("1.0", "AGPL"), "release_exists")
+    team.borrow("readline", ["Mystery"])
+    expect_conflict(team.release("1.0"), "release_exists")
+
+    expect team.release("1.0", "Other").status() == 404
+    team.borrow("app", [])
+    expect team.release("1.0").status() == 404
+    expect team.dev.get("/products/nothing/releases").status() == 404
+  })
+}
+
 // ## Imports
 
 const lock_file: Str = `{"components":[{"name":"app","origin":"own","parts":[{"component":"new","link":"compiled_in"}]},{"name":"new","origin":"borrowed","licenses":["MIT"],"parts":[]}]}`
@@ -964,6 +1044,9 @@ test "each write is for one role, and each read for anyone who's signed in" {
     }
 
     expect team.counsel.post("/imports", lock_file).status() == 403
+    expect [team.counsel, admin(), anonymous(), team.dev].map(
+      who => who.put("{app_releases}/1.0", release_body("Closed")).status()
+    ) == [403, 403, 401, 200]
     for path in [
       "/duties",
       "/duties/share",
@@ -978,6 +1061,8 @@ test "each write is for one role, and each read for anyone who's signed in" {
       "/products/app/under/Open/findings",
       "/products/app/under/Open/notices",
       approval,
+      app_releases,
+      "/products/app/releases/1.0",
     ] {
       statuses = [team.dev, team.counsel, admin(), anonymous()].map(who => who.get(path).status())
       expect statuses == [200, 200, 200, 401]
@@ -1001,8 +1086,12 @@ const counsel_rows: Sql = """
   order by 1
   """
 
-const developer_rows: Sql =
-  "select component::text from component union all select part::text from part order by 1"
+const developer_rows: Sql = """
+  select component::text from component
+  union all select part::text from part
+  union all select release::text from release
+  order by 1
+  """
 
 fn set_up_roles(name: Str) -> Customer {
   team = Team {
@@ -1025,6 +1114,12 @@ fn set_up_roles(name: Str) -> Customer {
   for component in ["{name}-lib", "{name}-unused"] { team.borrow(component, both, "© {name}") }
   for link in model.links { team.link(name, link, "{name}-lib") }
   expect team.counsel.put("/products/{name}/under/{name}/approval", "").status() == 200
+  released = "/products/{name}/releases"
+  for label in both {
+    expect team.dev.put("{released}/{label}", release_body(name)).status() == 200
+  }
+
+  expect read_pages(team.dev, "{released}?", "label", false) == both
   after = finding_pages.Cursor { component: name }.text()
   for list in ["findings", "objections"] {
     expect team.dev.get("/products/{name}/under/{name}/{list}?after={after}").status() == 200

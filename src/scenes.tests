@@ -74,6 +74,10 @@ pub fn Team.link(self, container: Str, link: Str, component: Str) {
   expect @dev.put("/components/{container}/parts/{component}/{link}", "").status() == 204
 }
 
+pub fn Team.unlink(self, container: Str, link: Str, component: Str) {
+  expect @dev.delete("/components/{container}/parts/{component}/{link}").status() == 204
+}
+
 // Sets up two incoming licenses, two outgoing ones, and the product "app", which has no parts yet.
 pub fn startup() -> Team {
   team = new_team()
@@ -89,22 +93,53 @@ pub fn startup() -> Team {
 
 pub fn Team.acceptable(self) -> Text { @dev.get("/products/app").json_at("acceptable") }
 
-// Sets up the rules of README.md's example. Our product "one" has shell (MIT) compiled in, which
-// has readline (GPL-3.0) compiled in.
-pub fn startup_with_shell() -> Team {
-  team = new_team()
+fn set_example_rules(team: Team) {
   team.set_duty("credit", ["compiled_in", "run_separately"], needs_notice: true)
   team.set_duty("share", ["compiled_in"])
   team.set_license("MIT", ["credit"], "Permission is hereby granted...")
   team.set_license("GPL-3.0", ["credit", "share"], "GNU GENERAL PUBLIC LICENSE...")
   team.set_outgoing("Proprietary", ["credit"])
   team.set_outgoing("GPL-3.0", ["credit", "share"])
+}
+
+// Sets up the rules of README.md's example. Our product "one" has shell (MIT) compiled in, which
+// has readline (GPL-3.0) compiled in.
+pub fn startup_with_shell() -> Team {
+  team = new_team()
+  set_example_rules(team)
   team.own("one")
   team.borrow("shell", ["MIT"])
   team.borrow("readline", ["GPL-3.0"])
   team.link("one", "compiled_in", "shell")
   team.link("shell", "compiled_in", "readline")
   team
+}
+
+// Sets up all of README.md's example, which ends with cy approving "app" under GPL-3.0.
+pub fn approved_example() -> Team {
+  team = Team { counsel: add_account("cy", "counsel"), dev: add_account("ann", "developer") }
+  set_example_rules(team)
+  team.own("app")
+  team.borrow("shell", ["MIT", "GPL-3.0"], "(c) Bo")
+  team.borrow("readline", ["GPL-3.0"])
+  team.link("app", "compiled_in", "shell")
+  team.link("shell", "compiled_in", "readline")
+  team.approve("GPL-3.0")
+  team
+}
+
+pub fn Team.approve(self, outgoing: Str) {
+  expect @counsel.put("/products/app/under/{outgoing}/approval", "").status() == 200
+}
+
+pub fn release_body(outgoing: Str) -> Text { json.object().put("outgoing", outgoing).finish() }
+
+pub fn Team.release(self, label: Str, outgoing: Str = "GPL-3.0") -> Reply {
+  @dev.put("/products/app/releases/{label}", release_body(outgoing))
+}
+
+pub fn expect_conflict(reply: Reply, code: Str) {
+  expect reply.status() == 409 and reply.text_at("code") == code
 }
 
 pub fn expect_clash(reply: Reply, index: Size, component: Str, user: Str) {

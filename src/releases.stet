@@ -1,0 +1,139 @@
+// A developer records a product as it shipped, under an approval that's current. A release has its
+// own copy of all that it shows, and is never changed or removed.
+import error
+import json { Json }
+import sql { Row }
+import server/db { Page, Tx }
+import server/http { SignedIn, WithSlashes }
+import server/owned
+import server/row
+import server/verbs { Verbs }
+import ./access { Developer }
+import ./approvals { ApprovalRow }
+import ./clearance { Clearance }
+import ./inventories { Inventory }
+import ./names { Name }
+import ./policy { Outgoing }
+import ./products
+import ./reports
+
+pub fn add_routes(edit router: http.Router<Text>) {
+  router.change("PUT /products/:name*/releases/:label*", make_release)
+  router.query("GET /products/:name*/releases", list_releases)
+  router.query("GET /products/:name*/releases/:label*", show_release)
+}
+
+data Release is Json, Row {
+  label: Text,
+  outgoing: Text,
+  version: Text,
+  released_by: Text,
+  released_at: Moment,
+  approved_by: Text,
+  approved_at: Moment,
+}
+
+// This leaves out the inventory, which can have tens of megabytes.
+const columns: Sql = "label, outgoing, version, released_by, released_at, approved_by, approved_at"
+
+fn find(edit tx: Tx, id: Int, label: Name) -> Release? {
+  tx.one<Release>(
+    "select {columns} from {access.releases()} where product_id = {id} and label = {label}"
+  )
+}
+
+// ## Making a release
+
+data NewRelease is Json { outgoing: Name }
+
+fn make_release(
+  developer: Developer,
+  edit tx: Tx,
+  name: WithSlashes,
+  label: WithSlashes,
+  body: NewRelease,
+) -> Release {
+  wanted = names.from_path(label)
+  id = products.id_of(edit tx, names.from_path(name))
+  license = policy.find_outgoing(edit tx, body.outgoing)
+  if find(edit tx, id, wanted) is some(earlier) {
+    if is_repeat(edit tx, id, license, earlier) { return earlier }
+    fail error.conflict("the product has another release with that label", code: "release_exists")
+  }
+
+  product = products.load(edit tx, id)
+  review = product.under(license.accepts)
+  cleared = clearance.clear(review) else fail reports.not_acceptable()
+  approval = approvals.find(edit tx, id, license.name) else fail not_approved()
+  if approval.fingerprint != cleared.fingerprint { fail not_approved() }
+
+  save(developer, edit tx, id, wanted, license.name, approval, cleared, Inventory(review))
+}
+
+// A product that's too large to judge has no version, just as one with an objection has none.
+fn is_repeat(edit tx: Tx, id: Int, license: Outgoing, earlier: Release) -> Bool {
+  if earlier.outgoing != license.name { return false }
+  product = products.load(edit tx, id) catch error.Error { status: 422, .. } { return false }
+  clearance.clear(product.under(license.accepts)) is some(now) and now.version() == earlier.version
+}
+
+fn not_approved() -> error.Error {
+  error.conflict("the product has no current approval under this license", code: "not_approved")
+}
+
+// Releases that race take the same number. With `on conflict`, Postgres has the later transaction
+// run again instead of refusing it, so releases are numbered in the order that they're committed.
+fn save(
+  developer: Developer,
+  edit tx: Tx,
+  id: Int,
+  label: Name,
+  outgoing: Str,
+  approval: ApprovalRow,
+  cleared: Clearance,
+  inventory: Inventory,
+) -> Release {
+  row.required(tx.execute_one<Release>("""
+    insert into {access.edit_releases(developer)} (
+      product_id, number, label, outgoing, version,
+      released_by, released_at, approved_by, approved_at, texts, entries)
+    values (
+      {id}, (select count(*) + 1 from {access.releases()} where product_id = {id}),
+      {label}, {outgoing}, {cleared.version()}, {developer.name}, now(),
+      {approval.approved_by}, {approval.approved_at}, {inventory.texts}::text[], {inventory.entries})
+    on conflict do nothing
+    returning {columns}
+    """))
+}
+
+// ## Reading releases
+
+// A product keeps its releases while it's marked as borrowed.
+fn product_id(edit tx: Tx, name: WithSlashes) -> Int {
+  tx.one<Int>("select id from {access.components()} where name = {names.from_path(name)}")
+    else fail error.not_found("there's no product with that name")
+}
+
+fn no_such_release() -> error.Error {
+  error.not_found("the product has no release with that label")
+}
+
+data NumberedRelease is Row { number: Int, release: Release }
+
+fn list_releases(
+  _: SignedIn<Text>,
+  edit tx: Tx,
+  name: WithSlashes,
+  paging: owned.Wanted<100>,
+) -> Page<Release> {
+  id = product_id(edit tx, name)
+  rows: sql.Rows<NumberedRelease> =
+    "select number, {columns} from {access.releases()} where product_id = {id}"
+  page = tx.page<NumberedRelease>(rows, "number", paging.page())
+  Page { items: page.items.map(each => each.release), next: page.next }
+}
+
+fn show_release(_: SignedIn<Text>, edit tx: Tx, name: WithSlashes, label: WithSlashes) -> Release {
+  id = product_id(edit tx, name)
+  find(edit tx, id, names.from_path(label)) else fail no_such_release()
+}

@@ -43,3 +43,16 @@ test "a text that many components share is kept once" {
   product = compiled_in(List.filled_by(50, i => borrowed("lib{i}", ["MIT"], "© Ann")))
   expect Inventory(product.under(closed_source())).texts == ["credit", "MIT text", "© Ann"]
 }
+
+// If this fails, the releases that are already saved may no longer read as they did.
+test "entries are saved as they always have been" {
+  product = product_of(
+    [borrowed("lib", ["GPL"], "© Ann"), borrowed("tool", [])],
+    [(0, :compiled_in, 1), (0, :build_only, 2)],
+  )
+  inventory = Inventory(product.under(open_source()))
+  expect inventory.texts == ["credit", "share", "GPL text", "© Ann"]
+  expect json.encode(inventory.entries.value)
+    == `{"lib":{"ruling":"usable","is_shipped":true,"license":"GPL","duties":[0,1],"notices":[2,3]},`
+      + `"tool":{"ruling":"unknown_unshipped","is_shipped":false,"duties":[],"notices":[]}}`
+}

@@ -635,6 +635,10 @@ test "an approval of a version never covers a part that races with it" {
 const app_under_gpl: Str = "/products/app/under/GPL-3.0"
 const app_releases: Str = "/products/app/releases"
 
+// The uses in README.md's example.
+const readline_use: Str = `{"ruling":"usable","is_shipped":true,"license":"GPL-3.0","duties":["credit","share"],"notices":["GNU GENERAL PUBLIC LICENSE..."]}`
+const shell_use: Str = `{"ruling":"usable","is_shipped":true,"license":"MIT","duties":["credit"],"notices":["Permission is hereby granted...","(c) Bo"]}`
+
 // Drops readline from README.md's example, rewords shell's notice, and adds zlib.
 fn upgrade(team: Team) {
   team.unlink("shell", "compiled_in", "readline")
@@ -704,6 +708,63 @@ test "a label that's taken is judged after the product and the license, and befo
     team.borrow("app", [])
     expect team.release("1.0").status() == 404
     expect team.dev.get("/products/nothing/releases").status() == 404
+  })
+}
+
+test "a release has the product's notices, and the use of each borrowed component" {
+  with_server(() => {
+    team = approved_example()
+    expect team.release("1.0").status() == 200
+    expect team.counsel.get("{app_releases}/1.0/notices").body
+      == `{"notices":[{"text":"GNU GENERAL PUBLIC LICENSE...","components":["readline"]},`
+        + `{"text":"Permission is hereby granted...","components":["shell"]},`
+        + `{"text":"(c) Bo","components":["shell"]}]}`
+    expect team.counsel.get("{app_releases}/1.0/components").body
+      == `{"items":[{"component":"readline","use":`
+        + readline_use
+        + `},{"component":"shell","use":`
+        + shell_use
+        + `}]}`
+    for report in ["notices", "components"] {
+      expect team.counsel.get("{app_releases}/2.0/{report}").status() == 404
+      expect team.counsel.get("/products/shell/releases/1.0/{report}").status() == 404
+    }
+  })
+}
+
+fn read_first_release(client: TestClient) -> List<Text> {
+  paths: List<Text> = ["", "/1.0", "/1.0/notices", "/1.0/components"]
+  paths.map(path => {
+    reply = client.get("{app_releases}{path}")
+    expect reply.status() == 200
+    reply.body
+  })
+}
+
+test "a release reads the same once all that it was made from is edited or removed" {
+  inserts = each<List<Sql>>([], [restore_foreign_keys])
+  test_db.run(main, database.Migrations.steps, inserts: inserts, () => {
+    team = approved_example()
+    expect team.release("1.0").status() == 200
+    at_first = read_first_release(team.dev)
+
+    expect team.counsel.delete("{app_under_gpl}/approval").status() == 204
+    expect team.counsel.delete("/policy/GPL-3.0").status() == 204
+    team.set_license("MIT", ["credit"], "Reworded")
+    expect team.counsel.delete("/licenses/GPL-3.0").status() == 204
+    team.unlink("app", "compiled_in", "shell")
+    team.unlink("shell", "compiled_in", "readline")
+    for name in ["shell", "readline"] {
+      expect team.dev.delete("/components/{name}").status() == 204
+    }
+
+    expect admin().delete("/accounts/cy").status() == 204
+
+    team.borrow("app", [])
+    expect team.dev.delete("/components/app").status() == 409
+    kill()
+    start([])
+    expect read_first_release(team.dev) == at_first
   })
 }
 
@@ -953,6 +1014,9 @@ test "the pages of each list have every item once, whether or not the client esc
     expect team.dev.post("/imports", json.object().put("components", entries).finish()).status()
       == 204
 
+    team.approve("Open")
+    for label in reverse drawn { expect team.release(in_path(label), "Open").status() == 200 }
+
     lists: List<(Text, Text, List<Text>)> = [
       ("/duties?", "name", ["credit", "share"]),
       ("/licenses?", "name", ["GPL", "MIT"]),
@@ -960,6 +1024,8 @@ test "the pages of each list have every item once, whether or not the client esc
       ("/parts?", "component", drawn),
       ("/products/app/under/Closed/objections?", "component", drawn),
       ("/products/app/under/Open/findings?", "component", drawn),
+      ("{app_releases}?", "label", drawn.reversed()),
+      ("{app_releases}/{in_path(drawn[0])}/components?", "component", drawn),
     ]
     for escapes_query in [false, true] {
       for (path, field, expected) in lists {
@@ -1063,6 +1129,8 @@ test "each write is for one role, and each read for anyone who's signed in" {
       approval,
       app_releases,
       "/products/app/releases/1.0",
+      "/products/app/releases/1.0/notices",
+      "/products/app/releases/1.0/components",
     ] {
       statuses = [team.dev, team.counsel, admin(), anonymous()].map(who => who.get(path).status())
       expect statuses == [200, 200, 200, 401]
@@ -1121,8 +1189,8 @@ fn set_up_roles(name: Str) -> Customer {
 
   expect read_pages(team.dev, "{released}?", "label", false) == both
   after = finding_pages.Cursor { component: name }.text()
-  for list in ["findings", "objections"] {
-    expect team.dev.get("/products/{name}/under/{name}/{list}?after={after}").status() == 200
+  for list in ["under/{name}/findings", "under/{name}/objections", "releases/{name}/components"] {
+    expect team.dev.get("/products/{name}/{list}?after={after}").status() == 200
   }
 
   Customer {

@@ -11,16 +11,20 @@ import server/verbs { Verbs }
 import ./access { Developer }
 import ./approvals { ApprovalRow }
 import ./clearance { Clearance }
+import ./finding_pages { Paging }
 import ./inventories { Inventory }
 import ./names { Name }
 import ./policy { Outgoing }
 import ./products
-import ./reports
+import ./reports { NoticeList }
+import ./use_pages { ComponentUse }
 
 pub fn add_routes(edit router: http.Router<Text>) {
   router.change("PUT /products/:name*/releases/:label*", make_release)
   router.query("GET /products/:name*/releases", list_releases)
   router.query("GET /products/:name*/releases/:label*", show_release)
+  router.read("GET /products/:name*/releases/:label*/notices", list_notices)
+  router.read("GET /products/:name*/releases/:label*/components", list_components)
 }
 
 data Release is Json, Row {
@@ -136,4 +140,36 @@ fn list_releases(
 fn show_release(_: SignedIn<Text>, edit tx: Tx, name: WithSlashes, label: WithSlashes) -> Release {
   id = product_id(edit tx, name)
   find(edit tx, id, names.from_path(label)) else fail no_such_release()
+}
+
+fn read_inventory(edit tx: Tx, id: Int, label: Name) -> Inventory {
+  tx.one<Inventory>(
+    "select texts, entries from {access.releases()} where product_id = {id} and label = {label}"
+  ) else fail no_such_release()
+}
+
+fn load(name: WithSlashes, label: WithSlashes) -> Inventory {
+  db.snapshot(tx => {
+    id = product_id(edit tx, name)
+    read_inventory(edit tx, id, names.from_path(label))
+  })
+}
+
+fn list_notices(
+  _: SignedIn<Text>,
+  request: http.Request,
+  name: WithSlashes,
+  label: WithSlashes,
+) -> NoticeList {
+  inventory = load(name, label)
+  request.compute(() => NoticeList { notices: inventory.notices() })
+}
+
+fn list_components(
+  _: SignedIn<Text>,
+  name: WithSlashes,
+  label: WithSlashes,
+  paging: Paging,
+) -> Page<ComponentUse> {
+  use_pages.components(load(name, label), paging)
 }

@@ -213,7 +213,7 @@ fn findings_page(review: Review, paging: Paging) -> FindingsPage {
   }
 }
 
-data NoticeList is Json { notices: List<Notice> }
+pub data NoticeList is Json { notices: List<Notice> }
 
 // While there's an objection, some component has no license to be taken under. A list without its
 // notices would look complete, so none is given.

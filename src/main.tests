@@ -759,12 +759,100 @@ test "a release reads the same once all that it was made from is edited or remov
     }
 
     expect admin().delete("/accounts/cy").status() == 204
+    expect team.dev.get("{app_releases}/1.0/changes").status() == 404
 
     team.borrow("app", [])
     expect team.dev.delete("/components/app").status() == 409
     kill()
     start([])
     expect read_first_release(team.dev) == at_first
+  })
+}
+
+// ## Changes
+
+// Returns the JSON of a change, given that of its uses.
+fn change_of(component: Str, change: Str, before: Str?, after: Str?) -> Text {
+  var text = "\{\"component\":\"{component}\",\"change\":\"{change}\""
+  if before is some(use) { text.add(",\"before\":{use}") }
+  if after is some(use) { text.add(",\"after\":{use}") }
+  text + "}"
+}
+
+fn changes_of_upgrade() -> Text {
+  listed = [
+    change_of("readline", "removed", readline_use, none),
+    change_of("shell", "changed", shell_use, shell_use.replace("Bo", "Bo 2027")),
+    change_of("zlib", "added", none, shell_use.replace(`,"(c) Bo"`, "")),
+  ]
+  "[{listed.join(",")}]"
+}
+
+fn changes_from(team: Team, label: Str, query: Str = "") -> Text {
+  team.counsel.get("{app_releases}/{label}/changes{query}").json_at("items")
+}
+
+test "a release is compared with the product now, or with another release in either order" {
+  with_server(() => {
+    team = approved_example()
+    expect team.release("1.0").status() == 200
+    upgrade(team)
+    expect changes_from(team, "1.0") == changes_of_upgrade()
+    expect read_pages(team.dev, "{app_releases}/1.0/changes?", "component", false)
+      == ["readline", "shell", "zlib"]
+
+    team.approve("GPL-3.0")
+    expect team.release("0.9").status() == 200
+    expect changes_from(team, "1.0", "?to=0.9") == changes_of_upgrade()
+    backward = "{app_releases}/0.9/changes?to=1.0&"
+    expect read_pages(team.dev, backward, "component", false) == ["readline", "shell", "zlib"]
+    expect read_pages(team.dev, backward, "change", false) == ["added", "changed", "removed"]
+    expect changes_from(team, "1.0", "?to=1.0") == "[]"
+    for unknown in ["3.0", "", "%00", ".."] {
+      expect team.dev.get("{app_releases}/1.0/changes?to={unknown}").status() == 404
+    }
+
+    team.borrow("app", [])
+    expect team.dev.get("{app_releases}/1.0/changes").status() == 404
+    expect changes_from(team, "1.0", "?to=0.9") == changes_of_upgrade()
+  })
+}
+
+test "a link is only a change if a use differs by it" {
+  with_server(() => {
+    team = approved_example()
+    expect team.release("1.0").status() == 200
+    team.link("app", "compiled_in", "readline")
+    expect changes_from(team, "1.0") == "[]"
+
+    team.unlink("app", "compiled_in", "readline")
+    team.unlink("shell", "compiled_in", "readline")
+    team.link("shell", "run_separately", "readline")
+    separate = readline_use.replace(`,"share"`, "")
+    expect changes_from(team, "1.0")
+      == "[{change_of("readline", "changed", readline_use, separate)}]"
+
+    team.unlink("shell", "run_separately", "readline")
+    team.link("shell", "build_only", "readline")
+    tool = `{"ruling":"usable","is_shipped":false,"license":"GPL-3.0","duties":[],"notices":[]}`
+    expect changes_from(team, "1.0") == "[{change_of("readline", "changed", readline_use, tool)}]"
+  })
+}
+
+test "a label may be any name, and belongs to its product" {
+  with_server(() => {
+    team = approved_example()
+    for label in ["v1%2Frc%201", "%20hex:2e2e2f61"] { expect team.release(label).status() == 200 }
+    expect changes_from(team, "v1%2Frc%201", "?to=..%2Fa") == "[]"
+
+    team.own("empty")
+    expect team.dev.get("/products/empty/releases").json_at("items") == "[]"
+    expect team.counsel.put("/products/empty/under/Proprietary/approval", "").status() == 200
+    path = "/products/empty/releases/v1%2Frc%201"
+    expect team.dev.put(path, release_body("Proprietary")).text_at("label") == "v1/rc 1"
+    expect team.dev.get("{path}/notices").json_at("notices") == "[]"
+    expect team.dev.get("{path}/components").json_at("items") == "[]"
+    expect team.dev.get("{path}/changes?to=..%2Fa").status() == 404
   })
 }
 
@@ -1016,6 +1104,7 @@ test "the pages of each list have every item once, whether or not the client esc
 
     team.approve("Open")
     for label in reverse drawn { expect team.release(in_path(label), "Open").status() == 200 }
+    team.set_license("GPL", ["credit", "share"], "Reworded")
 
     lists: List<(Text, Text, List<Text>)> = [
       ("/duties?", "name", ["credit", "share"]),
@@ -1026,6 +1115,7 @@ test "the pages of each list have every item once, whether or not the client esc
       ("/products/app/under/Open/findings?", "component", drawn),
       ("{app_releases}?", "label", drawn.reversed()),
       ("{app_releases}/{in_path(drawn[0])}/components?", "component", drawn),
+      ("{app_releases}/{in_path(drawn[0])}/changes?", "component", drawn),
     ]
     for escapes_query in [false, true] {
       for (path, field, expected) in lists {
@@ -1093,6 +1183,28 @@ test "any name that's allowed works in every place of every path" {
   })
 }
 
+// A product that has a release can't be removed, so the test above can't make one.
+test "any name that's allowed works in every place of a release's paths" {
+  with_server(() => {
+    team = startup()
+    var rng = random.new(each(1, 2, 3))
+    for name in awkward_names.draw(edit rng, 15) + ["releases", "a/changes"] {
+      at = in_path(name)
+      team.own(at)
+      expect team.counsel.put("/policy/{at}", `{"accepts":[]}`).status() == 200
+      expect team.counsel.put("/products/{at}/under/{at}/approval", "").status() == 200
+
+      path = "/products/{at}/releases/{at}"
+      expect team.dev.put(path, release_body(name)).text_at("outgoing") == name
+      expect team.dev.get(path).text_at("label") == name
+      expect team.dev.get("/products/{at}/releases").text_at("items.0.label") == name
+      for report in ["notices", "components", "changes", "changes?to={name.percent_encode()}"] {
+        expect team.dev.get("{path}/{report}").status() == 200
+      }
+    }
+  })
+}
+
 // ## Who may do what
 
 test "each write is for one role, and each read for anyone who's signed in" {
@@ -1131,6 +1243,7 @@ test "each write is for one role, and each read for anyone who's signed in" {
       "/products/app/releases/1.0",
       "/products/app/releases/1.0/notices",
       "/products/app/releases/1.0/components",
+      "/products/app/releases/1.0/changes",
     ] {
       statuses = [team.dev, team.counsel, admin(), anonymous()].map(who => who.get(path).status())
       expect statuses == [200, 200, 200, 401]
@@ -1192,6 +1305,8 @@ fn set_up_roles(name: Str) -> Customer {
   for list in ["under/{name}/findings", "under/{name}/objections", "releases/{name}/components"] {
     expect team.dev.get("/products/{name}/{list}?after={after}").status() == 200
   }
+
+  expect team.dev.get("{released}/{name}/changes?to={name}-2&after={after}").status() == 200
 
   Customer {
     people: [team.counsel, team.dev],

@@ -10,6 +10,7 @@ import server/row
 import server/verbs { Verbs }
 import ./access { Developer }
 import ./approvals { ApprovalRow }
+import ./changes { Change }
 import ./clearance { Clearance }
 import ./finding_pages { Paging }
 import ./inventories { Inventory }
@@ -25,6 +26,7 @@ pub fn add_routes(edit router: http.Router<Text>) {
   router.query("GET /products/:name*/releases/:label*", show_release)
   router.read("GET /products/:name*/releases/:label*/notices", list_notices)
   router.read("GET /products/:name*/releases/:label*/components", list_components)
+  router.read("GET /products/:name*/releases/:label*/changes", list_changes)
 }
 
 data Release is Json, Row {
@@ -172,4 +174,50 @@ fn list_components(
   paging: Paging,
 ) -> Page<ComponentUse> {
   use_pages.components(load(name, label), paging)
+}
+
+// ## What changed
+
+// An empty label is an unknown one, so a client that has lost it isn't shown some other comparison.
+data Target { to: Text? = none }
+Target is http.Query { null_is_none = false }
+
+fn list_changes(
+  _: SignedIn<Text>,
+  request: http.Request,
+  name: WithSlashes,
+  label: WithSlashes,
+  target: Target,
+  paging: Paging,
+) -> Page<Change> {
+  (before, after) = match target.to {
+    some(other) =>
+      load_both(name, names.from_path(label), Name.of(other) else fail no_such_release())
+    none => load_with_present(request, name, names.from_path(label))
+  }
+
+  request.compute(() => use_pages.changes_between(before, after, paging))
+}
+
+fn load_both(name: WithSlashes, label: Name, other: Name) -> (Inventory, Inventory) {
+  db.snapshot(tx => {
+    id = product_id(edit tx, name)
+    (read_inventory(edit tx, id, label), read_inventory(edit tx, id, other))
+  })
+}
+
+// The second inventory is that of the product now, under the release's outgoing license.
+fn load_with_present(
+  request: http.Request,
+  name: WithSlashes,
+  label: Name,
+) -> (Inventory, Inventory) {
+  (released, product, accepts) = db.snapshot(tx => {
+    id = products.id_of(edit tx, names.from_path(name))
+    release = find(edit tx, id, label) else fail no_such_release()
+    accepts = policy.find_outgoing(edit tx, release.outgoing).accepts
+    (read_inventory(edit tx, id, label), products.load(edit tx, id), accepts)
+  })
+
+  (released, request.compute(() => Inventory(product.under(accepts))))
 }

@@ -1,6 +1,7 @@
 // Shows the uses in inventories to a client, a page at a time.
 import json { Json }
 import server/db { Page }
+import ./changes { Change }
 import ./finding_pages { Cursor, Paging }
 import ./inventories { Inventory }
 import ./usage { Use }
@@ -12,6 +13,10 @@ pub fn components(inventory: Inventory, paging: Paging) -> Page<ComponentUse> {
     component,
     use: inventory.use_of(component) else panic("each of an inventory's components has a use"),
   })
+}
+
+pub fn changes_between(before: Inventory, after: Inventory, paging: Paging) -> Page<Change> {
+  page_of(changes.differing(before, after), paging, name => changes.describe(before, after, name))
 }
 
 // `listed` are the names of the components to show, in order.

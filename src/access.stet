@@ -126,6 +126,15 @@ Approvals is tables.Shared { name = "approval" }
 pub fn approvals() -> sql.Rows<Approvals> { Approvals.rows().read_only() }
 pub fn edit_approvals(_: Counsel) -> sql.Writable<Approvals, sql.Everyone> { Approvals.rows() }
 
+pub type ApprovedUses {}
+ApprovedUses is tables.Shared { name = "approved_uses" }
+
+pub fn approved_uses() -> sql.Rows<ApprovedUses> { ApprovedUses.rows().read_only() }
+
+pub fn edit_approved_uses(_: Counsel) -> sql.Writable<ApprovedUses, sql.Everyone> {
+  ApprovedUses.rows()
+}
+
 pub type Releases {}
 Releases is tables.Shared { name = "release" }
 

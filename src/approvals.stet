@@ -3,22 +3,27 @@
 import error
 import json { Json }
 import sql { Row }
-import server/db { Tx }
+import server/db { Page, Tx }
 import server/http { SignedIn, WithSlashes }
 import server/row
 import server/verbs { Verbs }
 import ./access { Counsel }
+import ./changes { Change }
 import ./clearance { Clearance, Standing }
+import ./finding_pages { Paging }
+import ./inventories { Inventory }
 import ./names
 import ./policy
 import ./products
 import ./reports
 import ./rulings { Product }
+import ./use_pages
 
 pub fn add_routes(edit router: http.Router<Text>) {
   router.read("GET /products/:name*/under/:outgoing*/approval", show_approval)
   router.change("PUT /products/:name*/under/:outgoing*/approval", approve)
   router.change("DELETE /products/:name*/under/:outgoing*/approval", withdraw)
+  router.read("GET /products/:name*/under/:outgoing*/approval/changes", list_changes)
 }
 
 pub data ApprovalRow is Row { approved_by: Text, approved_at: Moment, fingerprint: List<u8> }
@@ -84,7 +89,8 @@ fn approve(
   id = products.id_of(edit tx, names.from_path(name))
   license = policy.find_outgoing(edit tx, names.from_path(outgoing))
   product = products.load(edit tx, id)
-  cleared = clearance.clear(product.under(license.accepts)) else fail reports.not_acceptable()
+  review = product.under(license.accepts)
+  cleared = clearance.clear(review) else fail reports.not_acceptable()
   if seen.version is some(version) and version != cleared.version() {
     fail error.conflict(
       "the product has changed since that version was read",
@@ -92,7 +98,9 @@ fn approve(
     )
   }
 
-  save(counsel, edit tx, id, license.name, cleared).view(:current)
+  approval = save(counsel, edit tx, id, license.name, cleared)
+  save_uses(counsel, edit tx, id, license.name, cleared, Inventory(review))
+  approval.view(:current)
 }
 
 // This replaces any earlier approval of the product under the same license.
@@ -108,11 +116,70 @@ fn save(counsel: Counsel, edit tx: Tx, id: Int, outgoing: Str, cleared: Clearanc
     """))
 }
 
+fn save_uses(
+  counsel: Counsel,
+  edit tx: Tx,
+  id: Int,
+  outgoing: Str,
+  cleared: Clearance,
+  inventory: Inventory,
+) {
+  tx.execute("""
+    insert into {access.edit_approved_uses(counsel)} (product_id, outgoing, fingerprint, texts, entries)
+    values ({id}, {outgoing}, {cleared.fingerprint}, {inventory.texts}::text[], {inventory.entries})
+    on conflict (product_id, outgoing) do update set
+      fingerprint = excluded.fingerprint, texts = excluded.texts, entries = excluded.entries
+    """)
+}
+
 // This also works on a component that has since been marked as borrowed.
 fn withdraw(counsel: Counsel, edit tx: Tx, name: WithSlashes, outgoing: WithSlashes) {
   tx.must_change("""
     delete from {access.edit_approvals(counsel)}
     where outgoing = {names.from_path(outgoing)}
       and product_id in (select id from {access.components()} where name = {names.from_path(name)})
+    """)
+}
+
+// ## What changed
+
+fn list_changes(
+  _: SignedIn<Text>,
+  request: http.Request,
+  name: WithSlashes,
+  outgoing: WithSlashes,
+  paging: Paging,
+) -> Page<Change> {
+  (approval, recorded, product, accepts) = db.snapshot(tx => {
+    id = products.id_of(edit tx, names.from_path(name))
+    license = policy.find_outgoing(edit tx, names.from_path(outgoing))
+    found = find(edit tx, id, license.name) else fail no_such_approval()
+    (
+      found,
+      find_uses(edit tx, id, license.name, found),
+      products.load(edit tx, id),
+      license.accepts,
+    )
+  })
+
+  request.compute(() => {
+    review = product.under(accepts)
+    if recorded is some(approved) {
+      return use_pages.changes_between(approved, Inventory(review), paging)
+    }
+
+    if clearance.standing(review, approval.fingerprint) != :current {
+      fail error.conflict("what this approval covered wasn't recorded", code: "not_recorded")
+    }
+
+    Page { items: [], next: none }
+  })
+}
+
+// An approval that was saved by a build from before releases has none.
+fn find_uses(edit tx: Tx, id: Int, outgoing: Str, approval: ApprovalRow) -> Inventory? {
+  tx.one<Inventory>("""
+    select texts, entries from {access.approved_uses()}
+    where product_id = {id} and outgoing = {outgoing} and fingerprint = {approval.fingerprint}
     """)
 }

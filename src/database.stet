@@ -105,5 +105,19 @@ pub Migrations is db.Schema {
           unique (product_id, number))
         """,
     ),
+    // An older build approves without writing this, so `fingerprint` says which approval it's of.
+    db.step(
+      "create_approved_uses",
+      """
+        create table approved_uses (
+          product_id bigint not null,
+          outgoing text collate "C" not null,
+          fingerprint bytea not null,
+          texts text[] not null,
+          entries text not null,
+          primary key (product_id, outgoing),
+          foreign key (product_id, outgoing) references approval on delete cascade)
+        """,
+    ),
   ]
 }

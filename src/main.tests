@@ -13,8 +13,8 @@ import ./finding_pages
 import ./model { World }
 import ./model_writes { Write }
 import ./scenes {
-  Team, add_account, admin, approved_example, expect_clash, expect_conflict, in_path, release_body,
-  startup, startup_with_shell,
+  Team, add_account, admin, approved_example, example, expect_clash, expect_conflict, in_path,
+  release_body, startup, startup_with_shell,
 }
 
 with scenarios
@@ -779,11 +779,15 @@ fn change_of(component: Str, change: Str, before: Str?, after: Str?) -> Text {
   text + "}"
 }
 
+fn zlib_added() -> Text {
+  change_of("zlib", "added", none, shell_use.replace(`,"(c) Bo"`, ""))
+}
+
 fn changes_of_upgrade() -> Text {
   listed = [
     change_of("readline", "removed", readline_use, none),
     change_of("shell", "changed", shell_use, shell_use.replace("Bo", "Bo 2027")),
-    change_of("zlib", "added", none, shell_use.replace(`,"(c) Bo"`, "")),
+    zlib_added(),
   ]
   "[{listed.join(",")}]"
 }
@@ -853,6 +857,105 @@ test "a label may be any name, and belongs to its product" {
     expect team.dev.get("{path}/notices").json_at("notices") == "[]"
     expect team.dev.get("{path}/components").json_at("items") == "[]"
     expect team.dev.get("{path}/changes?to=..%2Fa").status() == 404
+  })
+}
+
+const approval_changes: Str = "/products/app/under/GPL-3.0/approval/changes"
+
+test "counsel is shown just what has changed since they last approved" {
+  with_server(() => {
+    team = approved_example()
+    upgrade(team)
+    expect team.counsel.get(approval_changes).json_at("items") == changes_of_upgrade()
+    team.approve("GPL-3.0")
+    expect team.counsel.get(approval_changes).json_at("items") == "[]"
+
+    expect team.counsel.delete("{app_under_gpl}/approval").status() == 204
+    expect team.counsel.get(approval_changes).status() == 404
+    expect test_db.rows("select outgoing from approved_uses").is_empty()
+  })
+}
+
+test "an approval's changes are shown while there's an objection, but not for a borrowed product" {
+  with_server(() => {
+    team = approved_example()
+    team.borrow("blob", ["Mystery"])
+    team.link("app", "compiled_in", "blob")
+    team.own("readline")
+    expect team.dev.get("{app_under_gpl}/approval").text_at("standing") == "blocked"
+
+    unknown = `{"ruling":"unknown_license","is_shipped":true,"duties":[],"notices":[]}`
+    added = change_of("blob", "added", none, unknown)
+    removed = change_of("readline", "removed", readline_use, none)
+    expect team.dev.get(approval_changes).json_at("items") == "[{added},{removed}]"
+    expect team.dev.get("/products/app/under/Proprietary/approval/changes").status() == 404
+
+    team.borrow("app", [])
+    expect team.dev.get(approval_changes).status() == 404
+  })
+}
+
+// This is NOTES.md's open question. It's also why equal versions can't share an inventory.
+test "two notices that trade places change a use, though the approval stays current" {
+  with_server(() => {
+    team = example()
+    (gpl, mit) = ("GNU GENERAL PUBLIC LICENSE...", "Permission is hereby granted...")
+    team.borrow("readline", ["GPL-3.0"], mit)
+    team.borrow("shell", ["MIT"], gpl)
+    team.approve("GPL-3.0")
+    first = team.release("1.0")
+
+    team.set_license("MIT", ["credit"], gpl)
+    team.borrow("shell", ["MIT"], mit)
+    expect team.release("2.0").text_at("version") == first.text_at("version")
+    expect changes_from(team, "2.0") == "[]"
+    expect read_pages(team.dev, "{approval_changes}?", "component", false) == ["shell"]
+    expect changes_from(team, "1.0", "?to=2.0") == team.dev.get(approval_changes).json_at("items")
+  })
+}
+
+// The approval of README.md's example, as the last build without releases saved it.
+const old_approval: Sql = """
+  insert into component (name, origin, licenses) values ('app', 'own', array[]::text[]);
+  insert into outgoing values ('GPL-3.0');
+  insert into approval
+  select id, 'GPL-3.0', 'cy', now(),
+    decode('e1baf547355acf690ab14f7ee21048943089b7fb7c0f92983a2a6d4ea4a8d633', 'hex')
+  from component
+  """
+
+// This is what's left if we go back to that build for a while, and counsel approves again in it.
+const outdated_uses: Sql = """
+  insert into approved_uses
+  select product_id, outgoing, sha256(''), array[]::text[], '\{}' from approval
+  """
+
+test "an approval from an older build allows a release, but has no record to compare with" {
+  (steps, inserts) = each<(Size, List<Sql>)>(
+    (8, [old_approval]),
+    (database.Migrations.steps.size, [old_approval, outdated_uses]),
+  )
+  test_db.run(main, database.Migrations.steps[..steps], inserts: inserts, () => {
+    team = example()
+    expect team.dev.get("{app_under_gpl}/approval").text_at("standing") == "current"
+    expect team.dev.get(approval_changes).json_at("items") == "[]"
+    expect team.release("1.0").status() == 200
+
+    team.borrow("zlib", ["MIT"])
+    team.link("app", "compiled_in", "zlib")
+    expect team.dev.get("{app_under_gpl}/approval").text_at("standing") == "changed"
+    expect_conflict(team.dev.get(approval_changes), "not_recorded")
+    expect changes_from(team, "1.0") == "[{zlib_added()}]"
+
+    team.borrow("zlib", ["Mystery"])
+    expect_conflict(team.dev.get(approval_changes), "not_recorded")
+    team.borrow("app", [])
+    expect team.dev.get(approval_changes).status() == 404
+
+    team.own("app")
+    team.borrow("zlib", ["MIT"])
+    team.approve("GPL-3.0")
+    expect team.dev.get(approval_changes).json_at("items") == "[]"
   })
 }
 
@@ -1113,6 +1216,7 @@ test "the pages of each list have every item once, whether or not the client esc
       ("/parts?", "component", drawn),
       ("/products/app/under/Closed/objections?", "component", drawn),
       ("/products/app/under/Open/findings?", "component", drawn),
+      ("/products/app/under/Open/approval/changes?", "component", drawn),
       ("{app_releases}?", "label", drawn.reversed()),
       ("{app_releases}/{in_path(drawn[0])}/components?", "component", drawn),
       ("{app_releases}/{in_path(drawn[0])}/changes?", "component", drawn),
@@ -1174,7 +1278,7 @@ test "any name that's allowed works in every place of every path" {
       expect team.dev.get("/parts?container={name.percent_encode()}").text_at("items.0.component")
         == name
       expect team.dev.get("/products/{at}").json_at("acceptable").contains(json.quote(name))
-      for report in ["objections", "findings", "notices", "approval"] {
+      for report in ["objections", "findings", "notices", "approval", "approval/changes"] {
         expect team.dev.get("{under}/{report}").status() == 200
       }
 
@@ -1239,6 +1343,7 @@ test "each write is for one role, and each read for anyone who's signed in" {
       "/products/app/under/Open/findings",
       "/products/app/under/Open/notices",
       approval,
+      "/products/app/under/Closed/approval/changes",
       app_releases,
       "/products/app/releases/1.0",
       "/products/app/releases/1.0/notices",
@@ -1264,6 +1369,7 @@ const counsel_rows: Sql = """
   union all select outgoing::text from outgoing
   union all select accepted_duty::text from accepted_duty
   union all select approval::text from approval
+  union all select approved_uses::text from approved_uses
   order by 1
   """
 
@@ -1302,7 +1408,12 @@ fn set_up_roles(name: Str) -> Customer {
 
   expect read_pages(team.dev, "{released}?", "label", false) == both
   after = finding_pages.Cursor { component: name }.text()
-  for list in ["under/{name}/findings", "under/{name}/objections", "releases/{name}/components"] {
+  for list in [
+    "under/{name}/findings",
+    "under/{name}/objections",
+    "under/{name}/approval/changes",
+    "releases/{name}/components",
+  ] {
     expect team.dev.get("/products/{name}/{list}?after={after}").status() == 200
   }
 

@@ -115,8 +115,8 @@ pub fn startup_with_shell() -> Team {
   team
 }
 
-// Sets up all of README.md's example, which ends with cy approving "app" under GPL-3.0.
-pub fn approved_example() -> Team {
+// Sets up README.md's example, but for its approval.
+pub fn example() -> Team {
   team = Team { counsel: add_account("cy", "counsel"), dev: add_account("ann", "developer") }
   set_example_rules(team)
   team.own("app")
@@ -124,6 +124,11 @@ pub fn approved_example() -> Team {
   team.borrow("readline", ["GPL-3.0"])
   team.link("app", "compiled_in", "shell")
   team.link("shell", "compiled_in", "readline")
+  team
+}
+
+pub fn approved_example() -> Team {
+  team = example()
   team.approve("GPL-3.0")
   team
 }

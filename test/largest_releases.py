@@ -1,0 +1,68 @@
+#!/usr/bin/env python3
+"""Releases the largest product that the limits allow, and compares it, on the built server."""
+import base64, os, subprocess
+from largest import ADMIN, call, enter_product, enter_rules, wait_until_up
+
+UNDER, RELEASES = "/products/app/under/out0", "/products/app/releases"
+
+
+def release(dev, label, status=200):
+    return call(dev, "PUT", f"{RELEASES}/{label}", {"outgoing": "out0"}, status)
+
+
+def after(name):
+    return "after=" + base64.urlsafe_b64encode(name.encode()).decode().rstrip("=")
+
+
+def check_release(counsel, dev, names):
+    call(counsel, "PUT", f"{UNDER}/approval")
+    assert release(dev, "1.0") == release(dev, "1.0")
+    assert call(dev, "GET", f"{RELEASES}/1.0/notices") == call(dev, "GET", f"{UNDER}/notices")
+    last = call(dev, "GET", f"{RELEASES}/1.0/components?{after(names[-101])}")
+    assert [item["component"] for item in last["items"]] == names[-100:] and "next" not in last
+
+
+def check_changes(counsel, dev, license, names):
+    """Changes just the last component's use, and then every one, by rewording their license."""
+    call(dev, "PUT", f"/components/{names[-1]}", {"origin": "borrowed", "licenses": [license]})
+    [only] = call(dev, "GET", f"{RELEASES}/1.0/changes")["items"]
+    assert only["component"] == names[-1] and only["after"]["notices"] == only["before"]["notices"][:1]
+
+    reworded = "\x01" * 100_000  # JSON takes six bytes for each of these.
+    call(counsel, "PUT", f"/licenses/{license}", {"duties": only["after"]["duties"], "notice": reworded})
+    page = call(counsel, "GET", f"{UNDER}/approval/changes")
+    assert [item["component"] for item in page["items"]] == names[1:101]
+    assert all(item["after"]["notices"][0] == reworded for item in page["items"])
+
+    call(counsel, "PUT", f"{UNDER}/approval")
+    release(dev, "2.0")
+    assert call(dev, "GET", f"{RELEASES}/1.0/changes?to=2.0") == page
+
+
+def check_too_large(dev, names):
+    call(dev, "PUT", f"/components/app/parts/{names[-1]}/build_only", status=204)
+    call(dev, "GET", f"{RELEASES}/1.0/changes", status=422)
+    call(dev, "GET", f"{UNDER}/approval/changes", status=422)
+    release(dev, "3.0", 422)
+    assert release(dev, "2.0", 409)["code"] == "release_exists"
+    assert call(dev, "GET", f"{RELEASES}/2.0/changes?to=2.0")["items"] == []
+
+
+def main():
+    server = subprocess.Popen([os.environ["PROGRAM"]], env={**os.environ, "ADMIN_TOKEN": ADMIN})
+    try:
+        wait_until_up()
+        counsel = call(ADMIN, "PUT", "/accounts/cy", {"role": "counsel"})["token"]
+        dev = call(ADMIN, "PUT", "/accounts/dev", {"role": "developer"})["token"]
+        licenses = enter_rules(counsel)
+        names = enter_product(dev, licenses)
+        check_release(counsel, dev, names)
+        check_changes(counsel, dev, licenses[7], names)
+        check_too_large(dev, names)
+    finally:
+        server.terminate()
+        server.wait()
+
+
+if __name__ == "__main__":
+    main()

@@ -154,12 +154,10 @@ fn list_changes(
     id = products.id_of(edit tx, names.from_path(name))
     license = policy.find_outgoing(edit tx, names.from_path(outgoing))
     found = find(edit tx, id, license.name) else fail no_such_approval()
-    (
-      found,
-      find_uses(edit tx, id, license.name, found),
-      products.load(edit tx, id),
-      license.accepts,
-    )
+
+    // The product comes first, since loading one can briefly take most of a request's memory.
+    loaded = products.load(edit tx, id)
+    (found, find_uses(edit tx, id, license.name, found), loaded, license.accepts)
   })
 
   request.compute(() => {

@@ -212,11 +212,13 @@ fn load_with_present(
   name: WithSlashes,
   label: Name,
 ) -> (Inventory, Inventory) {
-  (released, product, accepts) = db.snapshot(tx => {
+  (product, accepts, released) = db.snapshot(tx => {
     id = products.id_of(edit tx, names.from_path(name))
     release = find(edit tx, id, label) else fail no_such_release()
     accepts = policy.find_outgoing(edit tx, release.outgoing).accepts
-    (read_inventory(edit tx, id, label), products.load(edit tx, id), accepts)
+
+    // The product comes first, since loading one can briefly take most of a request's memory.
+    (products.load(edit tx, id), accepts, read_inventory(edit tx, id, label))
   })
 
   (released, request.compute(() => Inventory(product.under(accepts))))

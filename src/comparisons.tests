@@ -37,6 +37,8 @@ pub fn write_both(team: Team, edit world: World, write: Write) -> Int {
     )
     :approve(product, outgoing) => team.counsel.put("{path_under(product, outgoing)}/approval", "")
     :withdraw(product, outgoing) => team.counsel.delete("{path_under(product, outgoing)}/approval")
+    :release(product, label, outgoing) =>
+      team.dev.put(path_of_release(product, label), scenes.release_body(outgoing))
   }
 
   status = model_writes.apply(edit world, write)
@@ -44,6 +46,10 @@ pub fn write_both(team: Team, edit world: World, write: Write) -> Int {
   if status == 409 and write is :import_all(listed, _) {
     (index, user) = model_writes.first_clash(world, listed) else panic("a clash is its only 409")
     scenes.expect_clash(reply, index, listed[index].name, user)
+  }
+
+  if status == 409 and write is :release(product, label, outgoing) {
+    expect model_writes.release_conflict(world, product, label, outgoing) == reply.text_at("code")
   }
 
   status
@@ -63,6 +69,10 @@ fn path_of_part(container: Str, link: Part) -> Text {
 
 fn path_under(product: Str, outgoing: Str) -> Text {
   path_of("products", product) + path_of("under", outgoing)
+}
+
+fn path_of_release(product: Str, label: Str) -> Text {
+  path_of("products", product) + path_of("releases", label)
 }
 
 // ## What's saved
@@ -196,4 +206,53 @@ pub fn expect_standings(client: TestClient, world: World) {
       }
     }
   }
+}
+
+// ## Releases and changes
+
+fn decoded_items<T: Json + Owned>(client: TestClient, path: Str) -> List<T> {
+  all_items(client, path, false).map(item => item.decode<T>())
+}
+
+fn expect_changes_since(client: TestClient, world: World, path: Str, then: model.Approval) {
+  if world.products().has(then.product) and world.policy.any(each => each.name == then.outgoing) {
+    now = world.component_uses(then.product, then.outgoing)
+    expect decoded_items<model.Change>(client, path) == model.changes(then.components, now)
+  } else {
+    expect client.get(path).status() == 404
+  }
+}
+
+pub fn expect_approval_changes(client: TestClient, world: World) {
+  for given in world.approvals {
+    path = "{path_under(given.product, given.outgoing)}/approval"
+    expect_changes_since(client, world, "{path}/changes", given)
+
+    // Whatever the model says, counsel is never told `changed` and then shown nothing.
+    if client.get(path).text_at("standing") == "changed" {
+      expect client.get("{path}/changes").int_at("items.size") > 0
+    }
+  }
+}
+
+data Labeled is Json { label: Text, outgoing: Text }
+
+// `other` is a release of the same product, to compare this one with.
+pub fn expect_release(
+  client: TestClient,
+  world: World,
+  release: model.Release,
+  other: model.Release,
+) {
+  (shipped, product) = (release.shipped, release.shipped.product)
+  expect decoded_items<Labeled>(client, "{path_of("products", product)}/releases")
+    == world.releases_of(product)
+      .map(each => Labeled { label: each.label, outgoing: each.shipped.outgoing })
+
+  path = path_of_release(product, release.label)
+  expect json.decode<NoticeList>(client.get("{path}/notices").body).notices == shipped.notices
+  expect decoded_items<model.ComponentUse>(client, "{path}/components") == shipped.components
+  expect listed<model.Change>(client, "{path}/changes?to={other.label}")
+    == model.changes(shipped.components, other.shipped.components)
+  expect_changes_since(client, world, "{path}/changes", shipped)
 }

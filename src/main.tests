@@ -1568,6 +1568,49 @@ test "two versions are equal just when the model's approvals would cover the sam
   })
 }
 
+test "releases and changes agree with the model after each write" {
+  set_time_limit(5m)
+  with_server(() => {
+    team = scenes.new_team()
+    var rng = random.new(each(1, 2, 3, 4))
+    var world = World {}, statuses = Set<Int>(), changed = 0
+    for step in 0..120 {
+      if step % 20 == 0 {
+        world = World {
+          ..model.random_world(edit rng),
+          approvals: world.approvals,
+          releases: world.releases,
+        }
+
+        enter_world(team, world)
+      }
+
+      _ = comparisons.write_both(team, edit world, model_writes.random_write(edit rng, world))
+      comparisons.expect_approval_changes(team.dev, world)
+      changed += world.approvals.count(
+        each => world.standing(each.product, each.outgoing) == "changed"
+      )
+
+      for product in world.products() {
+        for outgoing in world.summary(product).acceptable {
+          if world.standing(product, outgoing) != "current" and rng.below(3) == 0 {
+            expect comparisons.write_both(team, edit world, :approve(product, outgoing)) == 200
+          }
+        }
+      }
+
+      write = model_writes.random_release(edit rng, world)
+      statuses.add(comparisons.write_both(team, edit world, write))
+      release = rng.choice(world.releases) else continue
+      others = world.releases_of(release.shipped.product)
+      comparisons.expect_release(team.dev, world, release, others[rng.below(others.size)])
+    }
+
+    expect [200, 404, 409].all(status => statuses.has(status)) and changed >= 5
+    expect Set.of(world.releases.map(each => json.encode(each.shipped.components))).size >= 3
+  })
+}
+
 // Several products share a few libraries, with few enough links that they don't all share them all.
 fn sharing_world(edit rng: random.Rng) -> World {
   var world = model.random_world(edit rng)

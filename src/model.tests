@@ -16,13 +16,14 @@ pub data Component is Json {
 
 pub data Outgoing is Json { name: Text, accepts: List<Text> }
 
-// All but the approvals are in order of name. Every component of our own is a product.
+// All but the approvals and releases are in order of name. Every component of our own is a product.
 pub data World {
   duties: List<Duty> = [],
   licenses: List<License> = [],
   policy: List<Outgoing> = [],
   components: List<Component> = [],
   approvals: List<Approval> = [],
+  releases: List<Release> = [],
 }
 
 // ## Random worlds
@@ -256,8 +257,16 @@ fn Finding.duties_taken(self) -> List<Text> {
 
 // ## Approvals
 
-// Where the server keeps a hash, this keeps a copy of all that NOTES.md has an approval cover.
-pub data Approval { product: Text, outgoing: Text, uses: List<Use>, notices: List<Notice> }
+// Where the server keeps a hash, this keeps a copy of all that NOTES.md has an approval cover,
+// which is `uses` and `notices`. Its changes are worked out from `components`.
+pub data Approval {
+  product: Text,
+  outgoing: Text,
+  uses: List<Use>,
+  notices: List<Notice>,
+  components: List<ComponentUse>,
+}
+
 pub data Use { component: Text, is_shipped: Bool, license: Text?, duties: List<Text> }
 
 pub fn World.outgoing(self, name: Str) -> Outgoing {
@@ -272,7 +281,8 @@ pub fn World.new_approval(self, product: Str, outgoing: Str) -> Approval {
     duties: finding.duties_taken(),
   })
 
-  Approval { product, outgoing, uses, notices: @notices(product, @outgoing(outgoing)) }
+  notices = @notices(product, @outgoing(outgoing))
+  Approval { product, outgoing, uses, notices, components: @component_uses(product, outgoing) }
 }
 
 pub fn Approval.is_for(self, product: Str, outgoing: Str) -> Bool {
@@ -283,5 +293,64 @@ pub fn World.standing(self, product: Str, outgoing: Str) -> Text? {
   approved = try @approvals.first_where(each => each.is_for(product, outgoing))
   if not @products().has(product) { return "blocked" }
   if not @objections(product, @outgoing(outgoing)).is_empty() { return "blocked" }
-  if @new_approval(product, outgoing) == approved { "current" } else { "changed" }
+  now = @new_approval(product, outgoing)
+  if now.uses == approved.uses and now.notices == approved.notices { "current" } else { "changed" }
+}
+
+// ## Releases and changes
+
+pub data Release { label: Text, shipped: Approval }
+
+pub data ShownUse is Json {
+  ruling: Text,
+  is_shipped: Bool,
+  license: Text?,
+  duties: List<Text>,
+  notices: List<Text>,
+}
+
+pub data ComponentUse is Json { component: Text, use: ShownUse }
+pub data Change is Json { component: Text, change: Text, before: ShownUse?, after: ShownUse? }
+
+pub fn World.releases_of(self, product: Str) -> List<Release> {
+  @releases.filter(each => each.shipped.product == product)
+}
+
+pub fn World.component_uses(self, product: Str, outgoing: Str) -> List<ComponentUse> {
+  @findings(product, @outgoing(outgoing)).map(finding => {
+    component = @component(finding.component)
+    var notices = List<Text>()
+    if finding.duties_taken().any(duty => @duty(duty).needs_notice) {
+      notices = @licenses.filter(each => finding.license == each.name).map(each => each.notice)
+      if component.notice is some(text) { notices.push_unique(text) }
+    }
+
+    use = ShownUse {
+      ruling: finding.ruling,
+      is_shipped: @reaches(product, component, shipping_links),
+      license: finding.license,
+      duties: finding.duties_taken().sorted(),
+      notices,
+    }
+
+    ComponentUse { component: component.name, use }
+  })
+}
+
+pub fn changes(earlier: [ComponentUse], later: [ComponentUse]) -> List<Change> {
+  var found = List<Change>()
+  for component in component_names {
+    before: ShownUse? = earlier.first_where(each => each.component == component)?.use
+    after: ShownUse? = later.first_where(each => each.component == component)?.use
+    change: Text = match (before, after) {
+      (none, some(_)) => "added"
+      (some(_), none) => "removed"
+      (some(then), some(now)) if then != now => "changed"
+      else => continue
+    }
+
+    found.push(Change { component, change, before, after })
+  }
+
+  found
 }

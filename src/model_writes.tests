@@ -16,6 +16,7 @@ pub type Write =
   | import_all(listed: List<Component>, overwrite: Bool)
   | approve(product: Text, outgoing: Text)
   | withdraw(product: Text, outgoing: Text)
+  | release(product: Text, label: Text, outgoing: Text)
 
 fn pick(edit rng: Rng, names: [Text]) -> Text { names[rng.below(names.size)] }
 
@@ -53,6 +54,14 @@ pub fn random_write(edit rng: Rng, world: World) -> Write {
       :import_all(listed, rng.below(3) == 0)
     }
   }
+}
+
+// Most of these are of something that has been approved, since few would succeed otherwise.
+pub fn random_release(edit rng: Rng, world: World) -> Write {
+  var choices = world.approvals.map(each => (each.product, each.outgoing))
+  choices.push((pick(edit rng, model.component_names), pick(edit rng, model.outgoing_names)))
+  (product, outgoing) = choices[rng.below(choices.size)]
+  :release(product, "v{rng.below(world.releases_of(product).size + 3)}", outgoing)
 }
 
 // Lists some of the world's components in any order, each as it's saved or with one difference.
@@ -119,10 +128,15 @@ pub fn apply(edit world: World, write: Write) -> Int {
     }
     :withdraw(product, outgoing) =>
       world.approvals.retain(each => not each.is_for(product, outgoing))
+    :release(product, label, outgoing) => if world.releases_of(product)
+        .all(each => each.label != label) {
+      world.releases.push(model.Release { label, shipped: world.new_approval(product, outgoing) })
+    }
   }
 
   match write {
     :set_duty(_) | :set_license(_) | :set_outgoing(_) | :set_component(_) | :approve(_, _) => 200
+    :release(_, _, _) => 200
     else => 204
   }
 }
@@ -163,7 +177,24 @@ fn refusal(world: World, write: Write) -> Int? {
     }
     :withdraw(product, outgoing) =>
       unless(world.approvals.any(each => each.is_for(product, outgoing)), 404)
+    :release(product, label, outgoing) => {
+      unless(world.products().has(product) and world.policy.any(each => each.name == outgoing), 404)
+        else unless(release_conflict(world, product, label, outgoing) is none, 409)
+    }
   }
+}
+
+// Returns the code of a release's 409.
+pub fn release_conflict(world: World, product: Str, label: Str, outgoing: Str) -> Text? {
+  is_acceptable = world.objections(product, world.outgoing(outgoing)).is_empty()
+  for earlier in world.releases_of(product).filter(each => each.label == label) {
+    (then, now) = (earlier.shipped, world.new_approval(product, outgoing))
+    is_same = then.outgoing == outgoing and then.uses == now.uses and then.notices == now.notices
+    return if is_acceptable and is_same { none } else { "release_exists" }
+  }
+
+  if not is_acceptable { return "not_acceptable" }
+  if world.standing(product, outgoing) == "current" { none } else { "not_approved" }
 }
 
 // Returns the first entry that takes from a component with unlisted users, and the first of those.

@@ -769,6 +769,47 @@ test "a release reads the same once all that it was made from is edited or remov
   })
 }
 
+test "a release that races with a new part and its approval holds just what its approver covered" {
+  set_time_limit(5m)
+  with_server(() => {
+    (team, di) = (approved_example(), add_account("di", "counsel"))
+    team.borrow("zlib", ["MIT"])
+    first_version = team.dev.get("{app_under_gpl}/findings").text_at("version")
+    replies = simulate(only: [], () => tasks.map_index(2, i => {
+      if i == 0 { return team.release("1.0") }
+      team.link("app", "compiled_in", "zlib")
+      di.put("{app_under_gpl}/approval", "")
+    }))
+
+    expect replies[1].status() == 200
+    if replies[0].status() == 200 {
+      is_first = replies[0].text_at("approved_by") == "cy"
+      expect (replies[0].text_at("version") == first_version) == is_first
+      expect read_pages(team.dev, "{app_releases}/1.0/components?", "component", false).join(" ")
+        == if is_first { "readline shell" } else { "readline shell zlib" }
+    } else {
+      expect_conflict(replies[0], "not_approved")
+      expect team.dev.get("{app_releases}/1.0").status() == 404
+    }
+  })
+}
+
+test "developers who release at once all succeed, and one label is one release" {
+  set_time_limit(5m)
+  with_server(() => {
+    team = approved_example()
+    other = Team { ..team, dev: add_account("bo", "developer") }
+    replies = simulate(only: [], () => tasks.map_index(3, i => match i {
+      0 => team.release("1.0")
+      1 => other.release("1.0")
+      else => other.release("2.0")
+    }))
+
+    expect replies.all(reply => reply.status() == 200) and replies[0].body == replies[1].body
+    expect read_pages(team.dev, "{app_releases}?", "label", false).sorted() == ["1.0", "2.0"]
+  })
+}
+
 // ## Changes
 
 // Returns the JSON of a change, given that of its uses.

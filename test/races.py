@@ -87,8 +87,8 @@ def entry(name, origin, parts=(), licenses=()):
 
 
 @contextmanager
-def stalled_import(dev, entries, refused_with):
-    """Keeps an import waiting to save its first entry until the block ends."""
+def stalled(lock, request):
+    """Keeps a request waiting until the block ends, by a query that takes a lock and gives one row."""
     with ThreadPoolExecutor(1) as pool, subprocess.Popen(
             ["psql", os.environ["DATABASE_URL"], "-XAtq", "-v", "ON_ERROR_STOP=1"],
             stdin=subprocess.PIPE, stdout=subprocess.PIPE, text=True) as psql:
@@ -96,12 +96,18 @@ def stalled_import(dev, entries, refused_with):
             print(query, file=psql.stdin, flush=True)
             return psql.stdout.readline().strip()
 
-        ask(f"begin; select id from component where name = '{entries[0]['name']}' for update;")
-        reply = pool.submit(call, dev, "POST", "/imports", {"components": entries}, refused_with)
+        ask(f"begin; {lock};")
+        reply = pool.submit(request)
         while ask("select count(*) from pg_locks where pg_backend_pid() = any(pg_blocking_pids(pid));") == "0":
-            assert not reply.done(), "the import didn't wait"
+            assert not reply.done(), "the request didn't wait"
             time.sleep(0.05)
         yield reply
+
+
+def stalled_import(dev, entries, refused_with):
+    """Keeps an import waiting to save its first entry."""
+    return stalled(f"select id from component where name = '{entries[0]['name']}' for update",
+                   lambda: call(dev, "POST", "/imports", {"components": entries}, refused_with))
 
 
 def race_new_users(dev):
@@ -138,6 +144,34 @@ def race_changes_to_a_chain(dev):
             for n in range(CALLERS)])
 
 
+def race_releases(counsel, dev):
+    """Releases race with each other, and then with a new part, its approval and a withdrawal."""
+    names = [f"piece{n}" for n in range(1_200)]
+    approval, releases = "/products/shop/under/Open/approval", "/products/shop/releases"
+    call(counsel, "PUT", "/licenses/MIT", {"duties": [], "notice": "text"})
+    call(dev, "POST", "/imports", lock_file("shop", names))
+    call(counsel, "PUT", approval)
+
+    def release(label):
+        return call(dev, "PUT", f"{releases}/{label}", {"outgoing": "Open"})
+
+    with ThreadPoolExecutor(2 * CALLERS) as pool:
+        for turn in range(3):
+            made = list(pool.map(release, [f"{turn}.{n}" for n in range(CALLERS)] * 2))
+            assert made[:CALLERS] == made[CALLERS:]
+            listed = call(dev, "GET", releases)["items"][turn * CALLERS:]
+            assert sorted(listed, key=lambda each: each["label"]) == made[:CALLERS]
+
+    with stalled("lock table release in share mode; select 1", lambda: release("late")) as reply:
+        call(dev, "POST", "/imports", {"components": [
+            entry("piece0", "borrowed", ["added"], ["MIT"]), entry("added", "borrowed", [], ["MIT"])]})
+        at_once(counsel, "PUT", approval, [None] * CALLERS)
+        call(counsel, "DELETE", approval)
+    assert all(reply.result()[field] == made[0][field] for field in ["version", "approved_at"])
+    assert call(dev, "GET", f"{releases}/late/changes?to=0.0")["items"] == []
+    assert [each["component"] for each in call(dev, "GET", f"{releases}/late/changes")["items"]] == ["added"]
+
+
 def count_deadlocks():
     """A connection's counts are only sure to be in once it has closed."""
     def count(column):
@@ -165,6 +199,7 @@ def main():
         race_changes_to_a_chain(dev)
         race_opposite_imports(dev)
         race_drawn_lists(counsel, dev)
+        race_releases(counsel, dev)
     finally:
         server.terminate()
         server.wait()

@@ -10,6 +10,12 @@ pub data Change is Json { component: Text, change: Kind, before: Use?, after: Us
 
 // Returns the components whose use differs. All of their uses at once could take gigabytes.
 pub fn differing(before: Inventory, after: Inventory) -> List<Text> {
+  claim every name: Text {
+    result.has(name) == (before.use_of(name) != after.use_of(name))
+  }
+
+  claim every at in 1..result.size { result[at - 1] < result[at] }
+
   in_either = Set.of(before.components() + after.components()).keys()
   in_either.filter(name => before.use_of(name) != after.use_of(name)).sorted()
 }

@@ -19,6 +19,7 @@ import ./components
 import ./database
 import ./duties
 import ./imports
+import ./inventories { Inventory }
 import ./licenses
 import ./names
 import ./parts
@@ -38,6 +39,36 @@ claim before approvals.save(_, _, id, outgoing, cleared) inside db.change {
 }
 
 claim never uses access.edit_approvals except [approvals.save, approvals.withdraw]
+
+// The uses that are saved with an approval are those of the product that it cleared.
+claim before approvals.save_uses(_, _, id, outgoing, cleared, inventory) inside db.change {
+  any policy.find_outgoing(_, _) returned license {
+    license.name == outgoing and any products.load(_, loaded) returned product {
+      loaded == id
+        and clearance.clear(product.under(license.accepts)) == cleared
+        and identical(inventory, Inventory(product.under(license.accepts)))
+    }
+  }
+}
+
+claim never uses access.edit_approved_uses except [approvals.save_uses]
+
+// A release has the uses of a product whose approval is current, as the same transaction read them.
+claim before releases.save(_, _, id, _, outgoing, approval, cleared, inventory) inside db.change {
+  (any approvals.find(_, product_id, under) returned found {
+    product_id == id and under == outgoing and found == approval
+  })
+    and any policy.find_outgoing(_, _) returned license {
+      license.name == outgoing and any products.load(_, loaded) returned product {
+        loaded == id
+          and clearance.clear(product.under(license.accepts)) == cleared
+          and cleared.fingerprint == approval.fingerprint
+          and identical(inventory, Inventory(product.under(license.accepts)))
+      }
+    }
+}
+
+claim never uses access.edit_releases except [releases.save]
 
 fn add_routes(edit router: http.Router<Text>) {
   // Each write names what it sets, so sending it twice does no harm.

@@ -1,9 +1,10 @@
 // How a product uses one borrowed component under an outgoing license.
 import json { Json }
+import ./chains { has_chain }
 import ./finding_pages
-import ./findings
-import ./notices
-import ./rulings { Review }
+import ./findings { arrives }
+import ./notices { requires }
+import ./rulings { Duty, Review, shipping }
 
 // `duties` arrive under `license`, and `notices` are the texts that they require.
 pub data Use is Json {
@@ -16,6 +17,18 @@ pub data Use is Json {
 
 pub fn use_of(review: Review, at: Size) -> Use {
   require at < review.product.components.size
+  claim result.ruling == finding_pages.ruling_name(review.ruling(at))
+  claim result.is_shipped == has_chain(review.product.structure.contents, shipping, at)
+  claim if review.ruling(at) is :usable(taken) {
+    result.license == taken and every name: Text {
+      result.duties.has(name)
+        == any duty: Duty { duty.name == name and arrives(review, at, taken, duty) }
+    }
+  } else {
+    result.license is none and result.duties.size == 0
+  }
+
+  claim every text: Text { result.notices.has(text) == requires(review, at, text) }
 
   found = review.ruling(at)
   (ruling, is_shipped) = (finding_pages.ruling_name(found), review.product.is_shipped(at))

@@ -108,6 +108,7 @@ fn summarize(product: Product, candidates: [Outgoing]) -> Summary {
       acceptable.has(name) == is_allowed(product, candidates[..done], name)
     }
 
+    // The candidates so far that aren't acceptable are the ones that are listed as refused.
     invariant every name: Text {
       refused.any(each => each.outgoing == name) == is_refused(product, candidates[..done], name)
     }
@@ -131,6 +132,7 @@ fn unknown_licenses(product: Product) -> List<Unknown> {
 
   var found = List<Unknown>()
   for at, component in product.components {
+    // No component so far that has an unknown license has been missed.
     invariant every done in 0..at {
       if is_unknown(product, done) {
         any entry in found { is_entry_for(product, done, entry) }

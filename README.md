@@ -1,6 +1,6 @@
 # License Duties Tracker
 
-An HTTP service on Postgres that carries license duties through a product's components, and shows which outgoing licenses the startup's policy allows. Developers record what contains what. Counsel enters the duties, the licenses and the policy. The service returns the acceptable licenses, the chain behind each objection, and one list of notices.
+An HTTP service on Postgres that carries license duties through a product's components, and shows which outgoing licenses the startup's policy allows. Developers record what contains what. Counsel enters the duties, the licenses and the policy. The service returns the acceptable licenses, the chain behind each objection, and one list of notices. It keeps each release as it shipped, and shows what has changed since a release or an approval.
 
 ## Running it
 It needs Postgres 14 or later, and makes its own tables in the database that `DATABASE_URL` names. `HOST` and `PORT` default to 127.0.0.1 and 8080.
@@ -60,6 +60,13 @@ Percent-encode a name in a path, so that a slash is `%2F`. Some names make a pat
 | `GET /products/NAME/under/OUTGOING/findings` | | The same for every borrowed component, with the `license` that it's taken under. While there's no objection, each page has a `version` |
 | `GET /products/NAME/under/OUTGOING/notices` | | The combined notices, or 409 while there's an objection |
 | `GET PUT DELETE /products/NAME/under/OUTGOING/approval` | counsel | PUT gets 409 while there's an objection. With `?version=` from the findings, it also does if what it would cover has changed since. `standing` is `current`, `changed` or `blocked`. It's `blocked` while there's an objection, or the product is marked as borrowed |
+| `GET /products/NAME/under/OUTGOING/approval/changes` | | The changes from what counsel last approved to the product now. An approval from before the service had releases gets 409 `not_recorded` unless it's `current` |
+| `GET PUT /products/NAME/releases/LABEL`, `GET /products/NAME/releases` | developer | `{outgoing}` records the product as it is now, and needs a `current` approval under that license. A release is `{label, outgoing, version, released_by, released_at, approved_by, approved_at}`, and they're listed in the order made. It can't be changed or removed, and its product can't be removed |
+| `GET /products/NAME/releases/LABEL/notices` | | The combined notices as they were then |
+| `GET /products/NAME/releases/LABEL/components` | | `{component, use}` for each borrowed component, as it was then |
+| `GET /products/NAME/releases/LABEL/changes?to=` | | The changes from this release to another of the product's. Without `to`, those to the product now, under the release's outgoing license |
+
+A *use* is `{ruling, is_shipped, license, duties, notices}`, with the duties that arrive under that license and the texts that the component requires, the license's first. A *change* is `{component, change, before, after}`, where `change` is `added`, `removed` or `changed`, and the last two are uses. Both are listed in order of name.
 
 Listing a component of our own in an import replaces its parts for every product that contains it, with no warning. Naming it only in `parts` leaves it alone, so that's how to use another team's component.
 
@@ -78,15 +85,21 @@ These are proved for every product and policy:
 - For an acceptable license, the combined list has every required notice, exactly once and byte for byte, and nothing else. Each names exactly the components that require it.
 - An approval is `current` only if the borrowed components, which are shipped, the licenses taken, the names of the arriving duties and the notices are as they were approved, unless two different sets of those facts get the same hash. The hash is the SHA-256 of every one of those facts, as JSON objects end to end. That different facts get different hashes is assumed.
 - A page of findings has a `version` exactly when there's no objection. Two versions are equal only if those same facts are, on the same assumption.
+- What's kept for a release or an approval gives back the use of each borrowed component, and of nothing else. A use has the license taken, whether the component is shipped, exactly the duties that arrive and exactly the notices that are required.
+- A release's list of notices pairs each text with exactly the components whose kept use has it. That it has each text once, in the order of the product's own report, is only tested.
+- Comparing two sets of uses finds exactly the components whose use differs, each once and in order of name.
 
 These are proved of what's sent to the database:
 - An approval is only saved for a product and a license that the same transaction read and cleared. If it names a version, that's the version of what's saved.
+- A release is only saved with the uses and the version of a product that the same transaction read and cleared, and with an approval of that version that it read too. The uses that are saved with an approval are those of the product that it cleared. One function alone may write releases. That it never alters an earlier one is only tested.
 - An import without `overwrite` looks for a clash over a shared component before it saves its components, and succeeds only if it found none. Finding a clash is only tested.
 - An import saves by sending exactly the components and links in its body. Its look for a clash may first rewrite other components' rows, to lock them, and it's only tested that they stay the same. A license's terms and a policy each send exactly the duties in theirs.
 
 These are only tested:
 - That the SQL saves and finds the right rows, that each route reports on the product and license that were asked for, and the JSON and pages. For those, the whole server is compared with a plain model, on random worlds of up to five components, several of which may be products. It gets random writes by every route but the accounts'. All that's saved is read back, and each product's summary, findings, objections, chains and notices and each approval's standing have to match.
 - That an import is refused just when it takes from a component whose users it doesn't all list, and which entry and user are named. That's compared with the model, on random imports into worlds whose products share libraries. test/races.py gives a component a new user while an import that takes from it is running.
+- That a release reads the same whatever is edited or removed later, which refusal it gets, whether a change is called `added`, `removed` or `changed`, and that a `changed` approval never has an empty list of changes. Those are compared with the model after random writes. Releases race with each other and with edits, approvals and a withdrawal, in simulation and in test/races.py.
+- That an approval from before releases keeps its standing and allows a release, including one that's saved after going back to such a build.
 - That each removal gets the same answer when the tables are as restoring a dump leaves them.
 - That no list of notices is given while there's an objection, when it would be incomplete.
 - That every list's pages are complete, and that every route can reach any name, on names drawn from what means something in a URL.
@@ -95,5 +108,6 @@ These are only tested:
 - Who may do what, on every route that the server has. Writes and reports that race, and imports and licenses that meet crashes and lost replies, on a sample of the possible orders and faults.
 - That imports, licenses and policies that overlap all succeed with no deadlock, in test/races.py.
 - The largest allowed product, in test/largest.py. Its reports take one to three seconds each, and the densest imports five to ten. No test watches memory: by hand, one at a time took 270 MB, and 24 at once took 2.2 GB.
+- Its releases and changes, in test/largest_releases.py. Approving or releasing it takes two to five seconds and about 370 MB, and a page of changes one to three. slow/heaviest_releases.py, which is run by hand, tries 20,000 licenses and the longest possible page.
 
-At run time, the database refuses a link to a missing component, and the removal of a duty, a component or an outgoing license that is in use. If a link or a license that was read names a component or a duty that wasn't, the request gets 500 and no verdict.
+At run time, the database refuses a link to a missing component, and the removal of a duty, a component or an outgoing license that is in use, or of a product that has a release. If a link or a license that was read names a component or a duty that wasn't, the request gets 500 and no verdict.

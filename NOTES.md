@@ -1,14 +1,14 @@
 # Notes
 
 ## Open questions for the owner
-- **Should an approval cover which of a component's two notices is the license's?** It doesn't, but a use does, by their order. If the two texts trade places while components earlier by name require both, the notices report and the version stay the same. The approval is then `current` and allows a release, though its changes list that component. Covering the order would turn every saved approval `changed`.
+- **Where should a notices file put a text that's both a license's and some component's own notice?** Giving it in both sections would break rule 5. So it's given once, under `License texts`, with every component that requires it. Under `Copyright notices` it couldn't be done consistently, since a release doesn't record that a component's own notice is the same as its license's text.
 
 ## Rules that must always hold
 1. A duty reaches the product exactly when some chain leads to its component, and counsel lets that duty cross every link of the chain.
 2. An outgoing license is never called acceptable if it would leave us with a duty that our policy doesn't accept under it. One that has no such obstacle is never refused.
 3. An unknown license on a shipped component blocks approval.
 4. Every objection shows a real chain from the product to the component, for each license that the component is offered under.
-5. Each required notice appears exactly once, with its text unchanged, and no other notice appears.
+5. Each required notice appears exactly once, with its text unchanged, and no other notice appears. That goes for a notices file too, across both of its sections.
 6. Only counsel changes terms and policy, or approves. Only developers change what contains what, or make a release.
 7. An approval is never shown as current once what it approved has changed.
 8. Following `next` gives every item of an unchanged list once, whether or not the client escapes it.
@@ -16,9 +16,10 @@
 10. A write that saves many rows takes their locks in order of name, or locks their parent first, so that such writes don't deadlock.
 11. Without `overwrite`, an import never takes from a borrowed component unless it lists all of that component's users, even when other writes run at once.
 12. An approval that names a version covers exactly what was there when that version was read.
-13. A release reads the same forever, byte for byte, whatever is edited or removed later.
+13. A release reads the same forever, byte for byte, whatever is edited or removed later. So does its notices file.
 14. A release holds exactly what a current approval covered, even when other writes run at once.
 15. Changes list exactly the components whose use differs, so a `changed` approval never shows an empty list.
+16. There's no notices file for the product now while it has an objection under that license.
 
 ## Other rules
 - Names have 1 to 200 printable ASCII characters, and are compared exactly, so "mit" is unknown if counsel entered "MIT". Expressions aren't parsed: counsel enters "MIT AND BSD-3-Clause" as a license of its own.
@@ -29,11 +30,13 @@
 - Our own components have no duties, and other components' duties pass through them. A developer alone may mark a component as our own. So a summary's `own` lists those that the product contains by any chain, each once, in order of name, without the product itself. An approval doesn't cover that list.
 - A component is taken under the first of its licenses whose arriving duties are all accepted. That's decided for each outgoing license, so the notices can differ between them.
 - When a duty with `needs_notice` reaches the product from a component, two notices are required: that of the license it's taken under, and its own, if it has one. Two notices are the same only if every byte is. They're listed by the name of the first component that needs them.
+- A notices file gives the product's name and the label as they were saved, however the path spelled them. Nothing in a text is trimmed or escaped, so one that ends with a line feed still gets another.
 - Components may contain each other in a cycle, and one pair may have several kinds of link. One shortest chain is shown for each duty.
 - A borrowed component's *users* are the components of our own that contain it, directly or through borrowed components alone, by links of any kind. An import *takes from* a borrowed component if it drops one of its links, or changes its origin, its notice, its licenses or their order. Both are judged by what was saved before the import.
 - An otherwise valid import that takes from a component with a user that it doesn't list gets 409 `shared_component`, and saves nothing. `field` is the first such entry, and the message names its component and the first by name of its unlisted users. The routes that change one component or one link have no such check.
 - A report uses the rules as they are now, unless it's a release's. Pages of one list are separate reports, so a change can fall between them.
 - An approval is `changed` while any of these differ from when it was given: the borrowed components, which are shipped, the license that each is taken under, the names of the duties that arrive, and the notices, with the components that each names. Approving again replaces it, and no history is kept. While the product is marked as borrowed, its approval reads as `blocked`, and counsel can still withdraw it. Approving it and its other reports get 404.
+- A known limit, which the owner accepts since the same texts are owed either way: an approval doesn't cover which of a component's two notices is the license's. If the two trade places while components earlier by name require both, the version stays the same. The approval is then `current` and allows a release, though its changes list that component, and a text may move to the other section of the notices file.
 - While a product has no objection under an outgoing license, each page of its findings has a `version`. Two versions are equal just when all that an approval covers is the same, even if they're of different products or outgoing licenses.
 - An approval that names any other version than the present one, even an empty one, gets 409 `changed_since_read`, and leaves an earlier approval as it was. While there's an objection, it gets `not_acceptable` instead.
 - A release is decided by the first of these that applies: 404 for no such product of our own or outgoing license; a label that's taken; 422 for a product that's too large; 409 `not_acceptable`; 409 `not_approved`.

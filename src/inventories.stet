@@ -64,6 +64,21 @@ pub fn Inventory.use_of(self, component: Str) -> Use? {
   unpack(try @entries.value.get(component), @texts)
 }
 
+pub fn Inventory.license_of(self, component: Str) -> Text? {
+  (try @entries.value.get(component)).license
+}
+
+// Returns the required notices that are the text of some component's license.
+pub fn Inventory.license_texts(self) -> Set<Text> {
+  // Thousands of components may share a long text, so this only hashes each one once.
+  var positions = Set<Size>()
+  for _, entry in @entries.value {
+    if entry.notices.first() is some(position) { positions.add(position) }
+  }
+
+  Set.of(positions.keys().map(position => @texts[position]))
+}
+
 spec fn is_required(entries: Map<Text, Entry>, position: Size, name: Str) -> Bool {
   entries.get(name) is some(entry) and entry.notices.has(position)
 }

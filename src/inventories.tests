@@ -1,12 +1,6 @@
-import ./chains { Link }
 import ./notices
-import ./rulings { Component, Product }
-import ./samples { borrowed, closed_source, open_source, product_of, product_with }
-
-fn compiled_in(components: List<Component>) -> Product {
-  links = List<(Size, Link, Size)>.filled_by(components.size, i => (0, :compiled_in, i + 1))
-  product_of(components, links)
-}
+import ./samples { borrowed, closed_source, compiled_in, open_source, product_of, product_with }
+import ./chains { Link }
 
 test "a use has the license's notice first, and each text once" {
   product = compiled_in([

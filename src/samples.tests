@@ -35,6 +35,11 @@ pub fn product_of(components: List<Component>, links: [(Size, Link, Size)]) -> P
   Product { components: all, structure: Structure.new(contents), licenses: known_licenses() }
 }
 
+pub fn compiled_in(components: List<Component>) -> Product {
+  links = List<(Size, Link, Size)>.filled_by(components.size, i => (0, :compiled_in, i + 1))
+  product_of(components, links)
+}
+
 pub fn product_with(link: Link, licenses: List<Text>) -> Product {
   product_of([borrowed("lib", licenses)], [(0, link, 1)])
 }

@@ -6,7 +6,8 @@ import ./findings { arrives }
 import ./notices { requires }
 import ./rulings { Duty, Review, shipping }
 
-// `duties` arrive under `license`, and `notices` are the texts that they require.
+// `duties` arrive under `license`, and `notices` are the texts that they require. The license's
+// comes first, which is how a notices file tells it from the component's own.
 pub data Use is Json {
   ruling: Text,
   is_shipped: Bool,

@@ -5,7 +5,7 @@ import sql
 import tasks
 import server/access_test { Customer }
 import server/db { Schema }
-import server/scenarios { TestClient, anonymous, becomes_true, kill, start, wait }
+import server/scenarios { Reply, TestClient, anonymous, becomes_true, kill, start, wait }
 import server/test_db
 import ./awkward_names
 import ./comparisons
@@ -1000,6 +1000,89 @@ test "an approval from an older build allows a release, but has no record to com
   })
 }
 
+// ## Notices files
+
+const app_file: Str = "/products/app/under/GPL-3.0/notices.txt"
+
+// All but the first line of the file for README.md's example.
+const example_sections: Str = """
+
+  == Copyright notices ==
+
+  * shell (MIT)
+
+  (c) Bo
+
+  == License texts ==
+
+  * readline (GPL-3.0)
+
+  GNU GENERAL PUBLIC LICENSE...
+
+  * shell (MIT)
+
+  Permission is hereby granted...
+
+  """
+
+fn file_in(reply: Reply) -> Text {
+  expect reply.status() == 200 and reply.header("content-type") == "text/plain; charset=utf-8"
+  reply.body
+}
+
+fn expect_both_notices_refused(client: TestClient, path: Str, status: Int) {
+  (file, report) = (client.get("{path}/notices.txt"), client.get("{path}/notices"))
+  expect file.status() == status and report.status() == status
+  expect file.body == report.body and file.header("content-type") == report.header("content-type")
+}
+
+test "a developer and counsel get the same notices file" {
+  with_server(() => {
+    team = approved_example()
+    for who in [team.dev, team.counsel] {
+      expect file_in(who.get(app_file)) == "Third-party notices for app\n{example_sections}"
+    }
+  })
+}
+
+test "a product's notices file is refused just as its notices are" {
+  with_server(() => {
+    team = approved_example()
+    expect_conflict(team.dev.get("/products/app/under/Proprietary/notices.txt"), "not_acceptable")
+    expect_both_notices_refused(team.dev, "/products/app/under/Proprietary", 409)
+    expect_both_notices_refused(team.dev, "/products/app/under/Nope", 404)
+    expect_both_notices_refused(team.dev, "/products/shell/under/GPL-3.0", 404)
+    expect_both_notices_refused(team.dev, "/products/%20app/under/GPL-3.0", 400)
+    expect_both_notices_refused(anonymous(), app_under_gpl, 401)
+
+    team.borrow("readline", ["Mystery"])
+    expect_both_notices_refused(team.dev, app_under_gpl, 409)
+  })
+}
+
+test "a notices file has only its first line if no notice is required" {
+  with_server(() => {
+    team = approved_example()
+    team.unlink("app", "compiled_in", "shell")
+    team.link("app", "build_only", "shell")
+    expect file_in(team.dev.get(app_file)) == "Third-party notices for app\n"
+  })
+}
+
+test "a notices file needs no approval, and names its product however the path spells it" {
+  with_server(() => {
+    team = approved_example()
+    team.own("%40co%2Fcli")
+    team.borrow("lib", ["MIT"], "© Åsa")
+    team.link("%40co%2Fcli", "compiled_in", "lib")
+    for name in ["%40co%2Fcli", "%20hex:40636f2f636c69"] {
+      expect file_in(team.dev.get("/products/{name}/under/Proprietary/notices.txt"))
+        == "Third-party notices for @co/cli\n\n== Copyright notices ==\n\n* lib (MIT)\n\n© Åsa\n"
+          + "\n== License texts ==\n\n* lib (MIT)\n\nPermission is hereby granted...\n"
+    }
+  })
+}
+
 // ## Imports
 
 const lock_file: Str = `{"components":[{"name":"app","origin":"own","parts":[{"component":"new","link":"compiled_in"}]},{"name":"new","origin":"borrowed","licenses":["MIT"],"parts":[]}]}`
@@ -1319,7 +1402,9 @@ test "any name that's allowed works in every place of every path" {
       expect team.dev.get("/parts?container={name.percent_encode()}").text_at("items.0.component")
         == name
       expect team.dev.get("/products/{at}").json_at("acceptable").contains(json.quote(name))
-      for report in ["objections", "findings", "notices", "approval", "approval/changes"] {
+      for report in [
+        "objections", "findings", "notices", "notices.txt", "approval", "approval/changes",
+      ] {
         expect team.dev.get("{under}/{report}").status() == 200
       }
 
@@ -1383,6 +1468,7 @@ test "each write is for one role, and each read for anyone who's signed in" {
       "/products/app/under/Open/objections",
       "/products/app/under/Open/findings",
       "/products/app/under/Open/notices",
+      "/products/app/under/Open/notices.txt",
       approval,
       "/products/app/under/Closed/approval/changes",
       app_releases,

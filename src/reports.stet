@@ -8,7 +8,9 @@ import server/http { SignedIn, WithSlashes }
 import server/verbs { Verbs }
 import ./clearance
 import ./finding_pages { FindingView, Paging }
+import ./inventories { Inventory }
 import ./names
+import ./notice_files
 import ./notices { Notice }
 import ./policy { Outgoing }
 import ./products
@@ -19,6 +21,7 @@ pub fn add_routes(edit router: http.Router<Text>) {
   router.read("GET /products/:name*/under/:outgoing*/objections", list_objections)
   router.read("GET /products/:name*/under/:outgoing*/findings", list_findings)
   router.read("GET /products/:name*/under/:outgoing*/notices", list_notices)
+  router.read("GET /products/:name*/under/:outgoing*/notices.txt", show_notice_file)
 }
 
 // ## All outgoing licenses
@@ -231,6 +234,21 @@ fn list_notices(
     if not review.is_acceptable() { fail not_acceptable() }
     NoticeList { notices: notices.combined(review) }
   })
+}
+
+fn show_notice_file(
+  _: SignedIn<Text>,
+  request: http.Request,
+  name: WithSlashes,
+  outgoing: WithSlashes,
+) -> http.Response {
+  (product, accepts) = load(name, outgoing)
+  http.text(200, request.compute(() => notice_file(names.from_path(name), product.under(accepts))))
+}
+
+fn notice_file(name: Str, review: Review) -> Text {
+  if not review.is_acceptable() { fail not_acceptable() }
+  notice_files.write(name, Inventory(review))
 }
 
 pub fn not_acceptable() -> error.Error {

@@ -1,6 +1,6 @@
+import ./chains { Link }
 import ./notices
 import ./samples { borrowed, closed_source, compiled_in, open_source, product_of, product_with }
-import ./chains { Link }
 
 test "a use has the license's notice first, and each text once" {
   product = compiled_in([

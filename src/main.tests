@@ -733,7 +733,7 @@ test "a release has the product's notices, and the use of each borrowed componen
 }
 
 fn read_first_release(client: TestClient) -> List<Text> {
-  paths: List<Text> = ["", "/1.0", "/1.0/notices", "/1.0/components"]
+  paths: List<Text> = ["", "/1.0", "/1.0/notices", "/1.0/notices.txt", "/1.0/components"]
   paths.map(path => {
     reply = client.get("{app_releases}{path}")
     expect reply.status() == 200
@@ -936,7 +936,7 @@ test "an approval's changes are shown while there's an objection, but not for a 
   })
 }
 
-// This is NOTES.md's open question. It's also why equal versions can't share an inventory.
+// This is a known limit in NOTES.md. It's also why equal versions can't share an inventory.
 test "two notices that trade places change a use, though the approval stays current" {
   with_server(() => {
     team = example()
@@ -1080,6 +1080,65 @@ test "a notices file needs no approval, and names its product however the path s
         == "Third-party notices for @co/cli\n\n== Copyright notices ==\n\n* lib (MIT)\n\n© Åsa\n"
           + "\n== License texts ==\n\n* lib (MIT)\n\nPermission is hereby granted...\n"
     }
+  })
+}
+
+fn expect_first_release_file(client: TestClient) {
+  expect file_in(client.get("{app_releases}/1.0/notices.txt"))
+    == "Third-party notices for app 1.0\n{example_sections}"
+}
+
+test "a release keeps its notices file while the product's changes, or is refused" {
+  with_server(() => {
+    team = approved_example()
+    expect team.release("1.0").status() == 200
+    team.unlink("shell", "compiled_in", "readline")
+    team.borrow("shell", ["MIT", "GPL-3.0"])
+    team.borrow("zlib", ["MIT"])
+    team.link("app", "compiled_in", "zlib")
+    expect file_in(team.dev.get(app_file))
+      == "Third-party notices for app\n\n== License texts ==\n\n* shell (MIT)\n* zlib (MIT)\n"
+        + "\nPermission is hereby granted...\n"
+    expect_first_release_file(team.dev)
+
+    team.borrow("zlib", ["Mystery"])
+    expect_conflict(team.dev.get(app_file), "not_acceptable")
+    expect_first_release_file(team.dev)
+  })
+}
+
+test "a release's notices file is refused just as its notices are" {
+  with_server(() => {
+    team = approved_example()
+    expect team.release("1.0").status() == 200
+    expect_both_notices_refused(team.dev, "{app_releases}/2.0", 404)
+    expect_both_notices_refused(team.dev, "/products/shell/releases/1.0", 404)
+    expect_both_notices_refused(team.dev, "/products/nope/releases/%201.0", 404)
+    expect_both_notices_refused(team.dev, "{app_releases}/%201.0", 400)
+    expect_both_notices_refused(anonymous(), "{app_releases}/1.0", 401)
+  })
+}
+
+// A release of README.md's example, as the last build without notices files saved it.
+const old_release: Sql = """
+  insert into component (name, origin, licenses) values ('app', 'own', array[]::text[]);
+  insert into release
+  select id, 1, '1.0', 'GPL-3.0', 'e1baf547355acf690ab14f7ee21048943089b7fb7c0f92983a2a6d4ea4a8d633',
+    'ann', now(), 'cy', now(),
+    array['credit', 'share', 'GNU GENERAL PUBLIC LICENSE...', 'Permission is hereby granted...', '(c) Bo'],
+    '\{"readline":\{"ruling":"usable","is_shipped":true,"license":"GPL-3.0","duties":[0,1],"notices":[2]},'
+      || '"shell":\{"ruling":"usable","is_shipped":true,"license":"MIT","duties":[0],"notices":[3,4]}}'
+  from component
+  """
+
+test "a release from an older build has a notices file, which outlasts its license and product" {
+  test_db.run(main, database.Migrations.steps, inserts: [old_release], () => {
+    team = approved_example()
+    expect_first_release_file(team.dev)
+
+    expect team.counsel.delete("/licenses/MIT").status() == 204
+    team.borrow("app", [])
+    expect_first_release_file(team.dev)
   })
 }
 
@@ -1418,7 +1477,7 @@ test "any name that's allowed works in every place of a release's paths" {
   with_server(() => {
     team = startup()
     var rng = random.new(each(1, 2, 3))
-    for name in awkward_names.draw(edit rng, 15) + ["releases", "a/changes"] {
+    for name in awkward_names.draw(edit rng, 15) + ["releases", "a/changes", "a/notices.txt"] {
       at = in_path(name)
       team.own(at)
       expect team.counsel.put("/policy/{at}", `{"accepts":[]}`).status() == 200
@@ -1428,6 +1487,8 @@ test "any name that's allowed works in every place of a release's paths" {
       expect team.dev.put(path, release_body(name)).text_at("outgoing") == name
       expect team.dev.get(path).text_at("label") == name
       expect team.dev.get("/products/{at}/releases").text_at("items.0.label") == name
+      expect file_in(team.dev.get("{path}/notices.txt"))
+        == "Third-party notices for {name} {name}\n"
       for report in ["notices", "components", "changes", "changes?to={name.percent_encode()}"] {
         expect team.dev.get("{path}/{report}").status() == 200
       }
@@ -1474,6 +1535,7 @@ test "each write is for one role, and each read for anyone who's signed in" {
       app_releases,
       "/products/app/releases/1.0",
       "/products/app/releases/1.0/notices",
+      "/products/app/releases/1.0/notices.txt",
       "/products/app/releases/1.0/components",
       "/products/app/releases/1.0/changes",
     ] {

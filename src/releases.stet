@@ -15,6 +15,7 @@ import ./clearance { Clearance }
 import ./finding_pages { Paging }
 import ./inventories { Inventory }
 import ./names { Name }
+import ./notice_files
 import ./policy { Outgoing }
 import ./products
 import ./reports { NoticeList }
@@ -25,6 +26,7 @@ pub fn add_routes(edit router: http.Router<Text>) {
   router.query("GET /products/:name*/releases", list_releases)
   router.query("GET /products/:name*/releases/:label*", show_release)
   router.read("GET /products/:name*/releases/:label*/notices", list_notices)
+  router.read("GET /products/:name*/releases/:label*/notices.txt", show_notice_file)
   router.read("GET /products/:name*/releases/:label*/components", list_components)
   router.read("GET /products/:name*/releases/:label*/changes", list_changes)
 }
@@ -165,6 +167,17 @@ fn list_notices(
 ) -> NoticeList {
   inventory = load(name, label)
   request.compute(() => NoticeList { notices: inventory.notices() })
+}
+
+fn show_notice_file(
+  _: SignedIn<Text>,
+  request: http.Request,
+  name: WithSlashes,
+  label: WithSlashes,
+) -> http.Response {
+  inventory = load(name, label)
+  subject = "{names.from_path(name)} {names.from_path(label)}"
+  http.text(200, request.compute(() => notice_files.write(subject, inventory)))
 }
 
 fn list_components(

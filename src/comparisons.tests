@@ -145,11 +145,13 @@ pub fn expect_reports(client: TestClient, world: World) {
         }
       }
 
-      reply = client.get("{path}/notices")
+      (reply, file) = (client.get("{path}/notices"), client.get("{path}/notices.txt"))
       if objections.is_empty() {
         expect json.decode<NoticeList>(reply.body).notices == world.notices(product, outgoing)
+        expect file.body == world.notice_file(product, product, outgoing)
       } else {
         expect reply.status() == 409
+        expect file.status() == 409 and file.body == reply.body
       }
     }
   }
@@ -251,6 +253,7 @@ pub fn expect_release(
 
   path = path_of_release(product, release.label)
   expect json.decode<NoticeList>(client.get("{path}/notices").body).notices == shipped.notices
+  expect client.get("{path}/notices.txt").body == release.notice_file
   expect decoded_items<model.ComponentUse>(client, "{path}/components") == shipped.components
   expect listed<model.Change>(client, "{path}/changes?to={other.label}")
     == model.changes(shipped.components, other.shipped.components)

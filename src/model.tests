@@ -255,6 +255,30 @@ fn Finding.duties_taken(self) -> List<Text> {
   @alternatives.filter(each => @license == each.license).flat_map(each => each.duties)
 }
 
+// ## Notices files
+
+pub fn World.notice_file(self, subject: Str, product: Str, outgoing: Outgoing) -> Text {
+  findings = @findings(product, outgoing)
+  var copyrights: Text = "", license_texts: Text = ""
+  for notice in @notices(product, outgoing) {
+    var lines: Text = "", is_license_text = false
+    for finding in findings.filter(each => notice.components.has(each.component)) {
+      license =
+        @licenses.first_where(each => finding.license == each.name) else panic("no such license")
+      lines += "* {finding.component} ({license.name})\n"
+      if license.notice == notice.text { is_license_text = true }
+    }
+
+    given = "\n{lines}\n{notice.text}\n"
+    if is_license_text { license_texts += given } else { copyrights += given }
+  }
+
+  var file = "Third-party notices for {subject}\n"
+  if copyrights != "" { file += "\n== Copyright notices ==\n{copyrights}" }
+  if license_texts != "" { file += "\n== License texts ==\n{license_texts}" }
+  file
+}
+
 // ## Approvals
 
 // Where the server keeps a hash, this keeps a copy of all that NOTES.md has an approval cover,
@@ -299,7 +323,7 @@ pub fn World.standing(self, product: Str, outgoing: Str) -> Text? {
 
 // ## Releases and changes
 
-pub data Release { label: Text, shipped: Approval }
+pub data Release { label: Text, shipped: Approval, notice_file: Text }
 
 pub data ShownUse is Json {
   ruling: Text,

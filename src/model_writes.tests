@@ -130,7 +130,11 @@ pub fn apply(edit world: World, write: Write) -> Int {
       world.approvals.retain(each => not each.is_for(product, outgoing))
     :release(product, label, outgoing) => if world.releases_of(product)
         .all(each => each.label != label) {
-      world.releases.push(model.Release { label, shipped: world.new_approval(product, outgoing) })
+      world.releases.push(model.Release {
+        label,
+        shipped: world.new_approval(product, outgoing),
+        notice_file: world.notice_file("{product} {label}", product, world.outgoing(outgoing)),
+      })
     }
   }
 

@@ -14,6 +14,8 @@ def approve_and_release(counsel, dev, label):
     call(counsel, "PUT", f"{UNDER}/approval")
     call(dev, "PUT", f"{RELEASES}/{label}", {"outgoing": "out0"})
     assert call(dev, "GET", f"{RELEASES}/{label}/notices") == call(dev, "GET", f"{UNDER}/notices")
+    file = call(dev, "GET", f"{UNDER}/notices.txt")
+    assert call(dev, "GET", f"{RELEASES}/{label}/notices.txt") == file.replace("for app", f"for app {label}", 1)
     assert len(call(dev, "GET", f"{RELEASES}/{label}/components")["items"]) == 100
 
 

@@ -20,6 +20,8 @@ def call(token, method, path, body=None, status=200):
     if time.time() - began > 0.3:
         print(f"{time.time() - began:5.1f} s {len(text):9} bytes {method} {path[:60]}", flush=True)
     assert reply.status == status, (method, path[:60], reply.status, text[:300])
+    if reply.headers["content-type"] == "text/plain; charset=utf-8":
+        return text.decode()
     return json.loads(text) if text else None
 
 
@@ -114,9 +116,18 @@ def check_reports(counsel, dev, licenses, names):
     assert len(call(dev, "GET", "/parts")["items"]) == 1_000
 
 
+def check_notice_file(dev, license, names):
+    lines = [f"* {name} ({license})\n" for name in names[1:]]
+    copyrights = [f"\n{line}\n" + f"(c) {n}".ljust(1_550, ".") + "\n" for n, line in enumerate(lines, 1)]
+    assert call(dev, "GET", "/products/app/under/out0/notices.txt") == "".join([
+        "Third-party notices for app\n\n== Copyright notices ==\n", *copyrights,
+        "\n== License texts ==\n\n", *lines, "\n", "7" * 100_000, "\n"])
+
+
 def check_limits(counsel, dev, names):
     def expect_too_large(what):
         assert what in call(dev, "GET", "/products/app", status=422)["error"]
+        assert what in call(dev, "GET", "/products/app/under/out0/notices.txt", status=422)["error"]
 
     call(dev, "PUT", f"/components/app/parts/{names[-1]}/build_only", status=204)
     expect_too_large("links")
@@ -155,6 +166,7 @@ def main():
         names = enter_product(dev, licenses)
         check_clashes(dev, names)
         check_reports(counsel, dev, licenses, names)
+        check_notice_file(dev, licenses[7], names)
         check_limits(counsel, dev, names)
         check_densest_imports(dev)
     finally:

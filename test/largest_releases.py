@@ -18,6 +18,8 @@ def check_release(counsel, dev, names):
     call(counsel, "PUT", f"{UNDER}/approval")
     assert release(dev, "1.0") == release(dev, "1.0")
     assert call(dev, "GET", f"{RELEASES}/1.0/notices") == call(dev, "GET", f"{UNDER}/notices")
+    file = call(dev, "GET", f"{UNDER}/notices.txt")
+    assert call(dev, "GET", f"{RELEASES}/1.0/notices.txt") == file.replace("for app", "for app 1.0", 1)
     last = call(dev, "GET", f"{RELEASES}/1.0/components?{after(names[-101])}")
     assert [item["component"] for item in last["items"]] == names[-100:] and "next" not in last
 

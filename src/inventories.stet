@@ -68,11 +68,25 @@ pub fn Inventory.license_of(self, component: Str) -> Text? {
   (try @entries.value.get(component)).license
 }
 
+pub spec fn is_license_text(inventory: Inventory, text: Str) -> Bool {
+  any _, entry in inventory.entries.value {
+    entry.notices.size > 0 and inventory.texts.get(entry.notices[0]) == text
+  }
+}
+
 // Returns the required notices that are the text of some component's license.
 pub fn Inventory.license_texts(self) -> Set<Text> {
+  claim every text: Text { result.has(text) == is_license_text(self, text) }
+
   // Thousands of components may share a long text, so this only hashes each one once.
   var positions = Set<Size>()
   for _, entry in @entries.value {
+    invariant every place: Size {
+      positions.has(place) == any name, seen in @entries.value {
+        not _rest.has(name) and seen.notices.size > 0 and seen.notices[0] == place
+      }
+    }
+
     if entry.notices.first() is some(position) { positions.add(position) }
   }
 

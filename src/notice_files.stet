@@ -1,6 +1,6 @@
 // Writes an inventory's notices as a file that's ready to ship. A release's file is written afresh
 // for each request and has to read the same forever, so not a byte of this layout may change.
-import ./inventories { Inventory }
+import ./inventories { Inventory, is_license_text }
 import ./notices { Notice }
 
 // `subject` is the product's name, followed by its label if it's a release.
@@ -17,6 +17,12 @@ data Sections { copyrights: List<Notice>, licenses: List<Notice> }
 // A text may only appear once, so one that's a license's and also a component's own notice goes
 // with the licenses.
 fn sections_of(inventory: Inventory) -> Sections {
+  claim every notice in result.copyrights { not is_license_text(inventory, notice.text) }
+  claim every notice in result.licenses { is_license_text(inventory, notice.text) }
+
+  // No notice that's owed is lost, altered or given twice.
+  claim is_permutation(result.copyrights + result.licenses, inventory.notices())
+
   (required, license_texts) = (inventory.notices(), inventory.license_texts())
   Sections {
     copyrights: required.filter(notice => not license_texts.has(notice.text)),

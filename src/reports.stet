@@ -247,6 +247,10 @@ fn show_notice_file(
 }
 
 fn notice_file(name: Str, review: Review) -> Text {
+  claim fails == any at in 0..review.product.components.size {
+    is_obstacle(review.product, review.accepts, at)
+  }
+
   if not review.is_acceptable() { fail not_acceptable() }
   notice_files.write(name, Inventory(review))
 }

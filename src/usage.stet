@@ -30,6 +30,11 @@ pub fn use_of(review: Review, at: Size) -> Use {
   }
 
   claim every text: Text { result.notices.has(text) == requires(review, at, text) }
+  claim if result.notices.first() is some(first) {
+    result.license is some(taken)
+      and review.product.licenses.get(taken) is some(terms)
+      and first == terms.notice
+  }
 
   found = review.ruling(at)
   (ruling, is_shipped) = (finding_pages.ruling_name(found), review.product.is_shipped(at))

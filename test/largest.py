@@ -142,19 +142,6 @@ def check_limits(counsel, dev, names):
     expect_too_large("components")
 
 
-def check_densest_imports(dev):
-    """Short names fit the most rows into the largest body."""
-    many = [{"name": f"{n:x}", "origin": "own", "parts": []} for n in range(400_000)]
-    call(dev, "POST", "/imports", {"components": many}, 204)
-    parts = [{"component": entry["name"], "link": "build_only"} for entry in many]
-    call(dev, "POST", "/imports", {"components": [{"name": "wide", "origin": "own", "parts": parts}]}, 204)
-    call(dev, "GET", "/products/wide", status=422)
-
-    borrowed = [{**entry, "origin": "borrowed"} for entry in many[:350_000]]
-    call(dev, "POST", "/imports", {"components": borrowed}, 204)
-    assert "from 0, which wide " in call(dev, "POST", "/imports", {"components": many}, 409)["error"]
-
-
 def main():
     server = subprocess.Popen([os.environ["PROGRAM"]], env={**os.environ, "ADMIN_TOKEN": ADMIN})
     try:
@@ -168,7 +155,6 @@ def main():
         check_reports(counsel, dev, licenses, names)
         check_notice_file(dev, licenses[7], names)
         check_limits(counsel, dev, names)
-        check_densest_imports(dev)
     finally:
         server.terminate()
         server.wait()

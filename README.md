@@ -1,6 +1,6 @@
 # License Duties Tracker
 
-An HTTP service on Postgres that carries license duties through a product's components, and shows which outgoing licenses the startup's policy allows. Developers record what contains what. Counsel enters the duties, the licenses and the policy. The service returns the acceptable licenses, the chain behind each objection, and one list of notices. It keeps each release as it shipped, and shows what has changed since a release or an approval.
+An HTTP service on Postgres that carries license duties through a product's components, and shows which outgoing licenses the startup's policy allows. Developers record what contains what. Counsel enters the duties, the licenses and the policy. The service returns the acceptable licenses, the chain behind each objection, and one list of notices, as JSON or as a file that's ready to ship. It keeps each release as it shipped, and shows what has changed since a release or an approval.
 
 ## Running it
 It needs Postgres 14 or later, and makes its own tables in the database that `DATABASE_URL` names. `HOST` and `PORT` default to 127.0.0.1 and 8080.
@@ -38,6 +38,7 @@ api $DEV GET /products/app/under/Proprietary/objections
 #   "chains":[{"duties":["share"],"links":[{"container":"app","link":"compiled_in","component":"shell"},
 #                                          {"container":"shell","link":"compiled_in","component":"readline"}]}]}]}
 api $DEV GET /products/app/under/GPL-3.0/notices
+api $DEV GET /products/app/under/GPL-3.0/notices.txt
 api $COUNSEL PUT /products/app/under/GPL-3.0/approval
 ```
 
@@ -59,10 +60,12 @@ Percent-encode a name in a path, so that a slash is `%2F`. Some names make a pat
 | `GET /products/NAME/under/OUTGOING/objections` | | Each component that's in the way, with its alternatives and chains |
 | `GET /products/NAME/under/OUTGOING/findings` | | The same for every borrowed component, with the `license` that it's taken under. While there's no objection, each page has a `version` |
 | `GET /products/NAME/under/OUTGOING/notices` | | The combined notices, or 409 while there's an objection |
+| `GET /products/NAME/under/OUTGOING/notices.txt` | | The same as a [notices file](#the-notices-file) |
 | `GET PUT DELETE /products/NAME/under/OUTGOING/approval` | counsel | PUT gets 409 while there's an objection. With `?version=` from the findings, it also does if what it would cover has changed since. `standing` is `current`, `changed` or `blocked`. It's `blocked` while there's an objection, or the product is marked as borrowed |
 | `GET /products/NAME/under/OUTGOING/approval/changes` | | The changes from what counsel last approved to the product now. An approval from before the service had releases gets 409 `not_recorded` unless it's `current` |
 | `GET PUT /products/NAME/releases/LABEL`, `GET /products/NAME/releases` | developer | `{outgoing}` records the product as it is now, and needs a `current` approval under that license. A release is `{label, outgoing, version, released_by, released_at, approved_by, approved_at}`, and they're listed in the order made. It can't be changed or removed, and its product can't be removed |
 | `GET /products/NAME/releases/LABEL/notices` | | The combined notices as they were then |
+| `GET /products/NAME/releases/LABEL/notices.txt` | | The same as a notices file, with the label after the name in its first line |
 | `GET /products/NAME/releases/LABEL/components` | | `{component, use}` for each borrowed component, as it was then |
 | `GET /products/NAME/releases/LABEL/changes?to=` | | The changes from this release to another of the product's. Without `to`, those to the product now, under the release's outgoing license |
 
@@ -71,6 +74,31 @@ A *use* is `{ruling, is_shipped, license, duties, notices}`, with the duties tha
 Listing a component of our own in an import replaces its parts for every product that contains it, with no warning. Naming it only in `parts` leaves it alone, so that's how to use another team's component.
 
 A `ruling` is `usable`, `refused_duties`, `unknown_license` (whose chain is in `shipped_by`) or `unknown_unshipped`, which doesn't block. A reply with `items` is a page: pass its `next` as `?after=`, escaped or not, until there's none, and `?limit=` for fewer. An error is `{error, code, field}`, the last two where they apply. NOTES.md has the finer rules and the limits.
+
+## The notices file
+It's `text/plain; charset=utf-8`, and fails just as the `notices` route beside it does, with the same JSON error. This is the example's:
+
+```
+Third-party notices for app
+
+== Copyright notices ==
+
+* shell (MIT)
+
+(c) Bo
+
+== License texts ==
+
+* readline (GPL-3.0)
+
+GNU GENERAL PUBLIC LICENSE...
+
+* shell (MIT)
+
+Permission is hereby granted...
+```
+
+The components' own notices come first, and then the texts of their licenses. Each section keeps the order of the JSON report, and is left out if it's empty. Above a text are the components that require it, in order of name, with the license that each is taken under. A text that's required both as a license's and as a component's own is given once, under `License texts`.
 
 ## What's proved and what's tested
 A proof can't see what a SQL statement does. So the proofs begin at the rows that the database returns, and end at the results, before those become pages and JSON.
@@ -85,8 +113,10 @@ These are proved for every product and policy:
 - For an acceptable license, the combined list has every required notice, exactly once and byte for byte, and nothing else. Each names exactly the components that require it.
 - An approval is `current` only if the borrowed components, which are shipped, the licenses taken, the names of the arriving duties and the notices are as they were approved, unless two different sets of those facts get the same hash. The hash is the SHA-256 of every one of those facts, as JSON objects end to end. That different facts get different hashes is assumed.
 - A page of findings has a `version` exactly when there's no objection. Two versions are equal only if those same facts are, on the same assumption.
-- What's kept for a release or an approval gives back the use of each borrowed component, and of nothing else. A use has the license taken, whether the component is shipped, exactly the duties that arrive and exactly the notices that are required.
+- What's kept for a release or an approval gives back the use of each borrowed component, and of nothing else. A use has the license taken, whether the component is shipped, exactly the duties that arrive and exactly the notices that are required, the license's first.
 - A release's list of notices pairs each text with exactly the components whose kept use has it. That it has each text once, in the order of the product's own report, is only tested.
+- A notices file starts from such a list, and its two sections divide that list with nothing lost, altered or repeated. A text goes under `License texts` exactly when some component requires it as its license's. Writing the sections out as text is only tested.
+- Once a product has been read, its notices file is refused exactly when there's an objection.
 - Comparing two sets of uses finds exactly the components whose use differs, each once and in order of name.
 
 These are proved of what's sent to the database:
@@ -99,6 +129,7 @@ These are only tested:
 - That the SQL saves and finds the right rows, that each route reports on the product and license that were asked for, and the JSON and pages. For those, the whole server is compared with a plain model, on random worlds of up to five components, several of which may be products. It gets random writes by every route but the accounts'. All that's saved is read back, and each product's summary, findings, objections, chains and notices and each approval's standing have to match.
 - That an import is refused just when it takes from a component whose users it doesn't all list, and which entry and user are named. That's compared with the model, on random imports into worlds whose products share libraries. test/races.py gives a component a new user while an import that takes from it is running.
 - That a release reads the same whatever is edited or removed later, which refusal it gets, whether a change is called `added`, `removed` or `changed`, and that a `changed` approval never has an empty list of changes. Those are compared with the model after random writes. Releases race with each other and with edits, approvals and a withdrawal, in simulation and in test/races.py.
+- Each byte of a notices file, and that a release's never changes. Those are compared with the model after random writes, and with fixed examples, including a release that an older build saved. That a file fails as its JSON report does.
 - That an approval from before releases keeps its standing and allows a release, including one that's saved after going back to such a build.
 - That each removal gets the same answer when the tables are as restoring a dump leaves them.
 - That no list of notices is given while there's an objection, when it would be incomplete.
@@ -107,7 +138,7 @@ These are only tested:
 - That an approval stays `current`, and a version the same, through a change that it doesn't cover, and that the hash is the one that stored approvals have. That it's `blocked` while its product is marked as borrowed.
 - Who may do what, on every route that the server has. Writes and reports that race, and imports and licenses that meet crashes and lost replies, on a sample of the possible orders and faults.
 - That imports, licenses and policies that overlap all succeed with no deadlock, in test/races.py.
-- The largest allowed product, in test/largest.py. Its reports take one to three seconds each, and the densest imports five to ten. No test watches memory: by hand, one at a time took 270 MB, and 24 at once took 2.2 GB.
+- The largest allowed product, in test/largest.py. Its reports take one to three seconds each, and the densest imports, in test/densest_imports.py, five to ten. No test watches memory: by hand, one at a time took 270 MB, and 24 at once took 2.2 GB.
 - Its releases and changes, in test/largest_releases.py. Approving or releasing it takes two to five seconds and about 370 MB, and a page of changes one to three. slow/heaviest_releases.py, which is run by hand, tries 20,000 licenses and the longest possible page.
 
 At run time, the database refuses a link to a missing component, and the removal of a duty, a component or an outgoing license that is in use, or of a product that has a release. If a link or a license that was read names a component or a duty that wasn't, the request gets 500 and no verdict.

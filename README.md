@@ -110,12 +110,12 @@ These are proved for every product and policy:
 - The summary lists exactly the components with unknown licenses, which licenses those are, and whether each component is shipped. Its `own` has exactly the components of our own in those rows, but for the product itself.
 - A component is taken under the first of its licenses that can be met. Each alternative shows exactly the duties that would arrive, and which of them are refused.
 - Every objection has a chain. Each refused duty of each alternative has a real one that it may travel, and no other duty is blamed.
-- For an acceptable license, the combined list has every required notice, exactly once and byte for byte, and nothing else. Each names exactly the components that require it.
-- An approval is `current` only if the borrowed components, which are shipped, the licenses taken, the names of the arriving duties and the notices are as they were approved, unless two different sets of those facts get the same hash. The hash is the SHA-256 of every one of those facts, as JSON objects end to end. That different facts get different hashes is assumed.
+- For an acceptable license, the product's `notices` report has every required notice, exactly once and byte for byte, and nothing else. Each names exactly the components that require it. Less is proved of a release's report and of notices files, as said below.
+- An approval is `current` only if these are as they were approved: the borrowed components, whether each is shipped, the license that it's taken under, the names of the duties that arrive, and the `notices` report. They're compared by a SHA-256 hash, and it's assumed that different facts get different hashes. An approval doesn't cover which section of the notices file a text goes in.
 - A page of findings has a `version` exactly when there's no objection. Two versions are equal only if those same facts are, on the same assumption.
 - What's kept for a release or an approval gives back the use of each borrowed component, and of nothing else. A use has the license taken, whether the component is shipped, exactly the duties that arrive and exactly the notices that are required, the license's first.
-- A release's list of notices pairs each text with exactly the components whose kept use has it. That it has each text once, in the order of the product's own report, is only tested.
-- A notices file starts from such a list, and its two sections divide that list with nothing lost, altered or repeated. A text goes under `License texts` exactly when some component requires it as its license's. Writing the sections out as text is only tested.
+- A release's `notices` report, and the list behind any notices file, have every required notice unchanged, with exactly the components that require it. That they have each text just once, and no other text, is only tested.
+- Each notice in that list goes in exactly one of the file's two sections. It goes with the license texts exactly when some component requires it as its license's. Writing the file is only tested, including its headings and the license that's named beside each component.
 - Once a product has been read, its notices file is refused exactly when there's an objection.
 - Comparing two sets of uses finds exactly the components whose use differs, each once and in order of name.
 
@@ -123,7 +123,7 @@ These are proved of what's sent to the database:
 - An approval is only saved for a product and a license that the same transaction read and cleared. If it names a version, that's the version of what's saved.
 - A release is only saved with the uses and the version of a product that the same transaction read and cleared, and with an approval of that version that it read too. The uses that are saved with an approval are those of the product that it cleared. One function alone may write releases. That it never alters an earlier one is only tested.
 - An import without `overwrite` looks for a clash over a shared component before it saves its components, and succeeds only if it found none. Finding a clash is only tested.
-- An import saves by sending exactly the components and links in its body. Its look for a clash may first rewrite other components' rows, to lock them, and it's only tested that they stay the same. A license's terms and a policy each send exactly the duties in theirs.
+- An import sends exactly the components and links in its body to be saved, and a license or a policy exactly the duties in its body. That the old links or duties are removed, and that nothing else changes, is only tested.
 
 These are only tested:
 - That the SQL saves and finds the right rows, that each route reports on the product and license that were asked for, and the JSON and pages. For those, the whole server is compared with a plain model, on random worlds of up to five components, several of which may be products. It gets random writes by every route but the accounts'. All that's saved is read back, and each product's summary, findings, objections, chains and notices and each approval's standing have to match.
@@ -132,12 +132,12 @@ These are only tested:
 - Each byte of a notices file, and that a release's never changes. Those are compared with the model after random writes, and with fixed examples, including a release that an older build saved. That a file fails as its JSON report does.
 - That an approval from before releases keeps its standing and allows a release, including one that's saved after going back to such a build.
 - That each removal gets the same answer when the tables are as restoring a dump leaves them.
-- That no list of notices is given while there's an objection, when it would be incomplete.
+- That the JSON `notices` report is refused while there's an objection, when it would be incomplete.
 - That every list's pages are complete, and that every route can reach any name, on names drawn from what means something in a URL.
 - That a chain is a shortest one, the order of each list, that `own` has each name once, and the summary's counts of objections.
 - That an approval stays `current`, and a version the same, through a change that it doesn't cover, and that the hash is the one that stored approvals have. That it's `blocked` while its product is marked as borrowed.
 - Who may do what, on every route that the server has. Writes and reports that race, and imports and licenses that meet crashes and lost replies, on a sample of the possible orders and faults.
-- That imports, licenses and policies that overlap all succeed with no deadlock, in test/races.py.
+- That imports, licenses and policies that overlap all succeed with no deadlock, four at a time, in test/races.py.
 - The largest allowed product, in test/largest.py. Its reports take one to three seconds each, and the densest imports, in test/densest_imports.py, five to ten. No test watches memory: by hand, one at a time took 270 MB, and 24 at once took 2.2 GB.
 - Its releases and changes, in test/largest_releases.py. Approving or releasing it takes two to five seconds and about 370 MB, and a page of changes one to three. slow/heaviest_releases.py, which is run by hand, tries 20,000 licenses and the longest possible page.
 

@@ -23,3 +23,27 @@ Each of these was seen, and none is counted as a bug.
 - **Odd text.** Names and labels such as `notices.txt`, `null` and `a/../b`. Notices with CRLF, a BOM, control characters, SQL array syntax or the file's own headings. Malformed bodies, queries and cursors.
 - **Callers.** No token, a false one and the wrong role. Imports, approvals, releases and reads racing on two servers, one of which was killed four times: all 1,294 answered releases were kept, and no file was a mix of two states.
 - **Size.** The largest product's files, six at once, 32 MB of notices that need escaping, and a full policy. Also 24 overlapping imports at once, of 3,000 components each. In one run of three, three of those got 503 after about 27 seconds. Up to 16 at once all succeeded.
+
+## 2027-01-08, at d1a865a
+A second review of the same code, which looked where the first didn't. One small bug, which is only slowness. No answer was wrong, and no data was lost. The first review's bug is still there: 503 after 26 seconds.
+
+### Bug: listing all the links takes minutes once there are many products
+- **Input.** On a new database, import 10,000 borrowed libraries. Then import 400 products that each contain 2,500 of them, as flat lock files would give. Run `vacuum analyze`. Read `GET /parts` to its end, by following `next`.
+- **Right answer.** The 1,000,000 links in several seconds. Each product is well within the limits, and nothing limits how many there are. Reading the same links with `GET /parts?container=` for each product takes 6 seconds in all.
+- **What it did.** It took 117 seconds, though it gave the right number of links. The first page took 0.01 seconds, and later ones about 0.11. The time grows faster than the list: with 100 products it was 12 seconds, against 1. So only a large installation would mind.
+
+### For the owner to decide
+Each of these was seen, and none is counted as a bug.
+1. **The last page's version approves a part that no page showed.** Counsel reads the first page of findings. A developer adds `aaa`, which sorts before it, and counsel reads the second and last page. Approving with the first page's version gets 409, but with the second's it gets 200. README.md says just "`?version=` from the findings". Should it say to send the first page's?
+2. **An import that leaves out `notice` erases the one that's saved.** In README.md's example, import `app` and `shell` as they are, but with no `notice`, as a lock file would have none. It gets 204, and the notices file loses "(c) Bo". The approval does turn `changed`. `parts` has to be given, even if it's empty. Should `notice`?
+3. **A write that's under way is saved after its account's removal has been answered.** The admin removes a developer 1.5 seconds into their large import, and gets 204. The import is saved three seconds later. A token that's replaced while its request's body is arriving also worked 0.2 seconds later, but not three seconds later.
+4. **Setting an outgoing license can deadlock with removing it,** though rule 10 in NOTES.md is meant to prevent deadlocks. One caller repeats `PUT /policy/o` with two duties, and another `DELETE /policy/o`. They deadlocked eight times in eight seconds. Each time cost a second, and no request got a server error.
+5. **A product can be within every stated limit and still get no verdict.** Give each component of the largest product two licenses of its own, each with 32 duties whose names have 200 characters. Its reports get 507, and approving or releasing it 500, for lack of memory. With one license each, they all work. No real user would have 40,000 licenses, and they were entered by SQL.
+
+### What was tried
+- **Imports.** 4,500 random ones into worlds of 16 components with odd names, against a model of shared components written for this review. All 1,098 refusals matched, with their entry and user, and so did what was saved. Also misspelled and repeated fields, and bad Unicode.
+- **Stale statistics.** Imports and reports of 20,000 components, just after Postgres had analyzed small tables and kept their plans, with and without `overwrite`. None took over nine seconds.
+- **Callers at once.** 84,000 random calls by 16 callers on two servers, with every kind of write and removal but the accounts'. None got a server error. Large imports and approvals all succeeded beside other teams' writes, though some took up to 12 seconds. So did eight approvals of the largest product at once, and four releases.
+- **An import that's interrupted.** A body cut short, a lost database connection and a kill each saved nothing. A plain stop let it finish. An upload that took 70 seconds was answered.
+- **Older builds.** Those at 481c69a and 76c2c57 took turns with this one on a database, approving and editing. Standings, changes and a release's file were as NOTES.md says.
+- **Accounts and pages.** Odd and longest account names, an account named `admin`, and old tokens. Cursors passed between two servers, 250 releases in order, and pages of 100 of the longest notices. README.md's example, as it's written.

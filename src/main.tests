@@ -1229,7 +1229,7 @@ test "one product's import doesn't clear another's objection" {
     expect_clash(reply, 1, "shell", "one")
     expect team.dev.get("/components/two").status() == 404
 
-    expect team.dev.post("/imports", `{"overwrite":true,` + body[1..]).status() == 204
+    expect team.dev.post("/imports", overwriting(body)).status() == 204
     expect team.dev.get("/products/one").json_at("acceptable") == `["GPL-3.0","Proprietary"]`
   })
 }
@@ -1301,6 +1301,72 @@ test "an import that races with a component's new user never leaves that user wi
     // Whichever came first, what the second team was told of its product still holds.
     expect team.dev.get("/products/two").body == replies[1].body
     if replies[0].status() != 204 { expect_clash(replies[0], 1, taking.name, "two") }
+  })
+}
+
+// ## Imports and notices
+
+// The entry of shell in README.md's example, which leaves out its notice.
+fn shell_entry() -> model.Component {
+  model.Component { ..under_mit("shell", ["readline"]), licenses: ["MIT", "GPL-3.0"] }
+}
+
+fn overwriting(body: Str) -> Text { `{"overwrite":true,` + body[1..] }
+
+fn example_standing(team: Team) -> Text {
+  team.dev.get("{app_under_gpl}/approval").text_at("standing")
+}
+
+test "an import that leaves out a notice keeps it, and so takes nothing from its component" {
+  with_server(() => {
+    team = approved_example()
+    readline = model.Component { ..under_mit("readline", []), licenses: ["GPL-3.0"] }
+    same = import_of([ours("app", ["shell"]), shell_entry(), readline])
+    for body in [same, overwriting(same), import_of([ours("two", ["shell"]), shell_entry()])] {
+      expect team.dev.post("/imports", body).status() == 204
+      expect file_in(team.dev.get(app_file)) == "Third-party notices for app\n{example_sections}"
+      expect team.dev.get("/components/shell").text_at("notice") == "(c) Bo"
+      expect example_standing(team) == "current"
+    }
+
+    expect file_in(team.dev.get("/products/two/under/GPL-3.0/notices.txt"))
+      == "Third-party notices for two\n{example_sections}"
+  })
+}
+
+test "an import removes a notice by a null, which takes from its component" {
+  with_server(() => {
+    team = approved_example()
+    shell = model.Component { ..shell_entry(), notice: "gone" }
+    alone = import_of([shell]).replace(`"gone"`, "null")
+    expect_clash(team.dev.post("/imports", alone), 0, "shell", "app")
+
+    with_user = import_of([shell, ours("app", ["shell"])]).replace(`"gone"`, "null")
+    expect team.dev.post("/imports", with_user).status() == 204
+    expect not team.dev.get("/components/shell").body.contains("notice")
+    expect example_standing(team) == "changed"
+  })
+}
+
+test "an import keeps a notice through new licenses, but not once the component is our own" {
+  with_server(() => {
+    (team, app) = (approved_example(), ours("app", ["shell"]))
+    relicensed = model.Component { ..shell_entry(), licenses: ["GPL-3.0"] }
+    expect team.dev.post("/imports", import_of([app, relicensed])).status() == 204
+    expect team.dev.get("/components/shell").body
+      == `{"name":"shell","origin":"borrowed","licenses":["GPL-3.0"],"notice":"(c) Bo"}`
+
+    expect team.dev.post("/imports", import_of([app, ours("shell", ["readline"])])).status() == 204
+    expect team.dev.get("/components/shell").body == `{"name":"shell","origin":"own","licenses":[]}`
+  })
+}
+
+test "setting one component without a notice removes the saved one" {
+  with_server(() => {
+    team = approved_example()
+    team.borrow("shell", ["MIT"])
+    expect team.dev.get("/components/shell").body
+      == `{"name":"shell","origin":"borrowed","licenses":["MIT"]}`
   })
 }
 

@@ -11,7 +11,7 @@ import ./awkward_names
 import ./comparisons
 import ./finding_pages
 import ./model { World }
-import ./model_writes { Write }
+import ./model_writes { Entry, Write }
 import ./scenes {
   Team, add_account, admin, approved_example, example, expect_clash, expect_conflict, in_path,
   release_body, startup, startup_with_shell,
@@ -1206,18 +1206,16 @@ test "an import is saved whole or not at all, whatever fails" {
 // ## Imports that share components
 
 // An entry of an import, whose parts are all compiled in.
-fn ours(name: Str, inside: [Str]) -> model.Component {
+fn ours(name: Str, inside: [Str]) -> Entry {
   parts = inside.map(component => model.Part { component, link: "compiled_in" })
-  model.Component { name, origin: "own", licenses: [], notice: none, parts }
+  Entry { name, origin: "own", licenses: [], notice: none, parts }
 }
 
-fn under_mit(name: Str, inside: [Str]) -> model.Component {
-  model.Component { ..ours(name, inside), origin: "borrowed", licenses: ["MIT"] }
+fn under_mit(name: Str, inside: [Str]) -> Entry {
+  Entry { ..ours(name, inside), origin: "borrowed", licenses: ["MIT"] }
 }
 
-fn import_of(entries: List<model.Component>) -> Text {
-  json.object().put("components", entries).finish()
-}
+fn import_of(entries: List<Entry>) -> Text { json.object().put("components", entries).finish() }
 
 test "one product's import doesn't clear another's objection" {
   with_server(() => {
@@ -1271,11 +1269,11 @@ test "a clash is found, and named as it's spelled, whatever the names and the no
     for pair in (awkward_names.draw(edit rng, 12) + [`"a"\{user}`, "x".repeat(200)]).chunks(2) {
       (user, name) = (pair[0], pair[1])
       notice = " © e\u{301} \"{name}\"\r\n\u{1F600}\u{FEFF}\u{1}\\u0000"
-      saved = model.Component { ..under_mit(name, [name]), licenses: [user, name], notice }
+      saved = Entry { ..under_mit(name, [name]), licenses: [user, name], notice }
       expect team.dev.post("/imports", import_of([ours(user, [name]), saved])).status() == 204
       expect team.dev.post("/imports", import_of([saved])).status() == 204
 
-      changed = import_of([model.Component { ..saved, notice: "{notice} " }])
+      changed = import_of([Entry { ..saved, notice: "{notice} " }])
       expect_clash(team.dev.post("/imports", changed), 0, name, user)
     }
   })
@@ -1307,11 +1305,17 @@ test "an import that races with a component's new user never leaves that user wi
 // ## Imports and notices
 
 // The entry of shell in README.md's example, which leaves out its notice.
-fn shell_entry() -> model.Component {
-  model.Component { ..under_mit("shell", ["readline"]), licenses: ["MIT", "GPL-3.0"] }
+fn shell_entry() -> Entry {
+  Entry { ..under_mit("shell", ["readline"]), licenses: ["MIT", "GPL-3.0"] }
 }
 
 fn overwriting(body: Str) -> Text { `{"overwrite":true,` + body[1..] }
+
+fn notice_of(client: TestClient, name: Str) -> Text? {
+  reply = client.get("/components/{in_path(name)}")
+  expect reply.status() == 200
+  json.parse(reply.body).at("notice").opt_text()
+}
 
 fn example_standing(team: Team) -> Text {
   team.dev.get("{app_under_gpl}/approval").text_at("standing")
@@ -1320,12 +1324,12 @@ fn example_standing(team: Team) -> Text {
 test "an import that leaves out a notice keeps it, and so takes nothing from its component" {
   with_server(() => {
     team = approved_example()
-    readline = model.Component { ..under_mit("readline", []), licenses: ["GPL-3.0"] }
+    readline = Entry { ..under_mit("readline", []), licenses: ["GPL-3.0"] }
     same = import_of([ours("app", ["shell"]), shell_entry(), readline])
     for body in [same, overwriting(same), import_of([ours("two", ["shell"]), shell_entry()])] {
       expect team.dev.post("/imports", body).status() == 204
       expect file_in(team.dev.get(app_file)) == "Third-party notices for app\n{example_sections}"
-      expect team.dev.get("/components/shell").text_at("notice") == "(c) Bo"
+      expect notice_of(team.dev, "shell") == "(c) Bo"
       expect example_standing(team) == "current"
     }
 
@@ -1337,13 +1341,12 @@ test "an import that leaves out a notice keeps it, and so takes nothing from its
 test "an import removes a notice by a null, which takes from its component" {
   with_server(() => {
     team = approved_example()
-    shell = model.Component { ..shell_entry(), notice: "gone" }
-    alone = import_of([shell]).replace(`"gone"`, "null")
-    expect_clash(team.dev.post("/imports", alone), 0, "shell", "app")
+    shell = Entry { ..shell_entry(), notice: some(none) }
+    expect_clash(team.dev.post("/imports", import_of([shell])), 0, "shell", "app")
 
-    with_user = import_of([shell, ours("app", ["shell"])]).replace(`"gone"`, "null")
+    with_user = import_of([shell, ours("app", ["shell"])])
     expect team.dev.post("/imports", with_user).status() == 204
-    expect not team.dev.get("/components/shell").body.contains("notice")
+    expect notice_of(team.dev, "shell") is none
     expect example_standing(team) == "changed"
   })
 }
@@ -1351,7 +1354,7 @@ test "an import removes a notice by a null, which takes from its component" {
 test "an import keeps a notice through new licenses, but not once the component is our own" {
   with_server(() => {
     (team, app) = (approved_example(), ours("app", ["shell"]))
-    relicensed = model.Component { ..shell_entry(), licenses: ["GPL-3.0"] }
+    relicensed = Entry { ..shell_entry(), licenses: ["GPL-3.0"] }
     expect team.dev.post("/imports", import_of([app, relicensed])).status() == 204
     expect team.dev.get("/components/shell").body
       == `{"name":"shell","origin":"borrowed","licenses":["GPL-3.0"],"notice":"(c) Bo"}`
@@ -1367,6 +1370,22 @@ test "setting one component without a notice removes the saved one" {
     team.borrow("shell", ["MIT"])
     expect team.dev.get("/components/shell").body
       == `{"name":"shell","origin":"borrowed","licenses":["MIT"]}`
+  })
+}
+
+test "an import that leaves out a notice never undoes a write to it that races with the import" {
+  set_time_limit(5m)
+  with_server(() => {
+    team = example()
+    (name, notice) = each<(Text, Text?)>(("shell", "(c) Di"), ("shell", none), ("zlib", "(c) Di"))
+    body = import_of([ours("app", ["shell", "zlib"]), shell_entry(), under_mit("zlib", [])])
+    sent = each(body, overwriting(body))
+    _ = simulate(only: [], () => tasks.map_index(2, i => match i {
+      0 => expect team.dev.post("/imports", sent).status() == 204
+      else => team.borrow(name, ["MIT"], notice)
+    }))
+
+    expect notice_of(team.dev, name) == notice
   })
 }
 
@@ -1717,9 +1736,8 @@ fn enter_world(team: Team, world: World) {
 
   for outgoing in world.policy { team.set_outgoing(outgoing.name, outgoing.accepts) }
 
-  expect team.dev.post("/imports", json.object().put("components", world.components).finish())
-      .status()
-    == 204
+  body = import_of(world.components.map(model_writes.full_entry))
+  expect team.dev.post("/imports", body).status() == 204
 }
 
 test "every report agrees with the model, as the products and the rules are rewritten" {
@@ -1871,7 +1889,7 @@ fn sharing_world(edit rng: random.Rng) -> World {
   var world = model.random_world(edit rng)
   for edit component in world.components {
     if rng.below(6) == 0 {
-      component = model.Component { ..ours(component.name, []), parts: component.parts }
+      component = model.Component { ..component, origin: "own", licenses: [], notice: none }
     }
 
     rng.shuffle(edit component.parts)
@@ -1905,6 +1923,31 @@ test "no import clears an objection to a product unless it lists some of that pr
       for at, product in others {
         expect objected_to(team.dev, product).has_all(before[at])
         watched += before[at].size
+      }
+    }
+
+    expect watched >= 20
+  })
+}
+
+// This doesn't use the model's rule for what an import saves, in case that loses a notice too.
+test "no import changes the notice of a component that stays borrowed, unless it gives one or null" {
+  set_time_limit(5m)
+  with_server(() => {
+    team = scenes.new_team()
+    var rng = random.new(1), watched = 0
+    for _ in 0..150 {
+      world = sharing_world(edit rng)
+      enter_world(team, world)
+      listed = model_writes.random_lock_file(edit rng, world)
+      body = import_of(listed)
+      reply = team.dev.post("/imports", if rng.below(2) == 0 { body } else { overwriting(body) })
+      for saved in world.components {
+        entries = listed.filter(entry => entry.name == saved.name)
+        if entries.any(entry => entry.origin == "own" or entry.notice is not none) { continue }
+
+        expect notice_of(team.dev, saved.name) == saved.notice
+        if reply.status() == 204 and saved.notice is not none { watched += entries.size }
       }
     }
 

@@ -1,6 +1,21 @@
 // What each write does to the model's world. Like the model, this calls none of the server's code.
+import json { Json }
 import random { Rng }
 import ./model { Component, Duty, License, Outgoing, Part, World }
+
+// An import's entry. Its notice is none if it's left out, and `some(none)` if it's null.
+pub data Entry is Json {
+  name: Text,
+  origin: Text,
+  licenses: List<Text>,
+  notice: Text??,
+  parts: List<Part>,
+}
+
+pub fn full_entry(component: Component) -> Entry {
+  Component { name, origin, licenses, notice, parts } = component
+  Entry { name, origin, licenses, notice: some(notice), parts }
+}
 
 pub type Write =
   | set_duty(Duty)
@@ -13,7 +28,7 @@ pub type Write =
   | remove_component(Text)
   | add_part(Text, Part)
   | remove_part(Text, Part)
-  | import_all(listed: List<Component>, overwrite: Bool)
+  | import_all(listed: List<Entry>, overwrite: Bool)
   | approve(product: Text, outgoing: Text)
   | withdraw(product: Text, outgoing: Text)
   | release(product: Text, label: Text, outgoing: Text)
@@ -51,7 +66,7 @@ pub fn random_write(edit rng: Rng, world: World) -> Write {
         listed.push(model.random_component(edit rng, link.component))
       }
 
-      :import_all(listed, rng.below(3) == 0)
+      :import_all(without_some_notices(edit rng, listed), rng.below(3) == 0)
     }
   }
 }
@@ -65,14 +80,23 @@ pub fn random_release(edit rng: Rng, world: World) -> Write {
 }
 
 // Lists some of the world's components in any order, each as it's saved or with one difference.
-pub fn random_lock_file(edit rng: Rng, world: World) -> List<Component> {
+pub fn random_lock_file(edit rng: Rng, world: World) -> List<Entry> {
   var listed = List<Component>()
   for saved in world.components {
     if rng.below(2) == 0 { listed.push(with_one_difference(edit rng, saved)) }
   }
 
   rng.shuffle(edit listed)
-  listed
+  without_some_notices(edit rng, listed)
+}
+
+fn without_some_notices(edit rng: Rng, components: [Component]) -> List<Entry> {
+  var entries = components.map(full_entry)
+  for edit entry in entries {
+    if rng.below(3) == 0 { entry.notice = none }
+  }
+
+  entries
 }
 
 fn with_one_difference(edit rng: Rng, saved: Component) -> Component {
@@ -118,7 +142,8 @@ pub fn apply(edit world: World, write: Write) -> Int {
     :remove_part(name, link) => for edit each in world.components {
       if each.name == name { each.parts.retain(other => other != link) }
     }
-    :import_all(listed, _) => for component in listed {
+    :import_all(listed, _) => for entry in listed {
+      component = once_imported(world, entry)
       parts = Set.of(component.parts).keys()  // A link that's listed twice is one link.
       put(edit world.components, Component { ..component, parts }, each => each.name)
     }
@@ -201,12 +226,23 @@ pub fn release_conflict(world: World, product: Str, label: Str, outgoing: Str) -
   if world.standing(product, outgoing) == "current" { none } else { "not_approved" }
 }
 
+fn once_imported(world: World, entry: Entry) -> Component {
+  Entry { name, origin, licenses, parts, .. } = entry
+  notice: Text? = match entry.notice {
+    some(given) => given
+    none if origin == "own" => none
+    none => world.components.first_where(each => each.name == name)?.notice
+  }
+
+  Component { name, origin, licenses, notice, parts }
+}
+
 // Returns the first entry that takes from a component with unlisted users, and the first of those.
-pub fn first_clash(world: World, listed: [Component]) -> (Size, Text)? {
+pub fn first_clash(world: World, listed: [Entry]) -> (Size, Text)? {
   for index, entry in listed {
     saved = world.components.first_where(each => each.name == entry.name) else continue
     takes = saved.parts.any(each => not entry.parts.has(each))
-      or Component { ..entry, parts: saved.parts } != saved
+      or Component { ..once_imported(world, entry), parts: saved.parts } != saved
     if saved.origin == "own" or not takes { continue }
 
     for user in world.users(entry.name) {

@@ -20,6 +20,7 @@
 14. A release holds exactly what a current approval covered, even when other writes run at once.
 15. Changes list exactly the components whose use differs, so a `changed` approval never shows an empty list.
 16. There's no notices file for the product now while it has an objection under that license.
+17. An import that leaves out a borrowed component's notice never changes that notice, even when other writes run at once.
 
 ## Other rules
 - Names have 1 to 200 printable ASCII characters, and are compared exactly, so "mit" is unknown if counsel entered "MIT". Expressions aren't parsed: counsel enters "MIT AND BSD-3-Clause" as a license of its own.
@@ -32,7 +33,7 @@
 - When a duty with `needs_notice` reaches the product from a component, two notices are required: that of the license it's taken under, and its own, if it has one. Two notices are the same only if every byte is. They're listed by the name of the first component that needs them.
 - A notices file gives the product's name and the label as they were saved, however the path spelled them. Nothing in a text is trimmed or escaped, so one that ends with a line feed still gets another.
 - Components may contain each other in a cycle, and one pair may have several kinds of link. One shortest chain is shown for each duty.
-- A borrowed component's *users* are the components of our own that contain it, directly or through borrowed components alone, by links of any kind. An import *takes from* a borrowed component if it drops one of its links, or changes its origin, its notice, its licenses or their order. Both are judged by what was saved before the import.
+- A borrowed component's *users* are the components of our own that contain it, directly or through borrowed components alone, by links of any kind. An import *takes from* a borrowed component if it drops one of its links, or changes its origin, its notice, its licenses or their order. Both are judged by what was saved before the import. Keeping a notice takes nothing.
 - An otherwise valid import that takes from a component with a user that it doesn't list gets 409 `shared_component`, and saves nothing. `field` is the first such entry, and the message names its component and the first by name of its unlisted users. The routes that change one component or one link have no such check.
 - A report uses the rules as they are now, unless it's a release's. Pages of one list are separate reports, so a change can fall between them.
 - An approval is `changed` while any of these differ from when it was given: the borrowed components, which are shipped, the license that each is taken under, the names of the duties that arrive, and the notices, with the components that each names. Approving again replaces it, and no history is kept. While the product is marked as borrowed, its approval reads as `blocked`, and counsel can still withdraw it. Approving it and its other reports get 404.

@@ -71,6 +71,8 @@ Percent-encode a name in a path, so that a slash is `%2F`. Some names make a pat
 
 A *use* is `{ruling, is_shipped, license, duties, notices}`, with the duties that arrive under that license and the texts that the component requires, the license's first. A *change* is `{component, change, before, after}`, where `change` is `added`, `removed` or `changed`, and the last two are uses. Both are listed in order of name.
 
+An import's entry for a borrowed component that leaves out `notice` keeps the saved one, with or without `overwrite`, and even if its licenses change. `"notice": null` removes it, and so does making the component our own. `PUT /components/NAME` replaces the whole description, so there a notice that's left out is removed.
+
 Listing a component of our own in an import replaces its parts for every product that contains it, with no warning. Naming it only in `parts` leaves it alone, so that's how to use another team's component.
 
 A `ruling` is `usable`, `refused_duties`, `unknown_license` (whose chain is in `shipped_by`) or `unknown_unshipped`, which doesn't block. A reply with `items` is a page: pass its `next` as `?after=`, escaped or not, until there's none, and `?limit=` for fewer. An error is `{error, code, field}`, the last two where they apply. NOTES.md has the finer rules and the limits.

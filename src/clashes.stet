@@ -48,11 +48,12 @@ pub fn first(developer: Developer, edit tx: Tx, entries: [Entry]) -> Clash? {
 fn taken_from(edit tx: Tx, entries: [Entry]) -> Map<Text, Int> {
   found = tx.all<NameAndId>("""
     select saved.name, saved.id
-    from jsonb_to_recordset({json.encode(entries)}::text::jsonb)
-        entry (name text, origin text, licenses text[], notice text, parts jsonb),
+    from jsonb_array_elements({json.encode(entries)}::text::jsonb) sent,
+      jsonb_to_record(sent) entry (name text, origin text, licenses text[], notice text, parts jsonb),
       lateral (select * from {access.components()} where name = entry.name limit 1) saved
     where saved.origin = 'borrowed' and (
-      (saved.origin, saved.licenses, saved.notice) is distinct from (entry.origin, entry.licenses, entry.notice)
+      (saved.origin, saved.licenses) is distinct from (entry.origin, entry.licenses)
+      or (sent ? 'notice' and saved.notice is distinct from entry.notice)
       or exists (
         select (select name from {access.components()} where id = part.component_id), link
         from {access.parts()} where container_id = saved.id

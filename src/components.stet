@@ -39,20 +39,21 @@ fn show_component(_: SignedIn<Text>, name: WithSlashes) -> Component {
 type LicenseNames = List<Name>
   where it.size <= 8 and names.are_distinct(it), "must name up to 8 licenses, each once"
 
-// A borrowed component with no licenses is one whose license nobody has found yet.
+// A borrowed component with no licenses is one whose license nobody has found yet. The notice is
+// none if it's left out, and `some(none)` if it's null. Only an import tells those apart.
 pub data Description is Json {
   origin: Origin,
   licenses: LicenseNames = [],
-  notice: NoticeText? = none,
+  notice: NoticeText?? = none,
 }
-  where origin == :borrowed or (licenses.is_empty() and notice is none),
+  where origin == :borrowed or (licenses.is_empty() and notice is not some(some(_))),
     "our own work has no licenses or notice"
 
 pub fn Description.named(self, name: Name) -> Component {
   claim result.name == name and result.origin == @origin
-  claim result.licenses == @licenses and result.notice == @notice
+  claim result.licenses == @licenses and result.notice == (@notice else none)
 
-  Component { name, origin: @origin, licenses: @licenses, notice: @notice }
+  Component { name, origin: @origin, licenses: @licenses, notice: @notice else none }
 }
 
 fn set_component(
@@ -62,10 +63,14 @@ fn set_component(
   description: Description,
 ) -> Component {
   component = description.named(names.from_path(name))
-  save_all(developer, edit tx, [component])
+  _ = tx.insert_all(access.edit_components(developer), [component], on_conflict: """
+    (name) do update set origin = excluded.origin, licenses = excluded.licenses, notice = excluded.notice
+    """)
   component
 }
 
+// A borrowed component that has no notice here keeps the one that's saved.
+//
 // Each row is locked as it's saved, so two callers who went in different orders would deadlock.
 pub fn save_all(developer: Developer, edit tx: Tx, components: [Component]) {
   claim if succeeds {
@@ -76,7 +81,17 @@ pub fn save_all(developer: Developer, edit tx: Tx, components: [Component]) {
 
   in_order = components.sorted_by(each => each.name[..])
   _ = tx.insert_all(access.edit_components(developer), in_order, on_conflict: """
-    (name) do update set origin = excluded.origin, licenses = excluded.licenses, notice = excluded.notice
+    (name) do update set origin = excluded.origin, licenses = excluded.licenses,
+      notice = case when excluded.origin = 'borrowed' then coalesce(excluded.notice, component.notice) end
+    """)
+}
+
+// Call this after `save_all` has locked their rows.
+pub fn remove_notices(developer: Developer, edit tx: Tx, listed: [Name]) {
+  if listed.is_empty() { return }
+  tx.execute("""
+    update {access.edit_components(developer)} set notice = null
+    where name = any({listed}) and notice is not null
     """)
 }
 

@@ -26,6 +26,8 @@ pub data NewPart is Json { component: Name, link: Link }
 // `parts` replaces all of the component's parts, so it has no default.
 pub data Entry is Json { name: Name, description: Flat<Description>, parts: List<NewPart> }
 
+fn Entry.removes_notice(self) -> Bool { @description.value.notice is some(none) }
+
 data Import is Json { components: List<Entry>, overwrite: Bool = false }
   where names.are_distinct(components.map(entry => entry.name)), "each component may be listed once"
 
@@ -33,6 +35,15 @@ fn import_components(developer: Developer, edit tx: Tx, body: Import) {
   claim if succeeds {
     any components.save_all(_, _, saved) returned _ {
       saved == body.components.map(entry => entry.description.value.named(entry.name))
+    }
+  }
+
+  // It only asks to remove the notices that the body gives as null.
+  claim before components.remove_notices(_, _, removed) {
+    every name in removed {
+      any entry in body.components {
+        entry.name == name and entry.description.value.notice is some(none)
+      }
     }
   }
 
@@ -57,6 +68,11 @@ fn import_components(developer: Developer, edit tx: Tx, body: Import) {
     developer,
     edit tx,
     entries.map(entry => entry.description.value.named(entry.name)),
+  )
+  components.remove_notices(
+    developer,
+    edit tx,
+    entries.filter(entry => entry.removes_notice()).map(entry => entry.name),
   )
 
   ids = ids_by_name(edit tx, entries)

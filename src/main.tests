@@ -13,8 +13,8 @@ import ./finding_pages
 import ./model { World }
 import ./model_writes { Entry, Write }
 import ./scenes {
-  Team, add_account, admin, approved_example, example, expect_clash, expect_conflict, in_path,
-  release_body, startup, startup_with_shell,
+  Team, add_account, admin, approved_example, example, expect_clash, expect_conflict,
+  expect_own_component, in_path, release_body, startup, startup_with_shell,
 }
 
 with scenarios
@@ -1386,6 +1386,47 @@ test "an import that leaves out a notice never undoes a write to it that races w
     }))
 
     expect notice_of(team.dev, name) == notice
+  })
+}
+
+// ## Imports and our own work
+
+test "a lock file's library doesn't replace our own component of the same name" {
+  with_server(() => {
+    team = approved_example()
+    for (name, inside) in [("core", "readline"), ("web", "core")] {
+      team.own(name)
+      team.link(name, "compiled_in", inside)
+    }
+
+    entries: List<Entry> = [ours("cli", ["core"]), under_mit("core", [])]
+    for body in [import_of(entries), import_of(entries + [ours("web", ["core"])])] {
+      expect_own_component(team.dev.post("/imports", body), 1, "core")
+      expect team.dev.get("/components/cli").status() == 404
+      expect team.dev.get("/products/web").json_at("refused")
+        == `[{"outgoing":"Proprietary","objections":1}]`
+    }
+
+    expect team.dev.post("/imports", overwriting(import_of(entries))).status() == 204
+    expect team.dev.get("/products/web").json_at("acceptable") == `["GPL-3.0","Proprietary"]`
+  })
+}
+
+test "an import can't make our product borrowed, though nothing contains it" {
+  with_server(() => {
+    team = approved_example()
+    expect_own_component(team.dev.post("/imports", import_of([under_mit("app", [])])), 0, "app")
+    expect example_standing(team) == "current"
+  })
+}
+
+test "an import is told of a mistake or a shared component before a component of our own" {
+  with_server(() => {
+    team = approved_example()
+    team.own("solo")
+    both = import_of([under_mit("solo", []), Entry { ..shell_entry(), parts: [] }])
+    expect_clash(team.dev.post("/imports", both), 1, "shell", "app")
+    expect team.dev.post("/imports", import_of([under_mit("solo", ["nothing"])])).status() == 422
   })
 }
 

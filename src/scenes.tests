@@ -152,3 +152,9 @@ pub fn expect_clash(reply: Reply, index: Size, component: Str, user: Str) {
   expect reply.text_at("field") == "components[{index}]"
   expect reply.text_at("error").contains("take from {component}, which {user} also uses")
 }
+
+pub fn expect_own_component(reply: Reply, index: Size, component: Str) {
+  expect_conflict(reply, "own_component")
+  expect reply.text_at("field") == "components[{index}]"
+  expect reply.text_at("error").contains("make {component} borrowed")
+}

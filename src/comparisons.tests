@@ -44,8 +44,12 @@ pub fn write_both(team: Team, edit world: World, write: Write) -> Int {
   status = model_writes.apply(edit world, write)
   expect reply.status() == status
   if status == 409 and write is :import_all(listed, _) {
-    (index, user) = model_writes.first_clash(world, listed) else panic("a clash is its only 409")
-    scenes.expect_clash(reply, index, listed[index].name, user)
+    if model_writes.first_clash(world, listed) is some((index, user)) {
+      scenes.expect_clash(reply, index, listed[index].name, user)
+    } else {
+      index = model_writes.first_disowned(world, listed) else panic("it has no other 409")
+      scenes.expect_own_component(reply, index, listed[index].name)
+    }
   }
 
   if status == 409 and write is :release(product, label, outgoing) {

@@ -1391,6 +1391,10 @@ test "an import that leaves out a notice never undoes a write to it that races w
 
 // ## Imports and our own work
 
+fn origin_of(client: TestClient, name: Str) -> Text {
+  client.get("/components/{in_path(name)}").text_at("origin")
+}
+
 test "a lock file's library doesn't replace our own component of the same name" {
   with_server(() => {
     team = approved_example()
@@ -1427,6 +1431,24 @@ test "an import is told of a mistake or a shared component before a component of
     both = import_of([under_mit("solo", []), Entry { ..shell_entry(), parts: [] }])
     expect_clash(team.dev.post("/imports", both), 1, "shell", "app")
     expect team.dev.post("/imports", import_of([under_mit("solo", ["nothing"])])).status() == 422
+  })
+}
+
+test "a component that's made our own while an import lists it as borrowed stays our own" {
+  set_time_limit(5m)
+  with_server(() => {
+    team = scenes.new_team()
+    if each(false, true) { team.borrow("core", ["MIT"]) }
+    by_import = each(false, true)
+    replies = simulate(only: [], () => tasks.map_index(2, i => match i {
+      0 => team.dev.post("/imports", import_of([under_mit("core", [])]))
+      _ if by_import => team.dev.post("/imports", import_of([ours("core", [])]))
+      else => team.dev.put("/components/core", `{"origin":"own"}`)
+    }))
+
+    expect replies[1].status() == if by_import { 204 } else { 200 }
+    expect origin_of(team.dev, "core") == "own"
+    if replies[0].status() != 204 { expect_own_component(replies[0], 0, "core") }
   })
 }
 
@@ -1777,7 +1799,7 @@ fn enter_world(team: Team, world: World) {
 
   for outgoing in world.policy { team.set_outgoing(outgoing.name, outgoing.accepts) }
 
-  body = import_of(world.components.map(model_writes.full_entry))
+  body = overwriting(import_of(world.components.map(model_writes.full_entry)))
   expect team.dev.post("/imports", body).status() == 204
 }
 
@@ -1956,11 +1978,13 @@ test "no import clears an objection to a product unless it lists some of that pr
       enter_world(team, world)
       listed = model_writes.random_lock_file(edit rng, world)
       others = world.products().filter(product => listed.all(entry => {
-        entry.name != product and not world.own_inside(product).has(entry.name)
+        entry.origin == "borrowed"
+          or (entry.name != product and not world.own_inside(product).has(entry.name))
       }))
 
       before = others.map(product => objected_to(team.dev, product))
       _ = team.dev.post("/imports", import_of(listed))
+      for product in world.products() { expect origin_of(team.dev, product) == "own" }
       for at, product in others {
         expect objected_to(team.dev, product).has_all(before[at])
         watched += before[at].size
@@ -1996,23 +2020,23 @@ test "no import changes the notice of a component that stays borrowed, unless it
   })
 }
 
-test "an import is refused just when it takes from a component whose users it doesn't all list" {
+test "an import is refused just when it takes from an unlisted user, or makes our own work borrowed" {
   set_time_limit(5m)
   with_server(() => {
     team = scenes.new_team()
-    var rng = random.new(each(1, 2, 3)), refused = 0
+    var rng = random.new(each(1, 2, 3)), taking = 0, disowning = 0
     for _ in 0..150 {
       var world = sharing_world(edit rng)
       enter_world(team, world)
       listed = model_writes.random_lock_file(edit rng, world)
       if comparisons.write_both(team, edit world, :import_all(listed, false)) == 409 {
-        refused += 1
+        if model_writes.first_clash(world, listed) is none { disowning += 1 } else { taking += 1 }
       }
 
       comparisons.expect_saved(team.dev, world)
     }
 
-    expect 20 <= refused <= 80
+    expect 20 <= taking <= 80 and disowning >= 5
   })
 }
 

@@ -199,6 +199,7 @@ fn refusal(world: World, write: Write) -> Int? {
       known = components + listed.map(each => each.name)
       unless(listed.flat_map(each => each.parts).all(each => known.has(each.component)), 422)
         else unless(overwrite or first_clash(world, listed) is none, 409)
+        else unless(overwrite or first_disowned(world, listed) is none, 409)
     }
     :approve(product, outgoing) => {
       unless(world.products().has(product) and world.policy.any(each => each.name == outgoing), 404)
@@ -251,6 +252,11 @@ pub fn first_clash(world: World, listed: [Entry]) -> (Size, Text)? {
   }
 
   none
+}
+
+// Returns the first entry that lists a component of our own as borrowed.
+pub fn first_disowned(world: World, listed: [Entry]) -> Size? {
+  listed.find_where(entry => entry.origin == "borrowed" and world.products().has(entry.name))
 }
 
 fn unless(is_allowed: Bool, status: Int) -> Int? {

@@ -21,6 +21,7 @@
 15. Changes list exactly the components whose use differs, so a `changed` approval never shows an empty list.
 16. There's no notices file for the product now while it has an objection under that license.
 17. An import that leaves out a borrowed component's notice never changes that notice, even when other writes run at once.
+18. Without `overwrite`, an import never turns a component of our own into a borrowed one, even when other writes run at once.
 
 ## Other rules
 - Names have 1 to 200 printable ASCII characters, and are compared exactly, so "mit" is unknown if counsel entered "MIT". Expressions aren't parsed: counsel enters "MIT AND BSD-3-Clause" as a license of its own.
@@ -35,6 +36,7 @@
 - Components may contain each other in a cycle, and one pair may have several kinds of link. One shortest chain is shown for each duty.
 - A borrowed component's *users* are the components of our own that contain it, directly or through borrowed components alone, by links of any kind. An import *takes from* a borrowed component if it drops one of its links, or changes its origin, its notice, its licenses or their order. Both are judged by what was saved before the import. Keeping a notice takes nothing.
 - An otherwise valid import that takes from a component with a user that it doesn't list gets 409 `shared_component`, and saves nothing. `field` is the first such entry, and the message names its component and the first by name of its unlisted users. The routes that change one component or one link have no such check.
+- If that doesn't apply, an otherwise valid import that lists as borrowed a component that's saved as our own gets 409 `own_component`, and saves nothing, whatever contains the component. `field` is the first such entry, and the message names its component. `overwrite` skips both checks, and `PUT /components/NAME` may change any origin.
 - A report uses the rules as they are now, unless it's a release's. Pages of one list are separate reports, so a change can fall between them.
 - An approval is `changed` while any of these differ from when it was given: the borrowed components, which are shipped, the license that each is taken under, the names of the duties that arrive, and the notices, with the components that each names. Approving again replaces it, and no history is kept. While the product is marked as borrowed, its approval reads as `blocked`, and counsel can still withdraw it. Approving it and its other reports get 404.
 - A known limit, which the owner accepts since the same texts are owed either way: an approval doesn't cover which of a component's two notices is the license's. If the two trade places while components earlier by name require both, the version stays the same. The approval is then `current` and allows a release, though its changes list that component, and a text may move to the other section of the notices file.

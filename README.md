@@ -55,7 +55,7 @@ Percent-encode a name in a path, so that a slash is `%2F`. Some names make a pat
 | `PUT DELETE /policy/OUTGOING`, `GET /policy` | counsel | `{accepts}`. Any other duty is refused under that license |
 | `GET PUT DELETE /components/NAME`, `GET /components?origin=` | developer | `{origin, licenses, notice}`. The licenses are alternatives, best first |
 | `PUT DELETE /components/NAME/parts/PART/LINK`, `GET /parts?container=&component=` | developer | One link |
-| `POST /imports` | developer | `{components: [{name, origin, licenses, notice, parts: [{component, link}]}]}` replaces those components and all their parts, in one transaction. It gets 409 if it would take from a borrowed component whose users it doesn't all list, unless the body has `"overwrite": true` |
+| `POST /imports` | developer | `{components: [{name, origin, licenses, notice, parts: [{component, link}]}]}` replaces those components and all their parts, in one transaction. It gets 409 if it would take from a borrowed component whose users it doesn't all list, or make a component of our own a borrowed one, unless the body has `"overwrite": true` |
 | `GET /products/NAME` | | The acceptable and refused outgoing licenses, the components with unknown licenses, and in `own`, the components of our own that it contains |
 | `GET /products/NAME/under/OUTGOING/objections` | | Each component that's in the way, with its alternatives and chains |
 | `GET /products/NAME/under/OUTGOING/findings` | | The same for every borrowed component, with the `license` that it's taken under. While there's no objection, each page has a `version` |
@@ -73,7 +73,7 @@ A *use* is `{ruling, is_shipped, license, duties, notices}`, with the duties tha
 
 An import's entry for a borrowed component that leaves out `notice` keeps the saved one, with or without `overwrite`, and even if its licenses change. `"notice": null` removes it, and so does making the component our own. `PUT /components/NAME` replaces the whole description, so there a notice that's left out is removed.
 
-Listing a component of our own in an import replaces its parts for every product that contains it, with no warning. Naming it only in `parts` leaves it alone, so that's how to use another team's component.
+Listing a component of our own as our own in an import replaces its parts for every product that contains it, with no warning. Naming it only in `parts` leaves it alone, so that's how to use another team's component.
 
 A `ruling` is `usable`, `refused_duties`, `unknown_license` (whose chain is in `shipped_by`) or `unknown_unshipped`, which doesn't block. A reply with `items` is a page: pass its `next` as `?after=`, escaped or not, until there's none, and `?limit=` for fewer. An error is `{error, code, field}`, the last two where they apply. NOTES.md has the finer rules and the limits.
 

@@ -1,4 +1,5 @@
-// Finds where an import would take from a borrowed component that someone else's product relies on.
+// Finds where an import would take from a borrowed component that someone else's product relies on,
+// or would make a component of our own a borrowed one.
 //
 // A borrowed component's users are the components of our own that contain it through borrowed ones
 // alone. Nothing limits how much is saved above or below an entry, so the database does the
@@ -14,13 +15,57 @@ import ./names { Name }
 import ./products
 import ./rulings { Component, Origin }
 
-// The entry at `index` takes from `component`, and the import doesn't list `user`.
-pub data Clash { index: Size, component: Text, user: Text }
+pub type Reason =
+  // The entry takes from its component, and the import doesn't list this user.
+  | shared(user: Text)
+  | own  // The entry is borrowed, and its component is saved as our own.
+
+pub data Clash { index: Size, component: Text, reason: Reason }
 
 // Returns the first entry that clashes. If there's none, that stays true until the import commits.
 // Call this before the import has saved anything.
 pub fn first(developer: Developer, edit tx: Tx, entries: [Entry]) -> Clash? {
+  // No entry that it lets through would make our own work borrowed.
+  claim if succeeds and result is none {
+    any saved_as_own(_, asked) returned ours {
+      every entry in entries {
+        if entry.description.value.origin == :borrowed {
+          asked.has(entry.name) and not ours.has(entry.name)
+        }
+      }
+    }
+  }
+
   products.prefer_indexes(edit tx)
+  first_shared(developer, edit tx, entries) else first_own(edit tx, entries)
+}
+
+// ## Components of our own
+
+// If another write makes one of these our own meanwhile, the two have saved the same row, and so
+// the later one runs again.
+fn first_own(edit tx: Tx, entries: [Entry]) -> Clash? {
+  var borrowed = List<Name>()
+  for entry in entries {
+    if entry.description.value.origin == :borrowed { borrowed.push(entry.name) }
+  }
+
+  ours = saved_as_own(edit tx, borrowed)
+  index = try entries.find_where(entry => ours.has(entry.name))
+  Clash { index, component: entries[index].name, reason: :own }
+}
+
+fn saved_as_own(edit tx: Tx, among: [Name]) -> Set<Text> {
+  Set.of(
+    tx.all<Text>(
+      "select name from {access.components()} where name = any({among}) and origin = 'own'"
+    )
+  )
+}
+
+// ## Shared components
+
+fn first_shared(developer: Developer, edit tx: Tx, entries: [Entry]) -> Clash? {
   taken = taken_from(edit tx, entries)
   if taken.is_empty() { return none }
 
@@ -40,7 +85,7 @@ pub fn first(developer: Developer, edit tx: Tx, entries: [Entry]) -> Clash? {
   its_users =
     unlisted_above(edit tx, [taken[component]], listed).filter(each => each.origin == :own)
   user = its_users.min_by(each => each.name[..]) else panic("the walk down came from one of them")
-  Clash { index, component, user: user.name }
+  Clash { index, component, reason: :shared(user.name) }
 }
 
 // Returns the ids, by name, of the borrowed components that would lose a link or be described anew.
@@ -114,11 +159,18 @@ fn keep_out_new_users(developer: Developer, edit tx: Tx, above: [Container], lis
 
 // An error's own message is logged, so it can't hold a name. Its sentence is for the client alone.
 pub fn Clash.refusal(self) -> error.Error {
-  error.with_sentence(
-    error.with_field(error.conflict(code: "shared_component"), "components[{@index}]"),
-    `this would take from {component}, which {user} also uses. To do it anyway, set overwrite`,
-    [("component", @component), ("user", @user)],
-  )
+  match @reason {
+    :shared(user) => error.with_sentence(
+      error.with_field(error.conflict(code: "shared_component"), "components[{@index}]"),
+      `this would take from {component}, which {user} also uses. To do it anyway, set overwrite`,
+      [("component", @component), ("user", user)],
+    )
+    :own => error.with_sentence(
+      error.with_field(error.conflict(code: "own_component"), "components[{@index}]"),
+      `this would make {component} borrowed, though it's our own. To do it anyway, set overwrite`,
+      [("component", @component)],
+    )
+  }
 }
 
 data Refusal is Json { error: Text, code: Text, field: Text }
@@ -128,7 +180,7 @@ const braces = ascii_set(`{}`)
 // Returns the reply to a failure that `Clash.refusal` made, and none for any other.
 pub fn reply_to(failure: error.Error) -> http.Response? {
   (code, field) = (failure.client_code(), error.field_of(failure))
-  if code != "shared_component" { return none }
+  if code is not "shared_component" | "own_component" { return none }
 
   (sentence, pairs) = try failure.sentence()
   values = Map.of_pairs(pairs)

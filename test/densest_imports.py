@@ -13,7 +13,8 @@ def check_densest_imports(dev):
     call(dev, "GET", "/products/wide", status=422)
 
     borrowed = [{**entry, "origin": "borrowed"} for entry in many[:350_000]]
-    call(dev, "POST", "/imports", {"components": borrowed}, 204)
+    assert call(dev, "POST", "/imports", {"components": borrowed}, 409)["code"] == "own_component"
+    call(dev, "POST", "/imports", {"components": borrowed, "overwrite": True}, 204)
     assert "from 0, which wide " in call(dev, "POST", "/imports", {"components": many}, 409)["error"]
 
 

@@ -82,7 +82,7 @@ def enter_product(dev, licenses):
     assert sum(len(entry["parts"]) for entry in entries) == LINKS
 
     call(dev, "POST", "/imports", {"components": [
-        {"name": name, "origin": "borrowed", "parts": []} for name in names]}, 204)
+        {"name": name, "origin": "borrowed", "parts": []} for name in names], "overwrite": True}, 204)
     for start in range(0, COMPONENTS, 3_300):  # Each of these is close to the largest body.
         # Each changes what the product uses, so it has to list the product.
         call(dev, "POST", "/imports", {"components": entries[:1] + entries[start + 1:start + 3_301]}, 204)

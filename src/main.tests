@@ -607,6 +607,43 @@ test "a version that's empty or made up approves nothing, and leaves the earlier
   })
 }
 
+// Adds zlib to README.md's example, and returns the versions from before and after that.
+fn add_zlib(team: Team) -> (Text, Text) {
+  before = team.counsel.get("{app_under_gpl}/findings").text_at("version")
+  team.borrow("zlib", ["MIT"])
+  team.link("app", "compiled_in", "zlib")
+  (before, team.counsel.get("{app_under_gpl}/findings").text_at("version"))
+}
+
+test "a version that's misspelled or in the body approves nothing" {
+  with_server(() => {
+    (team, path) = (approved_example(), "{app_under_gpl}/approval")
+    (seen, now) = add_zlib(team)
+    misplaced: List<(Text, Text)> = [
+      ("?Version={seen}", ""),
+      ("?verison={seen}", ""),
+      ("?version={now}&x=1", ""),
+      ("", json.object().put("version", seen).finish()),
+      ("", json.object().put("version", now).finish()),
+      ("", "version={seen}"),
+    ]
+    for (query, body) in misplaced {
+      expect [team.counsel, team.dev, anonymous()].map(who => who.put(path + query, body).status())
+        == [400, 403, 401]
+      expect example_standing(team) == "changed"
+
+      // These would otherwise get 404 and 409.
+      for other in ["nothing/under/GPL-3.0", "app/under/Proprietary"] {
+        expect team.counsel.put("/products/{other}/approval{query}", body).status() == 400
+      }
+    }
+
+    (query, body) = each<(Text, Text)>(("?version={now}", `{}`), ("", ""))
+    expect team.counsel.put(path + query, body).text_at("standing") == "current"
+    expect example_standing(team) == "current"
+  })
+}
+
 test "an approval of a version never covers a part that races with it" {
   with_server(() => {
     team = startup_with_shell()

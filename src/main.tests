@@ -644,6 +644,44 @@ test "a version that's misspelled or in the body approves nothing" {
   })
 }
 
+test "an approval's query may only name the version, and its body has to say nothing" {
+  with_server(() => {
+    (team, path) = (approved_example(), "{app_under_gpl}/approval")
+    (seen, now) = add_zlib(team)
+    earlier = team.dev.get(path).body
+
+    var queries: List<Text> = [seen, "version={seen}&version={now}"]
+    var bodies: List<Text> = [seen, json.quote(seen), " ", "null", "[]", `[{}]`, `{`, `{}{}`]
+    var rng = random.new(1)
+    near_misses: List<Text> = ["", "VERSION", "version ", "version[]", "versions", "?version"]
+    for name in near_misses + awkward_names.draw(edit rng, 10) {
+      pair = "{name.percent_encode()}={seen}"
+      queries += [pair, "version={now}&{pair}", "{pair}&version={now}"]
+      bodies += [pair, json.object().put(name, seen).finish(), "\{{json.quote(name)}:null}"]
+    }
+
+    for query in queries + ["?version={seen}", "%FF={seen}", "x;version={seen}"] {
+      expect team.counsel.put("{path}?{query}", "").status() == 400
+    }
+
+    for body in bodies {
+      expect team.counsel.put(path, body).status() == 400
+      expect team.counsel.put(path, body, :form).status() == 400
+      expect team.counsel.put("{path}?version={now}", body, :text).status() == 400
+    }
+
+    // Each spelling that's let through is also read as the version.
+    for query in ["version={seen}", "%76ersion={seen}", "&version={seen}&"] {
+      for body in ["", `{}`, " \{ }\n"] {
+        expect_conflict(team.counsel.put("{path}?{query}", body), "changed_since_read")
+        expect_conflict(team.counsel.put("{path}?{query}", body, :form), "changed_since_read")
+      }
+    }
+
+    expect team.dev.get("{path}?x=1").body == earlier
+  })
+}
+
 test "an approval of a version never covers a part that races with it" {
   with_server(() => {
     team = startup_with_shell()

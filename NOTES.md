@@ -42,6 +42,7 @@
 - A known limit, which the owner accepts since the same texts are owed either way: an approval doesn't cover which of a component's two notices is the license's. If the two trade places while components earlier by name require both, the version stays the same. The approval is then `current` and allows a release, though its changes list that component, and a text may move to the other section of the notices file.
 - While a product has no objection under an outgoing license, each page of its findings has a `version`. Two versions are equal just when all that an approval covers is the same, even if they're of different products or outgoing licenses.
 - An approval that names any other version than the present one, even an empty one, gets 409 `changed_since_read`, and leaves an earlier approval as it was. While there's an objection, it gets `not_acceptable` instead.
+- Approving gets 400, and changes nothing, if its query has any name but `version`, or its body is anything but empty or an empty JSON object, whatever its content type. That comes after 401 and 403, and before 404 and 409. Other routes ignore unknown names in a query.
 - A release is decided by the first of these that applies: 404 for no such product of our own or outgoing license; a label that's taken; 422 for a product that's too large; 409 `not_acceptable`; 409 `not_approved`.
 - A label that's taken gets 200 with that release, untouched, if its outgoing license is the same and its version is the present one, even if the approval has gone. Otherwise it gets 409 `release_exists`. A product that has an objection, or is too large, has no present version.
 - Any component's releases can be listed, so a borrowed one that has none gives an empty list. An empty `?to=` is an unknown label.

@@ -61,13 +61,15 @@ Percent-encode a name in a path, so that a slash is `%2F`. Some names make a pat
 | `GET /products/NAME/under/OUTGOING/findings` | | The same for every borrowed component, with the `license` that it's taken under. While there's no objection, each page has a `version` |
 | `GET /products/NAME/under/OUTGOING/notices` | | The combined notices, or 409 while there's an objection |
 | `GET /products/NAME/under/OUTGOING/notices.txt` | | The same as a [notices file](#the-notices-file) |
-| `GET PUT DELETE /products/NAME/under/OUTGOING/approval` | counsel | PUT gets 409 while there's an objection. With `?version=` from the findings, it also does if what it would cover has changed since. `standing` is `current`, `changed` or `blocked`. It's `blocked` while there's an objection, or the product is marked as borrowed |
+| `GET PUT DELETE /products/NAME/under/OUTGOING/approval` | counsel | PUT gets 409 while there's an objection. With `?version=` from the first page of findings, it also does if what it would cover has changed since. Any other name in the query, or any body but `{}`, gets 400. `standing` is `current`, `changed` or `blocked`. It's `blocked` while there's an objection, or the product is marked as borrowed |
 | `GET /products/NAME/under/OUTGOING/approval/changes` | | The changes from what counsel last approved to the product now. An approval from before the service had releases gets 409 `not_recorded` unless it's `current` |
 | `GET PUT /products/NAME/releases/LABEL`, `GET /products/NAME/releases` | developer | `{outgoing}` records the product as it is now, and needs a `current` approval under that license. A release is `{label, outgoing, version, released_by, released_at, approved_by, approved_at}`, and they're listed in the order made. It can't be changed or removed, and its product can't be removed |
 | `GET /products/NAME/releases/LABEL/notices` | | The combined notices as they were then |
 | `GET /products/NAME/releases/LABEL/notices.txt` | | The same as a notices file, with the label after the name in its first line |
 | `GET /products/NAME/releases/LABEL/components` | | `{component, use}` for each borrowed component, as it was then |
 | `GET /products/NAME/releases/LABEL/changes?to=` | | The changes from this release to another of the product's. Without `to`, those to the product now, under the release's outgoing license |
+
+Counsel should approve with the version on the first page of findings. A later page's version could cover a part that was added meanwhile, and that no page showed.
 
 A *use* is `{ruling, is_shipped, license, duties, notices}`, with the duties that arrive under that license and the texts that the component requires, the license's first. A *change* is `{component, change, before, after}`, where `change` is `added`, `removed` or `changed`, and the last two are uses. Both are listed in order of name.
 

@@ -3,6 +3,7 @@
 import error
 import json { Json }
 import sql { Row }
+import url
 import server/db { Page, Tx }
 import server/http { SignedIn, WithSlashes }
 import server/row
@@ -75,17 +76,41 @@ fn find_while_borrowed(edit tx: Tx, name: WithSlashes, outgoing: WithSlashes) ->
 data Seen { version: Text? = none }
 Seen is http.Query { null_is_none = false }
 
+// A version that's sent in any other way would be ignored, and so approve whatever is there.
+fn check_only_version_sent(request: http.Request, body: http.Body) {
+  (_, query) = request.target().cut('?')
+  if url.parse_query(query else "").any(each => each.name != "version") {
+    fail error.bad_request("the query may have no name but version")
+  }
+
+  if not body.bytes.is_empty() and not is_empty_object(body.bytes) {
+    fail error.bad_request(
+      "the body must be empty, or an empty object. A version goes in ?version="
+    )
+  }
+}
+
+data NoFields is Json {}
+
+fn is_empty_object(bytes: [u8]) -> Bool {
+  _ = json.decode_strict<NoFields>(bytes) catch _ { return false }
+  true
+}
+
 fn approve(
   counsel: Counsel,
   edit tx: Tx,
+  request: http.Request,
   name: WithSlashes,
   outgoing: WithSlashes,
   seen: Seen,
+  body: http.Body,
 ) -> Approval {
   claim before save(_, _, _, _, saved) {
     if seen.version is some(named) { named == saved.version() }
   }
 
+  check_only_version_sent(request, body)
   id = products.id_of(edit tx, names.from_path(name))
   license = policy.find_outgoing(edit tx, names.from_path(outgoing))
   product = products.load(edit tx, id)

@@ -1,0 +1,60 @@
+#!/usr/bin/env python3
+"""Lists all the links of many products on the built server, and times that against their own lists."""
+import os, random, subprocess, time
+from largest import ADMIN, call, wait_until_up
+
+LIBRARIES = [f"lib{n}" for n in range(10_000)]
+PRODUCTS = sorted(f"product{n}" for n in range(100))
+
+
+def entry(name, origin, parts):
+    return {"name": name, "origin": origin, "parts": [{"component": part, "link": "compiled_in"} for part in parts]}
+
+
+def enter_products(dev):
+    rng = random.Random(1)
+    call(dev, "POST", "/imports", {"components": [entry(name, "borrowed", []) for name in LIBRARIES]}, 204)
+    for name in PRODUCTS:
+        call(dev, "POST", "/imports", {"components": [entry(name, "own", rng.sample(LIBRARIES, 2_500))]}, 204)
+
+
+class Reader:
+    """Follows `next` to the end of each of some lists, and adds up the time that their pages take."""
+
+    def __init__(self, token, paths):
+        self.token, self.paths, self.seconds = token, paths, 0
+
+    def __iter__(self):
+        for path in self.paths:
+            page = {"next": ""}
+            while "next" in page:
+                began = time.time()
+                page = call(self.token, "GET", f"{path}after={page['next']}")
+                self.seconds += time.time() - began
+                yield from page["items"]
+
+
+def check_whole_list(dev):
+    """The two readers take turns, so a busy machine slows them alike."""
+    whole = Reader(dev, ["/parts?"])
+    by_product = Reader(dev, [f"/parts?container={name}&" for name in PRODUCTS])
+    alike = [link == expected for link, expected in zip(whole, by_product, strict=True)]
+    assert alike == [True] * 2_500 * len(PRODUCTS)
+    print(f"{whole.seconds:5.1f} s for the whole list, and {by_product.seconds:.1f} s by product", flush=True)
+    assert whole.seconds <= 3 * by_product.seconds
+
+
+def main():
+    server = subprocess.Popen([os.environ["PROGRAM"]], env={**os.environ, "ADMIN_TOKEN": ADMIN})
+    try:
+        wait_until_up()
+        dev = call(ADMIN, "PUT", "/accounts/dev", {"role": "developer"})["token"]
+        enter_products(dev)
+        check_whole_list(dev)
+    finally:
+        server.terminate()
+        server.wait()
+
+
+if __name__ == "__main__":
+    main()

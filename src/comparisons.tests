@@ -98,11 +98,30 @@ pub fn expect_saved(client: TestClient, world: World) {
   expect components.map(each => (each.name, each.description.value))
     == world.components.map(each => (each.name, description(each)))
 
-  links = world.components.flat_map(
-    whole => whole.parts.map(each => (whole.name, each.component, each.link))
-  )
-  expect listed<Link>(client, "/parts").map(each => (each.container, each.component, each.link))
-    == links.sorted()
+  expect listed<Link>(client, "/parts") == links_in(world)
+}
+
+// Every page but the last is full, wherever the pages fall among the containers.
+pub fn expect_pages_of_links(client: TestClient, world: World, limit: Int) {
+  var after: Text? = ""
+  for expected in links_in(world).chunks(limit) {
+    cursor = after else panic("the list ended early")
+    page = json.decode<Page>(client.get("/parts?limit={limit}&after={cursor}").body)
+    expect page.items.map(item => item.decode<Link>()) == expected
+    after = page.next
+  }
+
+  expect after is none or links_in(world).is_empty()
+}
+
+fn links_in(world: World) -> List<Link> {
+  links = world.components.flat_map(whole => whole.parts.map(each => Link {
+    container: whole.name,
+    link: each.link,
+    component: each.component,
+  }))
+
+  links.sorted_by(each => (each.container[..], each.component[..], each.link[..]))
 }
 
 data SavedDuty is Json { name: Text, crosses: Map<Text, Bool>, needs_notice: Bool }

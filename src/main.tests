@@ -225,6 +225,23 @@ test "a restored database removes a component that only contains itself" {
   })
 }
 
+test "the list of links goes on from a container that has since been removed" {
+  with_server(() => {
+    team = example()
+    next = team.dev.get("/parts?limit=1").text_at("next")
+    expect team.dev.delete("/components/app").status() == 204
+    expect team.dev.get("/parts?after={next}").body
+      == `{"items":[{"container":"shell","link":"compiled_in","component":"readline"}]}`
+
+    for name in ["shell", "readline"] {
+      expect team.dev.delete("/components/{name}").status() == 204
+      expect team.dev.get("/parts?after={next}").body == `{"items":[]}`
+    }
+
+    expect team.dev.get("/parts?after=app").status() == 400
+  })
+}
+
 test "when two developers add parts to one component at once, both are kept" {
   with_server(() => {
     devs = [add_account("ann", "developer"), add_account("bo", "developer")]
@@ -2112,6 +2129,20 @@ test "an import is refused just when it takes from an unlisted user, or makes ou
     }
 
     expect 20 <= taking <= 80 and disowning >= 5
+  })
+}
+
+test "pages of links agree with the model, whatever their size" {
+  set_time_limit(5m)
+  with_server(() => {
+    team = scenes.new_team()
+    var rng = random.new(1)
+    for _ in 0..25 {
+      var world = model.random_world(edit rng)
+      for edit component in world.components { component.parts.truncate(rng.below(5)) }
+      enter_world(team, world)
+      for limit in 1..=6 { comparisons.expect_pages_of_links(team.dev, world, limit) }
+    }
   })
 }
 

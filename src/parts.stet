@@ -12,7 +12,7 @@ import ./chains { Link }
 import ./names { Name }
 
 pub fn add_routes(edit router: http.Router<Text>) {
-  router.read("GET /parts", list_parts)
+  router.query("GET /parts", list_parts)
   router.change("PUT /components/:container*/parts/:component*/:link", add_part)
   router.change("DELETE /components/:container*/parts/:component*/:link", remove_part)
 }
@@ -22,16 +22,77 @@ pub data NamedPart is Json, Row { container: Text, link: Link, component: Text }
 
 data Filter is http.Query { container: Name? = none, component: Name? = none }
 
-fn list_parts(_: SignedIn<Text>, filter: Filter, paging: owned.Wanted<1000>) -> Page<NamedPart> {
-  var rows: sql.Rows<NamedPart> = """
+fn list_parts(
+  _: SignedIn<Text>,
+  edit tx: Tx,
+  filter: Filter,
+  paging: owned.Wanted<1000>,
+) -> Page<NamedPart> {
+  // Postgres can misjudge these queries' size, and then scan every link, or spend longer compiling
+  // a query than running it. This lasts until the transaction ends.
+  _ = tx.one<Text>(
+    "select set_config('enable_seqscan', 'off', true) || set_config('jit', 'off', true)"
+  )
+
+  rows = match (filter.container, filter.component) {
+    (none, none) => links_from(containers_for(edit tx, paging.page()))
+    (some(container), none) => links_from([container])
+    (none, some(component)) => links_to(component)
+    (some(container), some(component)) => links_to(component).where("container = {container}")
+  }
+
+  tx.page<NamedPart>(rows, "container, component, link", paging.page())
+}
+
+// `offset 0` has Postgres look up each container's links by the index, and each name just once.
+fn links_from(containers: [Text]) -> sql.Rows<NamedPart> {
+  """
+    select whole.name as container, link, component
+    from {access.components()} whole, lateral (
+      select link, (select name from {access.components()} piece where piece.id = part.component_id) as component
+      from {access.parts()} where container_id = whole.id offset 0) inside
+    where whole.name = any({containers})
+    """
+}
+
+fn links_to(component: Name) -> sql.Rows<NamedPart> {
+  """
     select whole.name as container, link, piece.name as component
     from {access.parts()}
       join {access.components()} whole on whole.id = container_id
       join {access.components()} piece on piece.id = component_id
+    where piece.name = {component}
     """
-  if filter.container is some(name) { rows = rows.where("container = {name}") }
-  if filter.component is some(name) { rows = rows.where("component = {name}") }
-  db.page<NamedPart>(rows, "container, component, link", paging.page())
+}
+
+// No index has the links in order of name, so a page has to sort all those that it's chosen from.
+// This returns the container that the page starts in, and just enough later ones to fill the page
+// and tell whether there's another.
+fn containers_for(edit tx: Tx, wanted: db.PageRequest) -> List<Text> {
+  start = start_of(edit tx, wanted) else return []
+  tx.all<Text>("""
+    with recursive walk (name, later_links) as (
+      select {start}::text collate "C", 0::bigint
+      union all
+      select next.name, later_links + (select count(*) from {access.parts()} where container_id = next.id)
+      from walk, lateral (
+        select id, name from {access.components()} whole
+        where name > walk.name and (select true from {access.parts()} where container_id = whole.id limit 1)
+        order by name limit 1) next
+      where later_links <= {wanted.limit})
+    select name from walk
+    """)
+}
+
+// Returns the first component whose links could be on the page. Only the library can read `after`,
+// so this asks it for a page of made-up links: one from each component, to a name after all others.
+fn start_of(edit tx: Tx, wanted: db.PageRequest) -> Text? {
+  made_up: sql.Rows<NamedPart> = """
+    select name as container, 'compiled_in' as link, chr(127) collate "C" as component
+    from {access.components()}
+    """
+  just_one = db.PageRequest { after: wanted.after, limit: 1 }
+  tx.page<NamedPart>(made_up, "container, component, link", just_one).items.first()?.container
 }
 
 fn add_part(

@@ -1,0 +1,64 @@
+#!/usr/bin/env python3
+"""Releases the largest product on the built server, while another team keeps on writing."""
+import os, subprocess, time
+from concurrent.futures import ThreadPoolExecutor, wait
+from largest import ADMIN, call, enter_product, enter_rules, wait_until_up
+
+
+class Product:
+    def __init__(self, counsel, dev, name):
+        self.dev, self.path, self.labels, self.seconds = dev, f"/products/{name}", [], []
+        call(counsel, "PUT", f"{self.path}/under/out0/approval")
+
+    def release(self):
+        label, began = f"v{len(self.labels)}", time.time()
+        call(self.dev, "PUT", f"{self.path}/releases/{label}", {"outgoing": "out0"})
+        self.labels.append(label)
+        self.seconds.append(time.time() - began)
+
+    def listed(self):
+        labels, page = [], {"next": ""}
+        while "next" in page:
+            page = call(self.dev, "GET", f"{self.path}/releases?after={page['next']}")
+            labels += [each["label"] for each in page["items"]]
+        return labels
+
+
+def release_beside(product, other_work, pause):
+    with ThreadPoolExecutor(1) as pool:
+        releasing = pool.submit(product.release)
+        while not releasing.done():
+            other_work()
+            wait([releasing], pause)
+        releasing.result()
+
+
+def check_releases(counsel, dev):
+    call(dev, "PUT", "/components/tiny", {"origin": "own"})
+    big, tiny = Product(counsel, dev, "app"), Product(counsel, dev, "tiny")
+    big.release()
+    for pause in [2, 0.2]:
+        release_beside(big, tiny.release, pause)
+
+    # Each gets ten seconds, on a machine where the large one takes three by itself.
+    limit = 10 * max(big.seconds[0] / 3, 1)
+    for product in [big, tiny]:
+        assert max(product.seconds) <= limit, product.seconds
+        assert product.listed() == product.labels
+
+
+def main():
+    server = subprocess.Popen([os.environ["PROGRAM"]], env={**os.environ, "ADMIN_TOKEN": ADMIN})
+    try:
+        wait_until_up()
+        counsel = call(ADMIN, "PUT", "/accounts/cy", {"role": "counsel"})["token"]
+        dev = call(ADMIN, "PUT", "/accounts/dev", {"role": "developer"})["token"]
+        enter_product(dev, enter_rules(counsel))
+        check_releases(counsel, dev)
+    finally:
+        server.terminate()
+        server.wait()
+
+
+if __name__ == "__main__":
+    main()

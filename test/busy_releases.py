@@ -2,7 +2,7 @@
 """Releases the largest product on the built server, while another team keeps on writing."""
 import os, subprocess, time
 from concurrent.futures import ThreadPoolExecutor, wait
-from largest import ADMIN, call, enter_product, enter_rules, wait_until_up
+from largest import ADMIN, KINDS, call, enter_product, enter_rules, wait_until_up
 
 
 class Product:
@@ -33,12 +33,34 @@ def release_beside(product, other_work, pause):
         releasing.result()
 
 
+def do_other_work(counsel, dev, tiny):
+    """Makes every kind of write, and none of them changes anything that the large product uses."""
+    duty = {"crosses": dict.fromkeys(KINDS, True), "needs_notice": True}
+    library = {"origin": "borrowed", "licenses": ["ISC"]}
+    link, approval = "/components/tiny/parts/lib/compiled_in", f"{tiny.path}/under/out0/approval"
+
+    call(ADMIN, "PUT", "/accounts/guest", {"role": "developer"})
+    call(counsel, "PUT", "/duties/thanks", duty)
+    call(counsel, "PUT", "/licenses/ISC", {"duties": [], "notice": "ISC"})
+    call(counsel, "PUT", "/policy/refused", {"accepts": ["thanks"]})
+    call(dev, "PUT", "/components/lib", library)
+    call(dev, "POST", "/imports", {"components": [{"name": "lib", "parts": [], **library}]}, 204)
+    call(dev, "PUT", link, status=204)
+    call(counsel, "PUT", approval)
+    tiny.release()
+    assert tiny.listed() == tiny.labels
+    for token, path in [(counsel, approval), (dev, link), (dev, "/components/lib"), (counsel, "/policy/refused"),
+                        (counsel, "/licenses/ISC"), (counsel, "/duties/thanks"), (ADMIN, "/accounts/guest")]:
+        call(token, "DELETE", path, status=204)
+
+
 def check_releases(counsel, dev):
     call(dev, "PUT", "/components/tiny", {"origin": "own"})
     big, tiny = Product(counsel, dev, "app"), Product(counsel, dev, "tiny")
     big.release()
     for pause in [2, 0.2]:
         release_beside(big, tiny.release, pause)
+    release_beside(big, lambda: do_other_work(counsel, dev, tiny), 0)
 
     # Each gets ten seconds, on a machine where the large one takes three by itself.
     limit = 10 * max(big.seconds[0] / 3, 1)

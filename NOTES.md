@@ -22,6 +22,7 @@
 16. There's no notices file for the product now while it has an objection under that license.
 17. An import that leaves out a borrowed component's notice never changes that notice, even when other writes run at once.
 18. Without `overwrite`, an import never turns a component of our own into a borrowed one, even when other writes run at once.
+19. Writes that have nothing to do with a product never make its release start again, however large it is.
 
 ## Other rules
 - Names have 1 to 200 printable ASCII characters, and are compared exactly, so "mit" is unknown if counsel entered "MIT". Expressions aren't parsed: counsel enters "MIT AND BSD-3-Clause" as a license of its own.

@@ -125,14 +125,14 @@ These are proved for every product and policy:
 
 These are proved of what's sent to the database:
 - An approval is only saved for a product and a license that the same transaction read and cleared. If it names a version, that's the version of what's saved.
-- A release is only saved with the uses and the version of a product that the same transaction read and cleared, and with an approval of that version that it read too. The uses that are saved with an approval are those of the product that it cleared. One function alone may write releases. That it never alters an earlier one is only tested.
+- A release is only saved with the uses and the version of a product that its request read and cleared, and with an approval of that version that was read in the same transaction as the product. The uses that are saved with an approval are those of the product that it cleared. One function alone may write releases. That it never alters an earlier one is only tested.
 - An import without `overwrite` looks for a clash over a shared component before it saves its components, and succeeds only if it found none. Finding a clash is only tested.
 - An import sends exactly the components and links in its body to be saved, and a license or a policy exactly the duties in its body. That the old links or duties are removed, and that nothing else changes, is only tested.
 
 These are only tested:
 - That the SQL saves and finds the right rows, that each route reports on the product and license that were asked for, and the JSON and pages. For those, the whole server is compared with a plain model, on random worlds of up to five components, several of which may be products. It gets random writes by every route but the accounts'. All that's saved is read back, and each product's summary, findings, objections, chains and notices and each approval's standing have to match.
 - That an import is refused just when it takes from a component whose users it doesn't all list, and which entry and user are named. That's compared with the model, on random imports into worlds whose products share libraries. test/races.py gives a component a new user while an import that takes from it is running.
-- That a release reads the same whatever is edited or removed later, which refusal it gets, whether a change is called `added`, `removed` or `changed`, and that a `changed` approval never has an empty list of changes. Those are compared with the model after random writes. Releases race with each other and with edits, approvals and a withdrawal, in simulation and in test/races.py.
+- That a release reads the same whatever is edited or removed later, which refusal it gets, whether a change is called `added`, `removed` or `changed`, and that a `changed` approval never has an empty list of changes. Those are compared with the model after random writes. Releases race with each other and with edits, approvals, a withdrawal and their product's removal, in simulation or in test/races.py.
 - Each byte of a notices file, and that a release's never changes. Those are compared with the model after random writes, and with fixed examples, including a release that an older build saved. That a file fails as its JSON report does.
 - That an approval from before releases keeps its standing and allows a release, including one that's saved after going back to such a build.
 - That each removal gets the same answer when the tables are as restoring a dump leaves them.
@@ -144,5 +144,6 @@ These are only tested:
 - That imports, licenses and policies that overlap all succeed with no deadlock, four at a time, in test/races.py.
 - The largest allowed product, in test/largest.py. Its reports take one to three seconds each, and the densest imports, in test/densest_imports.py, five to ten. No test watches memory: by hand, one at a time took 270 MB, and 24 at once took 2.2 GB.
 - Its releases and changes, in test/largest_releases.py. Approving or releasing it takes two to five seconds and about 370 MB, and a page of changes one to three. slow/heaviest_releases.py, which is run by hand, tries 20,000 licenses and the longest possible page.
+- That it's released within about ten seconds while another team keeps releasing, or makes any other kind of write, in test/busy_releases.py.
 
 At run time, the database refuses a link to a missing component, and the removal of a duty, a component or an outgoing license that is in use, or of a product that has a release. If a link or a license that was read names a component or a duty that wasn't, the request gets 500 and no verdict.

@@ -53,19 +53,9 @@ claim before approvals.save_uses(_, _, id, outgoing, cleared, inventory) inside 
 
 claim never uses access.edit_approved_uses except [approvals.save_uses]
 
-// A release has the uses of a product whose approval is current, as the same transaction read them.
-claim before releases.save(_, _, id, _, outgoing, approval, cleared, inventory) inside db.change {
-  (any approvals.find(_, product_id, under) returned found {
-    product_id == id and under == outgoing and found == approval
-  })
-    and any policy.find_outgoing(_, _) returned license {
-      license.name == outgoing and any products.load(_, loaded) returned product {
-        loaded == id
-          and clearance.clear(product.under(license.accepts)) == cleared
-          and cleared.fingerprint == approval.fingerprint
-          and identical(inventory, Inventory(product.under(license.accepts)))
-      }
-    }
+// A release is only saved as `releases.decide` drafted it, whose own claim says what a draft holds.
+claim before releases.save(_, _, id, _, draft) inside releases.make_release {
+  any releases.decide(_, _, _, _) returned decision { identical(decision, :approved(id, draft)) }
 }
 
 claim never uses access.edit_releases except [releases.save]
@@ -111,8 +101,8 @@ fn main() {
   // Check the settings first, since a migration can't be undone.
   http_config.validate(host)
 
-  // Transactions behave as if they ran one at a time, across all copies of the server. So what a
-  // handler has checked is still true when it commits.
+  // Transactions behave as if they ran one at a time, across all copies of the server, though not
+  // always in the order that they're answered. Only `releases.save` relies on a lock instead.
   var opened = db.open_from_settings(db.all_serializable())
   opened.migrate<database.Migrations>()
 

@@ -902,6 +902,41 @@ test "developers who release at once all succeed, and one label is one release" 
   })
 }
 
+test "of two different releases that race for one label, one is refused" {
+  set_time_limit(5m)
+  with_server(() => {
+    team = approved_example()
+    expect team.counsel.put("/policy/AGPL", `{"accepts":["credit","share"]}`).status() == 200
+    team.approve("AGPL")
+    outgoing = ["GPL-3.0", "AGPL"]
+    replies = simulate(only: [], () => tasks.map_index(2, i => team.release("1.0", outgoing[i])))
+      .sorted_by(reply => reply.status())
+
+    expect replies[0].status() == 200 and team.dev.get("{app_releases}/1.0").body == replies[0].body
+    expect_conflict(replies[1], "release_exists")
+  })
+}
+
+test "a product that's released and removed at once is either kept with its release, or gone" {
+  set_time_limit(5m)
+  with_server(() => {
+    team = approved_example()
+    replies = simulate(only: [], () => tasks.map_index(2, i => {
+      if i == 0 { return team.release("1.0") }
+      expect team.counsel.delete("{app_under_gpl}/approval").status() == 204
+      team.dev.delete("/components/app")
+    }))
+
+    kept = team.dev.get("{app_releases}/1.0")
+    if replies[0].status() == 200 {
+      expect replies[1].status() == 409 and kept.body == replies[0].body
+    } else {
+      expect replies[1].status() == 204 and kept.status() == 404
+      expect replies[0].status() == 404 or replies[0].text_at("code") == "not_approved"
+    }
+  })
+}
+
 // ## Changes
 
 // Returns the JSON of a change, given that of its uses.

@@ -6,7 +6,6 @@ import sql { Row }
 import server/db { Page, Tx }
 import server/http { SignedIn, WithSlashes }
 import server/owned
-import server/row
 import server/verbs { Verbs }
 import ./access { Developer }
 import ./approvals { ApprovalRow }
@@ -22,7 +21,7 @@ import ./reports { NoticeList }
 import ./use_pages { ComponentUse }
 
 pub fn add_routes(edit router: http.Router<Text>) {
-  router.change("PUT /products/:name*/releases/:label*", make_release)
+  router.write("PUT /products/:name*/releases/:label*", make_release)
   router.query("GET /products/:name*/releases", list_releases)
   router.query("GET /products/:name*/releases/:label*", show_release)
   router.read("GET /products/:name*/releases/:label*/notices", list_notices)
@@ -54,18 +53,50 @@ fn find(edit tx: Tx, id: Int, label: Name) -> Release? {
 
 data NewRelease is Json { outgoing: Name }
 
+pub data Draft { outgoing: Text, approval: ApprovalRow, cleared: Clearance, inventory: Inventory }
+
+pub type Decision = repeat(Release) | approved(product_id: Int, draft: Draft)
+
+// Judging a large product takes seconds, and a serializable write that's as long keeps losing to
+// unrelated ones. A release only records how things stood at one moment, so a snapshot decides it.
 fn make_release(
   developer: Developer,
-  edit tx: Tx,
   name: WithSlashes,
   label: WithSlashes,
   body: NewRelease,
 ) -> Release {
   wanted = names.from_path(label)
-  id = products.id_of(edit tx, names.from_path(name))
-  license = policy.find_outgoing(edit tx, body.outgoing)
-  if find(edit tx, id, wanted) is some(earlier) {
-    if is_repeat(edit tx, id, license, earlier) { return earlier }
+  loop {
+    match db.snapshot(tx => decide(edit tx, names.from_path(name), wanted, body.outgoing)) {
+      :repeat(earlier) => return earlier
+      :approved(id, draft) => {
+        saved = db.read_committed(tx => save(developer, edit tx, id, wanted, draft))
+        if saved is some(release) { return release }
+      }
+    }
+  }
+}
+
+fn decide(edit tx: Tx, name: Name, label: Name, outgoing: Name) -> Decision {
+  // A draft has the uses of a product whose approval is current, as this one transaction read them.
+  claim if succeeds and result is :approved(product_id, draft) {
+    (any approvals.find(_, asked, under) returned found {
+      asked == product_id and under == draft.outgoing and found == draft.approval
+    })
+      and any policy.find_outgoing(_, _) returned offered {
+        offered.name == draft.outgoing and any products.load(_, asked) returned loaded {
+          asked == product_id
+            and clearance.clear(loaded.under(offered.accepts)) == draft.cleared
+            and draft.cleared.fingerprint == draft.approval.fingerprint
+            and identical(draft.inventory, Inventory(loaded.under(offered.accepts)))
+        }
+      }
+  }
+
+  id = products.id_of(edit tx, name)
+  license = policy.find_outgoing(edit tx, outgoing)
+  if find(edit tx, id, label) is some(earlier) {
+    if is_repeat(edit tx, id, license, earlier) { return :repeat(earlier) }
     fail error.conflict("the product has another release with that label", code: "release_exists")
   }
 
@@ -75,7 +106,7 @@ fn make_release(
   approval = approvals.find(edit tx, id, license.name) else fail not_approved()
   if approval.fingerprint != cleared.fingerprint { fail not_approved() }
 
-  save(developer, edit tx, id, wanted, license.name, approval, cleared, Inventory(review))
+  :approved(id, Draft { outgoing: license.name, approval, cleared, inventory: Inventory(review) })
 }
 
 // A product that's too large to judge has no version, just as one with an objection has none.
@@ -89,29 +120,25 @@ fn not_approved() -> error.Error {
   error.conflict("the product has no current approval under this license", code: "not_approved")
 }
 
-// Releases that race take the same number. With `on conflict`, Postgres has the later transaction
-// run again instead of refusing it, so releases are numbered in the order that they're committed.
-fn save(
-  developer: Developer,
-  edit tx: Tx,
-  id: Int,
-  label: Name,
-  outgoing: Str,
-  approval: ApprovalRow,
-  cleared: Clearance,
-  inventory: Inventory,
-) -> Release {
-  row.required(tx.execute_one<Release>("""
+// Returns none if the product has been removed or the label taken meanwhile, so that the request
+// has to be decided again. A product's releases take turns by its lock, so they're numbered and
+// timed in the order that they're committed.
+fn save(developer: Developer, edit tx: Tx, id: Int, label: Name, draft: Draft) -> Release? {
+  Draft { outgoing, approval, cleared, inventory } = draft
+  _ = try tx.one<Int>(
+    "select id from {access.edit_components(developer)} where id = {id} for no key update"
+  )
+  tx.execute_one<Release>("""
     insert into {access.edit_releases(developer)} (
       product_id, number, label, outgoing, version,
       released_by, released_at, approved_by, approved_at, texts, entries)
     values (
       {id}, (select count(*) + 1 from {access.releases()} where product_id = {id}),
-      {label}, {outgoing}, {cleared.version()}, {developer.name}, now(),
+      {label}, {outgoing}, {cleared.version()}, {developer.name}, clock_timestamp(),
       {approval.approved_by}, {approval.approved_at}, {inventory.texts}::text[], {inventory.entries})
     on conflict do nothing
     returning {columns}
-    """))
+    """)
 }
 
 // ## Reading releases

@@ -161,6 +161,7 @@ def race_releases(counsel, dev):
             assert made[:CALLERS] == made[CALLERS:]
             listed = call(dev, "GET", releases)["items"][turn * CALLERS:]
             assert sorted(listed, key=lambda each: each["label"]) == made[:CALLERS]
+            assert sorted(listed, key=lambda each: each["released_at"].rstrip("Z")) == listed
 
     with stalled("lock table release in share mode; select 1", lambda: release("late")) as reply:
         call(dev, "POST", "/imports", {"components": [

@@ -13,6 +13,7 @@ import ./clashes
 import ./components { Description }
 import ./names { Name }
 import ./parts { PartRow }
+import ./products
 
 pub fn add_routes(edit router: http.Router<Text>) {
   router.with(
@@ -55,6 +56,10 @@ fn import_components(developer: Developer, edit tx: Tx, body: Import) {
       }
     }
   }
+
+  // Postgres keeps a statement's plan, so even a small import mustn't leave it one that scans.
+  claim before Tx.execute(_, _) { products.prefer_indexes called }
+  claim before clashes.first(_, _, _) { products.prefer_indexes called }
 
   // Unless it says to overwrite, it was checked before it saved anything, and has no clash.
   claim before components.save_all(_, _, _) { body.overwrite or clashes.first returned _ }

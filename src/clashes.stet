@@ -12,7 +12,6 @@ import server/http
 import ./access { Developer }
 import ./imports { Entry, NameAndId }
 import ./names { Name }
-import ./products
 import ./rulings { Component, Origin }
 
 pub type Reason =
@@ -23,7 +22,7 @@ pub type Reason =
 pub data Clash { index: Size, component: Text, reason: Reason }
 
 // Returns the first entry that clashes. If there's none, that stays true until the import commits.
-// Call this before the import has saved anything.
+// Call this after `products.prefer_indexes`, and before the import has saved anything.
 pub fn first(developer: Developer, edit tx: Tx, entries: [Entry]) -> Clash? {
   // No entry that it lets through would make our own work borrowed.
   claim if succeeds and result is none {
@@ -36,7 +35,6 @@ pub fn first(developer: Developer, edit tx: Tx, entries: [Entry]) -> Clash? {
     }
   }
 
-  products.prefer_indexes(edit tx)
   first_shared(developer, edit tx, entries) else first_own(edit tx, entries)
 }
 

@@ -67,6 +67,7 @@ fn import_components(developer: Developer, edit tx: Tx, body: Import) {
     any clashes.first(_, _, checked) returned clash { checked == body.components and clash is none }
   }
 
+  products.prefer_indexes(edit tx)
   entries = body.components
   clash = if body.overwrite { none } else { clashes.first(developer, edit tx, entries) }
   components.save_all(

@@ -3,9 +3,10 @@
 
 A deadlock inside one statement needs a real race, which a simulated test doesn't have. And its
 tables are so small that Postgres takes almost any two writes for a conflict."""
-import json, os, random, shutil, subprocess, time, urllib.error, urllib.request
+import json, os, random, shutil, signal, subprocess, time, urllib.error, urllib.request
 from concurrent.futures import ThreadPoolExecutor
 from contextlib import contextmanager
+from threading import Timer
 
 ADMIN = "an-admin-token-for-this-test"
 CALLERS = 4
@@ -173,6 +174,16 @@ def race_releases(counsel, dev):
     assert [each["component"] for each in call(dev, "GET", f"{releases}/late/changes")["items"]] == ["added"]
 
 
+def pause_while_writing(server, counsel, dev):
+    """Holds the server up in the middle of a write, as judging large products on a busy machine does."""
+    for table, request in [("approval", (counsel, "PUT", "/products/shop/under/Open/approval")),
+                           ("release", (dev, "PUT", "/products/shop/releases/slow", {"outgoing": "Open"}))]:
+        with stalled(f"lock table {table}; select 1", lambda: call(*request)) as reply:
+            server.send_signal(signal.SIGSTOP)
+            Timer(5, server.send_signal, [signal.SIGCONT]).start()
+        reply.result()
+
+
 def count_deadlocks():
     """A connection's counts are only sure to be in once it has closed."""
     def count(column):
@@ -201,6 +212,7 @@ def main():
         race_opposite_imports(dev)
         race_drawn_lists(counsel, dev)
         race_releases(counsel, dev)
+        pause_while_writing(server, counsel, dev)
     finally:
         server.terminate()
         server.wait()

@@ -104,6 +104,9 @@ fn main() {
   // Transactions behave as if they ran one at a time, across all copies of the server, though not
   // always in the order that they're answered. Only `releases.save` relies on a lock instead.
   var opened = db.open_from_settings(db.all_serializable())
+
+  // Judging a large product takes seconds between two statements, and several may share a core.
+  opened.idle_transaction_timeout = 30s
   opened.migrate<database.Migrations>()
 
   // Up to four cores serve requests. They share what's created above, and the database's

@@ -44,7 +44,13 @@ pub fn first(developer: Developer, edit tx: Tx, entries: [Entry]) -> Clash? {
 // the later one runs again.
 fn first_own(edit tx: Tx, entries: [Entry]) -> Clash? {
   var borrowed = List<Name>()
-  for entry in entries {
+  for at, entry in entries {
+    invariant every earlier in 0..at {
+      if entries[earlier].description.value.origin == :borrowed {
+        borrowed.has(entries[earlier].name)
+      }
+    }
+
     if entry.description.value.origin == :borrowed { borrowed.push(entry.name) }
   }
 

@@ -126,12 +126,15 @@ These are proved for every product and policy:
 These are proved of what's sent to the database:
 - An approval is only saved for a product and a license that the same transaction read and cleared. If it names a version, that's the version of what's saved.
 - A release is only saved with the uses and the version of a product that its request read and cleared, and with an approval of that version that was read in the same transaction as the product. The uses that are saved with an approval are those of the product that it cleared. One function alone may write releases. That it never alters an earlier one is only tested.
-- An import without `overwrite` looks for a clash over a shared component before it saves its components, and succeeds only if it found none. Finding a clash is only tested.
+- An import without `overwrite` looks for a clash before it saves its components, and succeeds only if it found none. It has then asked which of its borrowed entries are saved as our own, and none was in the answer. That query, and finding a clash over a shared component, are only tested.
+- An import only asks for a notice's removal if its entry says `"notice": null`. That saving a borrowed entry with no notice keeps the old one is only tested.
 - An import sends exactly the components and links in its body to be saved, and a license or a policy exactly the duties in its body. That the old links or duties are removed, and that nothing else changes, is only tested.
 
 These are only tested:
 - That the SQL saves and finds the right rows, that each route reports on the product and license that were asked for, and the JSON and pages. For those, the whole server is compared with a plain model, on random worlds of up to five components, several of which may be products. It gets random writes by every route but the accounts'. All that's saved is read back, and each product's summary, findings, objections, chains and notices and each approval's standing have to match.
 - That an import is refused just when it takes from a component whose users it doesn't all list, and which entry and user are named. That's compared with the model, on random imports into worlds whose products share libraries. test/races.py gives a component a new user while an import that takes from it is running.
+- That an import keeps the notices that it leaves out, and which entry gets `own_component`. Those are compared with the model on random imports, and raced with other writes in simulation.
+- That approving refuses any other name in its query and anything in its body, and changes nothing.
 - That a release reads the same whatever is edited or removed later, which refusal it gets, whether a change is called `added`, `removed` or `changed`, and that a `changed` approval never has an empty list of changes. Those are compared with the model after random writes. Releases race with each other and with edits, approvals, a withdrawal and their product's removal, in simulation or in test/races.py.
 - Each byte of a notices file, and that a release's never changes. Those are compared with the model after random writes, and with fixed examples, including a release that an older build saved. That a file fails as its JSON report does.
 - That an approval from before releases keeps its standing and allows a release, including one that's saved after going back to such a build.
@@ -142,7 +145,9 @@ These are only tested:
 - That an approval stays `current`, and a version the same, through a change that it doesn't cover, and that the hash is the one that stored approvals have. That it's `blocked` while its product is marked as borrowed.
 - Who may do what, on every route that the server has. Writes and reports that race, and imports and licenses that meet crashes and lost replies, on a sample of the possible orders and faults.
 - That imports, licenses and policies that overlap all succeed with no deadlock, four at a time, in test/races.py.
-- The largest allowed product, in test/largest.py. Its reports take one to three seconds each, and the densest imports, in test/densest_imports.py, five to ten. No test watches memory: by hand, one at a time took 270 MB, and 24 at once took 2.2 GB.
+- That listing 250,000 links takes at most about three times as long as reading them by product, in test/many_links.py.
+- That an approval and a release outlast a pause of five seconds in the server, in test/races.py.
+- The largest allowed product, in test/largest.py. Its reports take one to three seconds each, and the densest imports, in test/densest_imports.py, five to fifteen. No test watches memory: by hand, one at a time took 270 MB, and 24 at once took 2.2 GB.
 - Its releases and changes, in test/largest_releases.py. Approving or releasing it takes two to five seconds and about 370 MB, and a page of changes one to three. slow/heaviest_releases.py, which is run by hand, tries 20,000 licenses and the longest possible page.
 - That it's released within about ten seconds while another team keeps releasing, or makes any other kind of write, in test/busy_releases.py.
 

@@ -919,10 +919,12 @@ test "of two different releases that race for one label, one is refused" {
 
 test "a product that's released and removed at once is either kept with its release, or gone" {
   set_time_limit(5m)
+  head_start = each(0, 3)
   with_server(() => {
     team = approved_example()
     replies = simulate(only: [], () => tasks.map_index(2, i => {
       if i == 0 { return team.release("1.0") }
+      for _ in 0..head_start { expect team.dev.get("/components/app").status() == 200 }
       expect team.counsel.delete("{app_under_gpl}/approval").status() == 204
       team.dev.delete("/components/app")
     }))

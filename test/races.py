@@ -174,6 +174,20 @@ def race_releases(counsel, dev):
     assert [each["component"] for each in call(dev, "GET", f"{releases}/late/changes")["items"]] == ["added"]
 
 
+def race_removal(counsel, dev):
+    """A product's removal begins while its first release is being saved."""
+    call(dev, "PUT", "/components/brief", {"origin": "own"})
+    call(counsel, "PUT", "/products/brief/under/Open/approval")
+    with ThreadPoolExecutor(1) as pool, stalled(
+            "lock table release in share mode; select 1",
+            lambda: call(dev, "PUT", "/products/brief/releases/1", {"outgoing": "Open"})) as reply:
+        call(counsel, "DELETE", "/products/brief/under/Open/approval")
+        removal = pool.submit(call, dev, "DELETE", "/components/brief", refused_with=409)
+        time.sleep(0.5)
+    removal.result()
+    assert call(dev, "GET", "/products/brief/releases")["items"] == [reply.result()]
+
+
 def pause_while_writing(server, counsel, dev):
     """Holds the server up in the middle of a write, as judging large products on a busy machine does."""
     for table, request in [("approval", (counsel, "PUT", "/products/shop/under/Open/approval")),
@@ -212,6 +226,7 @@ def main():
         race_opposite_imports(dev)
         race_drawn_lists(counsel, dev)
         race_releases(counsel, dev)
+        race_removal(counsel, dev)
         pause_while_writing(server, counsel, dev)
     finally:
         server.terminate()

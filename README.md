@@ -147,7 +147,7 @@ These are only tested:
 - That imports, licenses and policies that overlap all succeed with no deadlock, four at a time, in test/races.py.
 - That listing 250,000 links takes at most about three times as long as reading them by product, in test/many_links.py.
 - That an approval and a release outlast a pause of five seconds in the server, in test/races.py.
-- The largest allowed product, in test/largest.py. Its reports take one to three seconds each, and the densest imports, in test/densest_imports.py, five to fifteen. No test watches memory: by hand, one at a time took 270 MB, and 24 at once took 2.2 GB.
+- The largest allowed product, in test/largest.py. Its reports take one to three seconds each. The densest imports, in slow/densest_imports.py, which is run by hand, take five to about fifteen. No test watches memory: by hand, one at a time took 270 MB, and 24 at once took 2.2 GB.
 - Its releases and changes, in test/largest_releases.py. Approving or releasing it takes two to five seconds and about 370 MB, and a page of changes one to three. slow/heaviest_releases.py, which is run by hand, tries 20,000 licenses and the longest possible page.
 - That it's released within about ten seconds while another team keeps releasing, or makes any other kind of write, in test/busy_releases.py.
 

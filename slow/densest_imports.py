@@ -1,6 +1,10 @@
 #!/usr/bin/env python3
-"""Sends the built server the imports that have the most rows."""
-import os, subprocess
+"""Sends the built server the imports that have the most rows. After `stet build`:
+
+DATA=$(mktemp -d) PROGRAM=tmp/main PORT=8391 URL=http://127.0.0.1:8391 kit/bin/with-database slow/densest_imports.py"""
+import os, subprocess, sys
+
+sys.path.insert(0, os.path.join(os.path.dirname(__file__), "..", "test"))
 from largest import ADMIN, call, enter_product, enter_rules, start_small, wait_until_up
 
 

@@ -55,29 +55,48 @@ Percent-encode a name in a path, so that a slash is `%2F`. Some names make a pat
 | `PUT DELETE /policy/OUTGOING`, `GET /policy` | counsel | `{accepts}`. Any other duty is refused under that license |
 | `GET PUT DELETE /components/NAME`, `GET /components?origin=` | developer | `{origin, licenses, notice}`. The licenses are alternatives, best first |
 | `PUT DELETE /components/NAME/parts/PART/LINK`, `GET /parts?container=&component=` | developer | One link |
-| `POST /imports` | developer | `{components: [{name, origin, licenses, notice, parts: [{component, link}]}]}` replaces those components and all their parts, in one transaction. It gets 409 if it would take from a borrowed component whose users it doesn't all list, or make a component of our own a borrowed one, unless the body has `"overwrite": true` |
+| `POST /imports` | developer | `{components: [{name, origin, licenses, notice, parts: [{component, link}]}], overwrite}` is an [import](#imports) |
 | `GET /products/NAME` | | The acceptable and refused outgoing licenses, the components with unknown licenses, and in `own`, the components of our own that it contains |
 | `GET /products/NAME/under/OUTGOING/objections` | | Each component that's in the way, with its alternatives and chains |
 | `GET /products/NAME/under/OUTGOING/findings` | | The same for every borrowed component, with the `license` that it's taken under. While there's no objection, each page has a `version` |
 | `GET /products/NAME/under/OUTGOING/notices` | | The combined notices, or 409 while there's an objection |
 | `GET /products/NAME/under/OUTGOING/notices.txt` | | The same as a [notices file](#the-notices-file) |
-| `GET PUT DELETE /products/NAME/under/OUTGOING/approval` | counsel | PUT gets 409 while there's an objection. With `?version=` from the first page of findings, it also does if what it would cover has changed since. Any other name in the query, or any body but `{}`, gets 400. `standing` is `current`, `changed` or `blocked`. It's `blocked` while there's an objection, or the product is marked as borrowed |
-| `GET /products/NAME/under/OUTGOING/approval/changes` | | The changes from what counsel last approved to the product now. An approval from before the service had releases gets 409 `not_recorded` unless it's `current` |
+| `GET PUT DELETE /products/NAME/under/OUTGOING/approval` | counsel | An [approval](#approvals), which is `{approved_by, approved_at, standing}`. PUT takes `?version=` |
+| `GET /products/NAME/under/OUTGOING/approval/changes` | | The changes from what counsel last approved to the product now |
 | `GET PUT /products/NAME/releases/LABEL`, `GET /products/NAME/releases` | developer | `{outgoing}` records the product as it is now, and needs a `current` approval under that license. A release is `{label, outgoing, version, released_by, released_at, approved_by, approved_at}`, and they're listed in the order made. It can't be changed or removed, and its product can't be removed |
 | `GET /products/NAME/releases/LABEL/notices` | | The combined notices as they were then |
 | `GET /products/NAME/releases/LABEL/notices.txt` | | The same as a notices file, with the label after the name in its first line |
 | `GET /products/NAME/releases/LABEL/components` | | `{component, use}` for each borrowed component, as it was then |
 | `GET /products/NAME/releases/LABEL/changes?to=` | | The changes from this release to another of the product's. Without `to`, those to the product now, under the release's outgoing license |
 
-Counsel should approve with the version on the first page of findings. A later page's version could cover a part that was added meanwhile, and that no page showed.
-
 A *use* is `{ruling, is_shipped, license, duties, notices}`, with the duties that arrive under that license and the texts that the component requires, the license's first. A *change* is `{component, change, before, after}`, where `change` is `added`, `removed` or `changed`, and the last two are uses. Both are listed in order of name.
 
-An import's entry for a borrowed component that leaves out `notice` keeps the saved one, with or without `overwrite`, and even if its licenses change. `"notice": null` removes it, and so does making the component our own. `PUT /components/NAME` replaces the whole description, so there a notice that's left out is removed.
-
-Listing a component of our own as our own in an import replaces its parts for every product that contains it, with no warning. Naming it only in `parts` leaves it alone, so that's how to use another team's component.
-
 A `ruling` is `usable`, `refused_duties`, `unknown_license` (whose chain is in `shipped_by`) or `unknown_unshipped`, which doesn't block. A reply with `items` is a page: pass its `next` as `?after=`, escaped or not, until there's none, and `?limit=` for fewer. An error is `{error, code, field}`, the last two where they apply. NOTES.md has the finer rules and the limits.
+
+## Imports
+An import replaces the components that it lists, and all of their parts, in one transaction.
+
+An entry for a borrowed component that leaves out `notice` keeps the saved one, even if its licenses change. `"notice": null` removes it, and so does making the component our own. `PUT /components/NAME` replaces the whole description, so there a notice that's left out is removed.
+
+Listing a component of our own as our own replaces its parts for every product that contains it, with no warning. Naming it only in `parts` leaves it alone, so that's how to use another team's component.
+
+An import that's otherwise valid gets 409, and saves nothing, for the first of these two reasons that applies. The error's `field` is the first entry at fault, and its message names that entry's component. `"overwrite": true` skips both checks, and changes nothing else. No other route makes them.
+1. `shared_component` means that it would take from a borrowed component without listing all of that component's users. The message names the first unlisted user in order of name. A component's *users* are the components of our own that contain it, directly or through borrowed components alone, by links of any kind. An import *takes from* a component if it drops one of its links, or changes its origin, its notice, its licenses or their order. Both are judged by what was saved before the import.
+2. `own_component` means that it lists as borrowed a component that's saved as our own, whatever contains that component.
+
+## Approvals
+An approval covers the product's borrowed components, which of them are shipped, the license that each is taken under, the names of the duties that arrive, and the notices, with the components that each names. Approving again replaces it, and no history is kept. Its `standing` is one of these:
+- It's `blocked` while there's an objection, or the product is marked as borrowed. Counsel can still withdraw a borrowed product's approval, but approving it and its other reports get 404.
+- Otherwise it's `changed` while anything that it covers differs from when it was given.
+- Otherwise it's `current`.
+
+While there's no objection, each page of findings has a `version`. Two versions are equal just when all that an approval covers is the same, even if they're of different products or outgoing licenses. Counsel should approve with the version on the first page. A later page's could cover a part that was added meanwhile, and that no page showed.
+
+Once the caller is known to be counsel, approving is refused for the first of these reasons that applies. A refusal leaves any earlier approval as it was.
+1. It gets 400 if its query has any name but `version`, which other routes would ignore, or if its body is anything but empty or an empty JSON object, whatever its content type.
+2. It gets 404 if there's no such product of our own or outgoing license, and 422 if the product is too large.
+3. It gets 409 `not_acceptable` while there's an objection.
+4. It gets 409 `changed_since_read` if it names any version but the present one, even an empty one.
 
 ## The notices file
 It's `text/plain; charset=utf-8`, and fails just as the `notices` route beside it does, with the same JSON error. This is the example's:

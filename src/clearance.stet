@@ -45,7 +45,7 @@ pub fn standing(review: Review, approved: [u8]) -> Standing {
 
 // ## The rule
 
-// Whether the component is borrowed, and `use` says what NOTES.md has an approval cover of it.
+// Whether the component is borrowed, and `use` says what README.md has an approval cover of it.
 spec fn describes(use: Use, review: Review, at: Size) -> Bool {
   review.product.components.get(at) is some(component)
     and component.origin == :borrowed

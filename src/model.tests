@@ -281,7 +281,7 @@ pub fn World.notice_file(self, subject: Str, product: Str, outgoing: Outgoing) -
 
 // ## Approvals
 
-// Where the server keeps a hash, this keeps a copy of all that NOTES.md has an approval cover,
+// Where the server keeps a hash, this keeps a copy of all that README.md has an approval cover,
 // which is `uses` and `notices`. Its changes are worked out from `components`.
 pub data Approval {
   product: Text,

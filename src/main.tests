@@ -417,8 +417,8 @@ test "a client that escapes its query, as HTTP libraries do, is shown every obje
     team = startup()
     listed = each<List<Text>>(["Acme SDK 1", "Acme SDK 2"], ["@acme/a@1.0", "@acme/b@1.0"])
     for name in listed {
-      team.borrow(name.percent_encode(), ["GPL"])
-      team.link("app", "compiled_in", name.percent_encode())
+      team.borrow(name, ["GPL"])
+      team.link("app", "compiled_in", name)
     }
 
     path = "/products/app/under/Closed/objections?limit=1"
@@ -963,7 +963,7 @@ fn changes_of_upgrade() -> Text {
 }
 
 fn changes_from(team: Team, label: Str, query: Str = "") -> Text {
-  team.counsel.get("{app_releases}/{label}/changes{query}").json_at("items")
+  team.counsel.get("{app_releases}/{in_path(label)}/changes{query}").json_at("items")
 }
 
 test "a release is compared with the product now, or with another release in either order" {
@@ -1016,8 +1016,9 @@ test "a link is only a change if a use differs by it" {
 test "a label may be any name, and belongs to its product" {
   with_server(() => {
     team = approved_example()
-    for label in ["v1%2Frc%201", "%20hex:2e2e2f61"] { expect team.release(label).status() == 200 }
-    expect changes_from(team, "v1%2Frc%201", "?to=..%2Fa") == "[]"
+    for label in ["v1/rc 1", "../a"] { expect team.release(label).status() == 200 }
+    expect team.dev.get("{app_releases}/%20hex:2e2e2f61").text_at("label") == "../a"
+    expect changes_from(team, "v1/rc 1", "?to=..%2Fa") == "[]"
 
     team.own("empty")
     expect team.dev.get("/products/empty/releases").json_at("items") == "[]"
@@ -1201,9 +1202,9 @@ test "a notices file has only its first line if no notice is required" {
 test "a notices file needs no approval, and names its product however the path spells it" {
   with_server(() => {
     team = approved_example()
-    team.own("%40co%2Fcli")
+    team.own("@co/cli")
     team.borrow("lib", ["MIT"], "© Åsa")
-    team.link("%40co%2Fcli", "compiled_in", "lib")
+    team.link("@co/cli", "compiled_in", "lib")
     for name in ["%40co%2Fcli", "%20hex:40636f2f636c69"] {
       expect file_in(team.dev.get("/products/{name}/under/Proprietary/notices.txt"))
         == "Third-party notices for @co/cli\n\n== Copyright notices ==\n\n* lib (MIT)\n\n© Åsa\n"
@@ -1666,7 +1667,7 @@ test "the pages of each list have every item once, whether or not the client esc
       == 204
 
     team.approve("Open")
-    for label in reverse drawn { expect team.release(in_path(label), "Open").status() == 200 }
+    for label in reverse drawn { expect team.release(label, "Open").status() == 200 }
     team.set_license("GPL", ["credit", "share"], "Reworded")
 
     lists: List<(Text, Text, List<Text>)> = [
@@ -1756,7 +1757,7 @@ test "any name that's allowed works in every place of a release's paths" {
     var rng = random.new(each(1, 2, 3))
     for name in awkward_names.draw(edit rng, 15) + ["releases", "a/changes", "a/notices.txt"] {
       at = in_path(name)
-      team.own(at)
+      team.own(name)
       expect team.counsel.put("/policy/{at}", `{"accepts":[]}`).status() == 200
       expect team.counsel.put("/products/{at}/under/{at}/approval", "").status() == 200
 

@@ -18,7 +18,10 @@ fn with_token(name: Str, token: Str) -> TestClient {
 pub fn admin() -> TestClient { with_token("admin", admin_token) }
 
 pub fn add_account(name: Str, role: Str) -> TestClient {
-  with_token(name, admin().put("/accounts/{name}", "\{\"role\":\"{role}\"}").text_at("token"))
+  with_token(
+    name,
+    admin().put("/accounts/{in_path(name)}", "\{\"role\":\"{role}\"}").text_at("token"),
+  )
 }
 
 // Writes a name for a path, as README.md says to. It only uses hex where that's needed.
@@ -29,6 +32,7 @@ pub fn in_path(name: Str) -> Text {
 
 const separators = ascii_set("/\\;")
 
+// Its methods take each name as it's spelled, and escape it themselves.
 pub data Team { counsel: TestClient, dev: TestClient }
 
 pub fn new_team() -> Team {
@@ -45,37 +49,40 @@ pub fn duty_body(links: [Str], needs_notice: Bool) -> Text {
 
 pub fn Team.set_duty(self, name: Str, links: [Str], needs_notice: Bool = false) {
   body = duty_body(links, needs_notice)
-  expect @counsel.put("/duties/{name.percent_encode()}", body).status() == 200
+  expect @counsel.put("/duties/{in_path(name)}", body).status() == 200
 }
 
 pub fn Team.set_license(self, name: Str, duties: List<Text>, notice: Str) {
   body = json.object().put("duties", duties).put("notice", notice).finish()
-  expect @counsel.put("/licenses/{name.percent_encode()}", body).status() == 200
+  expect @counsel.put("/licenses/{in_path(name)}", body).status() == 200
 }
 
 pub fn Team.set_outgoing(self, name: Str, accepts: List<Text>) {
-  expect @counsel.put(
-    "/policy/{name.percent_encode()}",
-    json.object().put("accepts", accepts).finish(),
-  ).status() == 200
+  expect @counsel.put("/policy/{in_path(name)}", json.object().put("accepts", accepts).finish())
+      .status()
+    == 200
 }
 
 pub fn Team.borrow(self, name: Str, licenses: List<Text>, notice: Str? = none) {
   var body = json.object().put("origin", "borrowed").put("licenses", licenses)
   if notice is some(text) { body = body.put("notice", text) }
-  expect @dev.put("/components/{name}", body.finish()).status() == 200
+  expect @dev.put("/components/{in_path(name)}", body.finish()).status() == 200
 }
 
 pub fn Team.own(self, name: Str) {
-  expect @dev.put("/components/{name}", `{"origin":"own"}`).status() == 200
+  expect @dev.put("/components/{in_path(name)}", `{"origin":"own"}`).status() == 200
+}
+
+fn path_of_link(container: Str, link: Str, component: Str) -> Text {
+  "/components/{in_path(container)}/parts/{in_path(component)}/{link}"
 }
 
 pub fn Team.link(self, container: Str, link: Str, component: Str) {
-  expect @dev.put("/components/{container}/parts/{component}/{link}", "").status() == 204
+  expect @dev.put(path_of_link(container, link, component), "").status() == 204
 }
 
 pub fn Team.unlink(self, container: Str, link: Str, component: Str) {
-  expect @dev.delete("/components/{container}/parts/{component}/{link}").status() == 204
+  expect @dev.delete(path_of_link(container, link, component)).status() == 204
 }
 
 // Sets up two incoming licenses, two outgoing ones, and the product "app", which has no parts yet.
@@ -134,13 +141,13 @@ pub fn approved_example() -> Team {
 }
 
 pub fn Team.approve(self, outgoing: Str) {
-  expect @counsel.put("/products/app/under/{outgoing}/approval", "").status() == 200
+  expect @counsel.put("/products/app/under/{in_path(outgoing)}/approval", "").status() == 200
 }
 
 pub fn release_body(outgoing: Str) -> Text { json.object().put("outgoing", outgoing).finish() }
 
 pub fn Team.release(self, label: Str, outgoing: Str = "GPL-3.0") -> Reply {
-  @dev.put("/products/app/releases/{label}", release_body(outgoing))
+  @dev.put("/products/app/releases/{in_path(label)}", release_body(outgoing))
 }
 
 pub fn expect_conflict(reply: Reply, code: Str) {

@@ -14,7 +14,8 @@ import ./model { World }
 import ./model_writes { Entry, Write }
 import ./scenes {
   Team, add_account, admin, approved_example, example, expect_clash, expect_conflict,
-  expect_own_component, in_path, release_body, startup, startup_with_shell,
+  expect_own_component, in_path, release_body, startup, app_approval, app_releases, app_under_gpl,
+  duty_body, new_team,
 }
 
 with scenarios
@@ -64,17 +65,14 @@ test "a token stops working when it's replaced, or its account is removed" {
 
 // ## Counsel's rules
 
-const share_duty: Str = """
-  \{"crosses":\{"compiled_in":true,"run_separately":false,"build_only":false},"needs_notice":false}
-  """
-
 test "counsel enters, changes and removes a duty" {
   with_server(() => {
-    counsel = add_account("cy", "counsel")
-    expect counsel.put("/duties/share", share_duty).status() == 200
+    (counsel, share) = (add_account("cy", "counsel"), duty_body(["compiled_in"]))
+    expect counsel.put("/duties/share", share).status() == 200
     expect counsel.get("/duties").json_at("items.0.crosses.run_separately") == "false"
 
-    expect counsel.put("/duties/share", share_duty.replace("false", "true")).status() == 200
+    everywhere = duty_body(["compiled_in", "run_separately", "build_only"], needs_notice: true)
+    expect counsel.put("/duties/share", everywhere).status() == 200
     expect not counsel.get("/duties/share").body.contains("false")
 
     expect counsel.delete("/duties/share").status() == 204
@@ -84,23 +82,24 @@ test "counsel enters, changes and removes a duty" {
 
 test "a duty needs counsel's answer for every kind of link" {
   with_server(() => {
-    undecided = share_duty.replace(`,"build_only":false`, "")
+    share = duty_body(["compiled_in"])
+    undecided = share.replace(`,"build_only":false`, "")
     expect add_account("cy", "counsel").put("/duties/share", undecided).status() == 400
-    expect add_account("dev", "developer").put("/duties/share", share_duty).status() == 403
-    expect admin().put("/duties/share", share_duty).status() == 403
+    expect add_account("dev", "developer").put("/duties/share", share).status() == 403
+    expect admin().put("/duties/share", share).status() == 403
   })
 }
 
 test "a license's terms are replaced whole, and only by duties that exist" {
   with_server(() => {
-    counsel = add_account("cy", "counsel")
-    for duty in ["share", "patents"] { _ = counsel.put("/duties/{duty}", share_duty) }
-    expect counsel.put("/licenses/GPL", `{"duties":["share"],"notice":"v1"}`).status() == 200
-    expect counsel.put("/licenses/GPL", `{"duties":["patents"],"notice":"v2"}`).status() == 200
+    team = new_team()
+    for duty in ["share", "patents"] { team.set_duty(duty, ["compiled_in"]) }
+    expect team.counsel.put("/licenses/GPL", `{"duties":["share"],"notice":"v1"}`).status() == 200
+    expect team.counsel.put("/licenses/GPL", `{"duties":["patents"],"notice":"v2"}`).status() == 200
 
-    typo = counsel.put("/licenses/GPL", `{"duties":["share","patent"],"notice":"v3"}`)
+    typo = team.counsel.put("/licenses/GPL", `{"duties":["share","patent"],"notice":"v3"}`)
     expect typo.status() == 422 and typo.text_at("field") == "duties[1]"
-    expect counsel.get("/licenses").json_at("items")
+    expect team.counsel.get("/licenses").json_at("items")
       == `[{"name":"GPL","duties":["patents"],"notice":"v2"}]`
   })
 }
@@ -123,29 +122,29 @@ test "terms that are incomplete or can't be kept unchanged are refused" {
 
 test "a duty can't be removed from under a license" {
   with_server(() => {
-    counsel = add_account("cy", "counsel")
-    _ = counsel.put("/duties/share", share_duty)
-    _ = counsel.put("/licenses/GPL", `{"duties":["share"],"notice":"text"}`)
-    expect counsel.delete("/duties/share").status() == 409
-    expect counsel.get("/licenses/GPL").text_at("duties.0") == "share"
-    expect counsel.delete("/licenses/GPL").status() == 204
-    expect counsel.delete("/duties/share").status() == 204
+    team = new_team()
+    team.set_duty("share", ["compiled_in"])
+    team.set_license("GPL", ["share"], "text")
+    expect team.counsel.delete("/duties/share").status() == 409
+    expect team.counsel.get("/licenses/GPL").text_at("duties.0") == "share"
+    expect team.counsel.delete("/licenses/GPL").status() == 204
+    expect team.counsel.delete("/duties/share").status() == 204
   })
 }
 
 test "counsel says which duties each outgoing license accepts" {
   with_server(() => {
-    counsel = add_account("cy", "counsel")
-    _ = counsel.put("/duties/share", share_duty)
-    expect counsel.put("/policy/Closed", `{"accepts":["share"]}`).status() == 200
-    expect counsel.put("/policy/Closed", `{"accepts":[]}`).status() == 200
-    expect counsel.put("/policy/Open", `{"accepts":["share"]}`).status() == 200
-    expect counsel.put("/policy/Open", `{"accepts":["shear"]}`).status() == 422
-    expect counsel.get("/policy").json_at("outgoing")
+    team = new_team()
+    team.set_duty("share", ["compiled_in"])
+    expect team.counsel.put("/policy/Closed", `{"accepts":["share"]}`).status() == 200
+    expect team.counsel.put("/policy/Closed", `{"accepts":[]}`).status() == 200
+    expect team.counsel.put("/policy/Open", `{"accepts":["share"]}`).status() == 200
+    expect team.counsel.put("/policy/Open", `{"accepts":["shear"]}`).status() == 422
+    expect team.counsel.get("/policy").json_at("outgoing")
       == `[{"name":"Closed","accepts":[]},{"name":"Open","accepts":["share"]}]`
 
-    expect counsel.delete("/policy/Open").status() == 204
-    expect counsel.get("/policy").int_at("outgoing.size") == 1
+    expect team.counsel.delete("/policy/Open").status() == 204
+    expect team.counsel.get("/policy").int_at("outgoing.size") == 1
   })
 }
 
@@ -213,13 +212,13 @@ test "a developer links components, and a component that's in use can't be remov
 
 test "a restored database removes a component that only contains itself" {
   with_restored_server(() => {
-    team = startup_with_shell()
+    team = example()
     team.borrow("loop", ["MIT"])
     team.link("loop", "compiled_in", "loop")
     expect team.dev.delete("/components/loop").status() == 204
     expect team.dev.delete("/components/shell").status() == 409
     expect team.dev.get("/parts").json_at("items")
-      == `[{"container":"one","link":"compiled_in","component":"shell"},`
+      == `[{"container":"app","link":"compiled_in","component":"shell"},`
         + `{"container":"shell","link":"compiled_in","component":"readline"}]`
     expect test_db.rows("select link from part").size == 2
   })
@@ -262,21 +261,21 @@ test "the acceptable licenses follow the links and counsel's rules as they chang
   with_server(() => {
     team = startup()
     team.borrow("server", ["MIT"])
-    team.borrow("readline", ["GPL"])
+    team.borrow("readline", ["GPL-3.0"])
     team.link("server", "compiled_in", "readline")
     team.link("app", "run_separately", "server")
-    expect team.acceptable() == `["Closed","Open"]`
+    expect team.acceptable() == `["GPL-3.0","Proprietary"]`
 
     team.set_duty("share", ["compiled_in", "run_separately"])
     expect team.dev.get("/products/app").body
-      == `{"acceptable":["Open"],"refused":[{"outgoing":"Closed","objections":1}],"unknown":[],"own":[]}`
+      == `{"acceptable":["GPL-3.0"],"refused":[{"outgoing":"Proprietary","objections":1}],"unknown":[],"own":[]}`
 
-    team.borrow("readline", ["GPL", "MIT"])
-    expect team.acceptable() == `["Closed","Open"]`
+    team.borrow("readline", ["GPL-3.0", "MIT"])
+    expect team.acceptable() == `["GPL-3.0","Proprietary"]`
 
     // No outgoing license accepts a new duty until counsel says so.
     team.set_duty("patents", ["run_separately"])
-    team.set_license("MIT", ["credit", "patents"], "MIT text")
+    team.set_license("MIT", ["credit", "patents"], "Permission is hereby granted...")
     expect team.acceptable() == "[]"
   })
 }
@@ -286,14 +285,14 @@ test "an unknown license blocks while it's shipped, until counsel enters it" {
     team = startup()
     team.borrow("pad", ["MIT", "WTFPL"])
     team.link("app", "build_only", "pad")
-    expect team.acceptable() == `["Closed","Open"]`
+    expect team.acceptable() == `["GPL-3.0","Proprietary"]`
     expect team.dev.get("/products/app").json_at("unknown")
       == `[{"component":"pad","licenses":["WTFPL"],"is_shipped":false}]`
 
     team.link("app", "run_separately", "pad")
     expect team.acceptable() == "[]"
     team.set_license("WTFPL", [], "Do what you want.")
-    expect team.acceptable() == `["Closed","Open"]`
+    expect team.acceptable() == `["GPL-3.0","Proprietary"]`
     expect team.counsel.delete("/licenses/WTFPL").status() == 204
     expect team.acceptable() == "[]"
   })
@@ -312,7 +311,7 @@ test "the summary says which components with unknown licenses are shipped" {
     summary = team.dev.get("/products/app")
     expect summary.json_at("acceptable") == "[]"
     expect summary.json_at("refused")
-      == `[{"outgoing":"Closed","objections":2},{"outgoing":"Open","objections":2}]`
+      == `[{"outgoing":"GPL-3.0","objections":2},{"outgoing":"Proprietary","objections":2}]`
     expect summary.json_at("unknown")
       == `[{"component":"blob","licenses":[],"is_shipped":true},`
         + `{"component":"pad","licenses":["WTFPL","Beerware"],"is_shipped":true},`
@@ -322,11 +321,11 @@ test "the summary says which components with unknown licenses are shipped" {
 
 test "a library that's marked as our own shows in the summary" {
   with_server(() => {
-    team = startup_with_shell()
-    expect team.counsel.get("/products/one").json_at("own") == "[]"
+    team = example()
+    expect team.counsel.get("/products/app").json_at("own") == "[]"
 
     team.own("readline")
-    summary = team.counsel.get("/products/one")
+    summary = team.counsel.get("/products/app")
     expect summary.json_at("acceptable") == `["GPL-3.0","Proprietary"]`
     expect summary.json_at("own") == `["readline"]`
   })
@@ -334,16 +333,16 @@ test "a library that's marked as our own shows in the summary" {
 
 test "the summary lists our own parts once each, in order, without touching the approval" {
   with_server(() => {
-    team = approved_startup()
+    team = approved_example()
     for name in ["tool", "core", "Web", "elsewhere"] { team.own(name) }
-    team.link("lib", "build_only", "tool")
+    team.link("shell", "build_only", "tool")
     team.link("tool", "run_separately", "Web")
     team.link("tool", "compiled_in", "core")
     team.link("app", "compiled_in", "core")
     team.link("core", "compiled_in", "app")
     team.link("elsewhere", "compiled_in", "app")
     expect team.counsel.get("/products/app").json_at("own") == `["Web","core","tool"]`
-    expect standing(team) == "current"
+    expect team.standing() == "current"
   })
 }
 
@@ -351,12 +350,12 @@ test "a product is judged by its own parts, even if they form a cycle" {
   with_server(() => {
     team = startup()
     team.borrow("a", ["MIT"])
-    team.borrow("outsider", ["GPL"])
+    team.borrow("outsider", ["GPL-3.0"])
     for (container, component) in [("app", "a"), ("a", "a"), ("a", "app"), ("outsider", "app")] {
       team.link(container, "compiled_in", component)
     }
 
-    expect team.acceptable() == `["Closed","Open"]`
+    expect team.acceptable() == `["GPL-3.0","Proprietary"]`
     expect team.dev.get("/products/a").status() == 404
     expect team.dev.get("/products/nothing").status() == 404
   })
@@ -367,13 +366,13 @@ test "an objection shows each license that's offered, and the chain behind it" {
     team = startup()
     team.set_license("AGPL", ["share"], "AGPL text")
     team.borrow("shell", ["MIT"])
-    team.borrow("readline", ["GPL", "AGPL"])
+    team.borrow("readline", ["GPL-3.0", "AGPL"])
     team.borrow("blob", [])
     team.link("app", "compiled_in", "shell")
     team.link("shell", "compiled_in", "readline")
     team.link("app", "run_separately", "blob")
 
-    reply = team.dev.get("/products/app/under/Closed/objections")
+    reply = team.dev.get("/products/app/under/Proprietary/objections")
     expect reply.int_at("items.size") == 2
     expect reply.text_at("items.0.ruling") == "unknown_license"
     expect reply.json_at("items.0.shipped_by")
@@ -381,7 +380,7 @@ test "an objection shows each license that's offered, and the chain behind it" {
 
     expect reply.text_at("items.1.ruling") == "refused_duties"
     expect reply.json_at("items.1.alternatives")
-      == `[{"license":"GPL","is_known":true,"duties":["credit","share"],"refused":["share"]},`
+      == `[{"license":"GPL-3.0","is_known":true,"duties":["credit","share"],"refused":["share"]},`
         + `{"license":"AGPL","is_known":true,"duties":["share"],"refused":["share"]}]`
     expect reply.json_at("items.1.chains")
       == `[{"duties":["share"],"links":[{"container":"app","link":"compiled_in","component":"shell"},`
@@ -395,12 +394,13 @@ test "findings come in pages, and say which license each component is taken unde
   with_server(() => {
     team = startup()
     for name in ["a&b", "Z"] {
-      team.borrow(name, ["GPL", "MIT"])
+      team.borrow(name, ["GPL-3.0", "MIT"])
       team.link("app", "compiled_in", name)
     }
 
-    expect team.dev.get("/products/app/under/Open/findings").text_at("items.0.license") == "GPL"
-    path = "/products/app/under/Closed/findings?limit=1"
+    expect team.dev.get("/products/app/under/GPL-3.0/findings").text_at("items.0.license")
+      == "GPL-3.0"
+    path = "/products/app/under/Proprietary/findings?limit=1"
     first = team.dev.get(path)
     expect first.text_at("items.0.component") == "Z" and first.text_at("items.0.license") == "MIT"
     expect first.text_at("items.0.alternatives.0.refused.0") == "share"
@@ -417,11 +417,11 @@ test "a client that escapes its query, as HTTP libraries do, is shown every obje
     team = startup()
     listed = each<List<Text>>(["Acme SDK 1", "Acme SDK 2"], ["@acme/a@1.0", "@acme/b@1.0"])
     for name in listed {
-      team.borrow(name, ["GPL"])
+      team.borrow(name, ["GPL-3.0"])
       team.link("app", "compiled_in", name)
     }
 
-    path = "/products/app/under/Closed/objections?limit=1"
+    path = "/products/app/under/Proprietary/objections?limit=1"
     second = team.dev.get("{path}&after={team.dev.get(path).text_at("next").percent_encode()}")
     expect second.int_at("items.size") == 1 and second.text_at("items.0.component") == listed[1]
   })
@@ -433,101 +433,89 @@ test "notices come back once each, byte for byte" {
     awkward = " © Zoë, e\u{301} \"A\\B\" <a@b.c>\r\n\t'; -- %s \u{1F600}\u{FEFF}\u{1} \n\n"
     team.set_license("MIT", ["credit"], "MIT{awkward}")
     for name in ["a", "b"] {
-      team.borrow(name, ["GPL", "MIT"], awkward)
+      team.borrow(name, ["GPL-3.0", "MIT"], awkward)
       team.link("app", "compiled_in", name)
     }
 
-    team.borrow("compiler", ["GPL"], "© a build tool")
+    team.borrow("compiler", ["GPL-3.0"], "© a build tool")
     team.link("app", "build_only", "compiler")
 
-    reply = team.dev.get("/products/app/under/Closed/notices")
+    reply = team.dev.get("/products/app/under/Proprietary/notices")
     expect reply.int_at("notices.size") == 2
     expect reply.text_at("notices.0.text") == "MIT{awkward}"
     expect reply.text_at("notices.1.text") == awkward
     expect reply.json_at("notices.1.components") == `["a","b"]`
-    expect team.dev.get("/products/app/under/Open/notices").text_at("notices.0.text") == "GPL text"
+    expect team.dev.get("/products/app/under/GPL-3.0/notices").text_at("notices.0.text")
+      == "GNU GENERAL PUBLIC LICENSE..."
   })
 }
 
 test "there's no notice list while there's an objection" {
   with_server(() => {
     team = startup()
-    team.borrow("lib", [each("GPL", "Mystery")])
+    team.borrow("lib", [each("GPL-3.0", "Mystery")])
     team.link("app", "compiled_in", "lib")
-    reply = team.dev.get("/products/app/under/Closed/notices")
+    reply = team.dev.get("/products/app/under/Proprietary/notices")
     expect reply.status() == 409 and reply.text_at("code") == "not_acceptable"
   })
 }
 
 // ## Approvals
 
-const approval: Str = "/products/app/under/Closed/approval"
-
-fn approved_startup() -> Team {
-  team = startup()
-  team.borrow("lib", ["MIT"], "© Ann")
-  team.link("app", "compiled_in", "lib")
-  expect team.counsel.put(approval, "").text_at("standing") == "current"
-  team
-}
-
-fn standing(team: Team) -> Text { team.dev.get(approval).text_at("standing") }
-
 test "an unknown license or a refused duty blocks approval" {
   with_server(() => {
-    team = startup()
-    team.borrow("lib", [each("GPL", "Mystery")])
+    (team, path) = (startup(), "/products/app/under/Proprietary/approval")
+    team.borrow("lib", [each("GPL-3.0", "Mystery")])
     team.link("app", "compiled_in", "lib")
-    expect team.counsel.put(approval, "").text_at("code") == "not_acceptable"
-    expect team.counsel.get(approval).status() == 404
+    expect team.counsel.put(path, "").text_at("code") == "not_acceptable"
+    expect team.counsel.get(path).status() == 404
   })
 }
 
 test "an approval outlasts a restart, and only counsel can take it away" {
   with_server(() => {
-    team = approved_startup()
+    team = approved_example()
     kill()
     start([])
-    expect team.dev.get(approval).text_at("approved_by") == "cy" and standing(team) == "current"
-    expect team.dev.delete(approval).status() == 403
+    expect team.dev.get(app_approval).text_at("approved_by") == "cy"
+      and team.standing() == "current"
+    expect team.dev.delete(app_approval).status() == 403
     expect team.dev.delete("/components/app").status() == 409
-    expect team.counsel.delete("/policy/Closed").status() == 409
-    expect team.counsel.delete(approval).status() == 204 and team.dev.get(approval).status() == 404
+    expect team.counsel.delete("/policy/GPL-3.0").status() == 409
+    expect team.counsel.delete(app_approval).status() == 204
+      and team.dev.get(app_approval).status() == 404
   })
 }
 
 test "an approval isn't current once what it approved has changed" {
   with_server(() => {
-    team = approved_startup()
-    team.set_license("ISC", ["credit"], "MIT text")
+    team = approved_example()
+    team.set_license("ISC", ["credit"], "Permission is hereby granted...")
     team.borrow("tool", [])
-    expect standing(team) == "current"
+    expect team.standing() == "current"
 
     changes = ["its notice", "its license", "the license's text", "a duty", "a new part"]
     for change in changes {
       match change {
-        "its notice" => team.borrow("lib", ["MIT"], "© Bo")
-        "its license" => team.borrow("lib", ["ISC"], "© Bo")
+        "its notice" => team.borrow("shell", ["MIT", "GPL-3.0"], "© Di")
+        "its license" => team.borrow("shell", ["ISC"], "© Di")
         "the license's text" => team.set_license("ISC", ["credit"], "ISC text")
-        "a duty" => {
-          team.set_outgoing("Closed", ["credit", "share"])
-          team.set_license("ISC", ["credit", "share"], "ISC text")
-        }
+        "a duty" => team.set_license("ISC", ["credit", "share"], "ISC text")
         else => team.link("app", "build_only", "tool")
       }
 
-      expect standing(team) == "changed"
-      expect team.counsel.put(approval, "").status() == 200 and standing(team) == "current"
+      expect team.standing() == "changed"
+      expect team.counsel.put(app_approval, "").status() == 200 and team.standing() == "current"
     }
 
     team.link("app", "run_separately", "tool")
-    expect standing(team) == "blocked"
+    expect team.standing() == "blocked"
   })
 }
 
 test "an approval isn't current once a part is shipped, no longer shipped, or removed" {
   with_server(() => {
-    team = approved_startup()
+    team = approved_example()
     team.set_license("CC0", [], "No rights reserved.")  // So that no duty or notice differs.
     team.borrow("font", ["CC0"])
     for (method, link) in [
@@ -536,9 +524,9 @@ test "an approval isn't current once a part is shipped, no longer shipped, or re
       ("DELETE", "compiled_in"),
       ("DELETE", "build_only"),
     ] {
-      expect team.dev.call(method, "/components/lib/parts/font/{link}", "").status() == 204
-      expect standing(team) == "changed"
-      expect team.counsel.put(approval, "").status() == 200 and standing(team) == "current"
+      expect team.dev.call(method, "/components/shell/parts/font/{link}", "").status() == 204
+      expect team.standing() == "changed"
+      expect team.counsel.put(app_approval, "").status() == 200 and team.standing() == "current"
     }
   })
 }
@@ -548,79 +536,77 @@ test "an approval that races with a new unknown part is never left current" {
     team = startup()
     team.borrow("blob", [])
     statuses = simulate(only: [], () => tasks.map_index(2, i => {
-      if i == 0 { return team.counsel.put(approval, "").status() }
+      if i == 0 { return team.counsel.put(app_approval, "").status() }
       team.dev.put("/components/app/parts/blob/compiled_in", "").status()
     }))
 
     expect statuses[1] == 204
     if statuses[0] == 200 {
-      expect standing(team) == "blocked"
+      expect team.standing() == "blocked"
     } else {
-      expect statuses[0] == 409 and team.dev.get(approval).status() == 404
+      expect statuses[0] == 409 and team.dev.get(app_approval).status() == 404
     }
   })
 }
 
-const one_under_gpl: Str = "/products/one/under/GPL-3.0"
-
 test "an approval is blocked while its product is marked as borrowed" {
   with_server(() => {
-    team = startup_with_shell()
-    given = team.counsel.put("{one_under_gpl}/approval", "")
-    team.borrow("one", ["MIT"])
-    blocked = team.dev.get("{one_under_gpl}/approval")
+    team = example()
+    given = team.counsel.put(app_approval, "")
+    team.borrow("app", ["MIT"])
+    blocked = team.dev.get(app_approval)
     expect blocked.status() == 200 and blocked.body == given.body.replace("current", "blocked")
 
-    expect team.dev.get("/products/one/under/Proprietary/approval").status() == 404
+    expect team.dev.get("/products/app/under/Proprietary/approval").status() == 404
     expect team.dev.get("/products/shell/under/GPL-3.0/approval").status() == 404
-    expect team.dev.get("/products/one").status() == 404
+    expect team.dev.get("/products/app").status() == 404
     for report in ["objections", "findings", "notices"] {
-      expect team.dev.get("{one_under_gpl}/{report}").status() == 404
+      expect team.dev.get("{app_under_gpl}/{report}").status() == 404
     }
 
-    expect team.counsel.put("{one_under_gpl}/approval", "").status() == 404
+    expect team.counsel.put(app_approval, "").status() == 404
 
-    team.own("one")
-    expect team.dev.get("{one_under_gpl}/approval").text_at("standing") == "current"
+    team.own("app")
+    expect team.standing() == "current"
   })
 }
 
 test "counsel approves the version that they read, and no other" {
   with_server(() => {
-    team = startup_with_shell()
-    first = team.counsel.get("{one_under_gpl}/findings?limit=1")
-    second = team.counsel.get("{one_under_gpl}/findings?limit=1&after={first.text_at("next")}")
+    team = example()
+    first = team.counsel.get("{app_under_gpl}/findings?limit=1")
+    second = team.counsel.get("{app_under_gpl}/findings?limit=1&after={first.text_at("next")}")
     seen = first.text_at("version")
     expect second.text_at("version") == seen and seen.percent_encode() == seen
 
     team.borrow("zlib", ["MIT"])
-    team.link("one", "compiled_in", "zlib")
-    stale = team.counsel.put("{one_under_gpl}/approval?version={seen}", "")
+    team.link("app", "compiled_in", "zlib")
+    stale = team.counsel.put("{app_approval}?version={seen}", "")
     expect stale.status() == 409 and stale.text_at("code") == "changed_since_read"
-    expect team.counsel.get("{one_under_gpl}/approval").status() == 404
+    expect team.counsel.get(app_approval).status() == 404
 
-    now = team.counsel.get("{one_under_gpl}/findings").text_at("version")
-    fresh = team.counsel.put("{one_under_gpl}/approval?version={now}", "")
+    now = team.counsel.get("{app_under_gpl}/findings").text_at("version")
+    fresh = team.counsel.put("{app_approval}?version={now}", "")
     expect fresh.status() == 200 and fresh.text_at("standing") == "current"
 
-    expect not team.counsel.get("/products/one/under/Proprietary/findings").body.contains("version")
-    refused = team.counsel.put("/products/one/under/Proprietary/approval?version={seen}", "")
+    expect not team.counsel.get("/products/app/under/Proprietary/findings").body.contains("version")
+    refused = team.counsel.put("/products/app/under/Proprietary/approval?version={seen}", "")
     expect refused.status() == 409 and refused.text_at("code") == "not_acceptable"
   })
 }
 
 test "a version that's empty or made up approves nothing, and leaves the earlier approval" {
   with_server(() => {
-    team = approved_startup()
-    team.borrow("lib", ["MIT"], "© Bo")
-    earlier = team.dev.get(approval).body
-    now = team.dev.get("/products/app/under/Closed/findings").text_at("version")
+    team = approved_example()
+    team.borrow("shell", ["MIT"], "© Di")
+    earlier = team.dev.get(app_approval).body
+    now = team.dev.get("{app_under_gpl}/findings").text_at("version")
     other = add_account("di", "counsel")
     for query in ["", "=", "=null", "=%20", "={now[1..]}", "={now}00", "={now.upper_ascii()}"] {
-      expect other.put("{approval}?version{query}", "").text_at("code") == "changed_since_read"
+      expect other.put("{app_approval}?version{query}", "").text_at("code") == "changed_since_read"
     }
 
-    expect team.dev.get(approval).body == earlier and standing(team) == "changed"
+    expect team.dev.get(app_approval).body == earlier and team.standing() == "changed"
   })
 }
 
@@ -634,7 +620,7 @@ fn add_zlib(team: Team) -> (Text, Text) {
 
 test "a version that's misspelled or in the body approves nothing" {
   with_server(() => {
-    (team, path) = (approved_example(), "{app_under_gpl}/approval")
+    (team, path) = (approved_example(), app_approval)
     (seen, now) = add_zlib(team)
     misplaced: List<(Text, Text)> = [
       ("?Version={seen}", ""),
@@ -647,7 +633,7 @@ test "a version that's misspelled or in the body approves nothing" {
     for (query, body) in misplaced {
       expect [team.counsel, team.dev, anonymous()].map(who => who.put(path + query, body).status())
         == [400, 403, 401]
-      expect example_standing(team) == "changed"
+      expect team.standing() == "changed"
 
       // These would otherwise get 404 and 409.
       for other in ["nothing/under/GPL-3.0", "app/under/Proprietary"] {
@@ -657,13 +643,13 @@ test "a version that's misspelled or in the body approves nothing" {
 
     (query, body) = each<(Text, Text)>(("?version={now}", `{}`), ("", ""))
     expect team.counsel.put(path + query, body).text_at("standing") == "current"
-    expect example_standing(team) == "current"
+    expect team.standing() == "current"
   })
 }
 
 test "an approval's query may only name the version, and its body has to say nothing" {
   with_server(() => {
-    (team, path) = (approved_example(), "{app_under_gpl}/approval")
+    (team, path) = (approved_example(), app_approval)
     (seen, now) = add_zlib(team)
     earlier = team.dev.get(path).body
 
@@ -701,19 +687,17 @@ test "an approval's query may only name the version, and its body has to say not
 
 test "an approval of a version never covers a part that races with it" {
   with_server(() => {
-    team = startup_with_shell()
+    team = example()
     team.borrow("zlib", ["MIT"])
-    seen = team.counsel.get("{one_under_gpl}/findings").text_at("version")
+    seen = team.counsel.get("{app_under_gpl}/findings").text_at("version")
     replies = simulate(only: [], () => tasks.map_index(2, i => {
-      if i == 0 {
-        return team.counsel.put("{one_under_gpl}/approval?version={seen}", "")
-      }
+      if i == 0 { return team.counsel.put("{app_approval}?version={seen}", "") }
 
-      team.dev.put("/components/one/parts/zlib/compiled_in", "")
+      team.dev.put("/components/app/parts/zlib/compiled_in", "")
     }))
 
     expect replies[1].status() == 204
-    saved = team.dev.get("{one_under_gpl}/approval")
+    saved = team.dev.get(app_approval)
     if replies[0].status() == 200 {
       expect saved.text_at("standing") == "changed"
     } else {
@@ -723,9 +707,6 @@ test "an approval of a version never covers a part that races with it" {
 }
 
 // ## Releases
-
-const app_under_gpl: Str = "/products/app/under/GPL-3.0"
-const app_releases: Str = "/products/app/releases"
 
 // The uses in README.md's example.
 const readline_use: Str = `{"ruling":"usable","is_shipped":true,"license":"GPL-3.0","duties":["credit","share"],"notices":["GNU GENERAL PUBLIC LICENSE..."]}`
@@ -744,7 +725,7 @@ test "a release says who made and approved it, and the same request gets the sam
     team = approved_example()
     wait(1m)
     made = team.release("1.0")
-    approved_at = team.dev.get("{app_under_gpl}/approval").text_at("approved_at")
+    approved_at = team.dev.get(app_approval).text_at("approved_at")
     expect made.status() == 200 and made.text_at("released_at") > approved_at
     expect made.body
       == json.object()
@@ -787,7 +768,7 @@ test "a label that's taken is judged after the product and the license, and befo
   with_server(() => {
     team = approved_example()
     made = team.release("1.0")
-    expect team.counsel.delete("{app_under_gpl}/approval").status() == 204
+    expect team.counsel.delete(app_approval).status() == 204
     other = Team { ..team, dev: add_account("bo", "developer") }
     expect other.release("1.0").body == made.body
 
@@ -840,7 +821,7 @@ test "a release reads the same once all that it was made from is edited or remov
     expect team.release("1.0").status() == 200
     at_first = read_first_release(team.dev)
 
-    expect team.counsel.delete("{app_under_gpl}/approval").status() == 204
+    expect team.counsel.delete(app_approval).status() == 204
     expect team.counsel.delete("/policy/GPL-3.0").status() == 204
     team.set_license("MIT", ["credit"], "Reworded")
     expect team.counsel.delete("/licenses/GPL-3.0").status() == 204
@@ -870,7 +851,7 @@ test "a release that races with a new part and its approval holds just what its 
     replies = simulate(only: [], () => tasks.map_index(2, i => {
       if i == 0 { return team.release("1.0") }
       team.link("app", "compiled_in", "zlib")
-      di.put("{app_under_gpl}/approval", "")
+      di.put(app_approval, "")
     }))
 
     expect replies[1].status() == 200
@@ -925,7 +906,7 @@ test "a product that's released and removed at once is either kept with its rele
     replies = simulate(only: [], () => tasks.map_index(2, i => {
       if i == 0 { return team.release("1.0") }
       for _ in 0..head_start { expect team.dev.get("/components/app").status() == 200 }
-      expect team.counsel.delete("{app_under_gpl}/approval").status() == 204
+      expect team.counsel.delete(app_approval).status() == 204
       team.dev.delete("/components/app")
     }))
 
@@ -1041,7 +1022,7 @@ test "counsel is shown just what has changed since they last approved" {
     team.approve("GPL-3.0")
     expect team.counsel.get(approval_changes).json_at("items") == "[]"
 
-    expect team.counsel.delete("{app_under_gpl}/approval").status() == 204
+    expect team.counsel.delete(app_approval).status() == 204
     expect team.counsel.get(approval_changes).status() == 404
     expect test_db.rows("select outgoing from approved_uses").is_empty()
   })
@@ -1053,7 +1034,7 @@ test "an approval's changes are shown while there's an objection, but not for a 
     team.borrow("blob", ["Mystery"])
     team.link("app", "compiled_in", "blob")
     team.own("readline")
-    expect team.dev.get("{app_under_gpl}/approval").text_at("standing") == "blocked"
+    expect team.standing() == "blocked"
 
     unknown = `{"ruling":"unknown_license","is_shipped":true,"duties":[],"notices":[]}`
     added = change_of("blob", "added", none, unknown)
@@ -1108,13 +1089,13 @@ test "an approval from an older build allows a release, but has no record to com
   )
   test_db.run(main, database.Migrations.steps[..steps], inserts: inserts, () => {
     team = example()
-    expect team.dev.get("{app_under_gpl}/approval").text_at("standing") == "current"
+    expect team.standing() == "current"
     expect team.dev.get(approval_changes).json_at("items") == "[]"
     expect team.release("1.0").status() == 200
 
     team.borrow("zlib", ["MIT"])
     team.link("app", "compiled_in", "zlib")
-    expect team.dev.get("{app_under_gpl}/approval").text_at("standing") == "changed"
+    expect team.standing() == "changed"
     expect_conflict(team.dev.get(approval_changes), "not_recorded")
     expect changes_from(team, "1.0") == "[{zlib_added()}]"
 
@@ -1278,7 +1259,7 @@ const lock_file: Str = `{"components":[{"name":"app","origin":"own","parts":[{"c
 
 fn startup_with_old_part() -> Team {
   team = startup()
-  team.borrow("old", ["GPL"])
+  team.borrow("old", ["GPL-3.0"])
   team.link("app", "compiled_in", "old")
   team
 }
@@ -1288,7 +1269,7 @@ test "an import replaces the parts of the components that it lists" {
     team = startup_with_old_part()
     team.link("old", "build_only", "app")
     expect team.dev.post("/imports", lock_file).status() == 204
-    expect team.acceptable() == `["Closed","Open"]`
+    expect team.acceptable() == `["GPL-3.0","Proprietary"]`
     expect team.dev.get("/parts").json_at("items")
       == `[{"container":"app","link":"compiled_in","component":"new"},`
         + `{"container":"old","link":"build_only","component":"app"}]`
@@ -1311,7 +1292,7 @@ test "an import with a mistake changes nothing" {
       expect team.dev.post("/imports", lock_file.replace(right, wrong)).status() == 400
     }
 
-    expect team.dev.get("/components/new").status() == 404 and team.acceptable() == `["Open"]`
+    expect team.dev.get("/components/new").status() == 404 and team.acceptable() == `["GPL-3.0"]`
   })
 }
 
@@ -1349,45 +1330,45 @@ fn import_of(entries: List<Entry>) -> Text { json.object().put("components", ent
 
 test "one product's import doesn't clear another's objection" {
   with_server(() => {
-    team = startup_with_shell()
-    body = import_of([ours("two", ["shell"]), under_mit("shell", [])])
+    team = example()
+    body = import_of([ours("two", ["shell"]), shell_with([])])
     reply = team.dev.post("/imports", body)
-    expect team.dev.get("/products/one").json_at("refused")
+    expect team.dev.get("/products/app").json_at("refused")
       == `[{"outgoing":"Proprietary","objections":1}]`
-    expect_clash(reply, 1, "shell", "one")
+    expect_clash(reply, 1, "shell", "app")
     expect team.dev.get("/components/two").status() == 404
 
     expect team.dev.post("/imports", overwriting(body)).status() == 204
-    expect team.dev.get("/products/one").json_at("acceptable") == `["GPL-3.0","Proprietary"]`
+    expect team.dev.get("/products/app").json_at("acceptable") == `["GPL-3.0","Proprietary"]`
   })
 }
 
 test "an import may add to a shared component, but not change one further down" {
   with_server(() => {
-    team = startup_with_shell()
+    team = example()
     two = ours("two", ["shell"])
-    adding = import_of([two, under_mit("shell", ["readline", "zlib"]), under_mit("zlib", [])])
+    adding = import_of([two, shell_with(["readline", "zlib"]), under_mit("zlib", [])])
     expect team.dev.post("/imports", adding).status() == 204
 
     changing = import_of([two, under_mit("readline", [])])
-    expect_clash(team.dev.post("/imports", changing), 1, "readline", "one")
+    expect_clash(team.dev.post("/imports", changing), 1, "readline", "app")
   })
 }
 
 test "what contains a component's user isn't itself a user" {
   with_server(() => {
-    team = startup_with_shell()
+    team = example()
     team.own("suite")
-    team.link("suite", "compiled_in", "one")
-    body = import_of([ours("one", ["shell"]), under_mit("shell", [])])
+    team.link("suite", "compiled_in", "app")
+    body = import_of([ours("app", ["shell"]), shell_with([])])
     expect team.dev.post("/imports", body).status() == 204
   })
 }
 
 test "an import that clashes and has a mistake is told of the mistake" {
   with_server(() => {
-    body = import_of([under_mit("shell", []), ours("two", ["nothing"])])
-    reply = startup_with_shell().dev.post("/imports", body)
+    body = import_of([shell_with([]), ours("two", ["nothing"])])
+    reply = example().dev.post("/imports", body)
     expect reply.status() == 422 and reply.text_at("field") == "components[1].parts[0].component"
   })
 }
@@ -1412,14 +1393,14 @@ test "a clash is found, and named as it's spelled, whatever the names and the no
 test "an import that races with a component's new user never leaves that user without its objection" {
   set_time_limit(5m)
   with_server(() => {
-    team = startup_with_shell()
+    team = example()
     (taking, sharing) = each(
-      (under_mit("shell", []), under_mit("shell", ["readline"])),
+      (shell_with([]), shell_with(["readline"])),
       (under_mit("readline", []), ours("three", [])),
     )
     replies = simulate(only: [], () => tasks.map_index(2, i => {
       if i == 0 {
-        return team.dev.post("/imports", import_of([ours("one", ["shell"]), taking]))
+        return team.dev.post("/imports", import_of([ours("app", ["shell"]), taking]))
       }
 
       expect team.dev.post("/imports", import_of([ours("two", ["shell"]), sharing])).status() == 204
@@ -1434,9 +1415,9 @@ test "an import that races with a component's new user never leaves that user wi
 
 // ## Imports and notices
 
-// The entry of shell in README.md's example, which leaves out its notice.
-fn shell_entry() -> Entry {
-  Entry { ..under_mit("shell", ["readline"]), licenses: ["MIT", "GPL-3.0"] }
+// The entry of shell in README.md's example, but with these parts. It leaves out the notice.
+fn shell_with(inside: [Str]) -> Entry {
+  Entry { ..under_mit("shell", inside), licenses: ["MIT", "GPL-3.0"] }
 }
 
 fn overwriting(body: Str) -> Text { `{"overwrite":true,` + body[1..] }
@@ -1447,20 +1428,20 @@ fn notice_of(client: TestClient, name: Str) -> Text? {
   json.parse(reply.body).at("notice").opt_text()
 }
 
-fn example_standing(team: Team) -> Text {
-  team.dev.get("{app_under_gpl}/approval").text_at("standing")
-}
-
 test "an import that leaves out a notice keeps it, and so takes nothing from its component" {
   with_server(() => {
     team = approved_example()
     readline = Entry { ..under_mit("readline", []), licenses: ["GPL-3.0"] }
-    same = import_of([ours("app", ["shell"]), shell_entry(), readline])
-    for body in [same, overwriting(same), import_of([ours("two", ["shell"]), shell_entry()])] {
+    same = import_of([ours("app", ["shell"]), shell_with(["readline"]), readline])
+    for body in [
+      same,
+      overwriting(same),
+      import_of([ours("two", ["shell"]), shell_with(["readline"])]),
+    ] {
       expect team.dev.post("/imports", body).status() == 204
       expect file_in(team.dev.get(app_file)) == "Third-party notices for app\n{example_sections}"
       expect notice_of(team.dev, "shell") == "(c) Bo"
-      expect example_standing(team) == "current"
+      expect team.standing() == "current"
     }
 
     expect file_in(team.dev.get("/products/two/under/GPL-3.0/notices.txt"))
@@ -1471,20 +1452,20 @@ test "an import that leaves out a notice keeps it, and so takes nothing from its
 test "an import removes a notice by a null, which takes from its component" {
   with_server(() => {
     team = approved_example()
-    shell = Entry { ..shell_entry(), notice: some(none) }
+    shell = Entry { ..shell_with(["readline"]), notice: some(none) }
     expect_clash(team.dev.post("/imports", import_of([shell])), 0, "shell", "app")
 
     with_user = import_of([shell, ours("app", ["shell"])])
     expect team.dev.post("/imports", with_user).status() == 204
     expect notice_of(team.dev, "shell") is none
-    expect example_standing(team) == "changed"
+    expect team.standing() == "changed"
   })
 }
 
 test "an import keeps a notice through new licenses, but not once the component is our own" {
   with_server(() => {
     (team, app) = (approved_example(), ours("app", ["shell"]))
-    relicensed = Entry { ..shell_entry(), licenses: ["GPL-3.0"] }
+    relicensed = Entry { ..shell_with(["readline"]), licenses: ["GPL-3.0"] }
     expect team.dev.post("/imports", import_of([app, relicensed])).status() == 204
     expect team.dev.get("/components/shell").body
       == `{"name":"shell","origin":"borrowed","licenses":["GPL-3.0"],"notice":"(c) Bo"}`
@@ -1508,7 +1489,8 @@ test "an import that leaves out a notice never undoes a write to it that races w
   with_server(() => {
     team = example()
     (name, notice) = each<(Text, Text?)>(("shell", "(c) Di"), ("shell", none), ("zlib", "(c) Di"))
-    body = import_of([ours("app", ["shell", "zlib"]), shell_entry(), under_mit("zlib", [])])
+    body =
+      import_of([ours("app", ["shell", "zlib"]), shell_with(["readline"]), under_mit("zlib", [])])
     sent = each(body, overwriting(body))
     _ = simulate(only: [], () => tasks.map_index(2, i => match i {
       0 => expect team.dev.post("/imports", sent).status() == 204
@@ -1550,7 +1532,7 @@ test "an import can't make our product borrowed, though nothing contains it" {
   with_server(() => {
     team = approved_example()
     expect_own_component(team.dev.post("/imports", import_of([under_mit("app", [])])), 0, "app")
-    expect example_standing(team) == "current"
+    expect team.standing() == "current"
   })
 }
 
@@ -1558,7 +1540,7 @@ test "an import is told of a mistake or a shared component before a component of
   with_server(() => {
     team = approved_example()
     team.own("solo")
-    both = import_of([under_mit("solo", []), Entry { ..shell_entry(), parts: [] }])
+    both = import_of([under_mit("solo", []), shell_with([])])
     expect_clash(team.dev.post("/imports", both), 1, "shell", "app")
     expect team.dev.post("/imports", import_of([under_mit("solo", ["nothing"])])).status() == 422
   })
@@ -1567,7 +1549,7 @@ test "an import is told of a mistake or a shared component before a component of
 test "a component that's made our own while an import lists it as borrowed stays our own" {
   set_time_limit(5m)
   with_server(() => {
-    team = scenes.new_team()
+    team = new_team()
     if each(false, true) { team.borrow("core", ["MIT"]) }
     by_import = each(false, true)
     replies = simulate(only: [], () => tasks.map_index(2, i => match i {
@@ -1590,13 +1572,13 @@ const gpl_v2: Str = `{"duties":["share"],"notice":"v2"}`
 test "a license's terms are replaced whole or not at all, whatever fails" {
   set_time_limit(5m)
   with_server(() => {
-    counsel = add_account("cy", "counsel")
-    for duty in ["share", "patents"] { _ = counsel.put("/duties/{duty}", share_duty) }
-    _ = counsel.put("/licenses/GPL", `{"duties":["patents"],"notice":"v1"}`)
-    reply = simulate(() => counsel.put("/licenses/GPL", gpl_v2))
-    expect becomes_true(2m, () => counsel.get("/licenses/GPL").end is :status(200))
+    team = new_team()
+    for duty in ["share", "patents"] { team.set_duty(duty, ["compiled_in"]) }
+    team.set_license("GPL", ["patents"], "v1")
+    reply = simulate(() => team.counsel.put("/licenses/GPL", gpl_v2))
+    expect becomes_true(2m, () => team.counsel.get("/licenses/GPL").end is :status(200))
 
-    saved = counsel.get("/licenses/GPL")
+    saved = team.counsel.get("/licenses/GPL")
     is_saved = saved.text_at("notice") == "v2"
     if reply.end is :status(200) { expect is_saved }
     expect saved.json_at("duties") == if is_saved { `["share"]` } else { `["patents"]` }
@@ -1611,12 +1593,12 @@ test "a report that races with writes never accepts a license that's refused bef
     // The GPL moves from the old part to the one that replaces it.
     swap = lock_file.replace(
       `["MIT"],"parts":[]}`,
-      `["GPL"],"parts":[]},{"name":"old","origin":"borrowed","licenses":["MIT"],"parts":[]}`,
+      `["GPL-3.0"],"parts":[]},{"name":"old","origin":"borrowed","licenses":["MIT"],"parts":[]}`,
     )
     _ = simulate(only: [], () => tasks.map_index(3, i => match i {
       0 => expect team.dev.post("/imports", swap).status() == 204
-      1 => expect team.counsel.put("/licenses/GPL", gpl_v2).status() == 200
-      else => for _ in 0..2 { expect team.acceptable() == `["Open"]` }
+      1 => expect team.counsel.put("/licenses/GPL-3.0", gpl_v2).status() == 200
+      else => for _ in 0..2 { expect team.acceptable() == `["GPL-3.0"]` }
     }))
   })
 }
@@ -1656,7 +1638,7 @@ test "the pages of each list have every item once, whether or not the client esc
     var entries = drawn.map(name => model.Component {
       name,
       origin: "borrowed",
-      licenses: ["GPL"],
+      licenses: ["GPL-3.0"],
       notice: none,
       parts: [],
     })
@@ -1666,18 +1648,18 @@ test "the pages of each list have every item once, whether or not the client esc
     expect team.dev.post("/imports", json.object().put("components", entries).finish()).status()
       == 204
 
-    team.approve("Open")
-    for label in reverse drawn { expect team.release(label, "Open").status() == 200 }
-    team.set_license("GPL", ["credit", "share"], "Reworded")
+    team.approve("GPL-3.0")
+    for label in reverse drawn { expect team.release(label, "GPL-3.0").status() == 200 }
+    team.set_license("GPL-3.0", ["credit", "share"], "Reworded")
 
     lists: List<(Text, Text, List<Text>)> = [
       ("/duties?", "name", ["credit", "share"]),
-      ("/licenses?", "name", ["GPL", "MIT"]),
+      ("/licenses?", "name", ["GPL-3.0", "MIT"]),
       ("/components?origin=borrowed&", "name", drawn),
       ("/parts?", "component", drawn),
-      ("/products/app/under/Closed/objections?", "component", drawn),
-      ("/products/app/under/Open/findings?", "component", drawn),
-      ("/products/app/under/Open/approval/changes?", "component", drawn),
+      ("/products/app/under/Proprietary/objections?", "component", drawn),
+      ("/products/app/under/GPL-3.0/findings?", "component", drawn),
+      ("/products/app/under/GPL-3.0/approval/changes?", "component", drawn),
       ("{app_releases}?", "label", drawn.reversed()),
       ("{app_releases}/{in_path(drawn[0])}/components?", "component", drawn),
       ("{app_releases}/{in_path(drawn[0])}/changes?", "component", drawn),
@@ -1699,7 +1681,7 @@ test "a product can be approved though a lock file names things by paths or addr
 
     terms = `{"duties":["credit"],"notice":"text"}`
     expect team.counsel.put("/licenses/{in_path(license)}", terms).status() == 200
-    expect team.counsel.put("/products/{in_path(product)}/under/Closed/approval", "").status()
+    expect team.counsel.put("/products/{in_path(product)}/under/Proprietary/approval", "").status()
       == 200
   })
 }
@@ -1708,7 +1690,7 @@ test "a path that's refused for a name in it says how to write that name" {
   with_server(() => {
     dev = add_account("dev", "developer")
     name = each("../shared", `..\Shared`, "https://host/lib")
-    reply = dev.get("/products/{name.percent_encode()}/under/Closed/notices")
+    reply = dev.get("/products/{name.percent_encode()}/under/Proprietary/notices")
     expect reply.status() == 400 and reply.text_at("code") == "odd_path"
     expect reply.text_at("error").contains("%20hex:")
   })
@@ -1723,7 +1705,7 @@ test "any name that's allowed works in every place of every path" {
       (link, under) = ("/components/{at}/parts/{at}/compiled_in", "/products/{at}/under/{at}")
       writes: List<(TestClient, Text, Text, Int)> = [
         (admin(), "/accounts/{at}", `{"role":"counsel"}`, 200),
-        (team.counsel, "/duties/{at}", share_duty, 200),
+        (team.counsel, "/duties/{at}", duty_body(["compiled_in"]), 200),
         (team.counsel, "/licenses/{at}", gpl_v2, 200),
         (team.counsel, "/policy/{at}", `{"accepts":[]}`, 200),
         (team.dev, "/components/{at}", `{"origin":"own"}`, 200),
@@ -1778,9 +1760,9 @@ test "any name that's allowed works in every place of a release's paths" {
 
 test "each write is for one role, and each read for anyone who's signed in" {
   with_server(() => {
-    team = approved_startup()
-    for_counsel: List<Text> = ["/duties/share", "/licenses/MIT", "/policy/Open", approval]
-    for_developers: List<Text> = ["/components/lib", "/components/app/parts/lib/compiled_in"]
+    team = approved_example()
+    for_counsel: List<Text> = ["/duties/share", "/licenses/MIT", "/policy/GPL-3.0", app_approval]
+    for_developers: List<Text> = ["/components/shell", "/components/app/parts/shell/compiled_in"]
     for method in ["PUT", "DELETE"] {
       for (paths, other) in [(for_counsel, team.dev), (for_developers, team.counsel)] {
         for path in paths {
@@ -1792,7 +1774,7 @@ test "each write is for one role, and each read for anyone who's signed in" {
 
     expect team.counsel.post("/imports", lock_file).status() == 403
     expect [team.counsel, admin(), anonymous(), team.dev].map(
-      who => who.put("{app_releases}/1.0", release_body("Closed")).status()
+      who => who.put("{app_releases}/1.0", release_body("GPL-3.0")).status()
     ) == [403, 403, 401, 200]
     for path in [
       "/duties",
@@ -1801,15 +1783,15 @@ test "each write is for one role, and each read for anyone who's signed in" {
       "/licenses/MIT",
       "/policy",
       "/components",
-      "/components/lib",
+      "/components/shell",
       "/parts",
       "/products/app",
-      "/products/app/under/Open/objections",
-      "/products/app/under/Open/findings",
-      "/products/app/under/Open/notices",
-      "/products/app/under/Open/notices.txt",
-      approval,
-      "/products/app/under/Closed/approval/changes",
+      "/products/app/under/GPL-3.0/objections",
+      "/products/app/under/GPL-3.0/findings",
+      "/products/app/under/GPL-3.0/notices",
+      "/products/app/under/GPL-3.0/notices.txt",
+      app_approval,
+      "/products/app/under/GPL-3.0/approval/changes",
       app_releases,
       "/products/app/releases/1.0",
       "/products/app/releases/1.0/notices",
@@ -1905,7 +1887,9 @@ test "counsel who is dismissed while a request is arriving changes nothing" {
     counsel = add_account("cy", "counsel")
     statuses = tasks.map_index(2, i => {
       if i == 0 {
-        return counsel.with_slow_body(over).put("/duties/share", share_duty).status()
+        return counsel.with_slow_body(over)
+          .put("/duties/share", duty_body(["compiled_in"]))
+          .status()
       }
 
       wait(over / 5)
@@ -1936,7 +1920,7 @@ fn enter_world(team: Team, world: World) {
 test "every report agrees with the model, as the products and the rules are rewritten" {
   set_time_limit(5m)
   with_server(() => {
-    team = startup()
+    team = new_team()
     var rng = random.new(each(1, 2, 3)), with_notices = 0, refused = 0, other_products = 0
     for _ in 0..40 {
       world = model.random_world(edit rng)
@@ -1945,7 +1929,8 @@ test "every report agrees with the model, as the products and the rules are rewr
 
       closed = world.policy[0]
       is_acceptable = world.objections("app", closed).is_empty()
-      expect team.counsel.put(approval, "").status() == if is_acceptable { 200 } else { 409 }
+      approving = team.counsel.put("/products/app/under/Closed/approval", "")
+      expect approving.status() == if is_acceptable { 200 } else { 409 }
 
       if not is_acceptable { refused += 1 }
       if is_acceptable and world.notices("app", closed).size > 0 { with_notices += 1 }
@@ -1960,7 +1945,7 @@ test "every report agrees with the model, as the products and the rules are rewr
 test "what's saved and what's reported agree with the model after each write, by every route" {
   set_time_limit(5m)
   with_server(() => {
-    team = scenes.new_team()
+    team = new_team()
     var rng = random.new(each(1, 2, 3, 4, 5, 6))
     var world = model.random_world(edit rng), statuses = Set<Int>()
     enter_world(team, world)
@@ -1978,7 +1963,7 @@ test "what's saved and what's reported agree with the model after each write, by
 test "each approval's standing agrees with the model after each write" {
   set_time_limit(5m)
   with_server(() => {
-    team = scenes.new_team()
+    team = new_team()
     var rng = random.new(each(1, 2, 3, 4))
     var world = model.random_world(edit rng), seen = List<Text?>()
     enter_world(team, world)
@@ -2004,7 +1989,7 @@ test "each approval's standing agrees with the model after each write" {
 test "two versions are equal just when the model's approvals would cover the same" {
   set_time_limit(5m)
   with_server(() => {
-    team = scenes.new_team()
+    team = new_team()
     var rng = random.new(each(1, 2, 3)), read_so_far = List<(Text, model.Approval)>()
     var world = World {}
     for step in 0..150 {
@@ -2037,7 +2022,7 @@ test "two versions are equal just when the model's approvals would cover the sam
 test "releases and changes agree with the model after each write" {
   set_time_limit(5m)
   with_server(() => {
-    team = scenes.new_team()
+    team = new_team()
     var rng = random.new(each(1, 2, 3, 4))
     var world = World {}, statuses = Set<Int>(), changed = 0
     for step in 0..120 {
@@ -2101,7 +2086,7 @@ fn objected_to(client: TestClient, product: Str) -> Set<Text> {
 test "no import clears an objection to a product unless it lists some of that product's own work" {
   set_time_limit(5m)
   with_server(() => {
-    team = scenes.new_team()
+    team = new_team()
     var rng = random.new(each(1, 2)), watched = 0
     for _ in 0..200 {
       world = sharing_world(edit rng)
@@ -2129,7 +2114,7 @@ test "no import clears an objection to a product unless it lists some of that pr
 test "no import changes the notice of a component that stays borrowed, unless it gives one or null" {
   set_time_limit(5m)
   with_server(() => {
-    team = scenes.new_team()
+    team = new_team()
     var rng = random.new(1), watched = 0
     for _ in 0..150 {
       world = sharing_world(edit rng)
@@ -2153,7 +2138,7 @@ test "no import changes the notice of a component that stays borrowed, unless it
 test "an import is refused just when it takes from an unlisted user, or makes our own work borrowed" {
   set_time_limit(5m)
   with_server(() => {
-    team = scenes.new_team()
+    team = new_team()
     var rng = random.new(each(1, 2, 3)), taking = 0, disowning = 0
     for _ in 0..150 {
       var world = sharing_world(edit rng)
@@ -2173,7 +2158,7 @@ test "an import is refused just when it takes from an unlisted user, or makes ou
 test "pages of links agree with the model, whatever their size" {
   set_time_limit(5m)
   with_server(() => {
-    team = scenes.new_team()
+    team = new_team()
     var rng = random.new(1)
     for _ in 0..25 {
       var world = model.random_world(edit rng)
@@ -2199,7 +2184,7 @@ test "every removal agrees with the model, whether or not the database was resto
   set_time_limit(5m)
   inserts = each<List<Sql>>([], [restore_foreign_keys])
   test_db.run(main, database.Migrations.steps, inserts: inserts, () => {
-    team = scenes.new_team()
+    team = new_team()
     var rng = random.new(1)
     for _ in 0..15 {
       var world = sharing_world(edit rng)

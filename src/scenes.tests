@@ -36,10 +36,10 @@ const separators = ascii_set("/\\;")
 pub data Team { counsel: TestClient, dev: TestClient }
 
 pub fn new_team() -> Team {
-  Team { counsel: add_account("cy", "counsel"), dev: add_account("dev", "developer") }
+  Team { counsel: add_account("cy", "counsel"), dev: add_account("ann", "developer") }
 }
 
-pub fn duty_body(links: [Str], needs_notice: Bool) -> Text {
+pub fn duty_body(links: [Str], needs_notice: Bool = false) -> Text {
   crosses = json.object()
     .put("compiled_in", links.has("compiled_in"))
     .put("run_separately", links.has("run_separately"))
@@ -85,48 +85,43 @@ pub fn Team.unlink(self, container: Str, link: Str, component: Str) {
   expect @dev.delete(path_of_link(container, link, component)).status() == 204
 }
 
-// Sets up two incoming licenses, two outgoing ones, and the product "app", which has no parts yet.
-pub fn startup() -> Team {
-  team = new_team()
-  team.set_duty("credit", ["compiled_in", "run_separately"], needs_notice: true)
-  team.set_duty("share", ["compiled_in"])
-  team.set_license("MIT", ["credit"], "MIT text")
-  team.set_license("GPL", ["credit", "share"], "GPL text")
-  team.set_outgoing("Closed", ["credit"])
-  team.set_outgoing("Open", ["credit", "share"])
-  expect team.dev.put("/components/app", `{"origin":"own"}`).status() == 200
-  team
-}
-
 pub fn Team.acceptable(self) -> Text { @dev.get("/products/app").json_at("acceptable") }
 
-fn set_example_rules(team: Team) {
+pub fn Team.standing(self) -> Text { @dev.get(app_approval).text_at("standing") }
+
+pub fn Team.approve(self, outgoing: Str) {
+  reply = @counsel.put("/products/app/under/{in_path(outgoing)}/approval", "")
+  expect reply.status() == 200 and reply.text_at("standing") == "current"
+}
+
+pub fn release_body(outgoing: Str) -> Text { json.object().put("outgoing", outgoing).finish() }
+
+pub fn Team.release(self, label: Str, outgoing: Str = "GPL-3.0") -> Reply {
+  @dev.put("/products/app/releases/{in_path(label)}", release_body(outgoing))
+}
+
+// ## README.md's example
+// Each of these goes on from the one before.
+
+pub const app_under_gpl: Str = "/products/app/under/GPL-3.0"
+pub const app_approval: Str = "/products/app/under/GPL-3.0/approval"
+pub const app_releases: Str = "/products/app/releases"
+
+// Sets up counsel's rules, and the product "app", which has no parts yet.
+pub fn startup() -> Team {
+  team = new_team()
   team.set_duty("credit", ["compiled_in", "run_separately"], needs_notice: true)
   team.set_duty("share", ["compiled_in"])
   team.set_license("MIT", ["credit"], "Permission is hereby granted...")
   team.set_license("GPL-3.0", ["credit", "share"], "GNU GENERAL PUBLIC LICENSE...")
   team.set_outgoing("Proprietary", ["credit"])
   team.set_outgoing("GPL-3.0", ["credit", "share"])
-}
-
-// Sets up the rules of README.md's example. Our product "one" has shell (MIT) compiled in, which
-// has readline (GPL-3.0) compiled in.
-pub fn startup_with_shell() -> Team {
-  team = new_team()
-  set_example_rules(team)
-  team.own("one")
-  team.borrow("shell", ["MIT"])
-  team.borrow("readline", ["GPL-3.0"])
-  team.link("one", "compiled_in", "shell")
-  team.link("shell", "compiled_in", "readline")
+  team.own("app")
   team
 }
 
-// Sets up README.md's example, but for its approval.
 pub fn example() -> Team {
-  team = Team { counsel: add_account("cy", "counsel"), dev: add_account("ann", "developer") }
-  set_example_rules(team)
-  team.own("app")
+  team = startup()
   team.borrow("shell", ["MIT", "GPL-3.0"], "(c) Bo")
   team.borrow("readline", ["GPL-3.0"])
   team.link("app", "compiled_in", "shell")
@@ -140,15 +135,7 @@ pub fn approved_example() -> Team {
   team
 }
 
-pub fn Team.approve(self, outgoing: Str) {
-  expect @counsel.put("/products/app/under/{in_path(outgoing)}/approval", "").status() == 200
-}
-
-pub fn release_body(outgoing: Str) -> Text { json.object().put("outgoing", outgoing).finish() }
-
-pub fn Team.release(self, label: Str, outgoing: Str = "GPL-3.0") -> Reply {
-  @dev.put("/products/app/releases/{in_path(label)}", release_body(outgoing))
-}
+// ## Replies
 
 pub fn expect_conflict(reply: Reply, code: Str) {
   expect reply.status() == 409 and reply.text_at("code") == code

@@ -31,10 +31,7 @@ pub fn write_both(team: Team, edit world: World, write: Write) -> Int {
     :remove_component(name) => team.dev.delete(path_of("components", name))
     :add_part(name, link) => team.dev.put(path_of_part(name, link), "")
     :remove_part(name, link) => team.dev.delete(path_of_part(name, link))
-    :import_all(listed, overwrite) => team.dev.post(
-      "/imports",
-      json.object().put("components", listed).put("overwrite", overwrite).finish(),
-    )
+    :import_all(listed, overwrite) => team.send_import(listed, overwrite)
     :approve(product, outgoing) => team.counsel.put("{path_under(product, outgoing)}/approval", "")
     :withdraw(product, outgoing) => team.counsel.delete("{path_under(product, outgoing)}/approval")
     :release(product, label, outgoing) =>

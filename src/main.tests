@@ -15,7 +15,7 @@ import ./model_writes { Entry, Write }
 import ./scenes {
   Team, add_account, admin, approved_example, example, expect_clash, expect_conflict,
   expect_own_component, in_path, release_body, startup, app_approval, app_releases, app_under_gpl,
-  duty_body, new_team,
+  duty_body, new_team, borrowed, ours,
 }
 
 with scenarios
@@ -1255,7 +1255,8 @@ test "a release from an older build has a notices file, which outlasts its licen
 
 // ## Imports
 
-const lock_file: Str = `{"components":[{"name":"app","origin":"own","parts":[{"component":"new","link":"compiled_in"}]},{"name":"new","origin":"borrowed","licenses":["MIT"],"parts":[]}]}`
+// Gives app just one part, which is under the MIT license.
+fn app_with(name: Str) -> List<Entry> { [ours("app", [name]), borrowed(name, ["MIT"])] }
 
 fn startup_with_old_part() -> Team {
   team = startup()
@@ -1268,28 +1269,32 @@ test "an import replaces the parts of the components that it lists" {
   with_server(() => {
     team = startup_with_old_part()
     team.link("old", "build_only", "app")
-    expect team.dev.post("/imports", lock_file).status() == 204
+    expect team.send_import(app_with("new")).status() == 204
     expect team.acceptable() == `["GPL-3.0","Proprietary"]`
     expect team.dev.get("/parts").json_at("items")
       == `[{"container":"app","link":"compiled_in","component":"new"},`
         + `{"container":"old","link":"build_only","component":"app"}]`
-    expect team.dev.post("/imports", `{"components":[]}`).status() == 204
+    expect team.send_import([]).status() == 204
   })
 }
 
 test "an import with a mistake changes nothing" {
   with_server(() => {
-    team = startup_with_old_part()
-    reply = team.dev.post("/imports", lock_file.replace(`"component":"new"`, `"component":"gnu"`))
+    (team, app, new) = (startup_with_old_part(), ours("app", ["new"]), borrowed("new", ["MIT"]))
+    reply = team.send_import([ours("app", ["gnu"]), new])
     expect reply.status() == 422 and reply.text_at("field") == "components[0].parts[0].component"
 
-    for (right, wrong) in [
-      (`"name":"new"`, `"name":"app"`),
-      (`,"parts":[]`, ""),
-      (`"borrowed"`, `"own"`),
-      (`"licenses"`, `"license"`),
+    for wrong in [Entry { ..new, name: "app" }, Entry { ..new, origin: "own" }] {
+      expect team.send_import([app, wrong]).status() == 400
+    }
+
+    // An Entry can't leave out its parts or misspell a field, so these are written out.
+    for wrong in [
+      `{"name":"new","origin":"borrowed","licenses":["MIT"]}`,
+      `{"name":"new","origin":"borrowed","license":["MIT"],"parts":[]}`,
     ] {
-      expect team.dev.post("/imports", lock_file.replace(right, wrong)).status() == 400
+      body = "\{\"components\":[{json.encode(app)},{wrong}]}"
+      expect team.dev.post("/imports", body).status() == 400
     }
 
     expect team.dev.get("/components/new").status() == 404 and team.acceptable() == `["GPL-3.0"]`
@@ -1300,7 +1305,7 @@ test "an import is saved whole or not at all, whatever fails" {
   set_time_limit(5m)
   with_server(() => {
     team = startup_with_old_part()
-    reply = simulate(() => team.dev.post("/imports", lock_file))
+    reply = simulate(() => team.send_import(app_with("new")))
 
     // An import outlives its connection, for up to 2m, and could end between the two reads below.
     if reply.end is not :status(204) { wait(3m) }
@@ -1316,29 +1321,17 @@ test "an import is saved whole or not at all, whatever fails" {
 
 // ## Imports that share components
 
-// An entry of an import, whose parts are all compiled in.
-fn ours(name: Str, inside: [Str]) -> Entry {
-  parts = inside.map(component => model.Part { component, link: "compiled_in" })
-  Entry { name, origin: "own", licenses: [], notice: none, parts }
-}
-
-fn under_mit(name: Str, inside: [Str]) -> Entry {
-  Entry { ..ours(name, inside), origin: "borrowed", licenses: ["MIT"] }
-}
-
-fn import_of(entries: List<Entry>) -> Text { json.object().put("components", entries).finish() }
-
 test "one product's import doesn't clear another's objection" {
   with_server(() => {
     team = example()
-    body = import_of([ours("two", ["shell"]), shell_with([])])
-    reply = team.dev.post("/imports", body)
+    entries: List<Entry> = [ours("two", ["shell"]), shell_with([])]
+    reply = team.send_import(entries)
     expect team.dev.get("/products/app").json_at("refused")
       == `[{"outgoing":"Proprietary","objections":1}]`
     expect_clash(reply, 1, "shell", "app")
     expect team.dev.get("/components/two").status() == 404
 
-    expect team.dev.post("/imports", overwriting(body)).status() == 204
+    expect team.send_import(entries, overwrite: true).status() == 204
     expect team.dev.get("/products/app").json_at("acceptable") == `["GPL-3.0","Proprietary"]`
   })
 }
@@ -1347,11 +1340,11 @@ test "an import may add to a shared component, but not change one further down" 
   with_server(() => {
     team = example()
     two = ours("two", ["shell"])
-    adding = import_of([two, shell_with(["readline", "zlib"]), under_mit("zlib", [])])
-    expect team.dev.post("/imports", adding).status() == 204
+    expect team.send_import([two, shell_with(["readline", "zlib"]), borrowed("zlib", ["MIT"])])
+        .status()
+      == 204
 
-    changing = import_of([two, under_mit("readline", [])])
-    expect_clash(team.dev.post("/imports", changing), 1, "readline", "app")
+    expect_clash(team.send_import([two, borrowed("readline", ["MIT"])]), 1, "readline", "app")
   })
 }
 
@@ -1360,15 +1353,13 @@ test "what contains a component's user isn't itself a user" {
     team = example()
     team.own("suite")
     team.link("suite", "compiled_in", "app")
-    body = import_of([ours("app", ["shell"]), shell_with([])])
-    expect team.dev.post("/imports", body).status() == 204
+    expect team.send_import([ours("app", ["shell"]), shell_with([])]).status() == 204
   })
 }
 
 test "an import that clashes and has a mistake is told of the mistake" {
   with_server(() => {
-    body = import_of([shell_with([]), ours("two", ["nothing"])])
-    reply = example().dev.post("/imports", body)
+    reply = example().send_import([shell_with([]), ours("two", ["nothing"])])
     expect reply.status() == 422 and reply.text_at("field") == "components[1].parts[0].component"
   })
 }
@@ -1380,12 +1371,11 @@ test "a clash is found, and named as it's spelled, whatever the names and the no
     for pair in (awkward_names.draw(edit rng, 12) + [`"a"\{user}`, "x".repeat(200)]).chunks(2) {
       (user, name) = (pair[0], pair[1])
       notice = " © e\u{301} \"{name}\"\r\n\u{1F600}\u{FEFF}\u{1}\\u0000"
-      saved = Entry { ..under_mit(name, [name]), licenses: [user, name], notice }
-      expect team.dev.post("/imports", import_of([ours(user, [name]), saved])).status() == 204
-      expect team.dev.post("/imports", import_of([saved])).status() == 204
+      saved = Entry { ..borrowed(name, [user, name], [name]), notice }
+      expect team.send_import([ours(user, [name]), saved]).status() == 204
+      expect team.send_import([saved]).status() == 204
 
-      changed = import_of([Entry { ..saved, notice: "{notice} " }])
-      expect_clash(team.dev.post("/imports", changed), 0, name, user)
+      expect_clash(team.send_import([Entry { ..saved, notice: "{notice} " }]), 0, name, user)
     }
   })
 }
@@ -1396,14 +1386,12 @@ test "an import that races with a component's new user never leaves that user wi
     team = example()
     (taking, sharing) = each(
       (shell_with([]), shell_with(["readline"])),
-      (under_mit("readline", []), ours("three", [])),
+      (borrowed("readline", ["MIT"]), ours("three", [])),
     )
     replies = simulate(only: [], () => tasks.map_index(2, i => {
-      if i == 0 {
-        return team.dev.post("/imports", import_of([ours("app", ["shell"]), taking]))
-      }
+      if i == 0 { return team.send_import([ours("app", ["shell"]), taking]) }
 
-      expect team.dev.post("/imports", import_of([ours("two", ["shell"]), sharing])).status() == 204
+      expect team.send_import([ours("two", ["shell"]), sharing]).status() == 204
       team.dev.get("/products/two")
     }))
 
@@ -1416,11 +1404,7 @@ test "an import that races with a component's new user never leaves that user wi
 // ## Imports and notices
 
 // The entry of shell in README.md's example, but with these parts. It leaves out the notice.
-fn shell_with(inside: [Str]) -> Entry {
-  Entry { ..under_mit("shell", inside), licenses: ["MIT", "GPL-3.0"] }
-}
-
-fn overwriting(body: Str) -> Text { `{"overwrite":true,` + body[1..] }
+fn shell_with(inside: [Str]) -> Entry { borrowed("shell", ["MIT", "GPL-3.0"], inside) }
 
 fn notice_of(client: TestClient, name: Str) -> Text? {
   reply = client.get("/components/{in_path(name)}")
@@ -1430,15 +1414,15 @@ fn notice_of(client: TestClient, name: Str) -> Text? {
 
 test "an import that leaves out a notice keeps it, and so takes nothing from its component" {
   with_server(() => {
-    team = approved_example()
-    readline = Entry { ..under_mit("readline", []), licenses: ["GPL-3.0"] }
-    same = import_of([ours("app", ["shell"]), shell_with(["readline"]), readline])
-    for body in [
-      same,
-      overwriting(same),
-      import_of([ours("two", ["shell"]), shell_with(["readline"])]),
-    ] {
-      expect team.dev.post("/imports", body).status() == 204
+    (team, shell) = (approved_example(), shell_with(["readline"]))
+    same: List<Entry> = [ours("app", ["shell"]), shell, borrowed("readline", ["GPL-3.0"])]
+    imports: List<(List<Entry>, Bool?)> = [
+      (same, none),
+      (same, true),
+      ([ours("two", ["shell"]), shell], none),
+    ]
+    for (entries, overwrite) in imports {
+      expect team.send_import(entries, overwrite).status() == 204
       expect file_in(team.dev.get(app_file)) == "Third-party notices for app\n{example_sections}"
       expect notice_of(team.dev, "shell") == "(c) Bo"
       expect team.standing() == "current"
@@ -1453,10 +1437,9 @@ test "an import removes a notice by a null, which takes from its component" {
   with_server(() => {
     team = approved_example()
     shell = Entry { ..shell_with(["readline"]), notice: some(none) }
-    expect_clash(team.dev.post("/imports", import_of([shell])), 0, "shell", "app")
+    expect_clash(team.send_import([shell]), 0, "shell", "app")
 
-    with_user = import_of([shell, ours("app", ["shell"])])
-    expect team.dev.post("/imports", with_user).status() == 204
+    expect team.send_import([shell, ours("app", ["shell"])]).status() == 204
     expect notice_of(team.dev, "shell") is none
     expect team.standing() == "changed"
   })
@@ -1465,12 +1448,12 @@ test "an import removes a notice by a null, which takes from its component" {
 test "an import keeps a notice through new licenses, but not once the component is our own" {
   with_server(() => {
     (team, app) = (approved_example(), ours("app", ["shell"]))
-    relicensed = Entry { ..shell_with(["readline"]), licenses: ["GPL-3.0"] }
-    expect team.dev.post("/imports", import_of([app, relicensed])).status() == 204
+    relicensed = borrowed("shell", ["GPL-3.0"], ["readline"])
+    expect team.send_import([app, relicensed]).status() == 204
     expect team.dev.get("/components/shell").body
       == `{"name":"shell","origin":"borrowed","licenses":["GPL-3.0"],"notice":"(c) Bo"}`
 
-    expect team.dev.post("/imports", import_of([app, ours("shell", ["readline"])])).status() == 204
+    expect team.send_import([app, ours("shell", ["readline"])]).status() == 204
     expect team.dev.get("/components/shell").body == `{"name":"shell","origin":"own","licenses":[]}`
   })
 }
@@ -1489,11 +1472,14 @@ test "an import that leaves out a notice never undoes a write to it that races w
   with_server(() => {
     team = example()
     (name, notice) = each<(Text, Text?)>(("shell", "(c) Di"), ("shell", none), ("zlib", "(c) Di"))
-    body =
-      import_of([ours("app", ["shell", "zlib"]), shell_with(["readline"]), under_mit("zlib", [])])
-    sent = each(body, overwriting(body))
+    entries: List<Entry> = [
+      ours("app", ["shell", "zlib"]),
+      shell_with(["readline"]),
+      borrowed("zlib", ["MIT"]),
+    ]
+    overwrite = each<Bool?>(none, true)
     _ = simulate(only: [], () => tasks.map_index(2, i => match i {
-      0 => expect team.dev.post("/imports", sent).status() == 204
+      0 => expect team.send_import(entries, overwrite).status() == 204
       else => team.borrow(name, ["MIT"], notice)
     }))
 
@@ -1515,15 +1501,15 @@ test "a lock file's library doesn't replace our own component of the same name" 
       team.link(name, "compiled_in", inside)
     }
 
-    entries: List<Entry> = [ours("cli", ["core"]), under_mit("core", [])]
-    for body in [import_of(entries), import_of(entries + [ours("web", ["core"])])] {
-      expect_own_component(team.dev.post("/imports", body), 1, "core")
+    entries: List<Entry> = [ours("cli", ["core"]), borrowed("core", ["MIT"])]
+    for sent in [entries, entries + [ours("web", ["core"])]] {
+      expect_own_component(team.send_import(sent), 1, "core")
       expect team.dev.get("/components/cli").status() == 404
       expect team.dev.get("/products/web").json_at("refused")
         == `[{"outgoing":"Proprietary","objections":1}]`
     }
 
-    expect team.dev.post("/imports", overwriting(import_of(entries))).status() == 204
+    expect team.send_import(entries, overwrite: true).status() == 204
     expect team.dev.get("/products/web").json_at("acceptable") == `["GPL-3.0","Proprietary"]`
   })
 }
@@ -1531,7 +1517,7 @@ test "a lock file's library doesn't replace our own component of the same name" 
 test "an import can't make our product borrowed, though nothing contains it" {
   with_server(() => {
     team = approved_example()
-    expect_own_component(team.dev.post("/imports", import_of([under_mit("app", [])])), 0, "app")
+    expect_own_component(team.send_import([borrowed("app", ["MIT"])]), 0, "app")
     expect team.standing() == "current"
   })
 }
@@ -1540,9 +1526,8 @@ test "an import is told of a mistake or a shared component before a component of
   with_server(() => {
     team = approved_example()
     team.own("solo")
-    both = import_of([under_mit("solo", []), shell_with([])])
-    expect_clash(team.dev.post("/imports", both), 1, "shell", "app")
-    expect team.dev.post("/imports", import_of([under_mit("solo", ["nothing"])])).status() == 422
+    expect_clash(team.send_import([borrowed("solo", ["MIT"]), shell_with([])]), 1, "shell", "app")
+    expect team.send_import([borrowed("solo", ["MIT"], ["nothing"])]).status() == 422
   })
 }
 
@@ -1553,8 +1538,8 @@ test "a component that's made our own while an import lists it as borrowed stays
     if each(false, true) { team.borrow("core", ["MIT"]) }
     by_import = each(false, true)
     replies = simulate(only: [], () => tasks.map_index(2, i => match i {
-      0 => team.dev.post("/imports", import_of([under_mit("core", [])]))
-      _ if by_import => team.dev.post("/imports", import_of([ours("core", [])]))
+      0 => team.send_import([borrowed("core", ["MIT"])])
+      _ if by_import => team.send_import([ours("core", [])])
       else => team.dev.put("/components/core", `{"origin":"own"}`)
     }))
 
@@ -1591,12 +1576,13 @@ test "a report that races with writes never accepts a license that's refused bef
     team = startup_with_old_part()
 
     // The GPL moves from the old part to the one that replaces it.
-    swap = lock_file.replace(
-      `["MIT"],"parts":[]}`,
-      `["GPL-3.0"],"parts":[]},{"name":"old","origin":"borrowed","licenses":["MIT"],"parts":[]}`,
-    )
+    swap: List<Entry> = [
+      ours("app", ["new"]),
+      borrowed("new", ["GPL-3.0"]),
+      borrowed("old", ["MIT"]),
+    ]
     _ = simulate(only: [], () => tasks.map_index(3, i => match i {
-      0 => expect team.dev.post("/imports", swap).status() == 204
+      0 => expect team.send_import(swap).status() == 204
       1 => expect team.counsel.put("/licenses/GPL-3.0", gpl_v2).status() == 200
       else => for _ in 0..2 { expect team.acceptable() == `["GPL-3.0"]` }
     }))
@@ -1607,7 +1593,7 @@ test "when two imports race, the product has the parts of just one of them" {
   with_server(() => {
     team = startup_with_old_part()
     statuses = simulate(only: [], () => tasks.map_index(2, i => {
-      team.dev.post("/imports", lock_file.replace("new", "new{i}")).status()
+      team.send_import(app_with("new{i}")).status()
     }))
 
     listed = team.dev.get("/parts")
@@ -1635,18 +1621,8 @@ test "the pages of each list have every item once, whether or not the client esc
     team = startup()
     var rng = random.new(each(1, 2, 3))
     drawn = awkward_names.draw(edit rng, 12)
-    var entries = drawn.map(name => model.Component {
-      name,
-      origin: "borrowed",
-      licenses: ["GPL-3.0"],
-      notice: none,
-      parts: [],
-    })
-
-    parts = drawn.map(component => model.Part { component, link: "compiled_in" })
-    entries.push(model.Component { name: "app", origin: "own", licenses: [], notice: none, parts })
-    expect team.dev.post("/imports", json.object().put("components", entries).finish()).status()
-      == 204
+    libraries = drawn.map(name => borrowed(name, ["GPL-3.0"]))
+    expect team.send_import(libraries + [ours("app", drawn.map(name => name[..]))]).status() == 204
 
     team.approve("GPL-3.0")
     for label in reverse drawn { expect team.release(label, "GPL-3.0").status() == 200 }
@@ -1676,8 +1652,7 @@ test "a product can be approved though a lock file names things by paths or addr
   with_server(() => {
     team = startup()
     (product, license) = each(("app", "SEE LICENSE IN docs/../LICENSE"), ("//cmd:app", "Custom"))
-    imported = lock_file.replace(`"app"`, json.quote(product)).replace("MIT", license)
-    expect team.dev.post("/imports", imported).status() == 204
+    expect team.send_import([ours(product, ["new"]), borrowed("new", [license])]).status() == 204
 
     terms = `{"duties":["credit"],"notice":"text"}`
     expect team.counsel.put("/licenses/{in_path(license)}", terms).status() == 200
@@ -1772,7 +1747,8 @@ test "each write is for one role, and each read for anyone who's signed in" {
       }
     }
 
-    expect team.counsel.post("/imports", lock_file).status() == 403
+    as_counsel = Team { ..team, dev: team.counsel }
+    expect as_counsel.send_import([ours("app", [])]).status() == 403
     expect [team.counsel, admin(), anonymous(), team.dev].map(
       who => who.put("{app_releases}/1.0", release_body("GPL-3.0")).status()
     ) == [403, 403, 401, 200]
@@ -1842,11 +1818,8 @@ fn set_up_roles(name: Str) -> Customer {
     team.set_outgoing(license, both)
   }
 
-  product = lock_file
-    .replace("app", name)
-    .replace("new", "{name}-lib")
-    .replace(`"parts":[]`, `"notice":"© Ann","parts":[]`)
-  expect team.dev.post("/imports", product).status() == 204
+  library = Entry { ..borrowed("{name}-lib", ["MIT"]), notice: "© Ann" }
+  expect team.send_import([ours(name, [library.name]), library]).status() == 204
   for component in ["{name}-lib", "{name}-unused"] { team.borrow(component, both, "© {name}") }
   for link in model.links { team.link(name, link, "{name}-lib") }
   expect team.counsel.put("/products/{name}/under/{name}/approval", "").status() == 200
@@ -1913,8 +1886,8 @@ fn enter_world(team: Team, world: World) {
 
   for outgoing in world.policy { team.set_outgoing(outgoing.name, outgoing.accepts) }
 
-  body = overwriting(import_of(world.components.map(model_writes.full_entry)))
-  expect team.dev.post("/imports", body).status() == 204
+  entries = world.components.map(model_writes.full_entry)
+  expect team.send_import(entries, overwrite: true).status() == 204
 }
 
 test "every report agrees with the model, as the products and the rules are rewritten" {
@@ -2098,7 +2071,7 @@ test "no import clears an objection to a product unless it lists some of that pr
       }))
 
       before = others.map(product => objected_to(team.dev, product))
-      _ = team.dev.post("/imports", import_of(listed))
+      _ = team.send_import(listed)
       for product in world.products() { expect origin_of(team.dev, product) == "own" }
       for at, product in others {
         expect objected_to(team.dev, product).has_all(before[at])
@@ -2120,8 +2093,7 @@ test "no import changes the notice of a component that stays borrowed, unless it
       world = sharing_world(edit rng)
       enter_world(team, world)
       listed = model_writes.random_lock_file(edit rng, world)
-      body = import_of(listed)
-      reply = team.dev.post("/imports", if rng.below(2) == 0 { body } else { overwriting(body) })
+      reply = team.send_import(listed, if rng.below(2) == 0 { none } else { true })
       for saved in world.components {
         entries = listed.filter(entry => entry.name == saved.name)
         if entries.any(entry => entry.origin == "own" or entry.notice is not none) { continue }

@@ -1,8 +1,10 @@
 // Helpers for the tests that run the real server beside an empty database.
 import codec
-import json
+import json { Json }
 import keys { FakeKeys }
 import server/scenarios { Reply, TestClient, as_user }
+import ./model
+import ./model_writes { Entry }
 
 const admin_token: Str = "the admin's token for tests"
 
@@ -98,6 +100,25 @@ pub fn release_body(outgoing: Str) -> Text { json.object().put("outgoing", outgo
 
 pub fn Team.release(self, label: Str, outgoing: Str = "GPL-3.0") -> Reply {
   @dev.put("/products/app/releases/{in_path(label)}", release_body(outgoing))
+}
+
+// ## Imports
+
+// An entry of an import, whose parts are all compiled in.
+pub fn ours(name: Str, inside: [Str]) -> Entry {
+  parts = inside.map(component => model.Part { component, link: "compiled_in" })
+  Entry { name, origin: "own", licenses: [], notice: none, parts }
+}
+
+pub fn borrowed(name: Str, licenses: List<Text>, inside: [Str] = []) -> Entry {
+  Entry { ..ours(name, inside), origin: "borrowed", licenses }
+}
+
+data Import is Json { components: List<Entry>, overwrite: Bool? }
+
+// The body leaves out `overwrite` unless it's given.
+pub fn Team.send_import(self, components: List<Entry>, overwrite: Bool? = none) -> Reply {
+  @dev.post("/imports", json.encode(Import { components, overwrite }))
 }
 
 // ## README.md's example

@@ -8,6 +8,21 @@ import ./scenes { Team, duty_body }
 
 // ## Writes
 
+pub fn enter_world(team: Team, world: World) {
+  for duty in world.duties {
+    team.set_duty(duty.name, duty.crosses.map(link => link[..]), duty.needs_notice)
+  }
+
+  for license in world.licenses {
+    team.set_license(license.name, license.duties, license.notice)
+  }
+
+  for outgoing in world.policy { team.set_outgoing(outgoing.name, outgoing.accepts) }
+
+  entries = world.components.map(model_writes.full_entry)
+  expect team.send_import(entries, overwrite: true).status() == 204
+}
+
 // Makes the write on the server and in the model, and returns the status that both gave.
 pub fn write_both(team: Team, edit world: World, write: Write) -> Int {
   reply = match write {

@@ -8,38 +8,20 @@ import server/db { Schema }
 import server/scenarios { Reply, TestClient, anonymous, becomes_true, kill, start, wait }
 import server/test_db
 import ./awkward_names
-import ./comparisons
+import ./comparisons { enter_world }
 import ./finding_pages
 import ./model { World }
 import ./model_writes { Entry, Write }
 import ./scenes {
   Team, add_account, admin, approved_example, example, expect_clash, expect_conflict,
   expect_own_component, in_path, release_body, startup, app_approval, app_releases, app_under_gpl,
-  duty_body, new_team, borrowed, ours,
+  duty_body, new_team, with_server, with_prepared_server, restore_foreign_keys, upgrade,
+  readline_use, shell_use, example_sections, app_file, approval_changes, read_pages, file_in,
+  borrowed, ours,
 }
 
 with scenarios
 with Keys, KeyChecks = scenes.fake_keys()
-
-fn with_server(scene: fn()) { test_db.run(main, database.Migrations.steps, scene) }
-
-// Postgres enforces a table's foreign keys in the order that they were made, and a dump makes them
-// in order of name.
-const restore_foreign_keys: Sql = """
-  do $$ declare key record; begin
-    for key in
-      select conrelid::regclass as owner, conname, pg_get_constraintdef(oid) as rule
-      from pg_constraint where contype = 'f' order by conname
-    loop
-      execute format('alter table %s drop constraint %I', key.owner, key.conname);
-      execute format('alter table %s add constraint %I %s', key.owner, key.conname, key.rule);
-    end loop;
-  end $$
-  """
-
-fn with_restored_server(scene: fn()) {
-  test_db.run(main, database.Migrations.steps, inserts: [restore_foreign_keys], scene)
-}
 
 // ## Accounts
 
@@ -211,7 +193,7 @@ test "a developer links components, and a component that's in use can't be remov
 }
 
 test "a restored database removes a component that only contains itself" {
-  with_restored_server(() => {
+  with_prepared_server([restore_foreign_keys], () => {
     team = example()
     team.borrow("loop", ["MIT"])
     team.link("loop", "compiled_in", "loop")
@@ -708,18 +690,6 @@ test "an approval of a version never covers a part that races with it" {
 
 // ## Releases
 
-// The uses in README.md's example.
-const readline_use: Str = `{"ruling":"usable","is_shipped":true,"license":"GPL-3.0","duties":["credit","share"],"notices":["GNU GENERAL PUBLIC LICENSE..."]}`
-const shell_use: Str = `{"ruling":"usable","is_shipped":true,"license":"MIT","duties":["credit"],"notices":["Permission is hereby granted...","(c) Bo"]}`
-
-// Drops readline from README.md's example, rewords shell's notice, and adds zlib.
-fn upgrade(team: Team) {
-  team.unlink("shell", "compiled_in", "readline")
-  team.borrow("shell", ["MIT", "GPL-3.0"], "(c) Bo 2027")
-  team.borrow("zlib", ["MIT"])
-  team.link("app", "compiled_in", "zlib")
-}
-
 test "a release says who made and approved it, and the same request gets the same reply" {
   with_server(() => {
     team = approved_example()
@@ -760,7 +730,7 @@ test "a product that has changed is only released under a new label, once it's a
 
     team.approve("GPL-3.0")
     expect team.release("0.9").status() == 200
-    expect read_pages(team.dev, "{app_releases}?", "label", false) == ["1.0", "0.9"]
+    expect read_pages(team.dev, "{app_releases}?", "label") == ["1.0", "0.9"]
   })
 }
 
@@ -816,7 +786,7 @@ fn read_first_release(client: TestClient) -> List<Text> {
 
 test "a release reads the same once all that it was made from is edited or removed" {
   inserts = each<List<Sql>>([], [restore_foreign_keys])
-  test_db.run(main, database.Migrations.steps, inserts: inserts, () => {
+  with_prepared_server(inserts, () => {
     team = approved_example()
     expect team.release("1.0").status() == 200
     at_first = read_first_release(team.dev)
@@ -858,7 +828,7 @@ test "a release that races with a new part and its approval holds just what its 
     if replies[0].status() == 200 {
       is_first = replies[0].text_at("approved_by") == "cy"
       expect (replies[0].text_at("version") == first_version) == is_first
-      expect read_pages(team.dev, "{app_releases}/1.0/components?", "component", false).join(" ")
+      expect read_pages(team.dev, "{app_releases}/1.0/components?", "component").join(" ")
         == if is_first { "readline shell" } else { "readline shell zlib" }
     } else {
       expect_conflict(replies[0], "not_approved")
@@ -879,7 +849,7 @@ test "developers who release at once all succeed, and one label is one release" 
     }))
 
     expect replies.all(reply => reply.status() == 200) and replies[0].body == replies[1].body
-    expect read_pages(team.dev, "{app_releases}?", "label", false).sorted() == ["1.0", "2.0"]
+    expect read_pages(team.dev, "{app_releases}?", "label").sorted() == ["1.0", "2.0"]
   })
 }
 
@@ -953,15 +923,15 @@ test "a release is compared with the product now, or with another release in eit
     expect team.release("1.0").status() == 200
     upgrade(team)
     expect changes_from(team, "1.0") == changes_of_upgrade()
-    expect read_pages(team.dev, "{app_releases}/1.0/changes?", "component", false)
+    expect read_pages(team.dev, "{app_releases}/1.0/changes?", "component")
       == ["readline", "shell", "zlib"]
 
     team.approve("GPL-3.0")
     expect team.release("0.9").status() == 200
     expect changes_from(team, "1.0", "?to=0.9") == changes_of_upgrade()
     backward = "{app_releases}/0.9/changes?to=1.0&"
-    expect read_pages(team.dev, backward, "component", false) == ["readline", "shell", "zlib"]
-    expect read_pages(team.dev, backward, "change", false) == ["added", "changed", "removed"]
+    expect read_pages(team.dev, backward, "component") == ["readline", "shell", "zlib"]
+    expect read_pages(team.dev, backward, "change") == ["added", "changed", "removed"]
     expect changes_from(team, "1.0", "?to=1.0") == "[]"
     for unknown in ["3.0", "", "%00", ".."] {
       expect team.dev.get("{app_releases}/1.0/changes?to={unknown}").status() == 404
@@ -1012,8 +982,6 @@ test "a label may be any name, and belongs to its product" {
   })
 }
 
-const approval_changes: Str = "/products/app/under/GPL-3.0/approval/changes"
-
 test "counsel is shown just what has changed since they last approved" {
   with_server(() => {
     team = approved_example()
@@ -1061,7 +1029,7 @@ test "two notices that trade places change a use, though the approval stays curr
     team.borrow("shell", ["MIT"], mit)
     expect team.release("2.0").text_at("version") == first.text_at("version")
     expect changes_from(team, "2.0") == "[]"
-    expect read_pages(team.dev, "{approval_changes}?", "component", false) == ["shell"]
+    expect read_pages(team.dev, "{approval_changes}?", "component") == ["shell"]
     expect changes_from(team, "1.0", "?to=2.0") == team.dev.get(approval_changes).json_at("items")
   })
 }
@@ -1112,34 +1080,6 @@ test "an approval from an older build allows a release, but has no record to com
 }
 
 // ## Notices files
-
-const app_file: Str = "/products/app/under/GPL-3.0/notices.txt"
-
-// All but the first line of the file for README.md's example.
-const example_sections: Str = """
-
-  == Copyright notices ==
-
-  * shell (MIT)
-
-  (c) Bo
-
-  == License texts ==
-
-  * readline (GPL-3.0)
-
-  GNU GENERAL PUBLIC LICENSE...
-
-  * shell (MIT)
-
-  Permission is hereby granted...
-
-  """
-
-fn file_in(reply: Reply) -> Text {
-  expect reply.status() == 200 and reply.header("content-type") == "text/plain; charset=utf-8"
-  reply.body
-}
 
 fn expect_both_notices_refused(client: TestClient, path: Str, status: Int) {
   (file, report) = (client.get("{path}/notices.txt"), client.get("{path}/notices"))
@@ -1243,7 +1183,7 @@ const old_release: Sql = """
   """
 
 test "a release from an older build has a notices file, which outlasts its license and product" {
-  test_db.run(main, database.Migrations.steps, inserts: [old_release], () => {
+  with_prepared_server([old_release], () => {
     team = approved_example()
     expect_first_release_file(team.dev)
 
@@ -1552,15 +1492,13 @@ test "a component that's made our own while an import lists it as borrowed stays
 // ## Writes that replace rows
 // Each deletes the old rows and then adds the new. In between, a refused license looks acceptable.
 
-const gpl_v2: Str = `{"duties":["share"],"notice":"v2"}`
-
 test "a license's terms are replaced whole or not at all, whatever fails" {
   set_time_limit(5m)
   with_server(() => {
     team = new_team()
     for duty in ["share", "patents"] { team.set_duty(duty, ["compiled_in"]) }
     team.set_license("GPL", ["patents"], "v1")
-    reply = simulate(() => team.counsel.put("/licenses/GPL", gpl_v2))
+    reply = simulate(() => team.counsel.put("/licenses/GPL", `{"duties":["share"],"notice":"v2"}`))
     expect becomes_true(2m, () => team.counsel.get("/licenses/GPL").end is :status(200))
 
     saved = team.counsel.get("/licenses/GPL")
@@ -1573,7 +1511,8 @@ test "a license's terms are replaced whole or not at all, whatever fails" {
 test "a report that races with writes never accepts a license that's refused before and after" {
   set_time_limit(5m)
   with_server(() => {
-    team = startup_with_old_part()
+    team = startup()
+    expect team.send_import([ours("app", ["old"]), borrowed("old", ["GPL-3.0"])]).status() == 204
 
     // The GPL moves from the old part to the one that replaces it.
     swap: List<Entry> = [
@@ -1583,7 +1522,7 @@ test "a report that races with writes never accepts a license that's refused bef
     ]
     _ = simulate(only: [], () => tasks.map_index(3, i => match i {
       0 => expect team.send_import(swap).status() == 204
-      1 => expect team.counsel.put("/licenses/GPL-3.0", gpl_v2).status() == 200
+      1 => team.set_license("GPL-3.0", ["share"], "v2")
       else => for _ in 0..2 { expect team.acceptable() == `["GPL-3.0"]` }
     }))
   })
@@ -1603,18 +1542,6 @@ test "when two imports race, the product has the parts of just one of them" {
 }
 
 // ## Awkward names
-
-// Follows `next` to the end of a list, and returns one field of each item.
-fn read_pages(client: TestClient, path: Str, field: Str, escapes_query: Bool) -> List<Text> {
-  var found = List<Text>(), after: Text = ""
-  loop {
-    page = client.get("{path}limit=1&after={after}")
-    expect page.int_at("items.size") == 1 and not found.has(page.text_at("items.0.{field}"))
-    found.push(page.text_at("items.0.{field}"))
-    next = json.parse(page.body).at("next").opt_text() else return found
-    after = if escapes_query { next.percent_encode() } else { next }
-  }
-}
 
 test "the pages of each list have every item once, whether or not the client escapes `next`" {
   with_server(() => {
@@ -1681,7 +1608,7 @@ test "any name that's allowed works in every place of every path" {
       writes: List<(TestClient, Text, Text, Int)> = [
         (admin(), "/accounts/{at}", `{"role":"counsel"}`, 200),
         (team.counsel, "/duties/{at}", duty_body(["compiled_in"]), 200),
-        (team.counsel, "/licenses/{at}", gpl_v2, 200),
+        (team.counsel, "/licenses/{at}", `{"duties":["share"],"notice":"v2"}`, 200),
         (team.counsel, "/policy/{at}", `{"accepts":[]}`, 200),
         (team.dev, "/components/{at}", `{"origin":"own"}`, 200),
         (team.dev, link, "", 204),
@@ -1828,7 +1755,7 @@ fn set_up_roles(name: Str) -> Customer {
     expect team.dev.put("{released}/{label}", release_body(name)).status() == 200
   }
 
-  expect read_pages(team.dev, "{released}?", "label", false) == both
+  expect read_pages(team.dev, "{released}?", "label") == both
   after = finding_pages.Cursor { component: name }.text()
   for list in [
     "under/{name}/findings",
@@ -1874,21 +1801,6 @@ test "counsel who is dismissed while a request is arriving changes nothing" {
 }
 
 // ## The whole server against a model
-
-fn enter_world(team: Team, world: World) {
-  for duty in world.duties {
-    team.set_duty(duty.name, duty.crosses.map(link => link[..]), duty.needs_notice)
-  }
-
-  for license in world.licenses {
-    team.set_license(license.name, license.duties, license.notice)
-  }
-
-  for outgoing in world.policy { team.set_outgoing(outgoing.name, outgoing.accepts) }
-
-  entries = world.components.map(model_writes.full_entry)
-  expect team.send_import(entries, overwrite: true).status() == 204
-}
 
 test "every report agrees with the model, as the products and the rules are rewritten" {
   set_time_limit(5m)
@@ -2035,21 +1947,6 @@ test "releases and changes agree with the model after each write" {
   })
 }
 
-// Several products share a few libraries, with few enough links that they don't all share them all.
-fn sharing_world(edit rng: random.Rng) -> World {
-  var world = model.random_world(edit rng)
-  for edit component in world.components {
-    if rng.below(6) == 0 {
-      component = model.Component { ..component, origin: "own", licenses: [], notice: none }
-    }
-
-    rng.shuffle(edit component.parts)
-    component.parts.truncate(2)
-  }
-
-  world
-}
-
 fn objected_to(client: TestClient, product: Str) -> Set<Text> {
   reply = client.get("/products/{in_path(product)}/under/Closed/objections")
   Set.of(json.decode<List<model.Finding>>(reply.json_at("items")).map(each => each.component))
@@ -2062,7 +1959,7 @@ test "no import clears an objection to a product unless it lists some of that pr
     team = new_team()
     var rng = random.new(each(1, 2)), watched = 0
     for _ in 0..200 {
-      world = sharing_world(edit rng)
+      world = model.sharing_world(edit rng)
       enter_world(team, world)
       listed = model_writes.random_lock_file(edit rng, world)
       others = world.products().filter(product => listed.all(entry => {
@@ -2090,7 +1987,7 @@ test "no import changes the notice of a component that stays borrowed, unless it
     team = new_team()
     var rng = random.new(1), watched = 0
     for _ in 0..150 {
-      world = sharing_world(edit rng)
+      world = model.sharing_world(edit rng)
       enter_world(team, world)
       listed = model_writes.random_lock_file(edit rng, world)
       reply = team.send_import(listed, if rng.below(2) == 0 { none } else { true })
@@ -2113,7 +2010,7 @@ test "an import is refused just when it takes from an unlisted user, or makes ou
     team = new_team()
     var rng = random.new(each(1, 2, 3)), taking = 0, disowning = 0
     for _ in 0..150 {
-      var world = sharing_world(edit rng)
+      var world = model.sharing_world(edit rng)
       enter_world(team, world)
       listed = model_writes.random_lock_file(edit rng, world)
       if comparisons.write_both(team, edit world, :import_all(listed, false)) == 409 {
@@ -2155,11 +2052,11 @@ fn random_removals(edit rng: random.Rng, world: World) -> List<Write> {
 test "every removal agrees with the model, whether or not the database was restored from a dump" {
   set_time_limit(5m)
   inserts = each<List<Sql>>([], [restore_foreign_keys])
-  test_db.run(main, database.Migrations.steps, inserts: inserts, () => {
+  with_prepared_server(inserts, () => {
     team = new_team()
     var rng = random.new(1)
     for _ in 0..15 {
-      var world = sharing_world(edit rng)
+      var world = model.sharing_world(edit rng)
       enter_world(team, world)
       _ = comparisons.write_both(team, edit world, :approve("app", "Open"))
       for removal in random_removals(edit rng, world) {

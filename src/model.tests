@@ -56,6 +56,21 @@ pub fn random_world(edit rng: Rng) -> World {
   world
 }
 
+// Several products share a few libraries, with few enough links that they don't all share them all.
+pub fn sharing_world(edit rng: Rng) -> World {
+  var world = random_world(edit rng)
+  for edit component in world.components {
+    if rng.below(6) == 0 {
+      component = Component { ..component, origin: "own", licenses: [], notice: none }
+    }
+
+    rng.shuffle(edit component.parts)
+    component.parts.truncate(2)
+  }
+
+  world
+}
+
 pub fn random_duty(edit rng: Rng, name: Str) -> Duty {
   Duty { name, crosses: some_of(edit rng, links, 2), needs_notice: rng.below(3) > 0 }
 }

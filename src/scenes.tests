@@ -1,10 +1,39 @@
-// Helpers for the tests that run the real server beside an empty database.
+// Helpers for the scenes, which are the tests that run the real server beside an empty database, on
+// a simulated network and clock. Each subject has a file of them in scenes/.
 import codec
 import json { Json }
 import keys { FakeKeys }
+import sql
+import server/db { Schema }
 import server/scenarios { Reply, TestClient, as_user }
+import server/test_db
+import ./database
+import ./main
 import ./model
 import ./model_writes { Entry }
+
+// ## The server
+
+pub fn with_server(scene: fn()) { with_prepared_server([], scene) }
+
+// `statements` run on the empty tables, before the server starts.
+pub fn with_prepared_server(statements: [Sql], scene: fn()) {
+  test_db.run(main.main, database.Migrations.steps, inserts: statements, scene)
+}
+
+// Postgres enforces a table's foreign keys in the order that they were made, and a dump makes them
+// in order of name.
+pub const restore_foreign_keys: Sql = """
+  do $$ declare key record; begin
+    for key in
+      select conrelid::regclass as owner, conname, pg_get_constraintdef(oid) as rule
+      from pg_constraint where contype = 'f' order by conname
+    loop
+      execute format('alter table %s drop constraint %I', key.owner, key.conname);
+      execute format('alter table %s add constraint %I %s', key.owner, key.conname, key.rule);
+    end loop;
+  end $$
+  """
 
 const admin_token: Str = "the admin's token for tests"
 
@@ -12,6 +41,8 @@ const admin_token: Str = "the admin's token for tests"
 pub fn fake_keys() -> FakeKeys {
   FakeKeys.with_keys([("DATABASE_URL", "".bytes), ("ADMIN_TOKEN", admin_token.bytes)])
 }
+
+// ## Callers, and what they send
 
 fn with_token(name: Str, token: Str) -> TestClient {
   as_user(name).with_header("authorization", "Bearer {token}")
@@ -122,10 +153,11 @@ pub fn Team.send_import(self, components: List<Entry>, overwrite: Bool? = none) 
 }
 
 // ## README.md's example
-// Each of these goes on from the one before.
 
 pub const app_under_gpl: Str = "/products/app/under/GPL-3.0"
 pub const app_approval: Str = "/products/app/under/GPL-3.0/approval"
+pub const approval_changes: Str = "/products/app/under/GPL-3.0/approval/changes"
+pub const app_file: Str = "/products/app/under/GPL-3.0/notices.txt"
 pub const app_releases: Str = "/products/app/releases"
 
 // Sets up counsel's rules, and the product "app", which has no parts yet.
@@ -156,7 +188,62 @@ pub fn approved_example() -> Team {
   team
 }
 
+// Drops readline from README.md's example, rewords shell's notice, and adds zlib.
+pub fn upgrade(team: Team) {
+  team.unlink("shell", "compiled_in", "readline")
+  team.borrow("shell", ["MIT", "GPL-3.0"], "(c) Bo 2027")
+  team.borrow("zlib", ["MIT"])
+  team.link("app", "compiled_in", "zlib")
+}
+
+// The uses in README.md's example.
+pub const readline_use: Str = `{"ruling":"usable","is_shipped":true,"license":"GPL-3.0","duties":["credit","share"],"notices":["GNU GENERAL PUBLIC LICENSE..."]}`
+pub const shell_use: Str = `{"ruling":"usable","is_shipped":true,"license":"MIT","duties":["credit"],"notices":["Permission is hereby granted...","(c) Bo"]}`
+
+// All but the first line of the file for README.md's example.
+pub const example_sections: Str = """
+
+  == Copyright notices ==
+
+  * shell (MIT)
+
+  (c) Bo
+
+  == License texts ==
+
+  * readline (GPL-3.0)
+
+  GNU GENERAL PUBLIC LICENSE...
+
+  * shell (MIT)
+
+  Permission is hereby granted...
+
+  """
+
 // ## Replies
+
+// Follows `next` to the end of a list, and returns one field of each item.
+pub fn read_pages(
+  client: TestClient,
+  path: Str,
+  field: Str,
+  escapes_query: Bool = false,
+) -> List<Text> {
+  var found = List<Text>(), after: Text = ""
+  loop {
+    page = client.get("{path}limit=1&after={after}")
+    expect page.int_at("items.size") == 1 and not found.has(page.text_at("items.0.{field}"))
+    found.push(page.text_at("items.0.{field}"))
+    next = json.parse(page.body).at("next").opt_text() else return found
+    after = if escapes_query { next.percent_encode() } else { next }
+  }
+}
+
+pub fn file_in(reply: Reply) -> Text {
+  expect reply.status() == 200 and reply.header("content-type") == "text/plain; charset=utf-8"
+  reply.body
+}
 
 pub fn expect_conflict(reply: Reply, code: Str) {
   expect reply.status() == 409 and reply.text_at("code") == code

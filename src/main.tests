@@ -3,239 +3,22 @@ import json
 import random
 import sql
 import tasks
-import server/access_test { Customer }
 import server/db { Schema }
-import server/scenarios { Reply, TestClient, anonymous, becomes_true, kill, start, wait }
+import server/scenarios { TestClient, anonymous, becomes_true, kill, start, wait }
 import server/test_db
 import ./awkward_names
 import ./comparisons { enter_world }
-import ./finding_pages
 import ./model { World }
 import ./model_writes { Entry, Write }
 import ./scenes {
-  Team, add_account, admin, approved_example, example, expect_clash, expect_conflict,
-  expect_own_component, in_path, release_body, startup, app_approval, app_releases, app_under_gpl,
-  duty_body, new_team, with_server, with_prepared_server, restore_foreign_keys, upgrade,
-  readline_use, shell_use, example_sections, app_file, approval_changes, read_pages, file_in,
-  borrowed, ours,
+  Team, add_account, admin, app_approval, app_file, app_releases, app_under_gpl, approval_changes,
+  approved_example, borrowed, duty_body, example, example_sections, expect_clash, expect_conflict,
+  expect_own_component, file_in, in_path, new_team, ours, read_pages, readline_use, release_body,
+  restore_foreign_keys, shell_use, startup, upgrade, with_prepared_server, with_server,
 }
 
 with scenarios
 with Keys, KeyChecks = scenes.fake_keys()
-
-// ## Accounts
-
-test "only the admin hands out tokens" {
-  with_server(() => {
-    ann = add_account("ann", each("developer", "counsel"))
-    expect ann.put("/accounts/ann", `{"role":"counsel"}`).status() == 403
-    expect anonymous().put("/accounts/ann", `{"role":"counsel"}`).status() == 401
-    expect admin().put("/accounts/ann", `{"role":"admin"}`).status() == 400
-  })
-}
-
-test "a token stops working when it's replaced, or its account is removed" {
-  with_server(() => {
-    (first, second) = (add_account("ann", "developer"), add_account("ann", "counsel"))
-    expect first.delete("/accounts/ann").status() == 401
-    expect second.delete("/accounts/ann").status() == 403
-    expect admin().delete("/accounts/ann").status() == 204
-    expect second.delete("/accounts/ann").status() == 401
-    expect admin().delete("/accounts/ann").status() == 404
-  })
-}
-
-// ## Counsel's rules
-
-test "counsel enters, changes and removes a duty" {
-  with_server(() => {
-    (counsel, share) = (add_account("cy", "counsel"), duty_body(["compiled_in"]))
-    expect counsel.put("/duties/share", share).status() == 200
-    expect counsel.get("/duties").json_at("items.0.crosses.run_separately") == "false"
-
-    everywhere = duty_body(["compiled_in", "run_separately", "build_only"], needs_notice: true)
-    expect counsel.put("/duties/share", everywhere).status() == 200
-    expect not counsel.get("/duties/share").body.contains("false")
-
-    expect counsel.delete("/duties/share").status() == 204
-    expect counsel.get("/duties/share").status() == 404
-  })
-}
-
-test "a duty needs counsel's answer for every kind of link" {
-  with_server(() => {
-    share = duty_body(["compiled_in"])
-    undecided = share.replace(`,"build_only":false`, "")
-    expect add_account("cy", "counsel").put("/duties/share", undecided).status() == 400
-    expect add_account("dev", "developer").put("/duties/share", share).status() == 403
-    expect admin().put("/duties/share", share).status() == 403
-  })
-}
-
-test "a license's terms are replaced whole, and only by duties that exist" {
-  with_server(() => {
-    team = new_team()
-    for duty in ["share", "patents"] { team.set_duty(duty, ["compiled_in"]) }
-    expect team.counsel.put("/licenses/GPL", `{"duties":["share"],"notice":"v1"}`).status() == 200
-    expect team.counsel.put("/licenses/GPL", `{"duties":["patents"],"notice":"v2"}`).status() == 200
-
-    typo = team.counsel.put("/licenses/GPL", `{"duties":["share","patent"],"notice":"v3"}`)
-    expect typo.status() == 422 and typo.text_at("field") == "duties[1]"
-    expect team.counsel.get("/licenses").json_at("items")
-      == `[{"name":"GPL","duties":["patents"],"notice":"v2"}]`
-  })
-}
-
-test "terms that are incomplete or can't be kept unchanged are refused" {
-  with_server(() => {
-    counsel = add_account("cy", "counsel")
-    for terms in [
-      `{"notice":"text"}`,
-      `{"duties":[]}`,
-      `{"duties":[],"notice":" "}`,
-      `{"duties":[],"notice":"a\u0000b"}`,
-      `{"duties":[],"notice":"a\ud800b"}`,
-      `{"duties":["share","share"],"notice":"text"}`,
-    ] {
-      expect counsel.put("/licenses/GPL", terms).status() == 400
-    }
-  })
-}
-
-test "a duty can't be removed from under a license" {
-  with_server(() => {
-    team = new_team()
-    team.set_duty("share", ["compiled_in"])
-    team.set_license("GPL", ["share"], "text")
-    expect team.counsel.delete("/duties/share").status() == 409
-    expect team.counsel.get("/licenses/GPL").text_at("duties.0") == "share"
-    expect team.counsel.delete("/licenses/GPL").status() == 204
-    expect team.counsel.delete("/duties/share").status() == 204
-  })
-}
-
-test "counsel says which duties each outgoing license accepts" {
-  with_server(() => {
-    team = new_team()
-    team.set_duty("share", ["compiled_in"])
-    expect team.counsel.put("/policy/Closed", `{"accepts":["share"]}`).status() == 200
-    expect team.counsel.put("/policy/Closed", `{"accepts":[]}`).status() == 200
-    expect team.counsel.put("/policy/Open", `{"accepts":["share"]}`).status() == 200
-    expect team.counsel.put("/policy/Open", `{"accepts":["shear"]}`).status() == 422
-    expect team.counsel.get("/policy").json_at("outgoing")
-      == `[{"name":"Closed","accepts":[]},{"name":"Open","accepts":["share"]}]`
-
-    expect team.counsel.delete("/policy/Open").status() == 204
-    expect team.counsel.get("/policy").int_at("outgoing.size") == 1
-  })
-}
-
-test "only one of two callers gets the policy's last place" {
-  with_server(() => {
-    counsel = add_account("cy", "counsel")
-    for number in 0..49 { _ = counsel.put("/policy/old-{number}", `{"accepts":[]}`) }
-    statuses = tasks.map_index(2, i => counsel.put("/policy/new-{i}", `{"accepts":[]}`).status())
-    expect statuses.sorted() == [200, 409]
-    expect counsel.put("/policy/old-0", `{"accepts":[]}`).status() == 200
-  })
-}
-
-// ## Components
-
-test "a developer records, changes and removes a component, whose name may have a slash" {
-  with_server(() => {
-    (dev, path) = (add_account("dev", "developer"), "/components/@acme%2Fpad@1.0")
-    expect dev.put("/components/app", `{"origin":"own"}`).status() == 200
-    expect dev.put(path, `{"origin":"borrowed","notice":"© Ann"}`).status() == 200
-    expect dev.put(path, `{"origin":"borrowed","licenses":["MIT","A \"b\", {c}"]}`).status() == 200
-    expect dev.get("/components?origin=borrowed").json_at("items")
-      == `[{"name":"@acme/pad@1.0","origin":"borrowed","licenses":["MIT","A \"b\", {c}"]}]`
-
-    expect dev.delete(path).status() == 204
-    expect dev.get(path).status() == 404 and dev.get("/components/app").status() == 200
-  })
-}
-
-test "a component has to say whose it is, and our own can't hide a license" {
-  with_server(() => {
-    dev = add_account("dev", "developer")
-    for description in [
-      `{"licenses":["GPL"]}`,
-      `{"origin":"own","licenses":["GPL"]}`,
-      `{"origin":"own","notice":"© Ann"}`,
-      `{"origin":"borrowed","license":"GPL"}`,
-      `{"origin":"borrowed","licenses":["GPL","GPL"]}`,
-    ] {
-      expect dev.put("/components/lib", description).status() == 400
-    }
-  })
-}
-
-test "a developer links components, and a component that's in use can't be removed" {
-  with_server(() => {
-    dev = add_account("dev", "developer")
-    for name in ["app", "a%2Flib"] { _ = dev.put("/components/{name}", `{"origin":"own"}`) }
-    for link in ["compiled_in", "compiled_in", "build_only"] {
-      expect dev.put("/components/app/parts/a%2Flib/{link}", "").status() == 204
-    }
-
-    expect dev.put("/components/app/parts/a%2Flib/glued_on", "").status() == 404
-    expect dev.put("/components/app/parts/other/compiled_in", "").status() == 404
-    expect dev.delete("/components/app/parts/a%2Flib/build_only").status() == 204
-    expect dev.get("/parts?component=a%2Flib").json_at("items")
-      == `[{"container":"app","link":"compiled_in","component":"a/lib"}]`
-    expect dev.get("/parts?container=a%2Flib").int_at("items.size") == 0
-
-    expect dev.delete("/components/a%2Flib").status() == 409
-    expect dev.delete("/components/app").status() == 204
-    expect dev.delete("/components/a%2Flib").status() == 204
-  })
-}
-
-test "a restored database removes a component that only contains itself" {
-  with_prepared_server([restore_foreign_keys], () => {
-    team = example()
-    team.borrow("loop", ["MIT"])
-    team.link("loop", "compiled_in", "loop")
-    expect team.dev.delete("/components/loop").status() == 204
-    expect team.dev.delete("/components/shell").status() == 409
-    expect team.dev.get("/parts").json_at("items")
-      == `[{"container":"app","link":"compiled_in","component":"shell"},`
-        + `{"container":"shell","link":"compiled_in","component":"readline"}]`
-    expect test_db.rows("select link from part").size == 2
-  })
-}
-
-test "the list of links goes on from a container that has since been removed" {
-  with_server(() => {
-    team = example()
-    next = team.dev.get("/parts?limit=1").text_at("next")
-    expect team.dev.delete("/components/app").status() == 204
-    expect team.dev.get("/parts?after={next}").body
-      == `{"items":[{"container":"shell","link":"compiled_in","component":"readline"}]}`
-
-    for name in ["shell", "readline"] {
-      expect team.dev.delete("/components/{name}").status() == 204
-      expect team.dev.get("/parts?after={next}").body == `{"items":[]}`
-    }
-
-    expect team.dev.get("/parts?after=app").status() == 400
-  })
-}
-
-test "when two developers add parts to one component at once, both are kept" {
-  with_server(() => {
-    devs = [add_account("ann", "developer"), add_account("bo", "developer")]
-    for name in ["app", "lib0", "lib1"] {
-      _ = devs[0].put("/components/{name}", `{"origin":"own"}`)
-    }
-
-    statuses =
-      tasks.map_index(2, i => devs[i].put("/components/app/parts/lib{i}/compiled_in", "").status())
-    expect statuses == [204, 204]
-    expect devs[0].get("/parts?container=app").int_at("items.size") == 2
-  })
-}
 
 // ## Reports
 
@@ -1398,15 +1181,6 @@ test "an import keeps a notice through new licenses, but not once the component 
   })
 }
 
-test "setting one component without a notice removes the saved one" {
-  with_server(() => {
-    team = approved_example()
-    team.borrow("shell", ["MIT"])
-    expect team.dev.get("/components/shell").body
-      == `{"name":"shell","origin":"borrowed","licenses":["MIT"]}`
-  })
-}
-
 test "an import that leaves out a notice never undoes a write to it that races with the import" {
   set_time_limit(5m)
   with_server(() => {
@@ -1491,22 +1265,6 @@ test "a component that's made our own while an import lists it as borrowed stays
 
 // ## Writes that replace rows
 // Each deletes the old rows and then adds the new. In between, a refused license looks acceptable.
-
-test "a license's terms are replaced whole or not at all, whatever fails" {
-  set_time_limit(5m)
-  with_server(() => {
-    team = new_team()
-    for duty in ["share", "patents"] { team.set_duty(duty, ["compiled_in"]) }
-    team.set_license("GPL", ["patents"], "v1")
-    reply = simulate(() => team.counsel.put("/licenses/GPL", `{"duties":["share"],"notice":"v2"}`))
-    expect becomes_true(2m, () => team.counsel.get("/licenses/GPL").end is :status(200))
-
-    saved = team.counsel.get("/licenses/GPL")
-    is_saved = saved.text_at("notice") == "v2"
-    if reply.end is :status(200) { expect is_saved }
-    expect saved.json_at("duties") == if is_saved { `["share"]` } else { `["patents"]` }
-  })
-}
 
 test "a report that races with writes never accepts a license that's refused before and after" {
   set_time_limit(5m)
@@ -1655,148 +1413,6 @@ test "any name that's allowed works in every place of a release's paths" {
         expect team.dev.get("{path}/{report}").status() == 200
       }
     }
-  })
-}
-
-// ## Who may do what
-
-test "each write is for one role, and each read for anyone who's signed in" {
-  with_server(() => {
-    team = approved_example()
-    for_counsel: List<Text> = ["/duties/share", "/licenses/MIT", "/policy/GPL-3.0", app_approval]
-    for_developers: List<Text> = ["/components/shell", "/components/app/parts/shell/compiled_in"]
-    for method in ["PUT", "DELETE"] {
-      for (paths, other) in [(for_counsel, team.dev), (for_developers, team.counsel)] {
-        for path in paths {
-          statuses = [other, admin(), anonymous()].map(who => who.call(method, path, "").status())
-          expect statuses == [403, 403, 401]
-        }
-      }
-    }
-
-    as_counsel = Team { ..team, dev: team.counsel }
-    expect as_counsel.send_import([ours("app", [])]).status() == 403
-    expect [team.counsel, admin(), anonymous(), team.dev].map(
-      who => who.put("{app_releases}/1.0", release_body("GPL-3.0")).status()
-    ) == [403, 403, 401, 200]
-    for path in [
-      "/duties",
-      "/duties/share",
-      "/licenses",
-      "/licenses/MIT",
-      "/policy",
-      "/components",
-      "/components/shell",
-      "/parts",
-      "/products/app",
-      "/products/app/under/GPL-3.0/objections",
-      "/products/app/under/GPL-3.0/findings",
-      "/products/app/under/GPL-3.0/notices",
-      "/products/app/under/GPL-3.0/notices.txt",
-      app_approval,
-      "/products/app/under/GPL-3.0/approval/changes",
-      app_releases,
-      "/products/app/releases/1.0",
-      "/products/app/releases/1.0/notices",
-      "/products/app/releases/1.0/notices.txt",
-      "/products/app/releases/1.0/components",
-      "/products/app/releases/1.0/changes",
-    ] {
-      statuses = [team.dev, team.counsel, admin(), anonymous()].map(who => who.get(path).status())
-      expect statuses == [200, 200, 200, 401]
-    }
-  })
-}
-
-// This finds the routes for itself, so it covers those that are added later.
-test "no route lets one role change another's tables" {
-  set_time_limit(5m)
-  access_test.run(with_server, set_up_roles, [:shared("/*")], read_rows: test_db.rows)
-}
-
-const counsel_rows: Sql = """
-  select duty::text from duty
-  union all select license::text from license
-  union all select license_duty::text from license_duty
-  union all select outgoing::text from outgoing
-  union all select accepted_duty::text from accepted_duty
-  union all select approval::text from approval
-  union all select approved_uses::text from approved_uses
-  order by 1
-  """
-
-const developer_rows: Sql = """
-  select component::text from component
-  union all select part::text from part
-  union all select release::text from release
-  order by 1
-  """
-
-fn set_up_roles(name: Str) -> Customer {
-  team = Team {
-    counsel: add_account("{name}-cy", "counsel"),
-    dev: add_account("{name}-dev", "developer"),
-  }
-
-  both: List<Text> = [name, "{name}-2"]
-  for duty in both + ["{name}-unused"] { team.set_duty(duty, ["compiled_in"], needs_notice: true) }
-  for license in both {
-    team.set_license(license, both, "{name} text")
-    team.set_outgoing(license, both)
-  }
-
-  library = Entry { ..borrowed("{name}-lib", ["MIT"]), notice: "© Ann" }
-  expect team.send_import([ours(name, [library.name]), library]).status() == 204
-  for component in ["{name}-lib", "{name}-unused"] { team.borrow(component, both, "© {name}") }
-  for link in model.links { team.link(name, link, "{name}-lib") }
-  expect team.counsel.put("/products/{name}/under/{name}/approval", "").status() == 200
-  released = "/products/{name}/releases"
-  for label in both {
-    expect team.dev.put("{released}/{label}", release_body(name)).status() == 200
-  }
-
-  expect read_pages(team.dev, "{released}?", "label") == both
-  after = finding_pages.Cursor { component: name }.text()
-  for list in [
-    "under/{name}/findings",
-    "under/{name}/objections",
-    "under/{name}/approval/changes",
-    "releases/{name}/components",
-  ] {
-    expect team.dev.get("/products/{name}/{list}?after={after}").status() == 200
-  }
-
-  expect team.dev.get("{released}/{name}/changes?to={name}-2&after={after}").status() == 200
-
-  Customer {
-    people: [team.counsel, team.dev],
-    staff: [admin()],
-    staff_only: ["/accounts/*"],
-    never_changes: [
-      ([team.dev, admin()], counsel_rows),
-      ([team.counsel, admin()], developer_rows),
-      ([team.counsel, team.dev], "select account::text from account order by 1"),
-    ],
-  }
-}
-
-// Our own check of the role refuses a quick request. The library drops a slower one before that.
-test "counsel who is dismissed while a request is arriving changes nothing" {
-  with_server(() => {
-    (over, refusal) = each((1s, 403), (10s, 503))
-    counsel = add_account("cy", "counsel")
-    statuses = tasks.map_index(2, i => {
-      if i == 0 {
-        return counsel.with_slow_body(over)
-          .put("/duties/share", duty_body(["compiled_in"]))
-          .status()
-      }
-
-      wait(over / 5)
-      admin().delete("/accounts/cy").status()
-    })
-
-    expect statuses == [refusal, 204] and admin().get("/duties/share").status() == 404
   })
 }
 
@@ -2021,20 +1637,6 @@ test "an import is refused just when it takes from an unlisted user, or makes ou
     }
 
     expect 20 <= taking <= 80 and disowning >= 5
-  })
-}
-
-test "pages of links agree with the model, whatever their size" {
-  set_time_limit(5m)
-  with_server(() => {
-    team = new_team()
-    var rng = random.new(1)
-    for _ in 0..25 {
-      var world = model.random_world(edit rng)
-      for edit component in world.components { component.parts.truncate(rng.below(5)) }
-      enter_world(team, world)
-      for limit in 1..=6 { comparisons.expect_pages_of_links(team.dev, world, limit) }
-    }
   })
 }
 

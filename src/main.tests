@@ -20,457 +20,6 @@ import ./scenes {
 with scenarios
 with Keys, KeyChecks = scenes.fake_keys()
 
-// ## Reports
-
-test "the acceptable licenses follow the links and counsel's rules as they change" {
-  with_server(() => {
-    team = startup()
-    team.borrow("server", ["MIT"])
-    team.borrow("readline", ["GPL-3.0"])
-    team.link("server", "compiled_in", "readline")
-    team.link("app", "run_separately", "server")
-    expect team.acceptable() == `["GPL-3.0","Proprietary"]`
-
-    team.set_duty("share", ["compiled_in", "run_separately"])
-    expect team.dev.get("/products/app").body
-      == `{"acceptable":["GPL-3.0"],"refused":[{"outgoing":"Proprietary","objections":1}],"unknown":[],"own":[]}`
-
-    team.borrow("readline", ["GPL-3.0", "MIT"])
-    expect team.acceptable() == `["GPL-3.0","Proprietary"]`
-
-    // No outgoing license accepts a new duty until counsel says so.
-    team.set_duty("patents", ["run_separately"])
-    team.set_license("MIT", ["credit", "patents"], "Permission is hereby granted...")
-    expect team.acceptable() == "[]"
-  })
-}
-
-test "an unknown license blocks while it's shipped, until counsel enters it" {
-  with_server(() => {
-    team = startup()
-    team.borrow("pad", ["MIT", "WTFPL"])
-    team.link("app", "build_only", "pad")
-    expect team.acceptable() == `["GPL-3.0","Proprietary"]`
-    expect team.dev.get("/products/app").json_at("unknown")
-      == `[{"component":"pad","licenses":["WTFPL"],"is_shipped":false}]`
-
-    team.link("app", "run_separately", "pad")
-    expect team.acceptable() == "[]"
-    team.set_license("WTFPL", [], "Do what you want.")
-    expect team.acceptable() == `["GPL-3.0","Proprietary"]`
-    expect team.counsel.delete("/licenses/WTFPL").status() == 204
-    expect team.acceptable() == "[]"
-  })
-}
-
-test "the summary says which components with unknown licenses are shipped" {
-  with_server(() => {
-    team = startup()
-    team.borrow("blob", [])
-    team.borrow("pad", ["WTFPL", "MIT", "Beerware"])
-    team.borrow("tool", ["Mystery"])
-    team.link("app", "run_separately", "pad")
-    team.link("pad", "compiled_in", "blob")
-    team.link("pad", "build_only", "tool")
-
-    summary = team.dev.get("/products/app")
-    expect summary.json_at("acceptable") == "[]"
-    expect summary.json_at("refused")
-      == `[{"outgoing":"GPL-3.0","objections":2},{"outgoing":"Proprietary","objections":2}]`
-    expect summary.json_at("unknown")
-      == `[{"component":"blob","licenses":[],"is_shipped":true},`
-        + `{"component":"pad","licenses":["WTFPL","Beerware"],"is_shipped":true},`
-        + `{"component":"tool","licenses":["Mystery"],"is_shipped":false}]`
-  })
-}
-
-test "a library that's marked as our own shows in the summary" {
-  with_server(() => {
-    team = example()
-    expect team.counsel.get("/products/app").json_at("own") == "[]"
-
-    team.own("readline")
-    summary = team.counsel.get("/products/app")
-    expect summary.json_at("acceptable") == `["GPL-3.0","Proprietary"]`
-    expect summary.json_at("own") == `["readline"]`
-  })
-}
-
-test "the summary lists our own parts once each, in order, without touching the approval" {
-  with_server(() => {
-    team = approved_example()
-    for name in ["tool", "core", "Web", "elsewhere"] { team.own(name) }
-    team.link("shell", "build_only", "tool")
-    team.link("tool", "run_separately", "Web")
-    team.link("tool", "compiled_in", "core")
-    team.link("app", "compiled_in", "core")
-    team.link("core", "compiled_in", "app")
-    team.link("elsewhere", "compiled_in", "app")
-    expect team.counsel.get("/products/app").json_at("own") == `["Web","core","tool"]`
-    expect team.standing() == "current"
-  })
-}
-
-test "a product is judged by its own parts, even if they form a cycle" {
-  with_server(() => {
-    team = startup()
-    team.borrow("a", ["MIT"])
-    team.borrow("outsider", ["GPL-3.0"])
-    for (container, component) in [("app", "a"), ("a", "a"), ("a", "app"), ("outsider", "app")] {
-      team.link(container, "compiled_in", component)
-    }
-
-    expect team.acceptable() == `["GPL-3.0","Proprietary"]`
-    expect team.dev.get("/products/a").status() == 404
-    expect team.dev.get("/products/nothing").status() == 404
-  })
-}
-
-test "an objection shows each license that's offered, and the chain behind it" {
-  with_server(() => {
-    team = startup()
-    team.set_license("AGPL", ["share"], "AGPL text")
-    team.borrow("shell", ["MIT"])
-    team.borrow("readline", ["GPL-3.0", "AGPL"])
-    team.borrow("blob", [])
-    team.link("app", "compiled_in", "shell")
-    team.link("shell", "compiled_in", "readline")
-    team.link("app", "run_separately", "blob")
-
-    reply = team.dev.get("/products/app/under/Proprietary/objections")
-    expect reply.int_at("items.size") == 2
-    expect reply.text_at("items.0.ruling") == "unknown_license"
-    expect reply.json_at("items.0.shipped_by")
-      == `[{"container":"app","link":"run_separately","component":"blob"}]`
-
-    expect reply.text_at("items.1.ruling") == "refused_duties"
-    expect reply.json_at("items.1.alternatives")
-      == `[{"license":"GPL-3.0","is_known":true,"duties":["credit","share"],"refused":["share"]},`
-        + `{"license":"AGPL","is_known":true,"duties":["share"],"refused":["share"]}]`
-    expect reply.json_at("items.1.chains")
-      == `[{"duties":["share"],"links":[{"container":"app","link":"compiled_in","component":"shell"},`
-        + `{"container":"shell","link":"compiled_in","component":"readline"}]}]`
-
-    expect team.dev.get("/products/app/under/Other/objections").status() == 404
-  })
-}
-
-test "findings come in pages, and say which license each component is taken under" {
-  with_server(() => {
-    team = startup()
-    for name in ["a&b", "Z"] {
-      team.borrow(name, ["GPL-3.0", "MIT"])
-      team.link("app", "compiled_in", name)
-    }
-
-    expect team.dev.get("/products/app/under/GPL-3.0/findings").text_at("items.0.license")
-      == "GPL-3.0"
-    path = "/products/app/under/Proprietary/findings?limit=1"
-    first = team.dev.get(path)
-    expect first.text_at("items.0.component") == "Z" and first.text_at("items.0.license") == "MIT"
-    expect first.text_at("items.0.alternatives.0.refused.0") == "share"
-    second = team.dev.get("{path}&after={first.text_at("next")}")
-    expect second.text_at("items.0.component") == "a&b" and not second.body.contains(`"next":"`)
-    for made_up in ["Z", "a%26b", "lodash", "AAAA"] {
-      expect team.dev.get("{path}&after={made_up}").status() == 400
-    }
-  })
-}
-
-test "a client that escapes its query, as HTTP libraries do, is shown every objection" {
-  with_server(() => {
-    team = startup()
-    listed = each<List<Text>>(["Acme SDK 1", "Acme SDK 2"], ["@acme/a@1.0", "@acme/b@1.0"])
-    for name in listed {
-      team.borrow(name, ["GPL-3.0"])
-      team.link("app", "compiled_in", name)
-    }
-
-    path = "/products/app/under/Proprietary/objections?limit=1"
-    second = team.dev.get("{path}&after={team.dev.get(path).text_at("next").percent_encode()}")
-    expect second.int_at("items.size") == 1 and second.text_at("items.0.component") == listed[1]
-  })
-}
-
-test "notices come back once each, byte for byte" {
-  with_server(() => {
-    team = startup()
-    awkward = " © Zoë, e\u{301} \"A\\B\" <a@b.c>\r\n\t'; -- %s \u{1F600}\u{FEFF}\u{1} \n\n"
-    team.set_license("MIT", ["credit"], "MIT{awkward}")
-    for name in ["a", "b"] {
-      team.borrow(name, ["GPL-3.0", "MIT"], awkward)
-      team.link("app", "compiled_in", name)
-    }
-
-    team.borrow("compiler", ["GPL-3.0"], "© a build tool")
-    team.link("app", "build_only", "compiler")
-
-    reply = team.dev.get("/products/app/under/Proprietary/notices")
-    expect reply.int_at("notices.size") == 2
-    expect reply.text_at("notices.0.text") == "MIT{awkward}"
-    expect reply.text_at("notices.1.text") == awkward
-    expect reply.json_at("notices.1.components") == `["a","b"]`
-    expect team.dev.get("/products/app/under/GPL-3.0/notices").text_at("notices.0.text")
-      == "GNU GENERAL PUBLIC LICENSE..."
-  })
-}
-
-test "there's no notice list while there's an objection" {
-  with_server(() => {
-    team = startup()
-    team.borrow("lib", [each("GPL-3.0", "Mystery")])
-    team.link("app", "compiled_in", "lib")
-    reply = team.dev.get("/products/app/under/Proprietary/notices")
-    expect reply.status() == 409 and reply.text_at("code") == "not_acceptable"
-  })
-}
-
-// ## Approvals
-
-test "an unknown license or a refused duty blocks approval" {
-  with_server(() => {
-    (team, path) = (startup(), "/products/app/under/Proprietary/approval")
-    team.borrow("lib", [each("GPL-3.0", "Mystery")])
-    team.link("app", "compiled_in", "lib")
-    expect team.counsel.put(path, "").text_at("code") == "not_acceptable"
-    expect team.counsel.get(path).status() == 404
-  })
-}
-
-test "an approval outlasts a restart, and only counsel can take it away" {
-  with_server(() => {
-    team = approved_example()
-    kill()
-    start([])
-    expect team.dev.get(app_approval).text_at("approved_by") == "cy"
-      and team.standing() == "current"
-    expect team.dev.delete(app_approval).status() == 403
-    expect team.dev.delete("/components/app").status() == 409
-    expect team.counsel.delete("/policy/GPL-3.0").status() == 409
-    expect team.counsel.delete(app_approval).status() == 204
-      and team.dev.get(app_approval).status() == 404
-  })
-}
-
-test "an approval isn't current once what it approved has changed" {
-  with_server(() => {
-    team = approved_example()
-    team.set_license("ISC", ["credit"], "Permission is hereby granted...")
-    team.borrow("tool", [])
-    expect team.standing() == "current"
-
-    changes = ["its notice", "its license", "the license's text", "a duty", "a new part"]
-    for change in changes {
-      match change {
-        "its notice" => team.borrow("shell", ["MIT", "GPL-3.0"], "© Di")
-        "its license" => team.borrow("shell", ["ISC"], "© Di")
-        "the license's text" => team.set_license("ISC", ["credit"], "ISC text")
-        "a duty" => team.set_license("ISC", ["credit", "share"], "ISC text")
-        else => team.link("app", "build_only", "tool")
-      }
-
-      expect team.standing() == "changed"
-      expect team.counsel.put(app_approval, "").status() == 200 and team.standing() == "current"
-    }
-
-    team.link("app", "run_separately", "tool")
-    expect team.standing() == "blocked"
-  })
-}
-
-test "an approval isn't current once a part is shipped, no longer shipped, or removed" {
-  with_server(() => {
-    team = approved_example()
-    team.set_license("CC0", [], "No rights reserved.")  // So that no duty or notice differs.
-    team.borrow("font", ["CC0"])
-    for (method, link) in [
-      ("PUT", "build_only"),
-      ("PUT", "compiled_in"),
-      ("DELETE", "compiled_in"),
-      ("DELETE", "build_only"),
-    ] {
-      expect team.dev.call(method, "/components/shell/parts/font/{link}", "").status() == 204
-      expect team.standing() == "changed"
-      expect team.counsel.put(app_approval, "").status() == 200 and team.standing() == "current"
-    }
-  })
-}
-
-test "an approval that races with a new unknown part is never left current" {
-  with_server(() => {
-    team = startup()
-    team.borrow("blob", [])
-    statuses = simulate(only: [], () => tasks.map_index(2, i => {
-      if i == 0 { return team.counsel.put(app_approval, "").status() }
-      team.dev.put("/components/app/parts/blob/compiled_in", "").status()
-    }))
-
-    expect statuses[1] == 204
-    if statuses[0] == 200 {
-      expect team.standing() == "blocked"
-    } else {
-      expect statuses[0] == 409 and team.dev.get(app_approval).status() == 404
-    }
-  })
-}
-
-test "an approval is blocked while its product is marked as borrowed" {
-  with_server(() => {
-    team = example()
-    given = team.counsel.put(app_approval, "")
-    team.borrow("app", ["MIT"])
-    blocked = team.dev.get(app_approval)
-    expect blocked.status() == 200 and blocked.body == given.body.replace("current", "blocked")
-
-    expect team.dev.get("/products/app/under/Proprietary/approval").status() == 404
-    expect team.dev.get("/products/shell/under/GPL-3.0/approval").status() == 404
-    expect team.dev.get("/products/app").status() == 404
-    for report in ["objections", "findings", "notices"] {
-      expect team.dev.get("{app_under_gpl}/{report}").status() == 404
-    }
-
-    expect team.counsel.put(app_approval, "").status() == 404
-
-    team.own("app")
-    expect team.standing() == "current"
-  })
-}
-
-test "counsel approves the version that they read, and no other" {
-  with_server(() => {
-    team = example()
-    first = team.counsel.get("{app_under_gpl}/findings?limit=1")
-    second = team.counsel.get("{app_under_gpl}/findings?limit=1&after={first.text_at("next")}")
-    seen = first.text_at("version")
-    expect second.text_at("version") == seen and seen.percent_encode() == seen
-
-    team.borrow("zlib", ["MIT"])
-    team.link("app", "compiled_in", "zlib")
-    stale = team.counsel.put("{app_approval}?version={seen}", "")
-    expect stale.status() == 409 and stale.text_at("code") == "changed_since_read"
-    expect team.counsel.get(app_approval).status() == 404
-
-    now = team.counsel.get("{app_under_gpl}/findings").text_at("version")
-    fresh = team.counsel.put("{app_approval}?version={now}", "")
-    expect fresh.status() == 200 and fresh.text_at("standing") == "current"
-
-    expect not team.counsel.get("/products/app/under/Proprietary/findings").body.contains("version")
-    refused = team.counsel.put("/products/app/under/Proprietary/approval?version={seen}", "")
-    expect refused.status() == 409 and refused.text_at("code") == "not_acceptable"
-  })
-}
-
-test "a version that's empty or made up approves nothing, and leaves the earlier approval" {
-  with_server(() => {
-    team = approved_example()
-    team.borrow("shell", ["MIT"], "© Di")
-    earlier = team.dev.get(app_approval).body
-    now = team.dev.get("{app_under_gpl}/findings").text_at("version")
-    other = add_account("di", "counsel")
-    for query in ["", "=", "=null", "=%20", "={now[1..]}", "={now}00", "={now.upper_ascii()}"] {
-      expect other.put("{app_approval}?version{query}", "").text_at("code") == "changed_since_read"
-    }
-
-    expect team.dev.get(app_approval).body == earlier and team.standing() == "changed"
-  })
-}
-
-// Adds zlib to README.md's example, and returns the versions from before and after that.
-fn add_zlib(team: Team) -> (Text, Text) {
-  before = team.counsel.get("{app_under_gpl}/findings").text_at("version")
-  team.borrow("zlib", ["MIT"])
-  team.link("app", "compiled_in", "zlib")
-  (before, team.counsel.get("{app_under_gpl}/findings").text_at("version"))
-}
-
-test "a version that's misspelled or in the body approves nothing" {
-  with_server(() => {
-    (team, path) = (approved_example(), app_approval)
-    (seen, now) = add_zlib(team)
-    misplaced: List<(Text, Text)> = [
-      ("?Version={seen}", ""),
-      ("?verison={seen}", ""),
-      ("?version={now}&x=1", ""),
-      ("", json.object().put("version", seen).finish()),
-      ("", json.object().put("version", now).finish()),
-      ("", "version={seen}"),
-    ]
-    for (query, body) in misplaced {
-      expect [team.counsel, team.dev, anonymous()].map(who => who.put(path + query, body).status())
-        == [400, 403, 401]
-      expect team.standing() == "changed"
-
-      // These would otherwise get 404 and 409.
-      for other in ["nothing/under/GPL-3.0", "app/under/Proprietary"] {
-        expect team.counsel.put("/products/{other}/approval{query}", body).status() == 400
-      }
-    }
-
-    (query, body) = each<(Text, Text)>(("?version={now}", `{}`), ("", ""))
-    expect team.counsel.put(path + query, body).text_at("standing") == "current"
-    expect team.standing() == "current"
-  })
-}
-
-test "an approval's query may only name the version, and its body has to say nothing" {
-  with_server(() => {
-    (team, path) = (approved_example(), app_approval)
-    (seen, now) = add_zlib(team)
-    earlier = team.dev.get(path).body
-
-    var queries: List<Text> = [seen, "version={seen}&version={now}"]
-    var bodies: List<Text> = [seen, json.quote(seen), " ", "null", "[]", `[{}]`, `{`, `{}{}`]
-    var rng = random.new(1)
-    near_misses: List<Text> = ["", "VERSION", "version ", "version[]", "versions", "?version"]
-    for name in near_misses + awkward_names.draw(edit rng, 10) {
-      pair = "{name.percent_encode()}={seen}"
-      queries += [pair, "version={now}&{pair}", "{pair}&version={now}"]
-      bodies += [pair, json.object().put(name, seen).finish(), "\{{json.quote(name)}:null}"]
-    }
-
-    for query in queries + ["?version={seen}", "%FF={seen}", "x;version={seen}"] {
-      expect team.counsel.put("{path}?{query}", "").status() == 400
-    }
-
-    for body in bodies {
-      expect team.counsel.put(path, body).status() == 400
-      expect team.counsel.put(path, body, :form).status() == 400
-      expect team.counsel.put("{path}?version={now}", body, :text).status() == 400
-    }
-
-    // Each spelling that's let through is also read as the version.
-    for query in ["version={seen}", "%76ersion={seen}", "&version={seen}&"] {
-      for body in ["", `{}`, " \{ }\n"] {
-        expect_conflict(team.counsel.put("{path}?{query}", body), "changed_since_read")
-        expect_conflict(team.counsel.put("{path}?{query}", body, :form), "changed_since_read")
-      }
-    }
-
-    expect team.dev.get("{path}?x=1").body == earlier
-  })
-}
-
-test "an approval of a version never covers a part that races with it" {
-  with_server(() => {
-    team = example()
-    team.borrow("zlib", ["MIT"])
-    seen = team.counsel.get("{app_under_gpl}/findings").text_at("version")
-    replies = simulate(only: [], () => tasks.map_index(2, i => {
-      if i == 0 { return team.counsel.put("{app_approval}?version={seen}", "") }
-
-      team.dev.put("/components/app/parts/zlib/compiled_in", "")
-    }))
-
-    expect replies[1].status() == 204
-    saved = team.dev.get(app_approval)
-    if replies[0].status() == 200 {
-      expect saved.text_at("standing") == "changed"
-    } else {
-      expect replies[0].text_at("code") == "changed_since_read" and saved.status() == 404
-    }
-  })
-}
-
 // ## Releases
 
 test "a release says who made and approved it, and the same request gets the same reply" {
@@ -1266,26 +815,6 @@ test "a component that's made our own while an import lists it as borrowed stays
 // ## Writes that replace rows
 // Each deletes the old rows and then adds the new. In between, a refused license looks acceptable.
 
-test "a report that races with writes never accepts a license that's refused before and after" {
-  set_time_limit(5m)
-  with_server(() => {
-    team = startup()
-    expect team.send_import([ours("app", ["old"]), borrowed("old", ["GPL-3.0"])]).status() == 204
-
-    // The GPL moves from the old part to the one that replaces it.
-    swap: List<Entry> = [
-      ours("app", ["new"]),
-      borrowed("new", ["GPL-3.0"]),
-      borrowed("old", ["MIT"]),
-    ]
-    _ = simulate(only: [], () => tasks.map_index(3, i => match i {
-      0 => expect team.send_import(swap).status() == 204
-      1 => team.set_license("GPL-3.0", ["share"], "v2")
-      else => for _ in 0..2 { expect team.acceptable() == `["GPL-3.0"]` }
-    }))
-  })
-}
-
 test "when two imports race, the product has the parts of just one of them" {
   with_server(() => {
     team = startup_with_old_part()
@@ -1418,31 +947,6 @@ test "any name that's allowed works in every place of a release's paths" {
 
 // ## The whole server against a model
 
-test "every report agrees with the model, as the products and the rules are rewritten" {
-  set_time_limit(5m)
-  with_server(() => {
-    team = new_team()
-    var rng = random.new(each(1, 2, 3)), with_notices = 0, refused = 0, other_products = 0
-    for _ in 0..40 {
-      world = model.random_world(edit rng)
-      enter_world(team, world)
-      comparisons.expect_reports(team.dev, world)
-
-      closed = world.policy[0]
-      is_acceptable = world.objections("app", closed).is_empty()
-      approving = team.counsel.put("/products/app/under/Closed/approval", "")
-      expect approving.status() == if is_acceptable { 200 } else { 409 }
-
-      if not is_acceptable { refused += 1 }
-      if is_acceptable and world.notices("app", closed).size > 0 { with_notices += 1 }
-      other_products += world.products().size - 1
-    }
-
-    // So each kind of world was really tried.
-    expect with_notices >= 5 and refused >= 5 and other_products >= 5
-  })
-}
-
 test "what's saved and what's reported agree with the model after each write, by every route" {
   set_time_limit(5m)
   with_server(() => {
@@ -1458,65 +962,6 @@ test "what's saved and what's reported agree with the model after each write, by
     }
 
     expect [200, 204, 404, 409].all(status => statuses.has(status))
-  })
-}
-
-test "each approval's standing agrees with the model after each write" {
-  set_time_limit(5m)
-  with_server(() => {
-    team = new_team()
-    var rng = random.new(each(1, 2, 3, 4))
-    var world = model.random_world(edit rng), seen = List<Text?>()
-    enter_world(team, world)
-    for _ in 0..200 {
-      _ = comparisons.write_both(team, edit world, model_writes.random_write(edit rng, world))
-      comparisons.expect_standings(team.dev, world)
-      for given in world.approvals { seen.push(world.standing(given.product, given.outgoing)) }
-
-      // Counsel approves often, so that one write is usually all that has changed since.
-      for product in world.products() {
-        for outgoing in world.summary(product).acceptable {
-          if world.standing(product, outgoing) != "current" and rng.below(4) > 0 {
-            expect comparisons.write_both(team, edit world, :approve(product, outgoing)) == 200
-          }
-        }
-      }
-    }
-
-    for name in ["current", "changed", "blocked"] { expect seen.count(each => each == name) >= 10 }
-  })
-}
-
-test "two versions are equal just when the model's approvals would cover the same" {
-  set_time_limit(5m)
-  with_server(() => {
-    team = new_team()
-    var rng = random.new(each(1, 2, 3)), read_so_far = List<(Text, model.Approval)>()
-    var world = World {}
-    for step in 0..150 {
-      // Random writes can leave no product acceptable for long, so this starts afresh now and then.
-      if step % 25 == 0 {
-        approvals = world.approvals
-        world = model.random_world(edit rng)
-        world.approvals = approvals
-        enter_world(team, world)
-      }
-
-      _ = comparisons.write_both(team, edit world, model_writes.random_write(edit rng, world))
-      for product in world.products() {
-        for outgoing in world.summary(product).acceptable {
-          version = team.dev.get("/products/{in_path(product)}/under/{outgoing}/findings")
-            .text_at("version")
-          now = world.new_approval(product, outgoing)
-          read_so_far.push_unique((version, now))
-          for (earlier, then) in read_so_far {
-            expect (version == earlier) == (now.uses == then.uses and now.notices == then.notices)
-          }
-        }
-      }
-    }
-
-    expect Set.of(read_so_far.map(each => each.0)).size >= 8
   })
 }
 

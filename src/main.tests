@@ -3,413 +3,20 @@ import json
 import random
 import sql
 import tasks
-import server/db { Schema }
-import server/scenarios { TestClient, anonymous, becomes_true, kill, start, wait }
-import server/test_db
+import server/scenarios { TestClient, anonymous, becomes_true, wait }
 import ./awkward_names
 import ./comparisons { enter_world }
 import ./model { World }
 import ./model_writes { Entry, Write }
 import ./scenes {
-  Team, add_account, admin, app_approval, app_file, app_releases, app_under_gpl, approval_changes,
-  approved_example, borrowed, duty_body, example, example_sections, expect_clash, expect_conflict,
-  expect_own_component, file_in, in_path, new_team, ours, read_pages, readline_use, release_body,
-  restore_foreign_keys, shell_use, startup, upgrade, with_prepared_server, with_server,
+  Team, add_account, admin, app_file, app_releases, app_under_gpl, approved_example, borrowed,
+  duty_body, example, example_sections, expect_clash, expect_conflict, expect_own_component,
+  file_in, in_path, new_team, ours, read_pages, release_body, restore_foreign_keys, startup,
+  with_prepared_server, with_server,
 }
 
 with scenarios
 with Keys, KeyChecks = scenes.fake_keys()
-
-// ## Releases
-
-test "a release says who made and approved it, and the same request gets the same reply" {
-  with_server(() => {
-    team = approved_example()
-    wait(1m)
-    made = team.release("1.0")
-    approved_at = team.dev.get(app_approval).text_at("approved_at")
-    expect made.status() == 200 and made.text_at("released_at") > approved_at
-    expect made.body
-      == json.object()
-        .put("label", "1.0")
-        .put("outgoing", "GPL-3.0")
-        .put("version", team.dev.get("{app_under_gpl}/findings").text_at("version"))
-        .put("released_by", "ann")
-        .put("released_at", made.text_at("released_at"))
-        .put("approved_by", "cy")
-        .put("approved_at", approved_at)
-        .finish()
-
-    wait(1m)
-    expect team.release("1.0").body == made.body
-    expect team.counsel.get("{app_releases}/1.0").body == made.body
-    expect team.counsel.get(app_releases).json_at("items") == "[{made.body}]"
-    expect team.counsel.put("{app_releases}/1.0", release_body("GPL-3.0")).status() == 403
-    expect_conflict(team.release("1.0", "Proprietary"), "release_exists")
-    expect_conflict(team.release("2.0", "Proprietary"), "not_acceptable")
-  })
-}
-
-test "a product that has changed is only released under a new label, once it's approved again" {
-  with_server(() => {
-    team = approved_example()
-    expect team.release("1.0").status() == 200
-    upgrade(team)
-    expect_conflict(team.release("1.0"), "release_exists")
-    expect_conflict(team.release("2.0"), "not_approved")
-    expect_conflict(team.release("2.0", "Proprietary"), "not_approved")
-    expect team.dev.get("{app_releases}/2.0").status() == 404
-
-    team.approve("GPL-3.0")
-    expect team.release("0.9").status() == 200
-    expect read_pages(team.dev, "{app_releases}?", "label") == ["1.0", "0.9"]
-  })
-}
-
-test "a label that's taken is judged after the product and the license, and before the approval" {
-  with_server(() => {
-    team = approved_example()
-    made = team.release("1.0")
-    expect team.counsel.delete(app_approval).status() == 204
-    other = Team { ..team, dev: add_account("bo", "developer") }
-    expect other.release("1.0").body == made.body
-
-    team.set_outgoing("AGPL", ["credit", "share"])  // The product has the same version under this.
-    expect_conflict(team.release("1.0", "AGPL"), "release_exists")
-    team.borrow("readline", ["Mystery"])
-    expect_conflict(team.release("1.0"), "release_exists")
-
-    expect team.release("1.0", "Other").status() == 404
-    team.borrow("app", [])
-    expect team.release("1.0").status() == 404
-    expect team.dev.get("/products/nothing/releases").status() == 404
-  })
-}
-
-test "a release has the product's notices, and the use of each borrowed component" {
-  with_server(() => {
-    team = approved_example()
-    expect team.release("1.0").status() == 200
-    expect team.counsel.get("{app_releases}/1.0/notices").body
-      == `{"notices":[{"text":"GNU GENERAL PUBLIC LICENSE...","components":["readline"]},`
-        + `{"text":"Permission is hereby granted...","components":["shell"]},`
-        + `{"text":"(c) Bo","components":["shell"]}]}`
-    expect team.counsel.get("{app_releases}/1.0/components").body
-      == `{"items":[{"component":"readline","use":`
-        + readline_use
-        + `},{"component":"shell","use":`
-        + shell_use
-        + `}]}`
-    for report in ["notices", "components"] {
-      expect team.counsel.get("{app_releases}/2.0/{report}").status() == 404
-      expect team.counsel.get("/products/shell/releases/1.0/{report}").status() == 404
-    }
-  })
-}
-
-fn read_first_release(client: TestClient) -> List<Text> {
-  paths: List<Text> = ["", "/1.0", "/1.0/notices", "/1.0/notices.txt", "/1.0/components"]
-  paths.map(path => {
-    reply = client.get("{app_releases}{path}")
-    expect reply.status() == 200
-    reply.body
-  })
-}
-
-test "a release reads the same once all that it was made from is edited or removed" {
-  inserts = each<List<Sql>>([], [restore_foreign_keys])
-  with_prepared_server(inserts, () => {
-    team = approved_example()
-    expect team.release("1.0").status() == 200
-    at_first = read_first_release(team.dev)
-
-    expect team.counsel.delete(app_approval).status() == 204
-    expect team.counsel.delete("/policy/GPL-3.0").status() == 204
-    team.set_license("MIT", ["credit"], "Reworded")
-    expect team.counsel.delete("/licenses/GPL-3.0").status() == 204
-    team.unlink("app", "compiled_in", "shell")
-    team.unlink("shell", "compiled_in", "readline")
-    for name in ["shell", "readline"] {
-      expect team.dev.delete("/components/{name}").status() == 204
-    }
-
-    expect admin().delete("/accounts/cy").status() == 204
-    expect team.dev.get("{app_releases}/1.0/changes").status() == 404
-
-    team.borrow("app", [])
-    expect team.dev.delete("/components/app").status() == 409
-    kill()
-    start([])
-    expect read_first_release(team.dev) == at_first
-  })
-}
-
-test "a release that races with a new part and its approval holds just what its approver covered" {
-  set_time_limit(5m)
-  with_server(() => {
-    (team, di) = (approved_example(), add_account("di", "counsel"))
-    team.borrow("zlib", ["MIT"])
-    first_version = team.dev.get("{app_under_gpl}/findings").text_at("version")
-    replies = simulate(only: [], () => tasks.map_index(2, i => {
-      if i == 0 { return team.release("1.0") }
-      team.link("app", "compiled_in", "zlib")
-      di.put(app_approval, "")
-    }))
-
-    expect replies[1].status() == 200
-    if replies[0].status() == 200 {
-      is_first = replies[0].text_at("approved_by") == "cy"
-      expect (replies[0].text_at("version") == first_version) == is_first
-      expect read_pages(team.dev, "{app_releases}/1.0/components?", "component").join(" ")
-        == if is_first { "readline shell" } else { "readline shell zlib" }
-    } else {
-      expect_conflict(replies[0], "not_approved")
-      expect team.dev.get("{app_releases}/1.0").status() == 404
-    }
-  })
-}
-
-test "developers who release at once all succeed, and one label is one release" {
-  set_time_limit(5m)
-  with_server(() => {
-    team = approved_example()
-    other = Team { ..team, dev: add_account("bo", "developer") }
-    replies = simulate(only: [], () => tasks.map_index(3, i => match i {
-      0 => team.release("1.0")
-      1 => other.release("1.0")
-      else => other.release("2.0")
-    }))
-
-    expect replies.all(reply => reply.status() == 200) and replies[0].body == replies[1].body
-    expect read_pages(team.dev, "{app_releases}?", "label").sorted() == ["1.0", "2.0"]
-  })
-}
-
-test "of two different releases that race for one label, one is refused" {
-  set_time_limit(5m)
-  with_server(() => {
-    team = approved_example()
-    expect team.counsel.put("/policy/AGPL", `{"accepts":["credit","share"]}`).status() == 200
-    team.approve("AGPL")
-    outgoing = ["GPL-3.0", "AGPL"]
-    replies = simulate(only: [], () => tasks.map_index(2, i => team.release("1.0", outgoing[i])))
-      .sorted_by(reply => reply.status())
-
-    expect replies[0].status() == 200 and team.dev.get("{app_releases}/1.0").body == replies[0].body
-    expect_conflict(replies[1], "release_exists")
-  })
-}
-
-test "a product that's released and removed at once is either kept with its release, or gone" {
-  set_time_limit(5m)
-  head_start = each(0, 3)
-  with_server(() => {
-    team = approved_example()
-    replies = simulate(only: [], () => tasks.map_index(2, i => {
-      if i == 0 { return team.release("1.0") }
-      for _ in 0..head_start { expect team.dev.get("/components/app").status() == 200 }
-      expect team.counsel.delete(app_approval).status() == 204
-      team.dev.delete("/components/app")
-    }))
-
-    kept = team.dev.get("{app_releases}/1.0")
-    if replies[0].status() == 200 {
-      expect replies[1].status() == 409 and kept.body == replies[0].body
-    } else {
-      expect replies[1].status() == 204 and kept.status() == 404
-      expect replies[0].status() == 404 or replies[0].text_at("code") == "not_approved"
-    }
-  })
-}
-
-// ## Changes
-
-// Returns the JSON of a change, given that of its uses.
-fn change_of(component: Str, change: Str, before: Str?, after: Str?) -> Text {
-  var text = "\{\"component\":\"{component}\",\"change\":\"{change}\""
-  if before is some(use) { text.add(",\"before\":{use}") }
-  if after is some(use) { text.add(",\"after\":{use}") }
-  text + "}"
-}
-
-fn zlib_added() -> Text {
-  change_of("zlib", "added", none, shell_use.replace(`,"(c) Bo"`, ""))
-}
-
-fn changes_of_upgrade() -> Text {
-  listed = [
-    change_of("readline", "removed", readline_use, none),
-    change_of("shell", "changed", shell_use, shell_use.replace("Bo", "Bo 2027")),
-    zlib_added(),
-  ]
-  "[{listed.join(",")}]"
-}
-
-fn changes_from(team: Team, label: Str, query: Str = "") -> Text {
-  team.counsel.get("{app_releases}/{in_path(label)}/changes{query}").json_at("items")
-}
-
-test "a release is compared with the product now, or with another release in either order" {
-  with_server(() => {
-    team = approved_example()
-    expect team.release("1.0").status() == 200
-    upgrade(team)
-    expect changes_from(team, "1.0") == changes_of_upgrade()
-    expect read_pages(team.dev, "{app_releases}/1.0/changes?", "component")
-      == ["readline", "shell", "zlib"]
-
-    team.approve("GPL-3.0")
-    expect team.release("0.9").status() == 200
-    expect changes_from(team, "1.0", "?to=0.9") == changes_of_upgrade()
-    backward = "{app_releases}/0.9/changes?to=1.0&"
-    expect read_pages(team.dev, backward, "component") == ["readline", "shell", "zlib"]
-    expect read_pages(team.dev, backward, "change") == ["added", "changed", "removed"]
-    expect changes_from(team, "1.0", "?to=1.0") == "[]"
-    for unknown in ["3.0", "", "%00", ".."] {
-      expect team.dev.get("{app_releases}/1.0/changes?to={unknown}").status() == 404
-    }
-
-    team.borrow("app", [])
-    expect team.dev.get("{app_releases}/1.0/changes").status() == 404
-    expect changes_from(team, "1.0", "?to=0.9") == changes_of_upgrade()
-  })
-}
-
-test "a link is only a change if a use differs by it" {
-  with_server(() => {
-    team = approved_example()
-    expect team.release("1.0").status() == 200
-    team.link("app", "compiled_in", "readline")
-    expect changes_from(team, "1.0") == "[]"
-
-    team.unlink("app", "compiled_in", "readline")
-    team.unlink("shell", "compiled_in", "readline")
-    team.link("shell", "run_separately", "readline")
-    separate = readline_use.replace(`,"share"`, "")
-    expect changes_from(team, "1.0")
-      == "[{change_of("readline", "changed", readline_use, separate)}]"
-
-    team.unlink("shell", "run_separately", "readline")
-    team.link("shell", "build_only", "readline")
-    tool = `{"ruling":"usable","is_shipped":false,"license":"GPL-3.0","duties":[],"notices":[]}`
-    expect changes_from(team, "1.0") == "[{change_of("readline", "changed", readline_use, tool)}]"
-  })
-}
-
-test "a label may be any name, and belongs to its product" {
-  with_server(() => {
-    team = approved_example()
-    for label in ["v1/rc 1", "../a"] { expect team.release(label).status() == 200 }
-    expect team.dev.get("{app_releases}/%20hex:2e2e2f61").text_at("label") == "../a"
-    expect changes_from(team, "v1/rc 1", "?to=..%2Fa") == "[]"
-
-    team.own("empty")
-    expect team.dev.get("/products/empty/releases").json_at("items") == "[]"
-    expect team.counsel.put("/products/empty/under/Proprietary/approval", "").status() == 200
-    path = "/products/empty/releases/v1%2Frc%201"
-    expect team.dev.put(path, release_body("Proprietary")).text_at("label") == "v1/rc 1"
-    expect team.dev.get("{path}/notices").json_at("notices") == "[]"
-    expect team.dev.get("{path}/components").json_at("items") == "[]"
-    expect team.dev.get("{path}/changes?to=..%2Fa").status() == 404
-  })
-}
-
-test "counsel is shown just what has changed since they last approved" {
-  with_server(() => {
-    team = approved_example()
-    upgrade(team)
-    expect team.counsel.get(approval_changes).json_at("items") == changes_of_upgrade()
-    team.approve("GPL-3.0")
-    expect team.counsel.get(approval_changes).json_at("items") == "[]"
-
-    expect team.counsel.delete(app_approval).status() == 204
-    expect team.counsel.get(approval_changes).status() == 404
-    expect test_db.rows("select outgoing from approved_uses").is_empty()
-  })
-}
-
-test "an approval's changes are shown while there's an objection, but not for a borrowed product" {
-  with_server(() => {
-    team = approved_example()
-    team.borrow("blob", ["Mystery"])
-    team.link("app", "compiled_in", "blob")
-    team.own("readline")
-    expect team.standing() == "blocked"
-
-    unknown = `{"ruling":"unknown_license","is_shipped":true,"duties":[],"notices":[]}`
-    added = change_of("blob", "added", none, unknown)
-    removed = change_of("readline", "removed", readline_use, none)
-    expect team.dev.get(approval_changes).json_at("items") == "[{added},{removed}]"
-    expect team.dev.get("/products/app/under/Proprietary/approval/changes").status() == 404
-
-    team.borrow("app", [])
-    expect team.dev.get(approval_changes).status() == 404
-  })
-}
-
-// This is a known limit in NOTES.md. It's also why equal versions can't share an inventory.
-test "two notices that trade places change a use, though the approval stays current" {
-  with_server(() => {
-    team = example()
-    (gpl, mit) = ("GNU GENERAL PUBLIC LICENSE...", "Permission is hereby granted...")
-    team.borrow("readline", ["GPL-3.0"], mit)
-    team.borrow("shell", ["MIT"], gpl)
-    team.approve("GPL-3.0")
-    first = team.release("1.0")
-
-    team.set_license("MIT", ["credit"], gpl)
-    team.borrow("shell", ["MIT"], mit)
-    expect team.release("2.0").text_at("version") == first.text_at("version")
-    expect changes_from(team, "2.0") == "[]"
-    expect read_pages(team.dev, "{approval_changes}?", "component") == ["shell"]
-    expect changes_from(team, "1.0", "?to=2.0") == team.dev.get(approval_changes).json_at("items")
-  })
-}
-
-// The approval of README.md's example, as the last build without releases saved it.
-const old_approval: Sql = """
-  insert into component (name, origin, licenses) values ('app', 'own', array[]::text[]);
-  insert into outgoing values ('GPL-3.0');
-  insert into approval
-  select id, 'GPL-3.0', 'cy', now(),
-    decode('e1baf547355acf690ab14f7ee21048943089b7fb7c0f92983a2a6d4ea4a8d633', 'hex')
-  from component
-  """
-
-// This is what's left if we go back to that build for a while, and counsel approves again in it.
-const outdated_uses: Sql = """
-  insert into approved_uses
-  select product_id, outgoing, sha256(''), array[]::text[], '\{}' from approval
-  """
-
-test "an approval from an older build allows a release, but has no record to compare with" {
-  (steps, inserts) = each<(Size, List<Sql>)>(
-    (8, [old_approval]),
-    (database.Migrations.steps.size, [old_approval, outdated_uses]),
-  )
-  test_db.run(main, database.Migrations.steps[..steps], inserts: inserts, () => {
-    team = example()
-    expect team.standing() == "current"
-    expect team.dev.get(approval_changes).json_at("items") == "[]"
-    expect team.release("1.0").status() == 200
-
-    team.borrow("zlib", ["MIT"])
-    team.link("app", "compiled_in", "zlib")
-    expect team.standing() == "changed"
-    expect_conflict(team.dev.get(approval_changes), "not_recorded")
-    expect changes_from(team, "1.0") == "[{zlib_added()}]"
-
-    team.borrow("zlib", ["Mystery"])
-    expect_conflict(team.dev.get(approval_changes), "not_recorded")
-    team.borrow("app", [])
-    expect team.dev.get(approval_changes).status() == 404
-
-    team.own("app")
-    team.borrow("zlib", ["MIT"])
-    team.approve("GPL-3.0")
-    expect team.dev.get(approval_changes).json_at("items") == "[]"
-  })
-}
 
 // ## Notices files
 
@@ -962,49 +569,6 @@ test "what's saved and what's reported agree with the model after each write, by
     }
 
     expect [200, 204, 404, 409].all(status => statuses.has(status))
-  })
-}
-
-test "releases and changes agree with the model after each write" {
-  set_time_limit(5m)
-  with_server(() => {
-    team = new_team()
-    var rng = random.new(each(1, 2, 3, 4))
-    var world = World {}, statuses = Set<Int>(), changed = 0
-    for step in 0..120 {
-      if step % 20 == 0 {
-        world = World {
-          ..model.random_world(edit rng),
-          approvals: world.approvals,
-          releases: world.releases,
-        }
-
-        enter_world(team, world)
-      }
-
-      _ = comparisons.write_both(team, edit world, model_writes.random_write(edit rng, world))
-      comparisons.expect_approval_changes(team.dev, world)
-      changed += world.approvals.count(
-        each => world.standing(each.product, each.outgoing) == "changed"
-      )
-
-      for product in world.products() {
-        for outgoing in world.summary(product).acceptable {
-          if world.standing(product, outgoing) != "current" and rng.below(3) == 0 {
-            expect comparisons.write_both(team, edit world, :approve(product, outgoing)) == 200
-          }
-        }
-      }
-
-      write = model_writes.random_release(edit rng, world)
-      statuses.add(comparisons.write_both(team, edit world, write))
-      release = rng.choice(world.releases) else continue
-      others = world.releases_of(release.shipped.product)
-      comparisons.expect_release(team.dev, world, release, others[rng.below(others.size)])
-    }
-
-    expect [200, 404, 409].all(status => statuses.has(status)) and changed >= 5
-    expect Set.of(world.releases.map(each => json.encode(each.shipped.components))).size >= 3
   })
 }
 

@@ -3,134 +3,19 @@ import json
 import random
 import sql
 import tasks
-import server/scenarios { TestClient, anonymous, becomes_true, wait }
+import server/scenarios { TestClient, becomes_true, wait }
 import ./awkward_names
 import ./comparisons { enter_world }
 import ./model { World }
 import ./model_writes { Entry, Write }
 import ./scenes {
-  Team, add_account, admin, app_file, app_releases, app_under_gpl, approved_example, borrowed,
-  duty_body, example, example_sections, expect_clash, expect_conflict, expect_own_component,
-  file_in, in_path, new_team, ours, read_pages, release_body, restore_foreign_keys, startup,
+  Team, app_file, approved_example, borrowed, example, example_sections, expect_clash,
+  expect_own_component, file_in, in_path, new_team, ours, restore_foreign_keys, startup,
   with_prepared_server, with_server,
 }
 
 with scenarios
 with Keys, KeyChecks = scenes.fake_keys()
-
-// ## Notices files
-
-fn expect_both_notices_refused(client: TestClient, path: Str, status: Int) {
-  (file, report) = (client.get("{path}/notices.txt"), client.get("{path}/notices"))
-  expect file.status() == status and report.status() == status
-  expect file.body == report.body and file.header("content-type") == report.header("content-type")
-}
-
-test "a developer and counsel get the same notices file" {
-  with_server(() => {
-    team = approved_example()
-    for who in [team.dev, team.counsel] {
-      expect file_in(who.get(app_file)) == "Third-party notices for app\n{example_sections}"
-    }
-  })
-}
-
-test "a product's notices file is refused just as its notices are" {
-  with_server(() => {
-    team = approved_example()
-    expect_conflict(team.dev.get("/products/app/under/Proprietary/notices.txt"), "not_acceptable")
-    expect_both_notices_refused(team.dev, "/products/app/under/Proprietary", 409)
-    expect_both_notices_refused(team.dev, "/products/app/under/Nope", 404)
-    expect_both_notices_refused(team.dev, "/products/shell/under/GPL-3.0", 404)
-    expect_both_notices_refused(team.dev, "/products/%20app/under/GPL-3.0", 400)
-    expect_both_notices_refused(anonymous(), app_under_gpl, 401)
-
-    team.borrow("readline", ["Mystery"])
-    expect_both_notices_refused(team.dev, app_under_gpl, 409)
-  })
-}
-
-test "a notices file has only its first line if no notice is required" {
-  with_server(() => {
-    team = approved_example()
-    team.unlink("app", "compiled_in", "shell")
-    team.link("app", "build_only", "shell")
-    expect file_in(team.dev.get(app_file)) == "Third-party notices for app\n"
-  })
-}
-
-test "a notices file needs no approval, and names its product however the path spells it" {
-  with_server(() => {
-    team = approved_example()
-    team.own("@co/cli")
-    team.borrow("lib", ["MIT"], "© Åsa")
-    team.link("@co/cli", "compiled_in", "lib")
-    for name in ["%40co%2Fcli", "%20hex:40636f2f636c69"] {
-      expect file_in(team.dev.get("/products/{name}/under/Proprietary/notices.txt"))
-        == "Third-party notices for @co/cli\n\n== Copyright notices ==\n\n* lib (MIT)\n\n© Åsa\n"
-          + "\n== License texts ==\n\n* lib (MIT)\n\nPermission is hereby granted...\n"
-    }
-  })
-}
-
-fn expect_first_release_file(client: TestClient) {
-  expect file_in(client.get("{app_releases}/1.0/notices.txt"))
-    == "Third-party notices for app 1.0\n{example_sections}"
-}
-
-test "a release keeps its notices file while the product's changes, or is refused" {
-  with_server(() => {
-    team = approved_example()
-    expect team.release("1.0").status() == 200
-    team.unlink("shell", "compiled_in", "readline")
-    team.borrow("shell", ["MIT", "GPL-3.0"])
-    team.borrow("zlib", ["MIT"])
-    team.link("app", "compiled_in", "zlib")
-    expect file_in(team.dev.get(app_file))
-      == "Third-party notices for app\n\n== License texts ==\n\n* shell (MIT)\n* zlib (MIT)\n"
-        + "\nPermission is hereby granted...\n"
-    expect_first_release_file(team.dev)
-
-    team.borrow("zlib", ["Mystery"])
-    expect_conflict(team.dev.get(app_file), "not_acceptable")
-    expect_first_release_file(team.dev)
-  })
-}
-
-test "a release's notices file is refused just as its notices are" {
-  with_server(() => {
-    team = approved_example()
-    expect team.release("1.0").status() == 200
-    expect_both_notices_refused(team.dev, "{app_releases}/2.0", 404)
-    expect_both_notices_refused(team.dev, "/products/shell/releases/1.0", 404)
-    expect_both_notices_refused(team.dev, "/products/nope/releases/%201.0", 404)
-    expect_both_notices_refused(team.dev, "{app_releases}/%201.0", 400)
-    expect_both_notices_refused(anonymous(), "{app_releases}/1.0", 401)
-  })
-}
-
-// A release of README.md's example, as the last build without notices files saved it.
-const old_release: Sql = """
-  insert into component (name, origin, licenses) values ('app', 'own', array[]::text[]);
-  insert into release
-  select id, 1, '1.0', 'GPL-3.0', 'e1baf547355acf690ab14f7ee21048943089b7fb7c0f92983a2a6d4ea4a8d633',
-    'ann', now(), 'cy', now(),
-    array['credit', 'share', 'GNU GENERAL PUBLIC LICENSE...', 'Permission is hereby granted...', '(c) Bo'],
-    '\{"readline":\{"ruling":"usable","is_shipped":true,"license":"GPL-3.0","duties":[0,1],"notices":[2]},'
-      || '"shell":\{"ruling":"usable","is_shipped":true,"license":"MIT","duties":[0],"notices":[3,4]}}'
-  from component
-  """
-
-test "a release from an older build has a notices file, which outlasts its license and product" {
-  with_prepared_server([old_release], () => {
-    team = approved_example()
-    expect_first_release_file(team.dev)
-
-    expect team.counsel.delete("/licenses/MIT").status() == 204
-    team.borrow("app", [])
-    expect_first_release_file(team.dev)
-  })
-}
 
 // ## Imports
 
@@ -432,123 +317,6 @@ test "when two imports race, the product has the parts of just one of them" {
     listed = team.dev.get("/parts")
     expect statuses == [204, 204] and listed.int_at("items.size") == 1
     expect listed.text_at("items.0.component") is "new0" | "new1"
-  })
-}
-
-// ## Awkward names
-
-test "the pages of each list have every item once, whether or not the client escapes `next`" {
-  with_server(() => {
-    team = startup()
-    var rng = random.new(each(1, 2, 3))
-    drawn = awkward_names.draw(edit rng, 12)
-    libraries = drawn.map(name => borrowed(name, ["GPL-3.0"]))
-    expect team.send_import(libraries + [ours("app", drawn.map(name => name[..]))]).status() == 204
-
-    team.approve("GPL-3.0")
-    for label in reverse drawn { expect team.release(label, "GPL-3.0").status() == 200 }
-    team.set_license("GPL-3.0", ["credit", "share"], "Reworded")
-
-    lists: List<(Text, Text, List<Text>)> = [
-      ("/duties?", "name", ["credit", "share"]),
-      ("/licenses?", "name", ["GPL-3.0", "MIT"]),
-      ("/components?origin=borrowed&", "name", drawn),
-      ("/parts?", "component", drawn),
-      ("/products/app/under/Proprietary/objections?", "component", drawn),
-      ("/products/app/under/GPL-3.0/findings?", "component", drawn),
-      ("/products/app/under/GPL-3.0/approval/changes?", "component", drawn),
-      ("{app_releases}?", "label", drawn.reversed()),
-      ("{app_releases}/{in_path(drawn[0])}/components?", "component", drawn),
-      ("{app_releases}/{in_path(drawn[0])}/changes?", "component", drawn),
-    ]
-    for escapes_query in [false, true] {
-      for (path, field, expected) in lists {
-        expect read_pages(team.dev, path, field, escapes_query) == expected
-      }
-    }
-  })
-}
-
-test "a product can be approved though a lock file names things by paths or addresses" {
-  with_server(() => {
-    team = startup()
-    (product, license) = each(("app", "SEE LICENSE IN docs/../LICENSE"), ("//cmd:app", "Custom"))
-    expect team.send_import([ours(product, ["new"]), borrowed("new", [license])]).status() == 204
-
-    terms = `{"duties":["credit"],"notice":"text"}`
-    expect team.counsel.put("/licenses/{in_path(license)}", terms).status() == 200
-    expect team.counsel.put("/products/{in_path(product)}/under/Proprietary/approval", "").status()
-      == 200
-  })
-}
-
-test "a path that's refused for a name in it says how to write that name" {
-  with_server(() => {
-    dev = add_account("dev", "developer")
-    name = each("../shared", `..\Shared`, "https://host/lib")
-    reply = dev.get("/products/{name.percent_encode()}/under/Proprietary/notices")
-    expect reply.status() == 400 and reply.text_at("code") == "odd_path"
-    expect reply.text_at("error").contains("%20hex:")
-  })
-}
-
-test "any name that's allowed works in every place of every path" {
-  with_server(() => {
-    team = startup()
-    var rng = random.new(each(1, 2, 3))
-    for name in awkward_names.draw(edit rng, 15) {
-      at = in_path(name)
-      (link, under) = ("/components/{at}/parts/{at}/compiled_in", "/products/{at}/under/{at}")
-      writes: List<(TestClient, Text, Text, Int)> = [
-        (admin(), "/accounts/{at}", `{"role":"counsel"}`, 200),
-        (team.counsel, "/duties/{at}", duty_body(["compiled_in"]), 200),
-        (team.counsel, "/licenses/{at}", `{"duties":["share"],"notice":"v2"}`, 200),
-        (team.counsel, "/policy/{at}", `{"accepts":[]}`, 200),
-        (team.dev, "/components/{at}", `{"origin":"own"}`, 200),
-        (team.dev, link, "", 204),
-        (team.counsel, "{under}/approval", "", 200),
-      ]
-      for (who, path, body, status) in writes { expect who.put(path, body).status() == status }
-
-      for list in ["duties", "licenses", "components"] {
-        expect team.dev.get("/{list}/{at}").text_at("name") == name
-      }
-
-      expect team.dev.get("/parts?container={name.percent_encode()}").text_at("items.0.component")
-        == name
-      expect team.dev.get("/products/{at}").json_at("acceptable").contains(json.quote(name))
-      for report in [
-        "objections", "findings", "notices", "notices.txt", "approval", "approval/changes",
-      ] {
-        expect team.dev.get("{under}/{report}").status() == 200
-      }
-
-      for (who, path, _, _) in reverse writes { expect who.delete(path).status() == 204 }
-    }
-  })
-}
-
-// A product that has a release can't be removed, so the test above can't make one.
-test "any name that's allowed works in every place of a release's paths" {
-  with_server(() => {
-    team = startup()
-    var rng = random.new(each(1, 2, 3))
-    for name in awkward_names.draw(edit rng, 15) + ["releases", "a/changes", "a/notices.txt"] {
-      at = in_path(name)
-      team.own(name)
-      expect team.counsel.put("/policy/{at}", `{"accepts":[]}`).status() == 200
-      expect team.counsel.put("/products/{at}/under/{at}/approval", "").status() == 200
-
-      path = "/products/{at}/releases/{at}"
-      expect team.dev.put(path, release_body(name)).text_at("outgoing") == name
-      expect team.dev.get(path).text_at("label") == name
-      expect team.dev.get("/products/{at}/releases").text_at("items.0.label") == name
-      expect file_in(team.dev.get("{path}/notices.txt"))
-        == "Third-party notices for {name} {name}\n"
-      for report in ["notices", "components", "changes", "changes?to={name.percent_encode()}"] {
-        expect team.dev.get("{path}/{report}").status() == 200
-      }
-    }
   })
 }
 

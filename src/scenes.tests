@@ -188,6 +188,12 @@ pub fn approved_example() -> Team {
   team
 }
 
+pub fn released_example() -> Team {
+  team = approved_example()
+  expect team.release("1.0").status() == 200
+  team
+}
+
 // Drops readline from README.md's example, rewords shell's notice, and adds zlib.
 pub fn upgrade(team: Team) {
   team.unlink("shell", "compiled_in", "readline")
@@ -243,6 +249,14 @@ pub fn read_pages(
 pub fn file_in(reply: Reply) -> Text {
   expect reply.status() == 200 and reply.header("content-type") == "text/plain; charset=utf-8"
   reply.body
+}
+
+pub fn expect_not_found(reply: Reply, message: Str) {
+  expect reply.status() == 404 and reply.text_at("error") == message
+}
+
+pub fn expect_bad_field(reply: Reply, field: Str) {
+  expect reply.status() == 400 and reply.text_at("field") == field
 }
 
 pub fn expect_conflict(reply: Reply, code: Str) {

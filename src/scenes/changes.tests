@@ -9,7 +9,7 @@ import ../database
 import ../main
 import ../scenes {
   Team, app_approval, app_releases, approval_changes, approved_example, example, expect_conflict,
-  in_path, read_pages, readline_use, shell_use, upgrade, with_server,
+  in_path, read_pages, readline_use, released_example, shell_use, upgrade, with_server,
 }
 
 with scenarios
@@ -60,8 +60,7 @@ const outdated_uses: Sql = """
 
 test "a release is compared with the product now, or with another release in either order" {
   with_server(() => {
-    team = approved_example()
-    expect team.release("1.0").status() == 200
+    team = released_example()
     upgrade(team)
     expect changes_from(team, "1.0") == changes_of_upgrade()
     expect read_pages(team.dev, "{app_releases}/1.0/changes?", "component")
@@ -86,8 +85,7 @@ test "a release is compared with the product now, or with another release in eit
 
 test "a link is only a change if a use differs by it" {
   with_server(() => {
-    team = approved_example()
-    expect team.release("1.0").status() == 200
+    team = released_example()
     team.link("app", "compiled_in", "readline")
     expect changes_from(team, "1.0") == "[]"
 

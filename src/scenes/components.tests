@@ -1,4 +1,5 @@
 // What developers enter one at a time: the components, and the links between them.
+import json
 import keys
 import random
 import tasks
@@ -7,8 +8,8 @@ import server/test_db
 import ../comparisons { enter_world }
 import ../model
 import ../scenes {
-  add_account, approved_example, example, new_team, restore_foreign_keys, with_prepared_server,
-  with_server,
+  add_account, approved_example, example, expect_bad_field, new_team, read_pages, released_example,
+  restore_foreign_keys, with_prepared_server, with_server,
 }
 
 with scenarios
@@ -54,6 +55,30 @@ test "setting one component without a notice removes the saved one" {
   })
 }
 
+test "a component's notice may be null, even if it's our own" {
+  with_server(() => {
+    dev = released_example().dev
+    expect dev.put("/components/core", `{"origin":"own","notice":null}`).status() == 200
+
+    shell = dev.put("/components/shell", `{"origin":"borrowed","licenses":["MIT"],"notice":null}`)
+    expect shell.status() == 200
+    expect shell.body == `{"name":"shell","origin":"borrowed","licenses":["MIT"]}`
+  })
+}
+
+test "a component may have 8 licenses, and a notice of 100,000 bytes" {
+  with_server(() => {
+    team = released_example()
+    (licenses, notice) = (List.filled_by(8, i => "L{i}"), "é".repeat(50_000))
+    team.borrow("lib", licenses, notice)
+
+    too_many = json.object().put("origin", "borrowed").put("licenses", licenses + ["L8"])
+    expect_bad_field(team.dev.put("/components/lib", too_many.finish()), "licenses")
+    too_long = json.object().put("origin", "borrowed").put("notice", "{notice}x")
+    expect team.dev.put("/components/lib", too_long.finish()).status() == 400
+  })
+}
+
 test "a restored database removes a component that only contains itself" {
   with_prepared_server([restore_foreign_keys], () => {
     team = example()
@@ -88,6 +113,25 @@ test "a developer links components, and a component that's in use can't be remov
     expect dev.delete("/components/a%2Flib").status() == 409
     expect dev.delete("/components/app").status() == 204
     expect dev.delete("/components/a%2Flib").status() == 204
+  })
+}
+
+test "the list of links is narrowed by container, by component or by both" {
+  with_server(() => {
+    team = released_example()
+    for link in ["run_separately", "build_only"] { team.link("app", link, "readline") }
+    from_app = `{"container":"app","link":"build_only","component":"readline"},`
+      + `{"container":"app","link":"run_separately","component":"readline"}`
+    from_shell = `{"container":"shell","link":"compiled_in","component":"readline"}`
+
+    by_both = "/parts?container=app&component=readline"
+    expect team.dev.get(by_both).json_at("items") == "[{from_app}]"
+    expect read_pages(team.dev, "{by_both}&", "link") == ["build_only", "run_separately"]
+    expect team.dev.get("/parts?component=readline").json_at("items") == "[{from_app},{from_shell}]"
+    for query in ["container=nope", "component=nope"] {
+      reply = team.dev.get("/parts?{query}")
+      expect reply.status() == 200 and reply.json_at("items") == "[]"
+    }
   })
 }
 

@@ -9,8 +9,9 @@ import ../comparisons { enter_world }
 import ../model
 import ../model_writes { Entry }
 import ../scenes {
-  Team, app_file, approved_example, borrowed, example, example_sections, expect_clash,
-  expect_own_component, file_in, in_path, new_team, ours, startup, with_server,
+  Team, app_file, approved_example, borrowed, example, example_sections, expect_bad_field,
+  expect_clash, expect_conflict, expect_own_component, file_in, in_path, new_team, ours,
+  released_example, startup, with_server,
 }
 
 with scenarios
@@ -56,6 +57,15 @@ test "an import replaces the parts of the components that it lists" {
       == `[{"container":"app","link":"compiled_in","component":"new"},`
         + `{"container":"old","link":"build_only","component":"app"}]`
     expect team.send_import([]).status() == 204
+  })
+}
+
+test "an entry may leave out its licenses" {
+  with_server(() => {
+    (dev, origin) = (startup().dev, each("own", "borrowed"))
+    body = "\{\"components\":[\{\"name\":\"new\",\"origin\":\"{origin}\",\"parts\":[]}]}"
+    expect dev.post("/imports", body).status() == 204
+    expect dev.get("/components/new").json_at("licenses") == "[]"
   })
 }
 
@@ -143,6 +153,15 @@ test "an import removes a notice by a null, which takes from its component" {
     expect team.send_import([shell, ours("app", ["shell"])]).status() == 204
     expect notice_of(team.dev, "shell") is none
     expect team.standing() == "changed"
+  })
+}
+
+test "an import may give a component of our own a null notice, but no text" {
+  with_server(() => {
+    team = released_example()
+    team.own("core")
+    expect team.send_import([Entry { ..ours("core", []), notice: some(none) }]).status() == 204
+    expect_bad_field(team.send_import([Entry { ..ours("core", []), notice: "x" }]), "components[0]")
   })
 }
 
@@ -261,6 +280,23 @@ test "a clash is found, and named as it's spelled, whatever the names and the no
 
       expect_clash(team.send_import([Entry { ..saved, notice: "{notice} " }]), 0, name, user)
     }
+  })
+}
+
+test "each refusal is a whole sentence, even if the names in it are user and component" {
+  with_server(() => {
+    (team, component) = (released_example(), Entry { ..borrowed("component", []), notice: "x" })
+    expect team.send_import([ours("user", ["component"]), component]).status() == 204
+
+    taking = team.send_import([Entry { ..component, notice: some(none) }])
+    expect_conflict(taking, "shared_component")
+    expect taking.text_at("error")
+      == "components[0]: this would take from component, which user also uses. To do it anyway, set overwrite"
+
+    disowning = team.send_import([borrowed("user", [])])
+    expect_conflict(disowning, "own_component")
+    expect disowning.text_at("error")
+      == "components[0]: this would make user borrowed, though it's our own. To do it anyway, set overwrite"
   })
 }
 

@@ -5,7 +5,7 @@ import tasks
 import server/scenarios { TestClient, anonymous }
 import ../scenes {
   app_file, app_releases, app_under_gpl, approved_example, example_sections, expect_conflict,
-  file_in, with_prepared_server, with_server,
+  file_in, released_example, with_prepared_server, with_server,
 }
 
 with scenarios
@@ -87,8 +87,7 @@ test "a notices file needs no approval, and names its product however the path s
 
 test "a release keeps its notices file while the product's changes, or is refused" {
   with_server(() => {
-    team = approved_example()
-    expect team.release("1.0").status() == 200
+    team = released_example()
     team.unlink("shell", "compiled_in", "readline")
     team.borrow("shell", ["MIT", "GPL-3.0"])
     team.borrow("zlib", ["MIT"])
@@ -106,8 +105,7 @@ test "a release keeps its notices file while the product's changes, or is refuse
 
 test "a release's notices file is refused just as its notices are" {
   with_server(() => {
-    team = approved_example()
-    expect team.release("1.0").status() == 200
+    team = released_example()
     expect_both_notices_refused(team.dev, "{app_releases}/2.0", 404)
     expect_both_notices_refused(team.dev, "/products/shell/releases/1.0", 404)
     expect_both_notices_refused(team.dev, "/products/nope/releases/%201.0", 404)

@@ -10,8 +10,8 @@ import ../model { World }
 import ../model_writes
 import ../scenes {
   Team, add_account, admin, app_approval, app_releases, app_under_gpl, approved_example,
-  expect_conflict, new_team, read_pages, readline_use, release_body, restore_foreign_keys,
-  shell_use, upgrade, with_prepared_server, with_server,
+  expect_conflict, expect_not_found, new_team, read_pages, readline_use, release_body,
+  released_example, restore_foreign_keys, shell_use, upgrade, with_prepared_server, with_server,
 }
 
 with scenarios
@@ -58,8 +58,7 @@ test "a release says who made and approved it, and the same request gets the sam
 
 test "a product that has changed is only released under a new label, once it's approved again" {
   with_server(() => {
-    team = approved_example()
-    expect team.release("1.0").status() == 200
+    team = released_example()
     upgrade(team)
     expect_conflict(team.release("1.0"), "release_exists")
     expect_conflict(team.release("2.0"), "not_approved")
@@ -110,10 +109,18 @@ test "a label may be any name, and belongs to its product" {
   })
 }
 
+test "the releases of any component can be listed, even a borrowed one" {
+  with_server(() => {
+    dev = released_example().dev
+    expect_not_found(dev.get("/products/nope/releases"), "there's no product with that name")
+    reply = dev.get("/products/shell/releases")
+    expect reply.status() == 200 and reply.json_at("items") == "[]"
+  })
+}
+
 test "a release has the product's notices, and the use of each borrowed component" {
   with_server(() => {
-    team = approved_example()
-    expect team.release("1.0").status() == 200
+    team = released_example()
     expect team.counsel.get("{app_releases}/1.0/notices").body
       == `{"notices":[{"text":"GNU GENERAL PUBLIC LICENSE...","components":["readline"]},`
         + `{"text":"Permission is hereby granted...","components":["shell"]},`
@@ -134,8 +141,7 @@ test "a release has the product's notices, and the use of each borrowed componen
 test "a release reads the same once all that it was made from is edited or removed" {
   inserts = each<List<Sql>>([], [restore_foreign_keys])
   with_prepared_server(inserts, () => {
-    team = approved_example()
-    expect team.release("1.0").status() == 200
+    team = released_example()
     at_first = read_first_release(team.dev)
 
     expect team.counsel.delete(app_approval).status() == 204

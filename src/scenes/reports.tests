@@ -1,4 +1,5 @@
 // What the service says of a product as it is now.
+import json
 import keys
 import random
 import tasks
@@ -6,7 +7,10 @@ import server/scenarios
 import ../comparisons { enter_world }
 import ../model
 import ../model_writes { Entry }
-import ../scenes { approved_example, borrowed, example, new_team, ours, startup, with_server }
+import ../scenes {
+  app_releases, app_under_gpl, approved_example, borrowed, example, expect_bad_field,
+  expect_not_found, new_team, ours, released_example, startup, with_server,
+}
 
 with scenarios
 with Keys, keys.KeyChecks = scenes.fake_keys()
@@ -191,6 +195,30 @@ test "findings come in pages, and say which license each component is taken unde
   })
 }
 
+test "a page of findings or of a release's components starts after any name, and ends at its limit" {
+  with_server(() => {
+    dev = released_example().dev
+    for path in ["{app_under_gpl}/findings", "{app_releases}/1.0/components"] {
+      pages: List<(Text, List<Text>, Text?)> = [
+        ("limit=1", ["readline"], "cmVhZGxpbmU"),
+        ("limit=2", ["readline", "shell"], none),
+        ("after=cw", ["shell"], none),  // This is the name "s".
+        ("after=eno", [], none),        // This is "zz".
+      ]
+      for (query, listed, next) in pages {
+        page = json.parse(dev.get("{path}?{query}").body)
+        expect page.at("items").items().map(item => item.at("component").text()) == listed
+        expect page.at("next").opt_text() == next
+      }
+
+      for limit in [0, 101] { expect_bad_field(dev.get("{path}?limit={limit}"), "limit") }
+    }
+
+    expect dev.get("{app_under_gpl}/findings?after=eno").text_at("version")
+      == dev.get("{app_releases}/1.0").text_at("version")
+  })
+}
+
 test "a client that escapes its query, as HTTP libraries do, is shown every objection" {
   with_server(() => {
     team = startup()
@@ -242,6 +270,25 @@ test "there's no notice list while there's an objection" {
 }
 
 // ## Every report
+
+test "a report says that its product is missing before it says that its outgoing license is" {
+  with_server(() => {
+    dev = released_example().dev
+    for report in ["findings", "notices", "approval", "approval/changes"] {
+      for (product, message) in [
+        ("nope", "there's no component of our own with that name"),
+        ("shell", "there's no component of our own with that name"),
+        ("app", "the policy has no such outgoing license"),
+      ] {
+        expect_not_found(dev.get("/products/{product}/under/Nope/{report}"), message)
+      }
+
+      // Only an approval reads both names before it looks for either.
+      expect dev.get("/products/nope/under/%20Nope/{report}").status()
+        == if report == "approval" { 400 } else { 404 }
+    }
+  })
+}
 
 test "every report agrees with the model, as the products and the rules are rewritten" {
   set_time_limit(5m)

@@ -1,8 +1,11 @@
 // What counsel enters: the duties, the licenses and the policy.
+import json
 import keys
 import tasks
 import server/scenarios { becomes_true }
-import ../scenes { add_account, admin, duty_body, new_team, with_server }
+import ../scenes {
+  add_account, admin, duty_body, expect_bad_field, new_team, released_example, with_server,
+}
 
 with scenarios
 with Keys, keys.KeyChecks = scenes.fake_keys()
@@ -75,6 +78,20 @@ test "terms that are incomplete or can't be kept unchanged are refused" {
     ] {
       expect counsel.put("/licenses/GPL", terms).status() == 400
     }
+  })
+}
+
+test "a license may have 32 duties, and a notice of 100,000 bytes" {
+  with_server(() => {
+    team = released_example()
+    (duties, notice) = (List.filled_by(33, i => "duty{i}"), "é".repeat(50_000))
+    for duty in duties { team.set_duty(duty, ["compiled_in"]) }
+    team.set_license("Long", duties[..32], notice)
+
+    too_many = json.object().put("duties", duties).put("notice", "text")
+    expect_bad_field(team.counsel.put("/licenses/Long", too_many.finish()), "duties")
+    too_long = json.object().put("duties", duties[..32]).put("notice", "{notice}x")
+    expect team.counsel.put("/licenses/Long", too_long.finish()).status() == 400
   })
 }
 

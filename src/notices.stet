@@ -31,6 +31,10 @@ spec fn is_required_by(review: Review, count: Size, text: Str, name: Str) -> Boo
   }
 }
 
+spec fn is_listed(required_by: Map<Text, List<Text>>, text: Str, name: Str) -> Bool {
+  required_by.get(text) is some(names) and names.has(name)
+}
+
 // Two texts are the same notice only if they're the same byte for byte.
 pub fn combined(review: Review) -> List<Notice> {
   claim every later in 0..result.size {
@@ -58,25 +62,52 @@ pub fn combined(review: Review) -> List<Notice> {
 
     invariant every text: Text {
       every who: Text {
-        (required_by.get(text) is some(names) and names.has(who))
-          == is_required_by(review, at, text, who)
+        is_listed(required_by, text, who) == is_required_by(review, at, text, who)
       }
     }
 
-    :usable(name) = review.ruling(at) else continue
-    license = review.product.licenses.get(name) else panic("a usable license is a known one")
-    if not needs_notice(review, license, at) { continue }
+    :usable(license) = review.ruling(at) else continue
+    texts = required_texts(review, at, license)
+    spec earlier = required_by
+    for added, text in texts {
+      invariant every any_text: Text {
+        required_by.has(any_text) == (earlier.has(any_text) or texts[..added].has(any_text))
+      }
 
-    required_by.get_or_insert(license.notice, []).push(component.name)
-    if component.notice is some(own) and own != license.notice {
-      required_by.get_or_insert(own, []).push(component.name)
+      invariant every any_text: Text {
+        every who: Text {
+          is_listed(required_by, any_text, who)
+            == (is_listed(earlier, any_text, who)
+              or who == component.name and texts[..added].has(any_text))
+        }
+      }
+
+      required_by.get_or_insert(text, []).push(component.name)
     }
   }
 
   required_by.entry_list().map(entry => Notice { text: entry.key, components: entry.value })
 }
 
-pub fn needs_notice(review: Review, license: License, at: Size) -> Bool {
+// Returns the texts that a component requires under the license that it's taken under, each once
+// and the license's first. They're borrowed, since thousands of components may share a long one.
+pub fn required_texts(review: Review, at: Size, taken: Str) -> List<Str> {
+  require at < review.product.components.size
+  claim if review.ruling(at) is :usable(name) and name == taken {
+    every text: Text { result.has(text) == requires(review, at, text) }
+  }
+
+  license = review.product.licenses.get(taken) else panic("a usable license is a known one")
+  if not needs_notice(review, license, at) { return [] }
+
+  if review.product.components[at].notice is some(own) and own != license.notice {
+    [license.notice, own]
+  } else {
+    [license.notice]
+  }
+}
+
+fn needs_notice(review: Review, license: License, at: Size) -> Bool {
   require at < review.product.components.size
   claim result == any duty in license.duties {
     duty.needs_notice and has_chain(review.product.structure.contents, duty.crosses, at)

@@ -42,16 +42,6 @@ pub fn use_of(review: Review, at: Size) -> Use {
     else return Use { ruling, is_shipped, license: none, duties: [], notices: [] }
 
   duties = findings.weigh(review, at, license).duties.map(duty => duty.name)
-  Use { ruling, is_shipped, license, duties, notices: required_texts(review, at, license) }
-}
-
-fn required_texts(review: Review, at: Size, name: Str) -> List<Text> {
-  license = review.product.licenses.get(name) else panic("a usable license is a known one")
-  if not notices.needs_notice(review, license, at) { return [] }
-
-  if review.product.components[at].notice is some(own) and own != license.notice {
-    [license.notice, own]
-  } else {
-    [license.notice]
-  }
+  texts = notices.required_texts(review, at, license).map(text => copy text)
+  Use { ruling, is_shipped, license, duties, notices: texts }
 }

@@ -7,7 +7,7 @@ import ./chains { Part }
 import ./findings { Alternative, Finding }
 import ./names { Name }
 import ./parts { NamedPart }
-import ./rulings { Duty, Product, Review, Ruling }
+import ./rulings { Duty, Product, Review }
 
 pub type PageSize = Int where 1 <= it <= 100
 
@@ -75,7 +75,7 @@ pub fn page_of(review: Review, listed: [Size], paging: Paging) -> Page<FindingVi
 fn view(product: Product, at: Size, finding: Finding) -> FindingView {
   FindingView {
     component: product.components[at].name,
-    ruling: ruling_name(finding.ruling),
+    ruling: rulings.ruling_name(finding.ruling),
     license: if finding.ruling is :usable(name) { some(name) } else { none },
     alternatives: finding.alternatives.map(alternative_view),
     chains: finding.trails.map(trail => ChainView {
@@ -84,14 +84,6 @@ fn view(product: Product, at: Size, finding: Finding) -> FindingView {
     }),
     shipped_by: finding.shipped_by.map(chain => named_links(product, chain)),
   }
-}
-
-pub table ruling_name(ruling: Ruling) -> Str {
-  :own_work          => "own_work"
-  :usable(_)         => "usable"
-  :unknown_unshipped => "unknown_unshipped"
-  :unknown_license   => "unknown_license"
-  :refused_duties    => "refused_duties"
 }
 
 fn alternative_view(alternative: Alternative) -> AlternativeView {

@@ -53,6 +53,15 @@ pub type Ruling =
   | unknown_license
   | refused_duties
 
+// Clients are shown these, and saved releases and approvals hold them.
+pub table ruling_name(ruling: Ruling) -> Str {
+  :own_work          => "own_work"
+  :usable(_)         => "usable"
+  :unknown_unshipped => "unknown_unshipped"
+  :unknown_license   => "unknown_license"
+  :refused_duties    => "refused_duties"
+}
+
 pub fn Ruling.is_objection(self) -> Bool {
   match self {
     :unknown_license | :refused_duties => true

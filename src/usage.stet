@@ -1,10 +1,9 @@
 // How a product uses one borrowed component under an outgoing license.
 import json { Json }
 import ./chains { has_chain }
-import ./finding_pages
 import ./findings { arrives }
 import ./notices { requires }
-import ./rulings { Duty, Review, shipping }
+import ./rulings { Duty, Review, ruling_name, shipping }
 
 // `duties` arrive under `license`, and `notices` are the texts that they require. The license's
 // comes first, which is how a notices file tells it from the component's own.
@@ -18,7 +17,7 @@ pub data Use is Json {
 
 pub fn use_of(review: Review, at: Size) -> Use {
   require at < review.product.components.size
-  claim result.ruling == finding_pages.ruling_name(review.ruling(at))
+  claim result.ruling == ruling_name(review.ruling(at))
   claim result.is_shipped == has_chain(review.product.structure.contents, shipping, at)
   claim if review.ruling(at) is :usable(taken) {
     result.license == taken and every name: Text {
@@ -37,7 +36,7 @@ pub fn use_of(review: Review, at: Size) -> Use {
   }
 
   found = review.ruling(at)
-  (ruling, is_shipped) = (finding_pages.ruling_name(found), review.product.is_shipped(at))
+  (ruling, is_shipped) = (ruling_name(found), review.product.is_shipped(at))
   :usable(license) = found
     else return Use { ruling, is_shipped, license: none, duties: [], notices: [] }
 

@@ -7,6 +7,7 @@ import ./chains { has_chain }
 import ./findings { arrives }
 import ./notices { Notice }
 import ./rulings { Duty, Review, is_obstacle, shipping }
+import ./usage { Outline }
 
 // Only `clear` makes one, and an approval can't be saved without one.
 pub type Clearance { pub readonly fingerprint: List<u8> }
@@ -46,7 +47,7 @@ pub fn standing(review: Review, approved: [u8]) -> Standing {
 // ## The rule
 
 // Whether the component is borrowed, and `use` says what README.md has an approval cover of it.
-spec fn describes(use: Use, review: Review, at: Size) -> Bool {
+spec fn describes(use: HashedUse, review: Review, at: Size) -> Bool {
   review.product.components.get(at) is some(component)
     and component.origin == :borrowed
     and use.component == component.name
@@ -65,7 +66,7 @@ spec fn describes(use: Use, review: Review, at: Size) -> Bool {
 spec fn has_uses_of(other: Review, review: Review) -> Bool {
   every at, component in review.product.components {
     if component.origin == :borrowed {
-      any use: Use {
+      any use: HashedUse {
         describes(use, review, at)
           and any place in 0..other.product.components.size { describes(use, other, place) }
       }
@@ -103,12 +104,14 @@ pub proof fn same_version_means_unchanged(seen: Review, now: Review) {
 
 // ## What's hashed
 
-// A change to what's hashed makes every stored approval `changed`.
-data Use is Json { component: Text, is_shipped: Bool, license: Text?, duties: List<Text> }
-data Coverage { uses: List<Use>, notices: List<Notice> }
+// A change to what's hashed makes every stored approval `changed`, so this has a layout of its own,
+// which `usage.Use` can't alter. It has no notices, since those are hashed once for the whole
+// product, and no ruling, since in an acceptable product that follows from `license`.
+data HashedUse is Json { component: Text, is_shipped: Bool, license: Text?, duties: List<Text> }
+data Coverage { uses: List<HashedUse>, notices: List<Notice> }
 
 // No field is left out of the JSON, or blurred by it.
-claim every use: Use { json.try_decode<Use>(json.encode(use)) == use }
+claim every use: HashedUse { json.try_decode<HashedUse>(json.encode(use)) == use }
 claim every notice: Notice { json.try_decode<Notice>(json.encode(notice)) == notice }
 
 // This hashes one use at a time, since all of a large product's would take over 100 MB.
@@ -122,7 +125,7 @@ fn fingerprint(review: Review) -> List<u8> {
   for done, at in review.product.borrowed() {
     invariant has_hashed(hash, covered.uses[..done].flat_map(each => json.encode(each).bytes))
 
-    hash.add(json.encode(use_of(review, at)))
+    hash.add(json.encode(hashed_use(review, at)))
   }
 
   for done, notice in notices.combined(review) {
@@ -156,18 +159,14 @@ fn coverage(review: Review) -> Coverage {
   }
 
   Coverage {
-    uses: review.product.borrowed().map(at => use_of(review, at)),
+    uses: review.product.borrowed().map(at => hashed_use(review, at)),
     notices: notices.combined(review),
   }
 }
 
-fn use_of(review: Review, at: Size) -> Use {
+fn hashed_use(review: Review, at: Size) -> HashedUse {
   claim if review.product.components[at].origin == :borrowed { describes(result, review, at) }
 
-  (component, is_shipped) = (review.product.components[at].name, review.product.is_shipped(at))
-  :usable(license) = review.ruling(at)
-    else return Use { component, is_shipped, license: none, duties: [] }
-
-  duties = findings.weigh(review, at, license).duties.map(duty => duty.name)
-  Use { component, is_shipped, license, duties }
+  Outline { is_shipped, license, duties, .. } = usage.outline_of(review, at)
+  HashedUse { component: review.product.components[at].name, is_shipped, license, duties }
 }

@@ -3,9 +3,23 @@ import json { Json }
 import ./chains { has_chain }
 import ./findings { arrives }
 import ./notices { requires }
-import ./rulings { Duty, Review, ruling_name, shipping }
+import ./rulings { Duty, Review, Ruling, ruling_name, shipping }
 
-// `duties` arrive under `license`, and `notices` are the texts that they require. The license's
+// A use without its notices, which would take gigabytes to copy for all of a large product's
+// components. `license` is the one that's taken, if any is, and `duties` arrive under it.
+pub data Outline { ruling: Ruling, is_shipped: Bool, license: Text?, duties: List<Text> }
+
+pub fn outline_of(review: Review, at: Size) -> Outline {
+  require at < review.product.components.size
+
+  (ruling, is_shipped) = (review.ruling(at), review.product.is_shipped(at))
+  :usable(license) = ruling else return Outline { ruling, is_shipped, license: none, duties: [] }
+
+  duties = findings.weigh(review, at, license).duties.map(duty => duty.name)
+  Outline { ruling, is_shipped, license, duties }
+}
+
+// A use as clients are shown it. `notices` are the texts that its duties require. The license's
 // comes first, which is how a notices file tells it from the component's own.
 pub data Use is Json {
   ruling: Text,
@@ -35,12 +49,11 @@ pub fn use_of(review: Review, at: Size) -> Use {
       and first == terms.notice
   }
 
-  found = review.ruling(at)
-  (ruling, is_shipped) = (ruling_name(found), review.product.is_shipped(at))
-  :usable(license) = found
-    else return Use { ruling, is_shipped, license: none, duties: [], notices: [] }
+  Outline { ruling, is_shipped, license, duties } = outline_of(review, at)
+  texts: List<Text> = match license {
+    some(taken) => notices.required_texts(review, at, taken).map(text => copy text)
+    none => []
+  }
 
-  duties = findings.weigh(review, at, license).duties.map(duty => duty.name)
-  texts = notices.required_texts(review, at, license).map(text => copy text)
-  Use { ruling, is_shipped, license, duties, notices: texts }
+  Use { ruling: ruling_name(ruling), is_shipped, license, duties, notices: texts }
 }

@@ -2,12 +2,11 @@
 """Releases and compares the products that take the most memory. It needs psql. After `stet build`:
 
 DATA=$(mktemp -d) PROGRAM=tmp/main PORT=8391 URL=http://127.0.0.1:8391 kit/bin/with-database slow/heaviest_releases.py"""
-import os, subprocess, sys
+import os, sys
 
 sys.path.insert(0, os.path.join(os.path.dirname(__file__), "..", "test"))
-from largest import ADMIN, call, enter_product, enter_rules, long_name, wait_until_up
-
-UNDER, RELEASES = "/products/app/under/out0", "/products/app/releases"
+from harness import call, entry, psql, running_server, send_import
+from largest_product import RELEASES, UNDER, enter_product, enter_rules, long_name
 
 
 def approve_and_release(counsel, dev, label):
@@ -21,12 +20,12 @@ def approve_and_release(counsel, dev, label):
 
 def check_a_license_each(counsel, dev):
     """Each component gets a license of its own, with 32 duties. SQL saves 40,000 requests."""
-    subprocess.run(["psql", os.environ["DATABASE_URL"], "-Xqc", """
+    psql("""
         insert into license select name, 'text ' || id from component where origin = 'borrowed';
         insert into license_duty
         select name, duty from component, accepted_duty where origin = 'borrowed' and outgoing = 'out0';
         update component set licenses = array[name] where origin = 'borrowed';
-        analyze component, license, license_duty"""], check=True)
+        analyze component, license, license_duty""")
     approve_and_release(counsel, dev, "many")
     for path in [f"{RELEASES}/many/changes", f"{UNDER}/approval/changes"]:
         assert call(dev, "GET", path)["items"] == []
@@ -40,8 +39,7 @@ def check_longest_page(counsel, dev):
         for n in range(319):
             notice = f"{edition} {n}".ljust(100_000, "\x01")
             call(dev, "PUT", f"/components/lib{n}", {"origin": "borrowed", "licenses": ["long"], "notice": notice})
-        parts = [{"component": f"lib{n}", "link": "compiled_in"} for n in range(319)]
-        call(dev, "POST", "/imports", {"components": [{"name": "app", "origin": "own", "parts": parts}]}, 204)
+        send_import(dev, [entry("app", "own", [f"lib{n}" for n in range(319)])])
 
     enter("first")
     approve_and_release(counsel, dev, "first")
@@ -54,17 +52,10 @@ def check_longest_page(counsel, dev):
 
 
 def main():
-    server = subprocess.Popen([os.environ["PROGRAM"]], env={**os.environ, "ADMIN_TOKEN": ADMIN})
-    try:
-        wait_until_up()
-        counsel = call(ADMIN, "PUT", "/accounts/cy", {"role": "counsel"})["token"]
-        dev = call(ADMIN, "PUT", "/accounts/dev", {"role": "developer"})["token"]
+    with running_server() as (_, counsel, dev):
         enter_product(dev, enter_rules(counsel))
         check_a_license_each(counsel, dev)
         check_longest_page(counsel, dev)
-    finally:
-        server.terminate()
-        server.wait()
 
 
 main()

@@ -1,8 +1,9 @@
 #!/usr/bin/env python3
 """Releases the largest product on the built server, while another team keeps on writing."""
-import os, subprocess, time
+import time
 from concurrent.futures import ThreadPoolExecutor, wait
-from largest import ADMIN, KINDS, call, enter_product, enter_rules, wait_until_up
+from harness import ADMIN, KINDS, call, entry, running_server, send_import
+from largest_product import enter_product, enter_rules
 
 
 class Product:
@@ -44,7 +45,7 @@ def do_other_work(counsel, dev, tiny):
     call(counsel, "PUT", "/licenses/ISC", {"duties": [], "notice": "ISC"})
     call(counsel, "PUT", "/policy/refused", {"accepts": ["thanks"]})
     call(dev, "PUT", "/components/lib", library)
-    call(dev, "POST", "/imports", {"components": [{"name": "lib", "parts": [], **library}]}, 204)
+    send_import(dev, [entry("lib", **library)])
     call(dev, "PUT", link, status=204)
     call(counsel, "PUT", approval)
     tiny.release()
@@ -70,17 +71,9 @@ def check_releases(counsel, dev):
 
 
 def main():
-    server = subprocess.Popen([os.environ["PROGRAM"]], env={**os.environ, "ADMIN_TOKEN": ADMIN})
-    try:
-        wait_until_up()
-        counsel = call(ADMIN, "PUT", "/accounts/cy", {"role": "counsel"})["token"]
-        dev = call(ADMIN, "PUT", "/accounts/dev", {"role": "developer"})["token"]
+    with running_server() as (_, counsel, dev):
         enter_product(dev, enter_rules(counsel))
         check_releases(counsel, dev)
-    finally:
-        server.terminate()
-        server.wait()
 
 
-if __name__ == "__main__":
-    main()
+main()

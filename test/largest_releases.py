@@ -1,17 +1,11 @@
 #!/usr/bin/env python3
 """Releases the largest product that the limits allow, and compares it, on the built server."""
-import base64, os, subprocess
-from largest import ADMIN, call, enter_product, enter_rules, wait_until_up
-
-UNDER, RELEASES = "/products/app/under/out0", "/products/app/releases"
+from harness import after, call, running_server
+from largest_product import RELEASES, UNDER, enter_product, enter_rules
 
 
 def release(dev, label, status=200):
     return call(dev, "PUT", f"{RELEASES}/{label}", {"outgoing": "out0"}, status)
-
-
-def after(name):
-    return "after=" + base64.urlsafe_b64encode(name.encode()).decode().rstrip("=")
 
 
 def check_release(counsel, dev, names):
@@ -51,20 +45,12 @@ def check_too_large(dev, names):
 
 
 def main():
-    server = subprocess.Popen([os.environ["PROGRAM"]], env={**os.environ, "ADMIN_TOKEN": ADMIN})
-    try:
-        wait_until_up()
-        counsel = call(ADMIN, "PUT", "/accounts/cy", {"role": "counsel"})["token"]
-        dev = call(ADMIN, "PUT", "/accounts/dev", {"role": "developer"})["token"]
+    with running_server() as (_, counsel, dev):
         licenses = enter_rules(counsel)
         names = enter_product(dev, licenses)
         check_release(counsel, dev, names)
         check_changes(counsel, dev, licenses[7], names)
         check_too_large(dev, names)
-    finally:
-        server.terminate()
-        server.wait()
 
 
-if __name__ == "__main__":
-    main()
+main()

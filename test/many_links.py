@@ -1,30 +1,25 @@
 #!/usr/bin/env python3
 """Lists all the links of many products on the built server, and times that against their own lists."""
-import os, random, shutil, subprocess, time
-from largest import ADMIN, call, wait_until_up
+import random, shutil, time
+from harness import call, entry, psql, running_server, send_import
 
 LIBRARIES = [f"lib{n}" for n in range(10_000)]
 PRODUCTS = sorted(f"product{n}" for n in range(100))
-
-
-def entry(name, origin, parts):
-    return {"name": name, "origin": origin, "parts": [{"component": part, "link": "compiled_in"} for part in parts]}
 
 
 def analyze():
     """Has Postgres take the tables' statistics now, and keep them until this is called again."""
     if shutil.which("psql"):
         for table in ["component", "part"]:
-            statement = f"alter table {table} set (autovacuum_enabled = false); analyze {table}"
-            subprocess.run(["psql", os.environ["DATABASE_URL"], "-Xqc", statement], check=True)
+            psql(f"alter table {table} set (autovacuum_enabled = false); analyze {table}")
 
 
 def enter_products(dev):
     """Leaves Postgres with the statistics and plans that it had when there was just one product."""
     rng = random.Random(1)
-    call(dev, "POST", "/imports", {"components": [entry(name, "borrowed", []) for name in LIBRARIES]}, 204)
+    send_import(dev, [entry(name, "borrowed") for name in LIBRARIES])
     for name in PRODUCTS:
-        call(dev, "POST", "/imports", {"components": [entry(name, "own", rng.sample(LIBRARIES, 2_500))]}, 204)
+        send_import(dev, [entry(name, "own", rng.sample(LIBRARIES, 2_500))])
         if name == PRODUCTS[0]:
             analyze()
             assert len(list(Reader(dev, ["/parts?"] * 10))) == 25_000
@@ -57,18 +52,11 @@ def check_whole_list(dev):
 
 
 def main():
-    server = subprocess.Popen([os.environ["PROGRAM"]], env={**os.environ, "ADMIN_TOKEN": ADMIN})
-    try:
-        wait_until_up()
-        dev = call(ADMIN, "PUT", "/accounts/dev", {"role": "developer"})["token"]
+    with running_server() as (_, _, dev):
         enter_products(dev)
         check_whole_list(dev)
         analyze()
         check_whole_list(dev)
-    finally:
-        server.terminate()
-        server.wait()
 
 
-if __name__ == "__main__":
-    main()
+main()

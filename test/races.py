@@ -3,53 +3,29 @@
 
 A deadlock inside one statement needs a real race, which a simulated test doesn't have. And its
 tables are so small that Postgres takes almost any two writes for a conflict."""
-import json, os, random, shutil, signal, subprocess, time, urllib.error, urllib.request
+import os, random, shutil, signal, subprocess, time
 from concurrent.futures import ThreadPoolExecutor
 from contextlib import contextmanager
+from functools import partial
 from threading import Timer
+from harness import call, entry, psql, running_server, send_import
 
-ADMIN = "an-admin-token-for-this-test"
 CALLERS = 4
-opener = urllib.request.build_opener(urllib.request.ProxyHandler({}))
 
 
-def call(token, method, path, body=None, refused_with=None):
-    data = None if body is None else json.dumps(body).encode()
-    headers = {"authorization": f"Bearer {token}", "content-type": "application/json"}
-    request = urllib.request.Request(os.environ["URL"] + path, data, headers, method=method)
-    try:
-        text = opener.open(request).read()
-    except urllib.error.HTTPError as refusal:
-        assert refusal.status == refused_with, f"{method} {path} got {refusal.status}: {refusal.read()}"
-        return json.load(refusal)
-    assert refused_with is None, f"{method} {path} succeeded"
-    return json.loads(text) if text else None
-
-
-def at_once(token, method, path, bodies):
+def at_once(send, bodies):
     with ThreadPoolExecutor(len(bodies)) as pool:
-        list(pool.map(lambda body: call(token, method, path, body), bodies))
-
-
-def wait_until_up():
-    for _ in range(300):
-        try:
-            return opener.open(os.environ["URL"] + "/healthz")
-        except OSError:
-            time.sleep(0.2)
-    raise SystemExit("the server didn't start")
+        list(pool.map(send, bodies))
 
 
 def lock_file(product, names):
-    parts = [{"component": name, "link": "compiled_in"} for name in names]
-    borrowed = [{"name": name, "origin": "borrowed", "licenses": ["MIT"], "parts": []} for name in names]
-    return {"components": [{"name": product, "origin": "own", "parts": parts}] + borrowed}
+    return [entry(product, "own", names)] + [entry(name, "borrowed", licenses=["MIT"]) for name in names]
 
 
 def race_opposite_imports(dev):
     names = [f"lib{n}" for n in range(5_000)]
     for _ in range(3):
-        at_once(dev, "POST", "/imports", [lock_file("web", names), lock_file("cli", names[::-1])])
+        at_once(partial(send_import, dev), [lock_file("web", names), lock_file("cli", names[::-1])])
 
 
 def race_drawn_lists(counsel, dev):
@@ -66,25 +42,21 @@ def race_drawn_lists(counsel, dev):
 
     for turn in range(6):
         lists = draw([f"pkg{turn // 2}-{n}" for n in range(1_500)], 1_000)  # New ones, and then old.
-        at_once(dev, "POST", "/imports", [lock_file(f"app{n % 2}", names) for n, names in enumerate(lists)])
+        at_once(partial(send_import, dev), [lock_file(f"app{n % 2}", names) for n, names in enumerate(lists)])
         for n in range(2):
             saved = [part["component"] for part in call(dev, "GET", f"/parts?container=app{n}")["items"]]
             assert saved in map(sorted, lists[n::2])
 
         lists = draw(duties[:40], 32)
         call(counsel, "PUT", "/licenses/MIT", {"duties": duties[:turn % 2], "notice": "text"})
-        at_once(counsel, "PUT", "/licenses/MIT", [{"duties": names, "notice": "text"} for names in lists])
+        at_once(partial(call, counsel, "PUT", "/licenses/MIT"),
+                [{"duties": names, "notice": "text"} for names in lists])
         assert call(dev, "GET", "/licenses/MIT")["duties"] in map(sorted, lists)
 
         lists = draw(duties, 900)
         call(counsel, "PUT", "/policy/Open", {"accepts": duties[:turn % 2]})
-        at_once(counsel, "PUT", "/policy/Open", [{"accepts": names} for names in lists])
+        at_once(partial(call, counsel, "PUT", "/policy/Open"), [{"accepts": names} for names in lists])
         assert call(dev, "GET", "/policy")["outgoing"][0]["accepts"] in map(sorted, lists)
-
-
-def entry(name, origin, parts=(), licenses=()):
-    links = [{"component": part, "link": "compiled_in"} for part in parts]
-    return {"name": name, "origin": origin, "licenses": licenses, "parts": links}
 
 
 @contextmanager
@@ -92,10 +64,10 @@ def stalled(lock, request):
     """Keeps a request waiting until the block ends, by a query that takes a lock and gives one row."""
     with ThreadPoolExecutor(1) as pool, subprocess.Popen(
             ["psql", os.environ["DATABASE_URL"], "-XAtq", "-v", "ON_ERROR_STOP=1"],
-            stdin=subprocess.PIPE, stdout=subprocess.PIPE, text=True) as psql:
+            stdin=subprocess.PIPE, stdout=subprocess.PIPE, text=True) as session:
         def ask(query):
-            print(query, file=psql.stdin, flush=True)
-            return psql.stdout.readline().strip()
+            print(query, file=session.stdin, flush=True)
+            return session.stdout.readline().strip()
 
         ask(f"begin; {lock};")
         reply = pool.submit(request)
@@ -105,10 +77,10 @@ def stalled(lock, request):
         yield reply
 
 
-def stalled_import(dev, entries, refused_with):
+def stalled_import(dev, entries, status):
     """Keeps an import waiting to save its first entry."""
     return stalled(f"select id from component where name = '{entries[0]['name']}' for update",
-                   lambda: call(dev, "POST", "/imports", {"components": entries}, refused_with))
+                   lambda: send_import(dev, entries, status))
 
 
 def race_new_users(dev):
@@ -121,15 +93,16 @@ def race_new_users(dev):
             # These keep the four on different pages of each index, as in a database of real size.
             before, after = [[entry(f"{prefix}{n}", "borrowed", [f"{prefix}{n}"]) for n in range(600)]
                              for prefix in (each["name"][:-1], each["name"])]
-            call(dev, "POST", "/imports", {"components": before + [each] + after})
+            send_import(dev, before + [each] + after)
 
         taking = [entry(one, "own", [readline]), entry(readline, "borrowed", licenses=["MIT"])]
-        with stalled_import(dev, taking, refused_with=409) as reply:
-            call(dev, *{
-                "import": ("POST", "/imports", {"components": [entry(two, "own", [shell])]}),
-                "link": ("PUT", f"/components/{two}/parts/{shell}/compiled_in"),
-                "origin": ("PUT", f"/components/{two}", {"origin": "own"}),
-            }[way])
+        with stalled_import(dev, taking, status=409) as reply:
+            if way == "import":
+                send_import(dev, [entry(two, "own", [shell])])
+            elif way == "link":
+                call(dev, "PUT", f"/components/{two}/parts/{shell}/compiled_in", status=204)
+            else:
+                call(dev, "PUT", f"/components/{two}", {"origin": "own"})
         assert f"{readline}, which {two} " in reply.result()["error"]
 
 
@@ -138,11 +111,10 @@ def race_changes_to_a_chain(dev):
     rng = random.Random(1)
     names = [f"link{n}" for n in range(1_500)]
     chain = [entry(name, "borrowed", names[n + 1:n + 2]) for n, name in enumerate(names)]
-    call(dev, "POST", "/imports", {"components": chain})
+    send_import(dev, chain)
     for turn in range(3):
-        at_once(dev, "POST", "/imports", [
-            {"components": [{**each, "notice": f"{turn}-{n}"} for each in rng.sample(chain, 700)]}
-            for n in range(CALLERS)])
+        at_once(partial(send_import, dev), [
+            [{**each, "notice": f"{turn}-{n}"} for each in rng.sample(chain, 700)] for n in range(CALLERS)])
 
 
 def race_releases(counsel, dev):
@@ -150,7 +122,7 @@ def race_releases(counsel, dev):
     names = [f"piece{n}" for n in range(1_200)]
     approval, releases = "/products/shop/under/Open/approval", "/products/shop/releases"
     call(counsel, "PUT", "/licenses/MIT", {"duties": [], "notice": "text"})
-    call(dev, "POST", "/imports", lock_file("shop", names))
+    send_import(dev, lock_file("shop", names))
     call(counsel, "PUT", approval)
 
     def release(label):
@@ -165,10 +137,10 @@ def race_releases(counsel, dev):
             assert sorted(listed, key=lambda each: each["released_at"].rstrip("Z")) == listed
 
     with stalled("lock table release in share mode; select 1", lambda: release("late")) as reply:
-        call(dev, "POST", "/imports", {"components": [
-            entry("piece0", "borrowed", ["added"], ["MIT"]), entry("added", "borrowed", [], ["MIT"])]})
-        at_once(counsel, "PUT", approval, [None] * CALLERS)
-        call(counsel, "DELETE", approval)
+        send_import(dev, [entry("piece0", "borrowed", ["added"], licenses=["MIT"]),
+                          entry("added", "borrowed", licenses=["MIT"])])
+        at_once(partial(call, counsel, "PUT", approval), [None] * CALLERS)
+        call(counsel, "DELETE", approval, status=204)
     assert all(reply.result()[field] == made[0][field] for field in ["version", "approved_at"])
     assert call(dev, "GET", f"{releases}/late/changes?to=0.0")["items"] == []
     assert [each["component"] for each in call(dev, "GET", f"{releases}/late/changes")["items"]] == ["added"]
@@ -181,8 +153,8 @@ def race_removal(counsel, dev):
     with ThreadPoolExecutor(1) as pool, stalled(
             "lock table release in share mode; select 1",
             lambda: call(dev, "PUT", "/products/brief/releases/1", {"outgoing": "Open"})) as reply:
-        call(counsel, "DELETE", "/products/brief/under/Open/approval")
-        removal = pool.submit(call, dev, "DELETE", "/components/brief", refused_with=409)
+        call(counsel, "DELETE", "/products/brief/under/Open/approval", status=204)
+        removal = pool.submit(call, dev, "DELETE", "/components/brief", status=409)
         time.sleep(0.5)
     removal.result()
     assert call(dev, "GET", "/products/brief/releases")["items"] == [reply.result()]
@@ -201,8 +173,7 @@ def pause_while_writing(server, counsel, dev):
 def count_deadlocks():
     """A connection's counts are only sure to be in once it has closed."""
     def count(column):
-        query = f"select {column} from pg_stat_database where datname = current_database()"
-        return int(subprocess.check_output(["psql", os.environ["DATABASE_URL"], "-XAtc", query]))
+        return int(psql(f"select {column} from pg_stat_database where datname = current_database()"))
 
     for _ in range(300):
         if count("numbackends") == 1:
@@ -216,11 +187,7 @@ def main():
         with open(os.environ["SKIP_FILE"], "w") as reason:
             return reason.write("it needs psql, to hold locks and count deadlocks")
 
-    server = subprocess.Popen([os.environ["PROGRAM"]], env={**os.environ, "ADMIN_TOKEN": ADMIN})
-    try:
-        wait_until_up()
-        dev = call(ADMIN, "PUT", "/accounts/dev", {"role": "developer"})["token"]
-        counsel = call(ADMIN, "PUT", "/accounts/cy", {"role": "counsel"})["token"]
+    with running_server() as (server, counsel, dev):
         race_new_users(dev)
         race_changes_to_a_chain(dev)
         race_opposite_imports(dev)
@@ -228,9 +195,6 @@ def main():
         race_releases(counsel, dev)
         race_removal(counsel, dev)
         pause_while_writing(server, counsel, dev)
-    finally:
-        server.terminate()
-        server.wait()
 
     deadlocks = count_deadlocks()
     assert deadlocks == 0, f"there were {deadlocks} deadlocks"

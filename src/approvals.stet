@@ -43,7 +43,7 @@ fn show_approval(
   (saved, judged) = db.snapshot<(ApprovalRow, (Product, Set<Text>)?)>(tx => {
     if find_while_borrowed(edit tx, name, outgoing) is some(found) { return (found, none) }
 
-    id = products.id_of(edit tx, names.from_path(name))
+    id = products.own_id(edit tx, names.from_path(name))
     license = policy.find_outgoing(edit tx, names.from_path(outgoing))
     found = find(edit tx, id, license.name) else fail no_such_approval()
     (found, (products.load(edit tx, id), license.accepts))
@@ -111,7 +111,7 @@ fn approve(
   }
 
   check_only_version_sent(request, body)
-  id = products.id_of(edit tx, names.from_path(name))
+  id = products.own_id(edit tx, names.from_path(name))
   license = policy.find_outgoing(edit tx, names.from_path(outgoing))
   product = products.load(edit tx, id)
   review = product.under(license.accepts)
@@ -176,7 +176,7 @@ fn list_changes(
   paging: Paging,
 ) -> Page<Change> {
   (approval, recorded, product, accepts) = db.snapshot(tx => {
-    id = products.id_of(edit tx, names.from_path(name))
+    id = products.own_id(edit tx, names.from_path(name))
     license = policy.find_outgoing(edit tx, names.from_path(outgoing))
     found = find(edit tx, id, license.name) else fail no_such_approval()
 

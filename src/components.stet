@@ -1,7 +1,7 @@
 // Developers record each component: whether it's our own, and if not, what it's offered under.
 import error
 import json { Json }
-import sql
+import sql { Row }
 import server/db { Page, Tx }
 import server/http { SignedIn, WithSlashes }
 import server/owned
@@ -16,6 +16,13 @@ pub fn add_routes(edit router: http.Router<Text>) {
   router.read("GET /components/:name*", show_component)
   router.change("PUT /components/:name*", set_component)
   router.change("DELETE /components/:name*", remove_component)
+}
+
+pub data Identity is Row { id: Int, origin: Origin }
+
+// This finds a component of either origin. `products.own_id` finds only one that can be judged.
+pub fn identify(edit tx: Tx, name: Name) -> Identity? {
+  tx.one<Identity>("select id, origin from {access.components()} where name = {name}")
 }
 
 data Filter is http.Query { origin: Origin? = none }

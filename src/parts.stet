@@ -9,6 +9,7 @@ import server/owned
 import server/verbs { Verbs }
 import ./access { Developer }
 import ./chains { Link }
+import ./components
 import ./names { Name }
 
 pub fn add_routes(edit router: http.Router<Text>) {
@@ -102,7 +103,8 @@ fn add_part(
   component: WithSlashes,
   link: Link,
 ) {
-  (container_id, component_id) = (id_of(edit tx, container), id_of(edit tx, component))
+  container_id = any_component_id(edit tx, container)
+  component_id = any_component_id(edit tx, component)
   tx.execute("""
     insert into {access.edit_parts(developer)} (container_id, link, component_id)
     values ({container_id}, {link}, {component_id})
@@ -117,15 +119,14 @@ fn remove_part(
   component: WithSlashes,
   link: Link,
 ) {
-  (container_id, component_id) = (id_of(edit tx, container), id_of(edit tx, component))
+  container_id = any_component_id(edit tx, container)
+  component_id = any_component_id(edit tx, component)
   tx.must_change("""
     delete from {access.edit_parts(developer)}
     where container_id = {container_id} and link = {link} and component_id = {component_id}
     """)
 }
 
-fn id_of(edit tx: Tx, name: WithSlashes) -> Int {
-  error.found(
-    tx.one<Int>("select id from {access.components()} where name = {names.from_path(name)}")
-  )
+fn any_component_id(edit tx: Tx, name: WithSlashes) -> Int {
+  error.found(components.identify(edit tx, names.from_path(name))).id
 }

@@ -4,6 +4,7 @@ import sql
 import server/db { Tx }
 import server/row
 import ./access
+import ./components
 import ./licenses { LicenseRow }
 import ./names { Name }
 import ./parts { PartRow }
@@ -15,9 +16,14 @@ const max_components = 20_000
 const max_parts = 200_000
 const max_notice_bytes = 32_000_000
 
-pub fn id_of(edit tx: Tx, name: Name) -> Int {
-  tx.one<Int>("select id from {access.components()} where name = {name} and origin = 'own'")
-    else fail error.not_found("there's no component of our own with that name")
+pub fn own_id(edit tx: Tx, name: Name) -> Int {
+  found = components.identify(edit tx, name) else fail not_our_own()
+  if found.origin != :own { fail not_our_own() }
+  found.id
+}
+
+pub fn not_our_own() -> error.Error {
+  error.not_found("there's no component of our own with that name")
 }
 
 // The product's components are in order of name, after the product itself.
@@ -33,14 +39,14 @@ fn read_rows(edit tx: Tx, id: Int) -> ProductRows {
   prefer_indexes(edit tx)
   ids = contained_ids(edit tx, id)
   check_notice_size(edit tx, ids)
-  components = tx.all<ComponentRow>(
+  contained = tx.all<ComponentRow>(
     "select * from {access.components()} where id = any({ids}) order by id <> {id}, name"
   )
   links = read_parts(edit tx, ids)
   offered = tx.all<LicenseRow>("select * from {licenses_offered(ids)} offered")
   duty_names = Set.of(offered.flat_map(each => each.duties)).keys()
   duties = tx.all<Duty>("select * from {access.duties()} where name = any({duty_names})")
-  ProductRows { components, parts: links, licenses: offered, duties }
+  ProductRows { components: contained, parts: links, licenses: offered, duties }
 }
 
 // Just after a large import, Postgres still takes the tables for small ones. It would scan all the

@@ -11,6 +11,7 @@ import ./access { Developer }
 import ./approvals { ApprovalRow }
 import ./changes { Change }
 import ./clearance { Clearance }
+import ./components
 import ./finding_pages { Paging }
 import ./inventories { Inventory }
 import ./names { Name }
@@ -93,7 +94,7 @@ fn decide(edit tx: Tx, name: Name, label: Name, outgoing: Name) -> Decision {
       }
   }
 
-  id = products.id_of(edit tx, name)
+  id = products.own_id(edit tx, name)
   license = policy.find_outgoing(edit tx, outgoing)
   if find(edit tx, id, label) is some(earlier) {
     if is_repeat(edit tx, id, license, earlier) { return :repeat(earlier) }
@@ -144,8 +145,8 @@ fn save(developer: Developer, edit tx: Tx, id: Int, label: Name, draft: Draft) -
 // ## Reading releases
 
 // A product keeps its releases while it's marked as borrowed.
-fn product_id(edit tx: Tx, name: WithSlashes) -> Int {
-  tx.one<Int>("select id from {access.components()} where name = {names.from_path(name)}")
+fn own_or_borrowed_id(edit tx: Tx, name: WithSlashes) -> Int {
+  components.identify(edit tx, names.from_path(name))?.id
     else fail error.not_found("there's no product with that name")
 }
 
@@ -161,7 +162,7 @@ fn list_releases(
   name: WithSlashes,
   paging: owned.Wanted<100>,
 ) -> Page<Release> {
-  id = product_id(edit tx, name)
+  id = own_or_borrowed_id(edit tx, name)
   rows: sql.Rows<NumberedRelease> =
     "select number, {columns} from {access.releases()} where product_id = {id}"
   page = tx.page<NumberedRelease>(rows, "number", paging.page())
@@ -169,7 +170,7 @@ fn list_releases(
 }
 
 fn show_release(_: SignedIn<Text>, edit tx: Tx, name: WithSlashes, label: WithSlashes) -> Release {
-  id = product_id(edit tx, name)
+  id = own_or_borrowed_id(edit tx, name)
   find(edit tx, id, names.from_path(label)) else fail no_such_release()
 }
 
@@ -181,7 +182,7 @@ fn read_inventory(edit tx: Tx, id: Int, label: Name) -> Inventory {
 
 fn load(name: WithSlashes, label: WithSlashes) -> Inventory {
   db.snapshot(tx => {
-    id = product_id(edit tx, name)
+    id = own_or_borrowed_id(edit tx, name)
     read_inventory(edit tx, id, names.from_path(label))
   })
 }
@@ -241,7 +242,7 @@ fn list_changes(
 
 fn load_both(name: WithSlashes, label: Name, other: Name) -> (Inventory, Inventory) {
   db.snapshot(tx => {
-    id = product_id(edit tx, name)
+    id = own_or_borrowed_id(edit tx, name)
     (read_inventory(edit tx, id, label), read_inventory(edit tx, id, other))
   })
 }
@@ -253,7 +254,7 @@ fn load_with_present(
   label: Name,
 ) -> (Inventory, Inventory) {
   (product, accepts, released) = db.snapshot(tx => {
-    id = products.id_of(edit tx, names.from_path(name))
+    id = products.own_id(edit tx, names.from_path(name))
     release = find(edit tx, id, label) else fail no_such_release()
     accepts = policy.find_outgoing(edit tx, release.outgoing).accepts
 

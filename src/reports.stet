@@ -40,7 +40,7 @@ data Summary is Json {
 
 fn show_summary(_: SignedIn<Text>, request: http.Request, name: WithSlashes) -> Summary {
   (product, candidates) = db.snapshot(tx => {
-    id = products.id_of(edit tx, names.from_path(name))
+    id = products.own_id(edit tx, names.from_path(name))
     (products.load(edit tx, id), policy.all_outgoing(edit tx))
   })
 
@@ -171,7 +171,7 @@ fn own_inside(product: Product) -> List<Text> {
 
 fn load(name: WithSlashes, outgoing: WithSlashes) -> (Product, Set<Text>) {
   db.snapshot(tx => {
-    id = products.id_of(edit tx, names.from_path(name))
+    id = products.own_id(edit tx, names.from_path(name))
     accepts = policy.find_outgoing(edit tx, names.from_path(outgoing)).accepts
     (products.load(edit tx, id), accepts)
   })

@@ -11,13 +11,12 @@ import server/verbs { Verbs }
 import ./access { Counsel }
 import ./changes { Change }
 import ./clearance { Clearance, Standing }
+import ./components
 import ./finding_pages { Paging }
 import ./inventories { Inventory }
-import ./names
-import ./policy
+import ./names { Name }
 import ./products
-import ./reports
-import ./rulings { Product }
+import ./proposals { Facts, Proposal }
 import ./use_pages
 
 pub fn add_routes(edit router: http.Router<Text>) {
@@ -34,43 +33,49 @@ fn ApprovalRow.view(self, standing: Standing) -> Approval {
   Approval { approved_by: @approved_by, approved_at: @approved_at, standing }
 }
 
-fn show_approval(
-  _: SignedIn<Text>,
-  request: http.Request,
-  name: WithSlashes,
-  outgoing: WithSlashes,
-) -> Approval {
-  (saved, judged) = db.snapshot<(ApprovalRow, (Product, Set<Text>)?)>(tx => {
-    if find_while_borrowed(edit tx, name, outgoing) is some(found) { return (found, none) }
-
-    id = products.own_id(edit tx, names.from_path(name))
-    license = policy.find_outgoing(edit tx, names.from_path(outgoing))
-    found = find(edit tx, id, license.name) else fail no_such_approval()
-    (found, (products.load(edit tx, id), license.accepts))
-  })
-
-  (product, accepts) = judged else return saved.view(:blocked)
-  saved.view(request.compute(() => clearance.standing(product.under(accepts), saved.fingerprint)))
-}
-
 pub fn find(edit tx: Tx, id: Int, outgoing: Str) -> ApprovalRow? {
   tx.one<ApprovalRow>(
     "select * from {access.approvals()} where product_id = {id} and outgoing = {outgoing}"
   )
 }
 
-fn no_such_approval() -> error.Error {
-  error.not_found("the product hasn't been approved under this license")
+fn approval_of(edit tx: Tx, proposal: Proposal) -> ApprovalRow {
+  find(edit tx, proposal.product_id, proposal.outgoing.name)
+    else fail error.not_found("the product hasn't been approved under this license")
 }
 
+// ## Reading an approval
+
 // A product that has since been marked as borrowed can't be judged, but it keeps its approvals.
-fn find_while_borrowed(edit tx: Tx, name: WithSlashes, outgoing: WithSlashes) -> ApprovalRow? {
-  tx.one<ApprovalRow>("""
-    select * from {access.approvals()}
-    where outgoing = {names.from_path(outgoing)} and product_id in (
-      select id from {access.components()} where name = {names.from_path(name)} and origin = 'borrowed')
-    """)
+type Approved = own(ApprovalRow, Facts) | borrowed(ApprovalRow)
+
+fn read_approved(edit tx: Tx, name: Name, outgoing: Name) -> Approved {
+  product = components.identify(edit tx, name) else fail products.not_our_own()
+  match product.origin {
+    :own => {
+      proposal = proposals.for_product(edit tx, product.id, outgoing)
+      approval = approval_of(edit tx, proposal)
+      :own(approval, proposal.load(edit tx))
+    }
+    :borrowed => :borrowed(find(edit tx, product.id, outgoing) else fail products.not_our_own())
+  }
 }
+
+fn show_approval(
+  _: SignedIn<Text>,
+  request: http.Request,
+  name: WithSlashes,
+  outgoing: WithSlashes,
+) -> Approval {
+  (product, license) = (names.from_path(name), names.from_path(outgoing))
+  match db.snapshot(tx => read_approved(edit tx, product, license)) {
+    :own(approval, facts) =>
+      approval.view(request.compute(() => clearance.standing(facts.review(), approval.fingerprint)))
+    :borrowed(approval) => approval.view(:blocked)
+  }
+}
+
+// ## Approving
 
 // An empty version is a wrong one, so a client that has lost it doesn't approve whatever is there.
 data Seen { version: Text? = none }
@@ -111,11 +116,10 @@ fn approve(
   }
 
   check_only_version_sent(request, body)
-  id = products.own_id(edit tx, names.from_path(name))
-  license = policy.find_outgoing(edit tx, names.from_path(outgoing))
-  product = products.load(edit tx, id)
-  review = product.under(license.accepts)
-  cleared = clearance.clear(review) else fail reports.not_acceptable()
+  proposal = proposals.find(edit tx, name, outgoing)
+  facts = proposal.load(edit tx)
+  review = facts.review()
+  cleared = clearance.clear(review) else fail proposals.not_acceptable()
   if seen.version is some(version) and version != cleared.version() {
     fail error.conflict(
       "the product has changed since that version was read",
@@ -123,8 +127,9 @@ fn approve(
     )
   }
 
-  approval = save(counsel, edit tx, id, license.name, cleared)
-  save_uses(counsel, edit tx, id, license.name, cleared, Inventory(review))
+  (id, license) = (proposal.product_id, proposal.outgoing.name)
+  approval = save(counsel, edit tx, id, license, cleared)
+  save_uses(counsel, edit tx, id, license, cleared, Inventory(review))
   approval.view(:current)
 }
 
@@ -175,18 +180,14 @@ fn list_changes(
   outgoing: WithSlashes,
   paging: Paging,
 ) -> Page<Change> {
-  (approval, recorded, product, accepts) = db.snapshot(tx => {
-    id = products.own_id(edit tx, names.from_path(name))
-    license = policy.find_outgoing(edit tx, names.from_path(outgoing))
-    found = find(edit tx, id, license.name) else fail no_such_approval()
-
-    // The product comes first, since loading one can briefly take most of a request's memory.
-    loaded = products.load(edit tx, id)
-    (found, find_uses(edit tx, id, license.name, found), loaded, license.accepts)
+  (approval, facts, recorded) = db.snapshot(tx => {
+    proposal = proposals.find(edit tx, name, outgoing)
+    found = approval_of(edit tx, proposal)
+    (found, proposal.load(edit tx), find_uses(edit tx, proposal, found))
   })
 
   request.compute(() => {
-    review = product.under(accepts)
+    review = facts.review()
     if recorded is some(approved) {
       return use_pages.changes_between(approved, Inventory(review), paging)
     }
@@ -200,9 +201,10 @@ fn list_changes(
 }
 
 // An approval that was saved by a build from before releases has none.
-fn find_uses(edit tx: Tx, id: Int, outgoing: Str, approval: ApprovalRow) -> Inventory? {
+fn find_uses(edit tx: Tx, proposal: Proposal, approval: ApprovalRow) -> Inventory? {
   tx.one<Inventory>("""
     select texts, entries from {access.approved_uses()}
-    where product_id = {id} and outgoing = {outgoing} and fingerprint = {approval.fingerprint}
+    where product_id = {proposal.product_id} and outgoing = {proposal.outgoing.name}
+      and fingerprint = {approval.fingerprint}
     """)
 }

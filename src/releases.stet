@@ -16,8 +16,9 @@ import ./finding_pages { Paging }
 import ./inventories { Inventory }
 import ./names { Name }
 import ./notice_files
-import ./policy { Outgoing }
+import ./policy
 import ./products
+import ./proposals { Proposal }
 import ./reports { NoticeList }
 import ./use_pages { ComponentUse }
 
@@ -95,26 +96,26 @@ fn decide(edit tx: Tx, name: Name, label: Name, outgoing: Name) -> Decision {
   }
 
   id = products.own_id(edit tx, name)
-  license = policy.find_outgoing(edit tx, outgoing)
+  proposal = proposals.for_product(edit tx, id, outgoing)
   if find(edit tx, id, label) is some(earlier) {
-    if is_repeat(edit tx, id, license, earlier) { return :repeat(earlier) }
+    if is_repeat(edit tx, proposal, earlier) { return :repeat(earlier) }
     fail error.conflict("the product has another release with that label", code: "release_exists")
   }
 
-  product = products.load(edit tx, id)
-  review = product.under(license.accepts)
-  cleared = clearance.clear(review) else fail reports.not_acceptable()
-  approval = approvals.find(edit tx, id, license.name) else fail not_approved()
+  (facts, license) = (proposal.load(edit tx), proposal.outgoing.name)
+  review = facts.review()
+  cleared = clearance.clear(review) else fail proposals.not_acceptable()
+  approval = approvals.find(edit tx, id, license) else fail not_approved()
   if approval.fingerprint != cleared.fingerprint { fail not_approved() }
 
-  :approved(id, Draft { outgoing: license.name, approval, cleared, inventory: Inventory(review) })
+  :approved(id, Draft { outgoing: license, approval, cleared, inventory: Inventory(review) })
 }
 
 // A product that's too large to judge has no version, just as one with an objection has none.
-fn is_repeat(edit tx: Tx, id: Int, license: Outgoing, earlier: Release) -> Bool {
-  if earlier.outgoing != license.name { return false }
-  product = products.load(edit tx, id) catch error.Error { status: 422, .. } { return false }
-  clearance.clear(product.under(license.accepts)) is some(now) and now.version() == earlier.version
+fn is_repeat(edit tx: Tx, proposal: Proposal, earlier: Release) -> Bool {
+  if earlier.outgoing != proposal.outgoing.name { return false }
+  facts = proposal.load(edit tx) catch error.Error { status: 422, .. } { return false }
+  clearance.clear(facts.review()) is some(now) and now.version() == earlier.version
 }
 
 fn not_approved() -> error.Error {
@@ -253,14 +254,12 @@ fn load_with_present(
   name: WithSlashes,
   label: Name,
 ) -> (Inventory, Inventory) {
-  (product, accepts, released) = db.snapshot(tx => {
+  (facts, released) = db.snapshot(tx => {
     id = products.own_id(edit tx, names.from_path(name))
     release = find(edit tx, id, label) else fail no_such_release()
-    accepts = policy.find_outgoing(edit tx, release.outgoing).accepts
-
-    // The product comes first, since loading one can briefly take most of a request's memory.
-    (products.load(edit tx, id), accepts, read_inventory(edit tx, id, label))
+    proposal = proposals.for_product(edit tx, id, release.outgoing)
+    (proposal.load(edit tx), read_inventory(edit tx, id, label))
   })
 
-  (released, request.compute(() => Inventory(product.under(accepts))))
+  (released, request.compute(() => Inventory(facts.review())))
 }

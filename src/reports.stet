@@ -1,6 +1,5 @@
 // What the service says about a product. Each reply comes from one snapshot of the database, and is
 // worked out after that has ended, so that it doesn't hold a connection.
-import error
 import format { Flat }
 import json { Json }
 import server/db { Page }
@@ -14,6 +13,7 @@ import ./notice_files
 import ./notices { Notice }
 import ./policy { Outgoing }
 import ./products
+import ./proposals { Facts }
 import ./rulings { Product, Review, is_obstacle, is_unknown, ships_unknown }
 
 pub fn add_routes(edit router: http.Router<Text>) {
@@ -169,12 +169,8 @@ fn own_inside(product: Product) -> List<Text> {
 
 // ## One outgoing license
 
-fn load(name: WithSlashes, outgoing: WithSlashes) -> (Product, Set<Text>) {
-  db.snapshot(tx => {
-    id = products.own_id(edit tx, names.from_path(name))
-    accepts = policy.find_outgoing(edit tx, names.from_path(outgoing)).accepts
-    (products.load(edit tx, id), accepts)
-  })
+fn load(name: WithSlashes, outgoing: WithSlashes) -> Facts {
+  db.snapshot(tx => proposals.find(edit tx, name, outgoing).load(edit tx))
 }
 
 fn list_objections(
@@ -184,9 +180,9 @@ fn list_objections(
   outgoing: WithSlashes,
   paging: Paging,
 ) -> Page<FindingView> {
-  (product, accepts) = load(name, outgoing)
+  facts = load(name, outgoing)
   request.compute(() => {
-    review = product.under(accepts)
+    review = facts.review()
     finding_pages.page_of(review, review.objections(), paging)
   })
 }
@@ -198,8 +194,8 @@ fn list_findings(
   outgoing: WithSlashes,
   paging: Paging,
 ) -> FindingsPage {
-  (product, accepts) = load(name, outgoing)
-  request.compute(() => findings_page(product.under(accepts), paging))
+  facts = load(name, outgoing)
+  request.compute(() => findings_page(facts.review(), paging))
 }
 
 data FindingsPage is Json { page: Flat<Page<FindingView>>, version: Text? }
@@ -228,10 +224,10 @@ fn list_notices(
   name: WithSlashes,
   outgoing: WithSlashes,
 ) -> NoticeList {
-  (product, accepts) = load(name, outgoing)
+  facts = load(name, outgoing)
   request.compute(() => {
-    review = product.under(accepts)
-    if not review.is_acceptable() { fail not_acceptable() }
+    review = facts.review()
+    if not review.is_acceptable() { fail proposals.not_acceptable() }
     NoticeList { notices: notices.combined(review) }
   })
 }
@@ -242,8 +238,8 @@ fn show_notice_file(
   name: WithSlashes,
   outgoing: WithSlashes,
 ) -> http.Response {
-  (product, accepts) = load(name, outgoing)
-  http.text(200, request.compute(() => notice_file(names.from_path(name), product.under(accepts))))
+  facts = load(name, outgoing)
+  http.text(200, request.compute(() => notice_file(names.from_path(name), facts.review())))
 }
 
 fn notice_file(name: Str, review: Review) -> Text {
@@ -251,10 +247,6 @@ fn notice_file(name: Str, review: Review) -> Text {
     is_obstacle(review.product, review.accepts, at)
   }
 
-  if not review.is_acceptable() { fail not_acceptable() }
+  if not review.is_acceptable() { fail proposals.not_acceptable() }
   notice_files.write(name, Inventory(review))
-}
-
-pub fn not_acceptable() -> error.Error {
-  error.conflict("the product has objections under this license", code: "not_acceptable")
 }

@@ -10,7 +10,8 @@ import sql { Row }
 import server/db { Tx }
 import server/http
 import ./access { Developer }
-import ./imports { Entry, NameAndId }
+import ./components { NameAndId }
+import ./import_entries { Entry }
 import ./names { Name }
 import ./rulings { Component, Origin }
 
@@ -93,6 +94,8 @@ fn first_shared(developer: Developer, edit tx: Tx, entries: [Entry]) -> Clash? {
 }
 
 // Returns the ids, by name, of the borrowed components that would lose a link or be described anew.
+// An entry's JSON has no `notice` if it keeps the saved one, and that takes nothing.
+//
 // `limit 1` has Postgres look up each entry by its index, where a join may read every component.
 fn taken_from(edit tx: Tx, entries: [Entry]) -> Map<Text, Int> {
   found = tx.all<NameAndId>("""

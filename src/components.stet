@@ -18,6 +18,7 @@ pub fn add_routes(edit router: http.Router<Text>) {
   router.change("DELETE /components/:name*", remove_component)
 }
 
+pub data NameAndId is Row { name: Text, id: Int }
 pub data Identity is Row { id: Int, origin: Origin }
 
 // This finds a component of either origin. `products.own_id` finds only one that can be judged.
@@ -46,14 +47,14 @@ fn show_component(_: SignedIn<Text>, name: WithSlashes) -> Component {
 type LicenseNames = List<Name>
   where it.size <= 8 and names.are_distinct(it), "must name up to 8 licenses, each once"
 
-// A borrowed component with no licenses is one whose license nobody has found yet. The notice is
-// none if it's left out, and `some(none)` if it's null. Only an import tells those apart.
+// A borrowed component with no licenses is one whose license nobody has found yet. `notice` can
+// tell a null from a missing field, though only an import's `NoticeChange` depends on which it was.
 pub data Description is Json {
   origin: Origin,
   licenses: LicenseNames = [],
   notice: NoticeText?? = none,
 }
-  where origin == :borrowed or (licenses.is_empty() and notice is not some(some(_))),
+  where origin == :borrowed or (licenses.is_empty() and (notice else none) is none),
     "our own work has no licenses or notice"
 
 pub fn Description.named(self, name: Name) -> Component {
@@ -74,32 +75,6 @@ fn set_component(
     (name) do update set origin = excluded.origin, licenses = excluded.licenses, notice = excluded.notice
     """)
   component
-}
-
-// A borrowed component that has no notice here keeps the one that's saved.
-//
-// Each row is locked as it's saved, so two callers who went in different orders would deadlock.
-pub fn save_all(developer: Developer, edit tx: Tx, components: [Component]) {
-  claim if succeeds {
-    any Tx.insert_all<access.Components, sql.Everyone, Component>(_, _, saved, _) returned _ {
-      is_permutation(saved, components)
-    }
-  }
-
-  in_order = components.sorted_by(each => each.name[..])
-  _ = tx.insert_all(access.edit_components(developer), in_order, on_conflict: """
-    (name) do update set origin = excluded.origin, licenses = excluded.licenses,
-      notice = case when excluded.origin = 'borrowed' then coalesce(excluded.notice, component.notice) end
-    """)
-}
-
-// Call this after `save_all` has locked their rows.
-pub fn remove_notices(developer: Developer, edit tx: Tx, listed: [Name]) {
-  if listed.is_empty() { return }
-  tx.execute("""
-    update {access.edit_components(developer)} set notice = null
-    where name = any({listed}) and notice is not null
-    """)
 }
 
 // The database refuses this while another component contains it, or it has an approval or a

@@ -1,17 +1,16 @@
 // Records many components and their parts in one transaction, as from a lock file, so that no
 // report sees a component without its parts.
 import error
-import format { Flat }
 import json { Json }
 import sql { Row }
 import server/db { Tx }
 import server/http
 import server/verbs { Verbs }
 import ./access { Developer }
-import ./chains { Link }
 import ./clashes
-import ./components { Description }
-import ./names { Name }
+import ./components { NameAndId }
+import ./import_entries { Entry, NewPart }
+import ./names
 import ./parts { PartRow }
 import ./products
 
@@ -22,25 +21,18 @@ pub fn add_routes(edit router: http.Router<Text>) {
   )
 }
 
-pub data NewPart is Json { component: Name, link: Link }
-
-// `parts` replaces all of the component's parts, so it has no default.
-pub data Entry is Json { name: Name, description: Flat<Description>, parts: List<NewPart> }
-
-fn Entry.removes_notice(self) -> Bool { @description.value.notice is some(none) }
-
 data Import is Json { components: List<Entry>, overwrite: Bool = false }
   where names.are_distinct(components.map(entry => entry.name)), "each component may be listed once"
 
 fn import_components(developer: Developer, edit tx: Tx, body: Import) {
   claim if succeeds {
-    any components.save_all(_, _, saved) returned _ {
+    any import_entries.save_rows(_, _, saved) returned _ {
       saved == body.components.map(entry => entry.description.value.named(entry.name))
     }
   }
 
   // It only asks to remove the notices that the body gives as null.
-  claim before components.remove_notices(_, _, removed) {
+  claim before import_entries.remove_notices(_, _, removed) {
     every name in removed {
       any entry in body.components {
         entry.name == name and entry.description.value.notice is some(none)
@@ -62,7 +54,7 @@ fn import_components(developer: Developer, edit tx: Tx, body: Import) {
   claim before clashes.first(_, _, _) { products.prefer_indexes called }
 
   // Unless it says to overwrite, it was checked before it saved anything, and has no clash.
-  claim before components.save_all(_, _, _) { body.overwrite or clashes.first returned _ }
+  claim before import_entries.save_rows(_, _, _) { body.overwrite or clashes.first returned _ }
   claim if succeeds and not body.overwrite {
     any clashes.first(_, _, checked) returned clash { checked == body.components and clash is none }
   }
@@ -70,17 +62,7 @@ fn import_components(developer: Developer, edit tx: Tx, body: Import) {
   products.prefer_indexes(edit tx)
   entries = body.components
   clash = if body.overwrite { none } else { clashes.first(developer, edit tx, entries) }
-  components.save_all(
-    developer,
-    edit tx,
-    entries.map(entry => entry.description.value.named(entry.name)),
-  )
-  components.remove_notices(
-    developer,
-    edit tx,
-    entries.filter(entry => entry.removes_notice()).map(entry => entry.name),
-  )
-
+  import_entries.save_descriptions(developer, edit tx, entries)
   ids = ids_by_name(edit tx, entries)
   rows = part_rows(entries, ids)
 
@@ -108,8 +90,6 @@ fn ids_by_name(edit tx: Tx, entries: [Entry]) -> Map<Text, Int> {
     found => (found.name, found.id),
   )
 }
-
-pub data NameAndId is Row { name: Text, id: Int }
 
 // Whether one of the container's parts calls for the row.
 spec fn is_row_of(container: Str, listed: [NewPart], ids: Map<Text, Int>, row: PartRow) -> Bool {

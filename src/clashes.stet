@@ -163,34 +163,31 @@ fn keep_out_new_users(developer: Developer, edit tx: Tx, above: [Container], lis
 }
 
 // ## The reply
+// An import has to fail to be rolled back, and a failure's own message is logged, so it can't hold
+// a name. So `refusal` puts the words in the failure's sentence, which isn't logged. The library's
+// reply would leave that out, so `reply_to` writes one of the same shape.
 
-// An error's own message is logged, so it can't hold a name. Its sentence is for the client alone.
 pub fn Clash.refusal(self) -> error.Error {
-  match @reason {
-    :shared(user) => error.with_sentence(
-      error.with_field(error.conflict(code: "shared_component"), "components[{@index}]"),
-      `this would take from {component}, which {user} also uses. To do it anyway, set overwrite`,
-      [("component", @component), ("user", user)],
-    )
-    :own => error.with_sentence(
-      error.with_field(error.conflict(code: "own_component"), "components[{@index}]"),
-      `this would make {component} borrowed, though it's our own. To do it anyway, set overwrite`,
-      [("component", @component)],
-    )
+  (conflict, harm) = match @reason {
+    :shared(user) =>
+      (error.conflict(code: "shared_component"), "take from {@component}, which {user} also uses")
+    :own =>
+      (error.conflict(code: "own_component"), "make {@component} borrowed, though it's our own")
   }
+
+  field = "components[{@index}]"
+  message = "{field}: this would {harm}. To do it anyway, set overwrite"
+  error.with_sentence(error.with_field(conflict, field), `{message}`, [("message", message)])
 }
 
 data Refusal is Json { error: Text, code: Text, field: Text }
-
-const braces = ascii_set(`{}`)
 
 // Returns the reply to a failure that `Clash.refusal` made, and none for any other.
 pub fn reply_to(failure: error.Error) -> http.Response? {
   (code, field) = (failure.client_code(), error.field_of(failure))
   if code is not "shared_component" | "own_component" { return none }
 
-  (sentence, pairs) = try failure.sentence()
-  values = Map.of_pairs(pairs)
-  message = sentence.split_in(braces).map(piece => values.get(piece) else piece).join("")
-  http.json(failure.status, json.encode(Refusal { error: "{field}: {message}", code, field }))
+  (_, values) = try failure.sentence()
+  (_, message) = try values.first()
+  http.json(failure.status, json.encode(Refusal { error: message, code, field }))
 }

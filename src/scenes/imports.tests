@@ -271,7 +271,15 @@ test "a clash is found, and named as it's spelled, whatever the names and the no
   with_server(() => {
     team = startup()
     var rng = random.new(each(1, 2, 3))
-    for pair in (awkward_names.draw(edit rng, 12) + [`"a"\{user}`, "x".repeat(200)]).chunks(2) {
+    by_hand: List<Text> = [
+      `"a"\{user}`,
+      "x".repeat(200),
+      "y".repeat(200),
+      "z".repeat(200),
+      `{message}`,
+      "message",
+    ]
+    for pair in (awkward_names.draw(edit rng, 12) + by_hand).chunks(2) {
       (user, name) = (pair[0], pair[1])
       notice = " © e\u{301} \"{name}\"\r\n\u{1F600}\u{FEFF}\u{1}\\u0000"
       saved = Entry { ..borrowed(name, [user, name], [name]), notice }

@@ -12,9 +12,9 @@ import ./access { Counsel }
 import ./changes { Change }
 import ./clearance { Clearance, Standing }
 import ./components
-import ./finding_pages { Paging }
 import ./inventories { Inventory }
 import ./names { Name }
+import ./pages { Paging }
 import ./products
 import ./proposals { Facts, Proposal }
 import ./use_pages

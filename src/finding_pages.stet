@@ -1,32 +1,11 @@
 // Shows findings to a client, a page at a time, with names in place of numbers.
-import codec
 import json { Json }
 import server/db { Page }
-import server/http
 import ./chains { Part }
 import ./findings { Alternative, Finding }
-import ./names { Name }
+import ./pages { Paging }
 import ./parts { NamedPart }
 import ./rulings { Duty, Product, Review }
-
-pub type PageSize = Int where 1 <= it <= 100
-
-// The last component that the client has seen. Its text has nothing that a URL escapes, so it means
-// the same whether a client escapes it or not.
-pub data Cursor { component: Text }
-
-pub Cursor is Shown, FromText {
-  misfit = "must be the `next` of an earlier page"
-
-  fn text(self) -> Text { codec.base64_url(@component) }
-
-  fn read(text: Str) -> Cursor? {
-    bytes = try codec.from_base64_exact(text, codec.base64_url_safe)
-    Cursor { component: try Name.of(try bytes.into_text()) }
-  }
-}
-
-pub data Paging is http.Query { after: Cursor? = none, limit: PageSize = 100 }
 
 // Chains can be very long, so a page ends early once it has this many links.
 const links_per_page = 10_000
@@ -51,25 +30,16 @@ pub data FindingView is Json {
 
 // `listed` are the numbers of the components to show, in order of name.
 pub fn page_of(review: Review, listed: [Size], paging: Paging) -> Page<FindingView> {
-  var items = List<FindingView>(), links = 0
-  for at in listed {
-    if paging.after is some(seen) and review.product.components[at].name <= seen.component {
-      continue
-    }
+  paging.page_of(
+    listed,
+    name_of: at => review.product.components[at].name[..],
+    view: at => view(review.product, at, findings.explain(review, at)),
+    is_full: items => items.sum(item => item.link_count()) >= links_per_page,
+  )
+}
 
-    if items.size == paging.limit or links >= links_per_page {
-      return Page {
-        next: items.last().map(last => Cursor { component: last.component }.text()),
-        items,
-      }
-    }
-
-    finding = findings.explain(review, at)
-    links += finding.trails.sum(trail => trail.chain.size) + (finding.shipped_by?.size else 0)
-    items.push(view(review.product, at, finding))
-  }
-
-  Page { items, next: none }
+fn FindingView.link_count(self) -> Int {
+  @chains.sum(chain => chain.links.size) + (@shipped_by?.size else 0)
 }
 
 fn view(product: Product, at: Size, finding: Finding) -> FindingView {

@@ -1,4 +1,5 @@
 import ./chains { Link }
+import ./pages { Cursor }
 import ./samples { borrowed, closed_source, product_of }
 
 test "a page of long chains ends early, and the next one goes on from there" {

@@ -12,10 +12,10 @@ import ./approvals { ApprovalRow }
 import ./changes { Change }
 import ./clearance { Clearance }
 import ./components
-import ./finding_pages { Paging }
 import ./inventories { Inventory }
 import ./names { Name }
 import ./notice_files
+import ./pages { Paging }
 import ./policy
 import ./products
 import ./proposals { Proposal }

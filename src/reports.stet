@@ -6,11 +6,12 @@ import server/db { Page }
 import server/http { SignedIn, WithSlashes }
 import server/verbs { Verbs }
 import ./clearance
-import ./finding_pages { FindingView, Paging }
+import ./finding_pages { FindingView }
 import ./inventories { Inventory }
 import ./names
 import ./notice_files
 import ./notices { Notice }
+import ./pages { Paging }
 import ./policy { Outgoing }
 import ./products
 import ./proposals { Facts }

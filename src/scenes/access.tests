@@ -5,9 +5,9 @@ import tasks
 import server/access_test { Customer }
 import server/scenarios { anonymous, wait }
 import server/test_db
-import ../finding_pages
 import ../model
 import ../model_writes { Entry }
+import ../pages
 import ../scenes {
   Team, add_account, admin, app_approval, app_releases, approved_example, borrowed, duty_body, ours,
   read_pages, release_body, with_server,
@@ -58,7 +58,7 @@ fn set_up_roles(name: Str) -> Customer {
   }
 
   expect read_pages(team.dev, "{released}?", "label") == both
-  after = finding_pages.Cursor { component: name }.text()
+  after = pages.Cursor { component: name }.text()
   for list in [
     "under/{name}/findings",
     "under/{name}/objections",

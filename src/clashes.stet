@@ -23,7 +23,7 @@ pub type Reason =
 pub data Clash { index: Size, component: Text, reason: Reason }
 
 // Returns the first entry that clashes. If there's none, that stays true until the import commits.
-// Call this after `products.prefer_indexes`, and before the import has saved anything.
+// Call this after `query_plans.prefer_indexes`, and before the import has saved anything.
 pub fn first(developer: Developer, edit tx: Tx, entries: [Entry]) -> Clash? {
   // No entry that it lets through would make our own work borrowed.
   claim if succeeds and result is none {

@@ -12,7 +12,7 @@ import ./components { NameAndId }
 import ./import_entries { Entry, NewPart }
 import ./names
 import ./parts { PartRow }
-import ./products
+import ./query_plans
 
 pub fn add_routes(edit router: http.Router<Text>) {
   router.with(
@@ -50,8 +50,8 @@ fn import_components(developer: Developer, edit tx: Tx, body: Import) {
   }
 
   // Postgres keeps a statement's plan, so even a small import mustn't leave it one that scans.
-  claim before Tx.execute(_, _) { products.prefer_indexes called }
-  claim before clashes.first(_, _, _) { products.prefer_indexes called }
+  claim before Tx.execute(_, _) { query_plans.prefer_indexes called }
+  claim before clashes.first(_, _, _) { query_plans.prefer_indexes called }
 
   // Unless it says to overwrite, it was checked before it saved anything, and has no clash.
   claim before import_entries.save_rows(_, _, _) { body.overwrite or clashes.first returned _ }
@@ -59,7 +59,7 @@ fn import_components(developer: Developer, edit tx: Tx, body: Import) {
     any clashes.first(_, _, checked) returned clash { checked == body.components and clash is none }
   }
 
-  products.prefer_indexes(edit tx)
+  query_plans.prefer_indexes(edit tx)
   entries = body.components
   clash = if body.overwrite { none } else { clashes.first(developer, edit tx, entries) }
   import_entries.save_descriptions(developer, edit tx, entries)

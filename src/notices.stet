@@ -10,6 +10,7 @@ pub type NoticeText = Text
 
 // `components` are the ones that require it.
 pub data Notice is Json { text: Text, components: List<Text> }
+pub data NoticeList is Json { notices: List<Notice> }
 
 // Once a duty that needs a notice reaches the product from a component, two texts are required:
 // that of the license that the component is taken under, and the component's own.

@@ -11,6 +11,7 @@ import ./access { Developer }
 import ./chains { Link }
 import ./components
 import ./names { Name }
+import ./query_plans
 
 pub fn add_routes(edit router: http.Router<Text>) {
   router.query("GET /parts", list_parts)
@@ -29,12 +30,7 @@ fn list_parts(
   filter: Filter,
   paging: owned.Wanted<1000>,
 ) -> Page<NamedPart> {
-  // Postgres can misjudge these queries' size, and then scan every link, or spend longer compiling
-  // a query than running it. This lasts until the transaction ends.
-  _ = tx.one<Text>(
-    "select set_config('enable_seqscan', 'off', true) || set_config('jit', 'off', true)"
-  )
-
+  query_plans.prefer_indexes_and_skip_compiling(edit tx)
   rows = match (filter.container, filter.component) {
     (none, none) => links_from(containers_for(edit tx, paging.page()))
     (some(container), none) => links_from([container])

@@ -9,6 +9,7 @@ import ./licenses { LicenseRow }
 import ./names { Name }
 import ./parts { PartRow }
 import ./product_rows { ComponentRow, ProductRows, is_made_of }
+import ./query_plans
 import ./rulings { Duty, Product }
 
 // A product is judged whole, in memory. One that's larger is refused, and never judged in part.
@@ -36,7 +37,7 @@ pub fn load(edit tx: Tx, id: Int) -> Product {
 }
 
 fn read_rows(edit tx: Tx, id: Int) -> ProductRows {
-  prefer_indexes(edit tx)
+  query_plans.prefer_indexes(edit tx)
   ids = contained_ids(edit tx, id)
   check_notice_size(edit tx, ids)
   contained = tx.all<ComponentRow>(
@@ -47,12 +48,6 @@ fn read_rows(edit tx: Tx, id: Int) -> ProductRows {
   duty_names = Set.of(offered.flat_map(each => each.duties)).keys()
   duties = tx.all<Duty>("select * from {access.duties()} where name = any({duty_names})")
   ProductRows { components: contained, parts: links, licenses: offered, duties }
-}
-
-// Just after a large import, Postgres still takes the tables for small ones. It would scan all the
-// parts once for each component, which takes minutes. This lasts until the transaction ends.
-pub fn prefer_indexes(edit tx: Tx) {
-  _ = tx.one<Text>("select set_config('enable_seqscan', 'off', true)")
 }
 
 // This follows every kind of link. `union` visits each component once, so a cycle ends. The

@@ -15,11 +15,11 @@ import ./components
 import ./inventories { Inventory }
 import ./names { Name }
 import ./notice_files
+import ./notices { NoticeList }
 import ./pages { Paging }
 import ./policy
 import ./products
 import ./proposals { Proposal }
-import ./reports { NoticeList }
 import ./use_pages { ComponentUse }
 
 pub fn add_routes(edit router: http.Router<Text>) {

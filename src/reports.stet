@@ -10,7 +10,7 @@ import ./finding_pages { FindingView }
 import ./inventories { Inventory }
 import ./names
 import ./notice_files
-import ./notices { Notice }
+import ./notices { NoticeList }
 import ./pages { Paging }
 import ./policy { Outgoing }
 import ./products
@@ -214,8 +214,6 @@ fn findings_page(review: Review, paging: Paging) -> FindingsPage {
     version: clearance.clear(review).map(cleared => cleared.version()),
   }
 }
-
-pub data NoticeList is Json { notices: List<Notice> }
 
 // While there's an objection, some component has no license to be taken under. A list without its
 // notices would look complete, so none is given.

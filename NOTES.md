@@ -26,7 +26,6 @@ None.
 - One server is one startup, so everyone with an account can read all but the accounts. Approvals and accounts aren't listed.
 
 ### Judging a product
-- A component is shipped if some chain leads to it with no build-only link, so one that runs separately is.
 - A borrowed component with no licenses has an unknown one. A known license doesn't excuse an unknown one beside it, so a shipped "MIT or Mystery" blocks.
 - An unknown license on a component that isn't shipped is listed and doesn't block, even if counsel has a duty that crosses `build_only`. It's never a way around the duties of a known license beside it.
 - Our own components have no duties, and other components' duties pass through them. A developer alone may mark a component as our own. So a summary's `own` lists those that the product contains by any chain, each once, in order of name, without the product itself.

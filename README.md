@@ -1,35 +1,63 @@
 # License Duties Tracker
 
-An HTTP service on Postgres that carries license duties through a product's components, and shows which outgoing licenses the startup's policy allows. Developers record what contains what. Counsel enters the duties, the licenses and the policy. The service returns the acceptable licenses, the chain behind each objection, and one list of notices, as JSON or as a file that's ready to ship. It keeps each release as it shipped, and shows what has changed since a release or an approval.
+A startup that ships software built on other people's code has to choose a license that it can honor. This service tells it which licenses those are. Developers record what each product contains, and counsel, the startup's lawyer, records what each license demands. The service then says which licenses the product may ship under, what stands in the way of the others, and which notices have to ship with it. It also keeps counsel's approvals and each release as it shipped, and shows what has changed since. It's an HTTP service that keeps its data in Postgres.
+
+These words have a particular meaning here:
+- A **component** is a piece of software. It's either our **own**, or **borrowed** from someone else under a license, or under a choice of several. A **product** is any component of our own, with all that it contains.
+- A **link** says that one component contains another. Its kind is `compiled_in`, `run_separately` or `build_only`. A **chain** is a series of links from a product to a component. A component is **shipped** if some chain leads to it with no build-only link.
+- A **duty** is something that a license demands of those who use the code, such as giving credit or sharing their source. Counsel says which kinds of link each duty crosses. A duty *reaches* a product, or *arrives*, if it can cross every link of some chain.
+- An **outgoing license** is one that the startup might ship its own product under, such as a proprietary license or the GPL.
+- The **policy** lists the outgoing licenses that the startup would consider, and the duties that it accepts under each. It refuses any other duty.
+- An **objection** is a component that rules out an outgoing license. Either each of its known licenses would bring a refused duty, or it's shipped and has an **unknown** license, which is one that counsel hasn't entered. An outgoing license with no objection is **acceptable**.
+- A **notice** is a text that has to ship with the product, such as a license's wording or a copyright line.
 
 ## Running it
-It needs Postgres 14 or later, and makes its own tables in the database that `DATABASE_URL` names. `HOST` and `PORT` default to 127.0.0.1 and 8080.
+You need Stet, and Postgres 14 or later. This builds the server and starts it on a development database, which it keeps in `data/`. The last line waits until it's ready.
 
-    stet build
-    export ADMIN_TOKEN=$(openssl rand -hex 16)
-    DATABASE_URL=postgres://localhost/duties tmp/main &
+```sh
+stet build
+export ADMIN_TOKEN=$(openssl rand -hex 16)
+kit/bin/with-database tmp/main > server.log 2>&1 &
+curl -s --retry 30 --retry-connrefused --retry-delay 1 127.0.0.1:8080/healthz
+```
+
+To use a database of your own, run `DATABASE_URL=postgres://localhost/duties tmp/main` instead. The server makes its own tables. `HOST` and `PORT` default to 127.0.0.1 and 8080.
 
 ## An example
+This takes a product from its lock file to a release. Run it in the same bash shell, on an empty database, with curl 7.82 or later. The comments show the replies that matter.
+
+First the admin gives counsel and a developer a token each.
+
 ```sh
-api() { curl -sS -X "$2" "127.0.0.1:8080$3" -H "Authorization: Bearer $1" ${4:+--json "$4"}; echo; }
+api() { curl -sS -X "$2" "127.0.0.1:${PORT:-8080}$3" -H "Authorization: Bearer $1" ${4:+--json "$4"}; echo; }
 COUNSEL=$(api $ADMIN_TOKEN PUT /accounts/cy '{"role":"counsel"}' | cut -d'"' -f4)
 DEV=$(api $ADMIN_TOKEN PUT /accounts/ann '{"role":"developer"}' | cut -d'"' -f4)
+```
 
-# Counsel: two duties, two incoming licenses, and the duties we'd take on under each outgoing one.
+Counsel enters two duties, two licenses that demand them, and the policy. The startup will always give credit, but will only share its source if it ships under the GPL.
+
+```sh
 api $COUNSEL PUT /duties/credit '{"needs_notice":true,"crosses":{"compiled_in":true,"run_separately":true,"build_only":false}}'
 api $COUNSEL PUT /duties/share '{"needs_notice":false,"crosses":{"compiled_in":true,"run_separately":false,"build_only":false}}'
 api $COUNSEL PUT /licenses/MIT '{"duties":["credit"],"notice":"Permission is hereby granted..."}'
 api $COUNSEL PUT /licenses/GPL-3.0 '{"duties":["credit","share"],"notice":"GNU GENERAL PUBLIC LICENSE..."}'
 api $COUNSEL PUT /policy/Proprietary '{"accepts":["credit"]}'
 api $COUNSEL PUT /policy/GPL-3.0 '{"accepts":["credit","share"]}'
+```
 
-# A developer: app has shell compiled in, which has readline compiled in.
-api $DEV PUT /components/app '{"origin":"own"}'
-api $DEV PUT /components/shell '{"origin":"borrowed","licenses":["MIT","GPL-3.0"],"notice":"(c) Bo"}'
-api $DEV PUT /components/readline '{"origin":"borrowed","licenses":["GPL-3.0"]}'
-api $DEV PUT /components/app/parts/shell/compiled_in
-api $DEV PUT /components/shell/parts/readline/compiled_in
+The developer imports the product's lock file, which is its list of dependencies, written as the JSON below. Our `app` has `shell` compiled in, and that has `readline` compiled in.
 
+```sh
+api $DEV POST /imports '{"components":[
+  {"name":"app","origin":"own","parts":[{"component":"shell","link":"compiled_in"}]},
+  {"name":"shell","origin":"borrowed","licenses":["MIT","GPL-3.0"],"notice":"(c) Bo",
+   "parts":[{"component":"readline","link":"compiled_in"}]},
+  {"name":"readline","origin":"borrowed","licenses":["GPL-3.0"],"parts":[]}]}'
+```
+
+The product may ship under the GPL, but not as proprietary software, because `readline`'s duty to share reaches it through `shell`.
+
+```sh
 api $DEV GET /products/app
 # {"acceptable":["GPL-3.0"],"refused":[{"outgoing":"Proprietary","objections":1}],"unknown":[],"own":[]}
 api $DEV GET /products/app/under/Proprietary/objections
@@ -37,13 +65,28 @@ api $DEV GET /products/app/under/Proprietary/objections
 #   "alternatives":[{"license":"GPL-3.0","is_known":true,"duties":["credit","share"],"refused":["share"]}],
 #   "chains":[{"duties":["share"],"links":[{"container":"app","link":"compiled_in","component":"shell"},
 #                                          {"container":"shell","link":"compiled_in","component":"readline"}]}]}]}
-api $DEV GET /products/app/under/GPL-3.0/notices
-api $DEV GET /products/app/under/GPL-3.0/notices.txt
-api $COUNSEL PUT /products/app/under/GPL-3.0/approval
+```
+
+Counsel reads the findings, which say how each borrowed component would be used under the GPL. They then approve the `version` that came with them, so the approval can't cover anything that was added meanwhile.
+
+```sh
+FINDINGS=$(api $COUNSEL GET /products/app/under/GPL-3.0/findings); echo "$FINDINGS"
+VERSION=$(echo "$FINDINGS" | sed 's/.*"version":"\([^"]*\)".*/\1/')
+api $COUNSEL PUT "/products/app/under/GPL-3.0/approval?version=$VERSION"
+# {"approved_by":"cy","approved_at":"…","standing":"current"}
+```
+
+The developer makes the release, and gets the [notices file](#the-notices-file) to ship with it.
+
+```sh
+api $DEV PUT /products/app/releases/1.0 '{"outgoing":"GPL-3.0"}'
+# {"label":"1.0","outgoing":"GPL-3.0","version":"…","released_by":"ann","released_at":"…","approved_by":"cy","approved_at":"…"}
+api $DEV GET /products/app/releases/1.0/notices.txt
+# Third-party notices for app 1.0 …
 ```
 
 ## Routes
-Anyone with a token may read. A product is any component whose `origin` is `own`. A link is `compiled_in`, `run_separately` or `build_only`.
+Anyone with a token may read. A component's `origin` is `own` or `borrowed`, and LINK is a kind of link.
 
 Percent-encode a name in a path, so that a slash is `%2F`. Some names make a path ambiguous even then, and get 400 with the code `odd_path`: those with `.` or `..` as a step, as in `../shared`, or with a slash at either end or doubled, as in `https://host/lib`. Write such a name as `%20hex:` and then its bytes in hex, so `../a` is `%20hex:2e2e2f61`. That works for any name, in any path.
 
@@ -51,8 +94,8 @@ Percent-encode a name in a path, so that a slash is `%2F`. Some names make a pat
 |-|-|-|
 | `PUT DELETE /accounts/NAME` | admin | `{role}` is `developer` or `counsel`. Each PUT gives a new token and ends the last |
 | `GET PUT DELETE /duties/NAME`, `GET /duties` | counsel | `{crosses, needs_notice}` |
-| `GET PUT DELETE /licenses/NAME`, `GET /licenses` | counsel | `{duties, notice}`. A license that isn't here is unknown |
-| `PUT DELETE /policy/OUTGOING`, `GET /policy` | counsel | `{accepts}`. Any other duty is refused under that license |
+| `GET PUT DELETE /licenses/NAME`, `GET /licenses` | counsel | `{duties, notice}` |
+| `PUT DELETE /policy/OUTGOING`, `GET /policy` | counsel | `{accepts}` lists the duties that are accepted under that outgoing license |
 | `GET PUT DELETE /components/NAME`, `GET /components?origin=` | developer | `{origin, licenses, notice}`. The licenses are alternatives, best first |
 | `PUT DELETE /components/NAME/parts/PART/LINK`, `GET /parts?container=&component=` | developer | One link |
 | `POST /imports` | developer | `{components: [{name, origin, licenses, notice, parts: [{component, link}]}], overwrite}` is an [import](#imports) |
@@ -65,7 +108,7 @@ Percent-encode a name in a path, so that a slash is `%2F`. Some names make a pat
 | `GET /products/NAME/under/OUTGOING/approval/changes` | | The changes from what counsel last approved to the product now |
 | `GET PUT /products/NAME/releases/LABEL`, `GET /products/NAME/releases` | developer | `{outgoing}` records the product as it is now, and needs a `current` approval under that license. A release is `{label, outgoing, version, released_by, released_at, approved_by, approved_at}`, and they're listed in the order made. It can't be changed or removed, and its product can't be removed |
 | `GET /products/NAME/releases/LABEL/notices` | | The combined notices as they were then |
-| `GET /products/NAME/releases/LABEL/notices.txt` | | The same as a notices file, with the label after the name in its first line |
+| `GET /products/NAME/releases/LABEL/notices.txt` | | The same as a notices file. Only a release's has a label in its first line |
 | `GET /products/NAME/releases/LABEL/components` | | `{component, use}` for each borrowed component, as it was then |
 | `GET /products/NAME/releases/LABEL/changes?to=` | | The changes from this release to another of the product's. Without `to`, those to the product now, under the release's outgoing license |
 
@@ -99,10 +142,10 @@ Once the caller is known to be counsel, approving is refused for the first of th
 4. It gets 409 `changed_since_read` if it names any version but the present one, even an empty one.
 
 ## The notices file
-It's `text/plain; charset=utf-8`, and fails just as the `notices` route beside it does, with the same JSON error. This is the example's:
+It's `text/plain; charset=utf-8`, and fails just as the `notices` route beside it does, with the same JSON error. This is the file of the example's release:
 
 ```
-Third-party notices for app
+Third-party notices for app 1.0
 
 == Copyright notices ==
 

@@ -167,50 +167,61 @@ Permission is hereby granted...
 The components' own notices come first, and then the texts of their licenses. Each section keeps the order of the JSON report, and is left out if it's empty. Above a text are the components that require it, in order of name, with the license that each is taken under. A text that's required both as a license's and as a component's own is given once, under `License texts`.
 
 ## What's proved and what's tested
-A proof can't see what a SQL statement does. So the proofs begin at the rows that the database returns, and end at the results, before those become pages and JSON.
+A proof holds for every product and policy, while a test tries only some. No proof can see what a SQL statement does. So the proofs begin with the rows that the database returns, and end with the results, before those become pages and JSON, or with what's sent to be saved.
 
-These are proved for every product and policy:
-- The product that's judged has exactly the components, links and licenses in those rows, and each license has all of its duties.
-- A duty reaches the product exactly when some chain to its component has only links that the duty may cross. A component is shipped exactly when some chain to it has no build-only link.
-- An outgoing license is listed as acceptable exactly when no shipped component has an unknown license, and each component that has a known license has one whose arriving duties are all accepted. Otherwise it's listed as refused. The check that an approval goes through follows the same rule. So does the one that marks it `blocked`, while the product is our own.
-- The summary lists exactly the components with unknown licenses, which licenses those are, and whether each component is shipped. Its `own` has exactly the components of our own in those rows, but for the product itself.
-- A component is taken under the first of its licenses that can be met. Each alternative shows exactly the duties that would arrive, and which of them are refused.
-- Every objection has a chain. Each refused duty of each alternative has a real one that it may travel, and no other duty is blamed.
-- For an acceptable license, the product's `notices` report has every required notice, exactly once and byte for byte, and nothing else. Each names exactly the components that require it. Less is proved of a release's report and of notices files, as said below.
-- An approval is `current` only if these are as they were approved: the borrowed components, whether each is shipped, the license that it's taken under, the names of the duties that arrive, and the `notices` report. They're compared by a SHA-256 hash, and it's assumed that different facts get different hashes. An approval doesn't cover which section of the notices file a text goes in.
-- A page of findings has a `version` exactly when there's no objection. Two versions are equal only if those same facts are, on the same assumption.
-- What's kept for a release or an approval gives back the use of each borrowed component, and of nothing else. A use has the license taken, whether the component is shipped, exactly the duties that arrive and exactly the notices that are required, the license's first.
-- A release's `notices` report, and the list behind any notices file, have every required notice unchanged, with exactly the components that require it. That they have each text just once, and no other text, is only tested.
-- Each notice in that list goes in exactly one of the file's two sections. It goes with the license texts exactly when some component requires it as its license's. Writing the file is only tested, including its headings and the license that's named beside each component.
-- Once a product has been read, its notices file is refused exactly when there's an objection.
-- Comparing two sets of uses finds exactly the components whose use differs, each once and in order of name.
+Everything outside that is only tested, including that each route finds and saves the right rows. The main test compares the whole server with a plain model, on random worlds of up to five components. It makes random writes by every route but the accounts', and reads back all that's saved and reported. Races, crashes and lost replies are tested on a sample of the possible orders and faults.
 
-These are proved of what's sent to the database:
-- An approval is only saved for a product and a license that the same transaction read and cleared. If it names a version, that's the version of what's saved.
-- A release is only saved with the uses and the version of a product that its request read and cleared, and with an approval of that version that was read in the same transaction as the product. The uses that are saved with an approval are those of the product that it cleared. One function alone may write releases. That it never alters an earlier one is only tested.
-- An import without `overwrite` looks for a clash before it saves its components, and succeeds only if it found none. It has then asked which of its borrowed entries are saved as our own, and none was in the answer. That query, and finding a clash over a shared component, are only tested.
-- An import only asks for a notice's removal if its entry says `"notice": null`. That saving a borrowed entry with no notice keeps the old one is only tested.
-- An import sends exactly the components and links in its body to be saved, and a license or a policy exactly the duties in its body. That the old links or duties are removed, and that nothing else changes, is only tested.
+### Which licenses are acceptable
+It's proved that the product that's judged has exactly the components, links, licenses and duties that were read, and that a duty reaches it exactly when it can cross every link of some chain. It's proved that an outgoing license is listed as acceptable exactly when there's no objection, and as refused otherwise, and that each component is taken under the first of its licenses that can be met. The summary is proved to list exactly the unknown licenses, whether their components are shipped, and the components of our own inside the product.
 
-These are only tested:
-- That the SQL saves and finds the right rows, that each route reports on the product and license that were asked for, and the JSON and pages. For those, the whole server is compared with a plain model, on random worlds of up to five components, several of which may be products. It gets random writes by every route but the accounts'. All that's saved is read back, and each product's summary, findings, objections, chains and notices and each approval's standing have to match.
-- That an import is refused just when it takes from a component whose users it doesn't all list, and which entry and user are named. That's compared with the model, on random imports into worlds whose products share libraries. test/races.py gives a component a new user while an import that takes from it is running.
-- That an import keeps the notices that it leaves out, and which entry gets `own_component`. Those are compared with the model on random imports, and raced with other writes in simulation.
-- That approving refuses any other name in its query and anything in its body, and changes nothing.
-- That a release reads the same whatever is edited or removed later, which refusal it gets, whether a change is called `added`, `removed` or `changed`, and that a `changed` approval never has an empty list of changes. Those are compared with the model after random writes. Releases race with each other and with edits, approvals, a withdrawal and their product's removal, in simulation or in test/races.py.
-- Each byte of a notices file, and that a release's never changes. Those are compared with the model after random writes, and with fixed examples, including a release that an older build saved. That a file fails as its JSON report does.
-- That an approval from before releases keeps its standing and allows a release, including one that's saved after going back to such a build.
-- That each removal gets the same answer when the tables are as restoring a dump leaves them.
-- That the JSON `notices` report is refused while there's an objection, when it would be incomplete.
-- That every list's pages are complete, and that every route can reach any name, on names drawn from what means something in a URL.
-- That a chain is a shortest one, the order of each list, that `own` has each name once, and the summary's counts of objections.
-- That an approval stays `current`, and a version the same, through a change that it doesn't cover, and that the hash is the one that stored approvals have. That it's `blocked` while its product is marked as borrowed.
-- Who may do what, on every route that the server has. Writes and reports that race, and imports and licenses that meet crashes and lost replies, on a sample of the possible orders and faults.
-- That imports, licenses and policies that overlap all succeed with no deadlock, four at a time, in test/races.py.
-- That listing 250,000 links takes at most about three times as long as reading them by product, in test/many_links.py.
-- That an approval and a release outlast a pause of five seconds in the server, in test/races.py.
-- The largest allowed product, in test/largest.py. Its reports take one to three seconds each. The densest imports, in slow/densest_imports.py, which is run by hand, take five to about fifteen. No test watches memory: by hand, one at a time took 270 MB, and 24 at once took 2.2 GB.
-- Its releases and changes, in test/largest_releases.py. Approving or releasing it takes two to five seconds and about 370 MB, and a page of changes one to three. slow/heaviest_releases.py, which is run by hand, tries 20,000 licenses and the longest possible page.
-- That it's released within about ten seconds while another team keeps releasing, or makes any other kind of write, in test/busy_releases.py.
+The summary's counts of objections, the order of its lists and that `own` has each name once are only tested. If a link or a license that was read names something that wasn't, a check on every request gives 500 and no verdict.
 
-At run time, the database refuses a link to a missing component, and the removal of a duty, a component or an outgoing license that is in use, or of a product that has a release. If a link or a license that was read names a component or a duty that wasn't, the request gets 500 and no verdict.
+### The reasons for an objection
+It's proved that every objection comes with a real chain, that each refused duty has one that it can travel, and that no other duty is blamed. Each license on offer is proved to show exactly the duties that would arrive, and which of them are refused. That a chain is a shortest one is only tested.
+
+### Notices
+It's proved that the product's `notices` report has every required notice, once and byte for byte, and nothing else, and that each names exactly the components that require it. That this report is refused while there's an objection is only tested.
+
+Less is proved of a release's report, and of the list that any notices file is written from. They're proved to have every required notice unchanged, with exactly the components that require it. That they have each text just once, and no other text, is only tested.
+
+It's proved that each notice in that list goes in just one of the file's sections, and among the license texts exactly when some component requires it as its license's. Once the product has been read, its file is proved to be refused exactly when there's an objection. Writing the file is only tested, byte for byte, including its headings and the license beside each component. So is that it fails as its JSON report does.
+
+### Approvals
+It's proved that an approval is only saved for a product that has no objection, as the same transaction read it, and that any version that counsel names is the version of what's saved. A page of findings is proved to have a version exactly when there's no objection. While the product is our own, its approval is proved to be `blocked` exactly when there is one.
+
+It's proved that an approval is `current`, or two versions are equal, only if all that an approval covers is the same. That's compared by a SHA-256 hash, so the proof assumes that different facts get different hashes. An approval doesn't cover which section of the notices file a text goes in.
+
+It's only tested that an approval stays `current`, and a version the same, through a change that it doesn't cover, and that it's `blocked` while its product is marked as borrowed. It's also only tested that approving refuses anything else in its query or body, and that approvals from older builds keep their hash and standing, and still allow a release.
+
+### Releases and changes
+It's proved that a release is only saved with the uses and the version of a product that has no objection, and with an approval of that version that was read in the same transaction. What's kept for a release or an approval is proved to give back exactly the use of each borrowed component: its license, whether it's shipped, the duties that arrive and the notices that it requires, the license's first. Comparing two such records is proved to find exactly the components whose use differs, each once and in order of name.
+
+The compiler checks that one function alone writes releases. That a release and its notices file read the same whatever happens later is only tested, including for one that an older build saved. So are which refusal a release gets, whether a change is called `added`, `removed` or `changed`, and that a `changed` approval never has an empty list of changes. Releases are raced with each other, and with edits, approvals, a withdrawal and their product's removal.
+
+### Imports
+It's proved that an import sends exactly the components and links in its body to be saved, and that it asks for a borrowed component's notice to be removed only if its entry says `"notice": null`. Without `overwrite`, it's proved to look for both kinds of refusal before it saves the entries, and to succeed only if it found neither. It has then asked the database which of its borrowed entries are our own, and none was in the answer.
+
+The searches themselves are only tested, so that covers when an import is refused, and which entry and user are named. It's also only tested that a notice that's left out is kept, that the old links go and nothing else changes, and that an import is saved whole or not at all. Imports are compared with the model in worlds whose products share libraries, and are raced with other writes.
+
+### Counsel's terms, and removing things
+It's proved that setting a license or an outgoing license sends exactly the duties in its body to be saved. That these replace the old ones, whole or not at all, is only tested. So is that overlapping imports, licenses and policies all succeed with no deadlock, four at a time.
+
+The database itself refuses a link to a missing component, and the removal of a duty, a component or an outgoing license that's in use, or of a product that has a release. Those answers are only tested, on new tables and on tables as a restored dump leaves them.
+
+### Roles, names and pages
+These are only tested: who may do what, on every route that the server has; that every route can reach any name; and that each list's pages are complete and in order. The names are drawn from what means something in a URL.
+
+### Size and speed
+These are only tested, by scripts that run the built server. Those in test/ run with `stet test --scripts`, and those in slow/ are run by hand.
+
+| Script | What it shows |
+|-|-|
+| test/largest.py | Each report on the largest allowed product takes one to three seconds. |
+| test/largest_releases.py | Approving or releasing that product takes two to five seconds, and a page of its changes one to three. |
+| test/busy_releases.py | It's released within about ten seconds while another team keeps making any kind of write. |
+| test/many_links.py | Listing 250,000 links takes at most about three times as long as reading them by product. |
+| test/races.py | Large writes that overlap get the right answers, and an approval and a release outlast a pause of five seconds in the server. |
+| slow/densest_imports.py | The imports with the most rows take five to about fifteen seconds. |
+| slow/heaviest_releases.py | A product with 20,000 licenses can be released, and the longest possible page can be read. |
+
+No test watches memory. Measured by hand, a report on the largest product took 270 MB, and 24 at once took 2.2 GB. Approving or releasing it took about 370 MB.

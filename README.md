@@ -199,9 +199,9 @@ It's proved that a release is only saved with the uses and the version of a prod
 The compiler checks that one function alone writes releases. That a release and its notices file read the same whatever happens later is only tested, including for one that an older build saved. So are which refusal a release gets, whether a change is called `added`, `removed` or `changed`, and that a `changed` approval never has an empty list of changes. Releases are raced with each other, and with edits, approvals, a withdrawal and their product's removal.
 
 ### Imports
-It's proved that an import sends exactly the components and links in its body to be saved, and that it asks for a borrowed component's notice to be removed only if its entry says `"notice": null`. Without `overwrite`, it's proved to look for both kinds of refusal before it saves the entries, and to succeed only if it found neither. It has then asked the database which of its borrowed entries are our own, and none was in the answer.
+It's proved that an import sends exactly the components and links in its body to be saved, and that it asks for a borrowed component's notice to be removed only if its entry says `"notice": null`. Without `overwrite`, it's proved to run its check before it saves the entries, and to succeed only if that found no reason to refuse it. It has then asked the database which of its borrowed entries are our own, and none was in the answer.
 
-The searches themselves are only tested, so that covers when an import is refused, and which entry and user are named. It's also only tested that a notice that's left out is kept, that the old links go and nothing else changes, and that an import is saved whole or not at all. Imports are compared with the model in worlds whose products share libraries, and are raced with other writes.
+That query and the search for shared components are only tested, and so are which entry and user a refusal names. It's also only tested that a notice that's left out is kept, that the old links go and nothing else changes, and that an import is saved whole or not at all. Imports are compared with the model in worlds whose products share libraries, and are raced with other writes.
 
 ### Counsel's terms, and removing things
 It's proved that setting a license or an outgoing license sends exactly the duties in its body to be saved. That these replace the old ones, whole or not at all, is only tested. So is that overlapping imports, licenses and policies all succeed with no deadlock, four at a time.

@@ -4,7 +4,7 @@ import keys
 import tasks
 import server/scenarios { becomes_true }
 import ../scenes {
-  add_account, admin, duty_body, expect_bad_field, new_team, released_example, with_server,
+  Team, add_account, admin, duty_body, expect_bad_field, new_team, released_example, with_server,
 }
 
 with scenarios
@@ -99,13 +99,15 @@ test "a license may have 32 duties, and a notice of 100,000 bytes" {
 test "a license's terms are replaced whole or not at all, whatever fails" {
   set_time_limit(5m)
   with_server(() => {
-    team = new_team()
+    // Adding a developer first would leave the simulation four fewer faults to try.
+    counsel = add_account("cy", "counsel")
+    team = Team { counsel, dev: counsel }
     for duty in ["share", "patents"] { team.set_duty(duty, ["compiled_in"]) }
     team.set_license("GPL", ["patents"], "v1")
-    reply = simulate(() => team.counsel.put("/licenses/GPL", `{"duties":["share"],"notice":"v2"}`))
-    expect becomes_true(2m, () => team.counsel.get("/licenses/GPL").end is :status(200))
+    reply = simulate(() => counsel.put("/licenses/GPL", `{"duties":["share"],"notice":"v2"}`))
+    expect becomes_true(2m, () => counsel.get("/licenses/GPL").end is :status(200))
 
-    saved = team.counsel.get("/licenses/GPL")
+    saved = counsel.get("/licenses/GPL")
     is_saved = saved.text_at("notice") == "v2"
     if reply.end is :status(200) { expect is_saved }
     expect saved.json_at("duties") == if is_saved { `["share"]` } else { `["patents"]` }
